@@ -1,0 +1,81 @@
+// The records of both exports, side by side, and what it means for two of them to collide.
+
+// Both `null` and `empty` are blank. They differ only in how they're written back, as nothing or
+// as "". A link is a reference, and holds the position of the record that it refers to.
+pub type Cell = null | empty | text(Text) | link(Size)
+
+pub fn Cell.is_blank(self) -> Bool { self is :null | :empty }
+
+// Sends a link to the group that its record belongs to. Any other cell stays as it is.
+pub fn Cell.resolved(self, groups: [Size]) -> Cell {
+  if self is :link(target) { :link(groups[target]) } else { self }
+}
+
+// The positions of the columns whose values together have to be unique.
+pub type Key = List<Size>
+
+pub data IdColumn { name: Text, position: Size }
+
+// `columns` leaves out the id column, and so do a record's cells.
+pub data Table { name: Text, id: IdColumn?, columns: List<Text>, keys: List<Key> }
+
+pub type Export = first | second
+
+pub data Record { table: Size, export: Export, id: Text, cells: List<Cell> }
+
+// Within a table, records are in order of precedence: an earlier record's values win.
+pub data Dataset { tables: List<Table>, records: List<Record> }
+  where every table in tables {
+    every key in table.keys {
+      every column in key { column < table.columns.size }
+    }
+  },
+    every record in records {
+      record.table < tables.size and record.cells.size == tables[record.table].columns.size
+    },
+    every record in records {
+      every cell in record.cells {
+        if cell is :link(target) { target < records.size }
+      }
+    }
+
+pub fn Dataset.table_of(self, record: Size) -> read Table { @tables[@records[record].table] }
+
+// In these definitions, `groups` has a number for each record, and records that have the same
+// number count as one.
+
+// Two values match if they're the same text, or refer to records that count as one. A blank matches
+// nothing, not even another blank.
+pub spec fn values_match(one: Cell, other: Cell, groups: [Size]) -> Bool {
+  match (one, other) {
+    (:text(a), :text(b)) => a == b
+    (:link(a), :link(b)) => a < groups.size and b < groups.size and groups[a] == groups[b]
+    else => false
+  }
+}
+
+pub spec fn share_key(one: [Cell], other: [Cell], key: [Size], groups: [Size]) -> Bool {
+  every column in key {
+    column < one.size and column < other.size and values_match(one[column], other[column], groups)
+  }
+}
+
+// Whether a grouping leaves no duplicates: any two records that share a key count as one.
+pub spec fn is_settled(data: Dataset, groups: [Size]) -> Bool {
+  groups.size == data.records.size and every i, one in data.records {
+    every j, other in data.records {
+      every key in data.tables[one.table].keys {
+        if one.table == other.table and share_key(one.cells, other.cells, key, groups) {
+          groups[i] == groups[j]
+        }
+      }
+    }
+  }
+}
+
+// Whether the keys force two records together: no way of removing the duplicates keeps them apart.
+pub spec fn are_forced_together(data: Dataset, one: Size, other: Size) -> Bool {
+  one < data.records.size and other < data.records.size and every groups: List<Size> {
+    if is_settled(data, groups) { groups[one] == groups[other] }
+  }
+}

@@ -1,0 +1,50 @@
+import ./dataset { Record, Table }
+import ./samples { Sketch }
+
+test "the groups are those of a slow model" (sketches: List<Sketch>) {
+  data = samples.dataset_of(sketches)
+  leaders = find_duplicates(data).leaders
+  earliest = leaders.map(leader => leaders.find(leader) else panic("it came from that list"))
+  expect earliest == samples.model_groups(data)
+}
+
+test "each merge follows from the earlier ones, and none is missing" (sketches: List<Sketch>) {
+  data = samples.dataset_of(sketches)
+  var groups = samples.ungrouped(data)
+  for merge in find_duplicates(data).merges {
+    (one, other) = (data.records[merge.one], data.records[merge.other])
+    expect one.table == other.table and groups[merge.one] != groups[merge.other]
+    expect samples.collide(one.cells, other.cells, data.tables[one.table].keys[merge.key], groups)
+    samples.join(edit groups, merge.one, merge.other)
+  }
+
+  expect groups == samples.model_groups(data)
+}
+
+// Folders are unique by their label, and by their parent.
+fn folders(rows: [(Cell, Cell)]) -> Dataset {
+  Dataset {
+    tables: [Table { name: "folders", id: none, columns: ["label", "parent"], keys: [[0], [1]] }],
+    records: rows.map(((label, parent)) => {
+      Record { table: 0, export: :first, id: "", cells: [label, parent] }
+    }),
+  }
+}
+
+test "a chain reaction runs to its end, even when children come before their parents" {
+  var rows = List<(Cell, Cell)>()
+  for position in 0..1998 { rows.push((:null, :link(position + 2))) }
+  for _ in 0..2 { rows.push((:text("top"), :null)) }
+  leaders = find_duplicates(folders(rows)).leaders
+  for level in 0..1000 { expect leaders[2 * level] == leaders[2 * level + 1] }
+  expect Set.of(leaders).size == 1000
+}
+
+test "records that would match only if they were already one stay apart" {
+  expect find_duplicates(folders([(:null, :link(0)), (:null, :link(1))])).merges == []
+}
+
+test "blanks match nothing" {
+  blank: Cell = each(:null, :empty)
+  expect find_duplicates(folders([(blank, :null), (blank, :null)])).merges == []
+}
