@@ -3,7 +3,9 @@
 // This is congruence closure. Each record is filed under the values of its keys, and joins whatever
 // is filed there already. A join changes the values of the records that refer to it, so just those
 // are filed again, and a deep chain costs no more than a wide one.
-import ./dataset { Cell, Dataset, are_forced_together, is_settled, share_key }
+part proofs/matching
+
+import ./dataset { Cell, Dataset, are_forced_together, is_settled, share_key, values_match }
 import ./groups { Groups }
 
 // Two records that were joined because they share their table's key at position `key`.
@@ -14,11 +16,32 @@ pub data Merge { one: Size, other: Size, key: Size }
 pub data Matching { leaders: List<Size>, merges: List<Merge> }
 
 pub fn find_duplicates(data: Dataset) -> Matching {
+  // No duplicates are left.
+  claim is_settled(data, result.leaders)
+
+  // Nothing is joined that didn't have to be.
+  claim every record, leader in result.leaders { are_forced_together(data, record, leader) }
+  claim every record, leader in result.leaders {
+    data.records[leader].table == data.records[record].table
+  }
+
   var matcher = Matcher.new(data)
   while not matcher.stale.is_empty() {
+    invariant matcher.is_sound(data)
+    invariant every record in 0..data.records.size { matcher.covers_all(data, record) }
+
     round = replace(edit matcher.stale, Set())
-    for record in round { matcher.file(data, record) }
+    for record in round {
+      invariant matcher.is_sound(data)
+      invariant every other in 0..data.records.size {
+        _rest.has(other) or matcher.covers_all(data, other)
+      }
+
+      matcher.file(data, record)
+    }
   }
+
+  proof filed_is_settled(matcher, data)
 
   Matching { leaders: matcher.groups.leaders, merges: take matcher.merges }
 }
@@ -37,6 +60,9 @@ type Matcher {
 }
 
 fn Matcher.new(data: Dataset) -> Matcher {
+  claim result.is_sound(data)
+  claim every record in 0..data.records.size { result.stale.has(record) }
+
   var stale = Set<Size>()
   for record in 0..data.records.size { stale.add(record) }
   Matcher {
@@ -50,6 +76,8 @@ fn Matcher.new(data: Dataset) -> Matcher {
 
 // Lists, for each record, the records that refer to it.
 fn find_dependents(data: Dataset) -> List<List<Size>> {
+  claim lists_dependents(result, data)
+
   var dependents = List.filled(data.records.size, List<Size>())
   for position, record in data.records {
     for cell in record.cells {
@@ -61,10 +89,23 @@ fn find_dependents(data: Dataset) -> List<List<Size>> {
 }
 
 fn Matcher.file(edit self, data: Dataset, record: Size) {
-  for key in 0..data.table_of(record).keys.size { @file_under(data, record, key) }
+  proved require @is_sound(data) and record < data.records.size
+  claim @is_sound(data) and @covers_all(data, record)
+  claim @covers_as_much_as(old self, data)
+
+  for key in 0..data.table_of(record).keys.size {
+    invariant @is_sound(data) and @covers_as_much_as(old self, data)
+    invariant every done in 0..key { @covers(data, record, done) }
+
+    @file_under(data, record, key)
+  }
 }
 
 fn Matcher.file_under(edit self, data: Dataset, record: Size, key: Size) {
+  proved require @is_sound(data) and has_key(data, record, key)
+  claim @is_sound(data) and @covers(data, record, key)
+  claim @covers_as_much_as(old self, data)
+
   signature = signature_of(data, record, key, @groups.leaders) else return
   holder = @filed.get(signature) else {
     @filed[signature] = record
@@ -72,17 +113,31 @@ fn Matcher.file_under(edit self, data: Dataset, record: Size, key: Size) {
   }
 
   if @groups.leaders[holder] != @groups.leaders[record] {
-    @join(Merge { one: holder, other: record, key })
+    proof equal_signatures_share_key(data, signature, holder, record, @groups.leaders)
+    proof shared_key_forces(data, holder, record, key, @groups.leaders)
+    spec earlier = self
+    @join(proof_only(data), Merge { one: holder, other: record, key })
+    proof join_keeps_signature(earlier, self, data, signature, record, key)
+    proof join_keeps_cover(earlier, self, data)
   }
 }
 
-fn Matcher.join(edit self, merge: Merge) {
+fn Matcher.join(edit self, data: ProofOnly<read Dataset>, merge: Merge) {
+  proved require @is_sound(data) and are_forced_together(data, merge.one, merge.other)
+  proved require data.records[merge.one].table == data.records[merge.other].table
+  claim @is_sound(data) and @follows_join(old self, data)
+  claim @groups.leaders[merge.one] == @groups.leaders[merge.other]
+
   for moved in @groups.join(merge.one, merge.other) { @stale.extend(@dependents[moved]) }
   @merges.push(merge)
 }
 
 // Returns none if part of the key is blank, since the record then matches nothing by that key.
 fn signature_of(data: Dataset, record: Size, key: Size, leaders: [Size]) -> Signature? {
+  proved require has_key(data, record, key) and leaders.size == data.records.size
+  claim (result is not none) == is_complete(data, record, key)
+  claim if result is some(signature) { is_signature(signature, data, record, key, leaders) }
+
   cells = data.records[record].cells
   columns = data.table_of(record).keys[key]
   if columns.any(column => cells[column].is_blank()) { return none }

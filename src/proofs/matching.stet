@@ -1,0 +1,231 @@
+part of matching
+
+spec fn has_key(data: Dataset, record: Int, key: Int) -> Bool {
+  0 <= record < data.records.size and 0 <= key < data.tables[data.records[record].table].keys.size
+}
+
+// A record's cells in the columns of one of its keys.
+spec fn key_cells(data: Dataset, record: Int, key: Int) -> [Cell] {
+  require has_key(data, record, key)
+
+  data.tables[data.records[record].table].keys[key].map(
+    column => data.records[record].cells[column]
+  )
+}
+
+spec fn is_complete(data: Dataset, record: Int, key: Int) -> Bool {
+  has_key(data, record, key) and every cell in key_cells(data, record, key) { not cell.is_blank() }
+}
+
+// Whether `value` is exactly what `cell` resolves to.
+spec fn resolves_to(cell: Cell, value: Cell, leaders: [Size]) -> Bool {
+  if cell is :link(target) {
+    target < leaders.size and value is :link(leader) and leader == leaders[target]
+  } else {
+    value == cell
+  }
+}
+
+spec fn is_signature(
+  signature: Signature,
+  data: Dataset,
+  record: Int,
+  key: Int,
+  leaders: [Size],
+) -> Bool {
+  has_key(data, record, key)
+    and signature.table == data.records[record].table
+    and signature.key == key
+    and signature.values.size == key_cells(data, record, key).size
+    and every i, cell in key_cells(data, record, key) {
+      resolves_to(cell, signature.values[i], leaders)
+    }
+}
+
+// Unlike `is_signature`, this stays true after a join.
+spec fn matches(signature: Signature, data: Dataset, record: Int, leaders: [Size]) -> Bool {
+  has_key(data, record, signature.key)
+    and signature.table == data.records[record].table
+    and signature.values.size == key_cells(data, record, signature.key).size
+    and every i, cell in key_cells(data, record, signature.key) {
+      values_match(cell, signature.values[i], leaders)
+    }
+}
+
+spec fn lists_dependents(dependents: [List<Size>], data: Dataset) -> Bool {
+  dependents.size == data.records.size
+    and (every listed in dependents {
+      every record in listed { record < data.records.size }
+    })
+    and every position, record in data.records {
+      every cell in record.cells {
+        if cell is :link(target) { dependents[target].has(position) }
+      }
+    }
+}
+
+spec fn only_forced(data: Dataset, leaders: [Size]) -> Bool {
+  leaders.size == data.records.size and every record, leader in leaders {
+    are_forced_together(data, record, leader)
+      and data.records[leader].table == data.records[record].table
+  }
+}
+
+spec fn Matcher.is_sound(self, data: Dataset) -> Bool {
+  only_forced(data, @groups.leaders)
+    and lists_dependents(@dependents, data)
+    and (every record in @stale { record < data.records.size })
+    and every signature, holder in @filed { matches(signature, data, holder, @groups.leaders) }
+}
+
+// Whether a record is in the group that's filed under its present values for a key.
+spec fn Matcher.is_filed(self, data: Dataset, record: Int, key: Int) -> Bool {
+  any signature, holder in @filed {
+    is_signature(signature, data, record, key, @groups.leaders)
+      and @groups.leaders.get(holder) == @groups.leaders.get(record)
+  }
+}
+
+// Whether one key of a record has been dealt with, or will be.
+spec fn Matcher.covers(self, data: Dataset, record: Size, key: Int) -> Bool {
+  @stale.has(record) or not is_complete(data, record, key) or @is_filed(data, record, key)
+}
+
+spec fn Matcher.covers_all(self, data: Dataset, record: Size) -> Bool {
+  every key: Size { @covers(data, record, key) }
+}
+
+spec fn Matcher.covers_as_much_as(self, earlier: Matcher, data: Dataset) -> Bool {
+  every record: Size {
+    every key: Size {
+      if earlier.covers(data, record, key) { @covers(data, record, key) }
+    }
+  }
+}
+
+// Whether groups have only grown, and every record that refers to one that moved is now stale.
+spec fn Matcher.follows_join(self, earlier: Matcher, data: Dataset) -> Bool {
+  (was, now) = (earlier.groups.leaders, @groups.leaders)
+  identical(@filed, earlier.filed)
+    and was.size == data.records.size
+    and now.size == was.size
+    and (every record in earlier.stale { @stale.has(record) })
+    and (every record in 0..was.size { now[was[record]] == now[record] })
+    and every position, record in data.records {
+      every cell in record.cells {
+        if cell is :link(target) { now[target] == was[target] or @stale.has(position) }
+      }
+    }
+}
+
+proof fn join_keeps_signature(
+  earlier: Matcher,
+  later: Matcher,
+  data: Dataset,
+  signature: Signature,
+  record: Size,
+  key: Int,
+) {
+  require later.follows_join(earlier, data)
+  claim if is_signature(signature, data, record, key, earlier.groups.leaders) {
+    later.stale.has(record) or is_signature(signature, data, record, key, later.groups.leaders)
+  }
+}
+
+proof fn join_keeps_cover(earlier: Matcher, later: Matcher, data: Dataset) {
+  require later.follows_join(earlier, data)
+  claim later.covers_as_much_as(earlier, data)
+
+  prove every record: Size {
+    every key: Size {
+      if earlier.covers(data, record, key) { later.covers(data, record, key) }
+    }
+  } by {
+    prove every signature, _ in earlier.filed {
+      if is_signature(signature, data, record, key, earlier.groups.leaders) {
+        later.stale.has(record) or is_signature(signature, data, record, key, later.groups.leaders)
+      }
+    } by {
+      join_keeps_signature(earlier, later, data, signature, record, key)
+    }
+  }
+}
+
+proof fn equal_signatures_share_key(
+  data: Dataset,
+  signature: Signature,
+  one: Size,
+  other: Size,
+  leaders: [Size],
+) {
+  require matches(signature, data, one, leaders) and matches(signature, data, other, leaders)
+  claim share_key(
+    data.records[one].cells,
+    data.records[other].cells,
+    data.tables[signature.table].keys[signature.key],
+    leaders,
+  )
+}
+
+proof fn shared_key_forces(data: Dataset, one: Size, other: Size, key: Size, leaders: [Size]) {
+  require only_forced(data, leaders) and has_key(data, one, key) and other < data.records.size
+  require data.records[one].table == data.records[other].table
+  require share_key(
+    data.records[one].cells,
+    data.records[other].cells,
+    data.tables[data.records[one].table].keys[key],
+    leaders,
+  )
+  claim are_forced_together(data, one, other)
+}
+
+proof fn filed_is_settled(matcher: Matcher, data: Dataset) {
+  require matcher.is_sound(data) and matcher.stale.is_empty()
+  require every record in 0..data.records.size { matcher.covers_all(data, record) }
+  claim is_settled(data, matcher.groups.leaders)
+
+  leaders = matcher.groups.leaders
+  prove every i, one in data.records {
+    every j, other in data.records {
+      every key, columns in data.tables[one.table].keys {
+        if one.table == other.table and share_key(one.cells, other.cells, columns, leaders) {
+          leaders[i] == leaders[j]
+        }
+      }
+    }
+  } by {
+    duplicates_are_filed_together(matcher, data, i, j, key)
+  }
+}
+
+proof fn duplicates_are_filed_together(
+  matcher: Matcher,
+  data: Dataset,
+  one: Size,
+  other: Size,
+  key: Size,
+) {
+  require matcher.is_sound(data) and matcher.stale.is_empty()
+  require has_key(data, one, key) and other < data.records.size
+  require data.records[one].table == data.records[other].table
+  require matcher.covers(data, one, key) and matcher.covers(data, other, key)
+  require share_key(
+    data.records[one].cells,
+    data.records[other].cells,
+    data.tables[data.records[one].table].keys[key],
+    matcher.groups.leaders,
+  )
+  claim matcher.groups.leaders[one] == matcher.groups.leaders[other]
+
+  leaders = matcher.groups.leaders
+  prove is_complete(data, one, key) and is_complete(data, other, key)
+  prove every a, _ in matcher.filed {
+    every b, _ in matcher.filed {
+      if is_signature(a, data, one, key, leaders) and is_signature(b, data, other, key, leaders) {
+        a == b
+      }
+    }
+  } by {
+    prove a.values == b.values
+  }
+}
