@@ -1,0 +1,29 @@
+import ./dataset { Record, Table }
+
+// Combines people whose team and badge together are unique. A row is "team,badge,note".
+fn combined(rows: [Str]) -> Text {
+  table = Table { name: "people", id: none, columns: ["team", "badge", "note"], keys: [[0, 1]] }
+  records = rows.map(row => {
+    cells = row.split(',').map(text => if text == "" { Cell.null } else { Cell.text(text) })
+    Record { table: 0, export: :first, id: "", cells }
+  })
+
+  sources = List<Size>.filled_by(rows.size, position => position)
+  cells = combine(Dataset { tables: [table], records }, sources, List<Size>.filled(rows.size, 0))
+  cells.map(cell => if cell is :text(text) { text } else { "" }).join(",")
+}
+
+expect combined(["red,1,old", "blue,2,new"]) == "red,1,old"
+
+test "a blank takes the next value that there is" {
+  expect combined(["red,1,", "red,1,", "blue,2,b", "blue,2,c"]) == "red,1,b"
+  expect combined([",,", "blue,2,"]) == "blue,2,"
+  expect combined(["red,,", "red,2,"]) == "red,2,"
+  expect combined([",,", ",2,"]) == ",2,"
+}
+
+test "a key isn't pieced together from different records" {
+  expect combined(["red,,", "blue,2,b"]) == "red,,b"
+  expect combined(["red,,", ",2,"]) == "red,,"
+  expect combined(["red,,", "blue,2,", "red,3,"]) == "red,3,"
+}
