@@ -1,5 +1,5 @@
 // Chooses the values of a record that's made of several.
-import ./dataset { Cell, Dataset, Key }
+import ./dataset { Cell, Dataset, Key, resolves_to }
 
 // Starts from the first source, and fills its blanks from the others in turn. The links that it
 // returns are resolved by `row_of`.
@@ -13,13 +13,11 @@ pub fn combine(data: Dataset, sources: [Size], row_of: [Size]) -> List<Cell> {
 
   // The first source's values win.
   claim every column, cell in data.records[sources[0]].cells {
-    cell.is_blank() or result[column] == cell.resolved(row_of)
+    cell.is_blank() or resolves_to(cell, result[column], row_of)
   }
 
   // No value is made up.
-  claim every column, cell in result {
-    any source in sources { cell == data.records[source].cells[column].resolved(row_of) }
-  }
+  claim come_from(result, data, sources, row_of)
 
   // Nor is any key pieced together, so a combined record can't collide where its sources didn't.
   claim every key in data.table_of(sources[0]).keys {
@@ -38,6 +36,19 @@ pub fn combine(data: Dataset, sources: [Size], row_of: [Size]) -> List<Cell> {
   cells
 }
 
+// Whether each cell is one that a source has in that column.
+pub spec fn come_from(cells: [Cell], data: Dataset, sources: [Size], row_of: [Size]) -> Bool {
+  every column, cell in cells {
+    any source in sources { is_given(cell, column, data, source, row_of) }
+  }
+}
+
+spec fn is_given(cell: Cell, column: Int, data: Dataset, source: Size, row_of: [Size]) -> Bool {
+  data.records.get(source) is some(record)
+    and record.cells.get(column) is some(given)
+    and resolves_to(given, cell, row_of)
+}
+
 // Whether a key is partly blank, or else has just the values that one of the sources has for it.
 pub spec fn is_inherited(
   cells: [Cell],
@@ -49,7 +60,7 @@ pub spec fn is_inherited(
   (any column in key { cells.get(column) is some(cell) and cell.is_blank() })
     or any source in sources {
       every column in key {
-        cells[column] == data.records[source].cells[column].resolved(row_of)
+        column < cells.size and is_given(cells[column], column, data, source, row_of)
       }
     }
 }

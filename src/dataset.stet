@@ -44,6 +44,15 @@ pub fn Dataset.table_of(self, record: Size) -> read Table { @tables[@records[rec
 // In these definitions, `groups` has a number for each record, and records that have the same
 // number count as one.
 
+// Whether `value` is exactly what `cell` resolves to.
+pub spec fn resolves_to(cell: Cell, value: Cell, groups: [Size]) -> Bool {
+  if cell is :link(target) {
+    target < groups.size and value is :link(group) and group == groups[target]
+  } else {
+    value == cell
+  }
+}
+
 // Two values match if they're the same text, or refer to records that count as one. A blank matches
 // nothing, not even another blank.
 pub spec fn values_match(one: Cell, other: Cell, groups: [Size]) -> Bool {

@@ -5,7 +5,9 @@
 // are filed again, and a deep chain costs no more than a wide one.
 part proofs/matching
 
-import ./dataset { Cell, Dataset, are_forced_together, is_settled, share_key, values_match }
+import ./dataset {
+  Cell, Dataset, are_forced_together, is_settled, resolves_to, share_key, values_match,
+}
 import ./groups { Groups }
 
 // Two records that were joined because they share their table's key at position `key`.

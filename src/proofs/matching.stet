@@ -17,15 +17,6 @@ spec fn is_complete(data: Dataset, record: Int, key: Int) -> Bool {
   has_key(data, record, key) and every cell in key_cells(data, record, key) { not cell.is_blank() }
 }
 
-// Whether `value` is exactly what `cell` resolves to.
-spec fn resolves_to(cell: Cell, value: Cell, leaders: [Size]) -> Bool {
-  if cell is :link(target) {
-    target < leaders.size and value is :link(leader) and leader == leaders[target]
-  } else {
-    value == cell
-  }
-}
-
 spec fn is_signature(
   signature: Signature,
   data: Dataset,

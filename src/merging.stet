@@ -1,0 +1,94 @@
+// The whole merge, from both exports' records to one renumbered dataset.
+part proofs/merging
+
+import ./combining { come_from, is_inherited }
+import ./dataset { Cell, Dataset, Key, are_forced_together, is_settled, share_key }
+import ./matching { Merge }
+import ./numbering { Numbering, Row }
+
+// `cells` has the values of each of the numbering's rows. A link there is the position of a row.
+pub data Merged { numbering: Numbering, cells: List<List<Cell>>, merges: List<Merge> }
+
+// Whether two rows break a uniqueness rule, as a database would see it.
+spec fn violate(one: [Cell], other: [Cell], key: [Size]) -> Bool {
+  every column in key {
+    one.get(column) is some(cell) and not cell.is_blank() and other.get(column) == cell
+  }
+}
+
+spec fn are_unique(data: Dataset, rows: [Row], cells: [List<Cell>]) -> Bool {
+  cells.size == rows.size and every i, one in rows {
+    one.table < data.tables.size and every j, other in rows {
+      every key in data.tables[one.table].keys {
+        if i != j and one.table == other.table { not violate(cells[i], cells[j], key) }
+      }
+    }
+  }
+}
+
+pub fn merge(data: Dataset) -> Merged {
+  spec rows = result.numbering.rows
+  spec row_of = result.numbering.row_of
+
+  // Every old record has exactly one new id.
+  claim result.numbering.is_valid_for(data) and result.cells.size == rows.size
+
+  // The output satisfies every uniqueness rule.
+  claim are_unique(data, rows, result.cells)
+
+  // Two records are merged if the keys force it, and only then.
+  claim every one in 0..data.records.size {
+    every other in 0..data.records.size {
+      (row_of[one] == row_of[other]) == are_forced_together(data, one, other)
+    }
+  }
+
+  // Each value comes from one of the row's own records, and a reference follows its target.
+  claim every position, row in rows { come_from(result.cells[position], data, row.sources, row_of) }
+
+  found = matching.find_duplicates(data)
+  numbered = numbering.number(data, found.leaders)
+  prove is_settled(data, numbered.row_of) by {
+    same_groups_are_settled(data, found.leaders, numbered.row_of)
+  }
+
+  cells = combine_rows(data, numbered)
+  Merged { numbering: numbered, cells, merges: take found.merges }
+}
+
+fn combine_rows(data: Dataset, numbered: Numbering) -> List<List<Cell>> {
+  proved require numbered.is_valid_for(data) and is_settled(data, numbered.row_of)
+  claim result.size == numbered.rows.size
+  claim are_unique(data, numbered.rows, result)
+  claim every position, row in numbered.rows {
+    come_from(result[position], data, row.sources, numbered.row_of)
+  }
+
+  var cells = List<List<Cell>>()
+  for position, row in numbered.rows {
+    invariant cells.size == position
+    invariant every done in 0..position {
+      come_from(cells[done], data, numbered.rows[done].sources, numbered.row_of)
+    }
+
+    invariant every done in 0..position {
+      every key in data.tables[numbered.rows[done].table].keys {
+        is_inherited(cells[done], key, data, numbered.rows[done].sources, numbered.row_of)
+      }
+    }
+
+    cells.push(combining.combine(data, row.sources, numbered.row_of))
+  }
+
+  prove every i, one in numbered.rows {
+    every j, other in numbered.rows {
+      every key in data.tables[one.table].keys {
+        if i != j and one.table == other.table { not violate(cells[i], cells[j], key) }
+      }
+    }
+  } by {
+    inherited_keys_differ(data, numbered, i, j, cells[i], cells[j], key)
+  }
+
+  cells
+}
