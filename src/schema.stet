@@ -1,0 +1,61 @@
+// The user's description of the tables: their ids, references and unique keys.
+import json { Json, quote }
+import ./invalid
+
+// Unknown names are refused, since a misspelled "unique" would otherwise merge nothing.
+pub data Declaration {
+  id: Text? = "id",
+  references: Map<Text, Text> = Map(),  // from a column to the table that it refers to
+  unique: List<List<Text>> = [],
+}
+
+data Document { tables: Map<Text, Declaration> }
+
+Document is Json
+
+pub type Schema { pub readonly tables: Map<Text, Declaration> }
+
+pub fn parse(file: Str, source: [u8]) -> Schema {
+  document = json.decode_strict<Document>(source) catch e {
+    fail invalid.in_file(file, if e.path == "" { "{e.reason}" } else { "{e.path}: {e.reason}" })
+  }
+
+  if document.tables.is_empty() { fail invalid.in_file(file, "there are no tables") }
+  for name, declaration in document.tables {
+    if problem_with(name, declaration, document.tables) is some(problem) {
+      fail invalid.in_file(file, "table {quote(name)}: {problem}")
+    }
+  }
+
+  Schema { tables: document.tables }
+}
+
+fn problem_with(name: Str, declaration: Declaration, tables: Map<Text, Declaration>) -> Text? {
+  if not is_file_name(name) { return "that can't be the name of a file" }
+  for column, target in declaration.references {
+    if declaration.id == column {
+      return "{quote(column)} can't be both the id and a reference"
+    }
+
+    referred = tables.get(target)
+      else return "{quote(column)} refers to {quote(target)}, which isn't a table"
+
+    if referred.id is none {
+      return "{quote(column)} refers to {quote(target)}, which has no id"
+    }
+  }
+
+  for key in declaration.unique {
+    // Every record would share an empty key.
+    if key.is_empty() { return "a unique key needs at least one column" }
+    if declaration.id is some(id) and key.has(id) {
+      return "a unique key can't include the id, since each export has its own ids"
+    }
+  }
+
+  none
+}
+
+fn is_file_name(name: Str) -> Bool {
+  not name.is_empty() and not name.chars.any(c => c is '/' | '\\' or c.is_unsafe_to_print())
+}

@@ -1,0 +1,40 @@
+import ./invalid { Invalid }
+
+test "a table's id is called id, unless the schema gives another name or null" {
+  schema = parse("s", `{"tables": {"a": {}, "b": {"id": "key"}, "c": {"id": null}}}`)
+  expect schema.tables.keys() == ["a", "b", "c"]
+  expect schema.tables.values().map(table => table.id) == ["id", "key", none]
+}
+
+test "references and keys are read" {
+  schema = parse("s", `{"tables": {"a": {"references": {"up": "a"}, "unique": [["up", "name"]]}}}`)
+  expect schema.tables["a"].references.get("up") == "a"
+  expect schema.tables["a"].unique == [["up", "name"]]
+}
+
+fn refusal(tables: Str) -> Text {
+  _ = parse("s", "\{\"tables\": \{{tables}}}") catch Invalid(e) { return e.message }
+  "accepted"
+}
+
+test "a schema that makes no sense is refused" {
+  expect refusal("") == "s: there are no tables"
+  expect refusal(`"../a": {}`) == `s: table "../a": that can't be the name of a file`
+  expect refusal(`"": {}`) == `s: table "": that can't be the name of a file`
+  expect refusal(`"a": {"references": {"up": "b"}}`)
+    == `s: table "a": "up" refers to "b", which isn't a table`
+  expect refusal(`"a": {"id": null, "references": {"up": "a"}}`)
+    == `s: table "a": "up" refers to "a", which has no id`
+  expect refusal(`"a": {"references": {"id": "a"}}`)
+    == `s: table "a": "id" can't be both the id and a reference`
+  expect refusal(`"a": {"unique": [[]]}`) == `s: table "a": a unique key needs at least one column`
+  expect refusal(`"a": {"unique": [["id"]]}`)
+    == `s: table "a": a unique key can't include the id, since each export has its own ids`
+}
+
+test "a misspelled name, a repeated one and broken JSON are refused" {
+  expect refusal(`"a": {"uniqe": []}`)
+    == `s: tables.a.uniqe: line 1: uniqe isn't allowed here. Did you mean unique?`
+  expect refusal(`"a": {}, "a": {}`) == "s: tables.a: appears twice"
+  expect refusal(`"a": {`) == "s: must be JSON, but ends too soon"
+}
