@@ -1,0 +1,53 @@
+import ./invalid { Invalid }
+
+const folders =
+  `{"tables": {"folders": {"references": {"up": "folders"}, "unique": [["up", "name"]]}}}`
+
+fn load_texts(first: Str, second: Str, declared: Str = folders) -> Loaded {
+  load(schema.parse("schema", declared), (export, _) => {
+    sheets.parse(export.name, if export is :first { first } else { second })
+  })
+}
+
+test "columns are found by name, and references stay inside their own export" {
+  loaded = load_texts("name,id,up\nsub,7,8\n\"\",8,\n", "up,name,id\r\n8,\"a,\nb\",8\r\n")
+  expect loaded.data.tables == [
+    Table {
+      name: "folders",
+      id: IdColumn { name: "id", position: 1 },
+      columns: ["name", "up"],
+      keys: [[1, 0]],
+    },
+  ]
+  expect loaded.data.records == [
+    Record { table: 0, export: :first, id: "7", cells: [:text("sub"), :link(1)] },
+    Record { table: 0, export: :first, id: "8", cells: [:empty, :null] },
+    Record { table: 0, export: :second, id: "8", cells: [:text("a,\nb"), :link(2)] },
+  ]
+  expect loaded.directory.find(0, :second, "8") == 2
+  expect loaded.directory.find(0, :second, "7") is none
+}
+
+test "a record with no id is known by its line" {
+  loaded = load_texts("a\nx\n\ny\n", "a\n", `{"tables": {"notes": {"id": null}}}`)
+  expect loaded.data.records.map(record => record.id) == ["line 2", "line 4"]
+}
+
+fn refusal(first: Str, second: Str = "id,name,up\n9,z,\n") -> Text {
+  _ = load_texts(first, second) catch Invalid(e) { return e.message }
+  "accepted"
+}
+
+test "an export that doesn't fit the schema is refused" {
+  expect refusal("") == "first: there is no header"
+  expect refusal("id,name,up,\n") == "first: a column has no name"
+  expect refusal("id,name,up,size\n") == `second: there is no column "size"`
+  expect refusal("id,name,up\n", "id,name,up,size\n") == `first: there is no column "size"`
+  expect refusal("id,name\n", "id,name\n") == `first: there is no column "up"`
+  expect refusal("id,up\n", "id,up\n") == `first: there is no column "name"`
+  expect refusal("name,up\n", "name,up\n") == `first: there is no column "id"`
+  expect refusal("id,name,up\n1,\"a,\n") == "first, line 2: a quote isn't closed"
+  expect refusal("id,name,up\n,a,\n") == "first, line 2: the id is blank"
+  expect refusal("id,name,up\n1,a,\n1,b,\n") == `first, line 3: the id "1" is also on line 2`
+  expect refusal("id,name,up\n1,a,9\n") == `first, line 2: up is "9", but first has no such id`
+}
