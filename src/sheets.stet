@@ -11,7 +11,10 @@ pub data Line { number: Size, cells: List<Cell> }
 pub data Sheet { file: Text, header: List<Text>, lines: List<Line> }
 
 pub fn parse(file: Str, text: Str) -> Sheet {
-  sheet = read_lines(file, text) catch e { fail invalid.on_line(file, e.line, "{e.kind.message()}") }
+  sheet = read_lines(file, text) catch e {
+    fail invalid.on_line(file, e.line, "{e.kind.message()}")
+  }
+
   if sheet.header.is_empty() { fail invalid.in_file(file, "there is no header") }
   if sheet.header.has("") { fail invalid.in_file(file, "a column has no name") }
   sheet
