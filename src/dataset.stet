@@ -23,6 +23,9 @@ pub type Export = first | second
 
 pub data Record { table: Size, export: Export, id: Text, cells: List<Cell> }
 
+// What the reports call a record, such as first:12.
+pub fn Record.label(self) -> Text { "{@export.name}:{@id}" }
+
 // Within a table, records are in order of precedence: an earlier record's values win.
 pub data Dataset { tables: List<Table>, records: List<Record> }
   where every table in tables {

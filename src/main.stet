@@ -88,6 +88,7 @@ fn save(folder: Path, data: Dataset, merged: Merged) {
     }
 
     add_file(edit tree, "ids.csv", output.ids_csv(data, merged))
+    add_file(edit tree, "lost.csv", output.lost_csv(data, merged))
   })
 }
 

@@ -55,6 +55,39 @@ test "joining two companies joins their projects, and then those projects' tags"
   })
 }
 
+test "the values that lost out are listed" with scenarios {
+  with_example(() => {
+    expect run_command(command).exit_code == 0
+    expect read_file("out/lost.csv") == """
+      table,new_id,column,kept,lost,lost_from
+      companies,1,name,Acme,"Acme, Inc.",second:7
+      projects,1,budget,5000,6500,second:3
+      tags,1,color,red,orange,second:1
+
+      """
+  })
+}
+
+test "a value that would piece together another record's key is listed as lost" with scenarios {
+  with_example(() => {
+    write_file("a/people.csv", "id,email,given,family,boss\n5,ann@a,Ann,,6\n6,lee@a,Ann,Lee,\n")
+    write_file("b/people.csv", "id,email,given,family,boss\n9,ann@a,,Lee,9\n")
+    write_file(
+      "s",
+      `{"tables": {"people": {"references": {"boss": "people"}, "unique": [["email"], ["given", "family"]]}}}`,
+    )
+    expect run_command("a b --schema s --out out").exit_code == 0
+    expect read_file("out/tables/people.csv")
+      == "id,email,given,family,boss\n1,ann@a,Ann,,2\n2,lee@a,Ann,Lee,\n"
+    expect read_file("out/lost.csv") == """
+      table,new_id,column,kept,lost,lost_from
+      people,1,family,,Lee,second:9
+      people,1,boss,2,1,second:9
+
+      """
+  })
+}
+
 test "quotes, line breaks, nulls and empty texts come through as they were" with scenarios {
   with_example(() => {
     tags = "label,id,color,project_id\n\"a \"\"b\"\",\nc\",1,\"\",\n é ,2,,\n"

@@ -1,6 +1,7 @@
 // Writes out the merged tables, and the lists that go with them, as CSV.
 import csv
 import ./dataset { Cell, Dataset }
+import ./losses
 import ./merging { Merged }
 
 // One table, with its columns in the first export's order.
@@ -33,6 +34,27 @@ pub fn ids_csv(data: Dataset, merged: Merged) -> Text {
     if table.id is none { continue }
     row = merged.numbering.rows[merged.numbering.row_of[position]]
     csv.add_exact_row(edit text, [table.name, record.export.name, record.id, "{row.id}"], ',', :lf)
+  }
+
+  text
+}
+
+// Each value that lost out, beside the one that was kept. References are shown as new ids.
+pub fn lost_csv(data: Dataset, merged: Merged) -> Text {
+  var text = "table,new_id,column,kept,lost,lost_from\n"
+  for loss in losses.find_losses(data, merged) {
+    record = data.records[loss.record]
+    table = data.tables[record.table]
+    row = merged.numbering.row_of[loss.record]
+    kept = value_of(merged.cells[row][loss.column], merged)
+    lost = value_of(record.cells[loss.column].resolved(merged.numbering.row_of), merged)
+    new_id = "{merged.numbering.rows[row].id}"
+    csv.add_exact_row(
+      edit text,
+      [table.name, new_id, table.columns[loss.column], kept, lost, record.label()],
+      ',',
+      :lf,
+    )
   }
 
   text
