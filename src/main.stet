@@ -9,6 +9,7 @@ import ./exports { Loaded }
 import ./invalid { Invalid }
 import ./merging { Merged }
 import ./output
+import ./reasons
 import ./schema { Schema }
 import ./sheets { Sheet }
 
@@ -89,6 +90,7 @@ fn save(folder: Path, data: Dataset, merged: Merged) {
 
     add_file(edit tree, "ids.csv", output.ids_csv(data, merged))
     add_file(edit tree, "lost.csv", output.lost_csv(data, merged))
+    add_file(edit tree, "reasons.txt", reasons.for_every_merge(data, merged))
   })
 }
 

@@ -55,6 +55,44 @@ test "joining two companies joins their projects, and then those projects' tags"
   })
 }
 
+test "each merge names its key, and the earlier merges that it needed" with scenarios {
+  with_example(() => {
+    write_file("south/tags.csv", "id,project_id,label,color\n1,3,urgent,\n2,3,urgent,\n")
+    expect run_command(command).exit_code == 0
+    expect read_file("out/reasons.txt") == """
+      companies 1 is made of first:1, second:7
+        merge 1: companies first:1 and second:7 have the same
+          domain: "acme.example"
+
+      projects 1 is made of first:10, second:3
+        merge 2: projects first:10 and second:3 have the same
+          company_id: companies first:1 and second:7, joined by merge 1
+          name: "Website"
+
+      tags 1 is made of first:100, second:1, second:2
+        merge 3: tags first:100 and second:1 have the same
+          project_id: projects first:10 and second:3, joined by merge 2
+          label: "urgent"
+        merge 4: tags first:100 and second:2 have the same
+          project_id: projects first:10 and second:3, joined by merge 2
+          label: "urgent"
+
+      """
+  })
+}
+
+test "duplicates inside one export are merged too" with scenarios {
+  with_example(() => {
+    write_file("north/tags.csv", "id,project_id,label,color\n1,11,x,\n2,11,x,\n")
+    expect run_command(command).exit_code == 0
+    expect (read_file("out/reasons.txt") else "").contains("""
+      tags first:1 and first:2 have the same
+          project_id: projects first:11
+          label: "x"
+      """)
+  })
+}
+
 test "the values that lost out are listed" with scenarios {
   with_example(() => {
     expect run_command(command).exit_code == 0

@@ -1,0 +1,63 @@
+// Puts the reasons for merges into words.
+import json { quote }
+import printf
+import ./dataset { Cell, Dataset }
+import ./history { History }
+import ./merging { Merged }
+
+// Each row that's made of several records, with the merges that made it. A merge names only the
+// earlier ones that it directly needs, since spelling out every chain would take quadratic space.
+pub fn for_every_merge(data: Dataset, merged: Merged) -> Text {
+  history = History(data.records.size, merged.merges)
+  var merges_of_row = List.filled(merged.numbering.rows.size, List<Size>())
+  for position, merge in history.merges {
+    merges_of_row[merged.numbering.row_of[merge.one]].push(position)
+  }
+
+  var text = ""
+  for position, row in merged.numbering.rows {
+    if merges_of_row[position].is_empty() { continue }
+    if not text.is_empty() { text.add("\n") }
+    sources = row.sources.map(record => label(data, record)).join(", ")
+    text.add("{data.tables[row.table].name} {row.id} is made of {sources}\n")
+    for merge in merges_of_row[position] { text.add(describe_merge(data, history, merge)) }
+  }
+
+  text
+}
+
+// People count merges from 1.
+fn name_of(merge: Size) -> Text { "merge {merge + 1}" }
+
+fn describe_merge(data: Dataset, history: History, position: Size) -> Text {
+  merge = history.merges[position]
+  table = data.table_of(merge.one)
+  var text = "  {name_of(position)}: {describe_pair(data, merge.one, merge.other)} have the same\n"
+  for column in table.keys[merge.key] {
+    one = data.records[merge.one].cells[column]
+    other = data.records[merge.other].cells[column]
+    text.add("    {table.columns[column]}: {describe_match(data, history, one, other)}\n")
+  }
+
+  text
+}
+
+fn describe_match(data: Dataset, history: History, one: Cell, other: Cell) -> Text {
+  match (one, other) {
+    (:text(value), :text(_)) => quote(value)
+    (:link(a), :link(b)) => if history.joined_by(a, b) is some(merge) {
+      "{describe_pair(data, a, b)}, joined by {name_of(merge)}"
+    } else {
+      "{data.table_of(a).name} {label(data, a)}"
+    }
+    else => panic("merged records match in each column of their key")
+  }
+}
+
+fn describe_pair(data: Dataset, one: Size, other: Size) -> Text {
+  "{data.table_of(one).name} {label(data, min(one, other))} and {label(data, max(one, other))}"
+}
+
+fn label(data: Dataset, record: Size) -> Text {
+  printf.replace_control_chars(data.records[record].label())
+}
