@@ -5,44 +5,62 @@ import io
 import json { quote }
 import system
 import ./dataset { Dataset }
-import ./exports { Loaded }
+import ./exports
 import ./invalid { Invalid }
-import ./merging { Merged }
+import ./merging { Merged, Pair }
 import ./output
 import ./reasons
 import ./schema { Schema }
+import ./separate
 import ./sheets { Sheet }
 
 // Merges two exports of the same application. Each is a folder with a CSV file for each table.
 data Options {
-  first: cli.File,   // the export whose values win
-  second: cli.File,  // the other export
-  schema: cli.File,  // a JSON file with the tables' references and unique keys
-  out: cli.File,     // the folder to create
+  first: cli.File,      // the export whose values win
+  second: cli.File,     // the other export
+  schema: cli.File,     // a JSON file with the tables' references and unique keys
+  out: cli.File,        // the folder to create
+  separate: cli.File?,  // a CSV file with pairs of records that must not be joined
 }
 
 Options is cli.Cli {
-  first as "FIRST", second as "SECOND", schema as "--schema FILE", out as "--out FOLDER"
+  first as "FIRST",
+  second as "SECOND",
+  schema as "--schema FILE",
+  out as "--out FOLDER",
+  separate as "--separate FILE"
 }
 
+const would_join: u8 = 1
 const bad_input: u8 = 2
 const not_saved: u8 = 3
 
 fn main() -> u8 {
-  options = cli.read<Options>("unite") catch e { return cli.report(e) }
-  loaded = load(options) catch e {
+  // Nothing is saved but the result of a merge that kept the marked records apart.
+  claim before save(_, saved_data, saved) { merging.merge(saved_data, _) returned saved }
+  claim never uses files except [files.read, save]
+
+  // A second --separate would otherwise silently cancel the first.
+  options = cli.read<Options>("unite", reject_repeats: true) catch e { return cli.report(e) }
+  (data, pairs) = load(options) catch e {
     return match e {
       Invalid(problem) => report(bad_input, problem.message)
       io.Error(problem) => report(bad_input, problem.unquoted())
     }
   }
 
-  merged = merging.merge(loaded.data)
-  save(options.out.path(), loaded.data, merged) catch e {
+  merged = merging.merge(data, pairs) catch _ {
+    return report(
+      would_join,
+      "records that are marked as separate would be joined, so nothing was written",
+    )
+  }
+
+  save(options.out.path(), data, merged) catch e {
     return report(not_saved, "can't create {options.out.text()}: {e.reason}")
   }
 
-  Console.print(summary(loaded.data, merged))
+  Console.print(summary(data, merged))
   0
 }
 
@@ -50,14 +68,18 @@ fn report(exit_code: u8, message: Str) -> u8 {
   io.report(exit_code, "unite: {system.unquoted_line(message)}")
 }
 
-fn load(options: Options) -> Loaded {
+fn load(options: Options) -> (Dataset, List<Pair>) {
   declared = schema.parse(options.schema.text(), io.read(options.schema.path()))
   refuse_undeclared_tables(options.first, declared)
   refuse_undeclared_tables(options.second, declared)
-  exports.load(declared, (export, table) => match export {
+  loaded = exports.load(declared, (export, table) => match export {
     :first => read_table(options.first, table)
     :second => read_table(options.second, table)
   })
+
+  file = options.separate else return (take loaded.data, [])
+  pairs = separate.read_pairs(sheets.parse(file.text(), io.read_text(file.path())), loaded)
+  (take loaded.data, pairs)
 }
 
 // A table that the schema forgot would otherwise be left out of the output without a word.

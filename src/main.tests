@@ -172,6 +172,45 @@ test "bad input exits with 2, and writes nothing" with scenarios {
   })
 }
 
+fn run_with_marks(marks: Str) -> CommandResult {
+  write_file("marks", "table,one,other\n{marks}\n")
+  run_command("{command} --separate marks")
+}
+
+test "records that are marked as separate stop the run if they would be joined" with scenarios {
+  with_example(() => {
+    expect run_command("{command} --separate separate.csv")
+      == refused(1, "records that are marked as separate would be joined, so nothing was written")
+    expect read_file("out/ids.csv") is none
+  })
+}
+
+test "marks that nothing threatens change nothing" with scenarios {
+  with_example(() => {
+    expect run_with_marks("companies,first:1,second:1\ntags,first:100,first:101")
+      == CommandResult { stdout: "12 records became 9.\n" }
+  })
+}
+
+test "a mark that would protect nothing is refused" with scenarios {
+  with_example(() => {
+    expect run_with_marks("tag,first:100,second:1")
+      == refused(2, `marks, line 2: the schema has no table "tag"`)
+    expect run_with_marks("tags,first:100,1")
+      == refused(2, `marks, line 2: "1" should be first:ID or second:ID`)
+    expect run_with_marks("tags,first:1,second:1")
+      == refused(2, `marks, line 2: tags has no record "first:1"`)
+    expect run_with_marks("tags,,second:1")
+      == refused(2, `marks, line 2: the column "one" is blank`)
+    expect run_with_marks("tags,second:1,second:1")
+      == refused(2, "marks, line 2: a record can't be separate from itself")
+    write_file("marks", "tags,first:100,second:1\n")
+    expect run_command("{command} --separate marks")
+      == refused(2, `marks: there is no column "table"`)
+    expect run_command("{command} --separate separate.csv --separate marks").exit_code == 2
+  })
+}
+
 test "the output never replaces an export" with scenarios {
   with_example(() => {
     before = read_file("north/tags.csv")

@@ -26,27 +26,50 @@ spec fn are_unique(data: Dataset, rows: [Row], cells: [List<Cell>]) -> Bool {
   }
 }
 
-pub fn merge(data: Dataset) -> Merged {
-  spec rows = result.numbering.rows
-  spec row_of = result.numbering.row_of
+pub data Pair { one: Size, other: Size }
+
+// `pairs` were marked as separate, and `merges` would have joined them.
+pub data Conflict { pairs: List<Pair>, merges: List<Merge> }
+
+pub fn merge(data: Dataset, separate: [Pair]) -> Merged {
+  require every pair in separate {
+    pair.one < data.records.size and pair.other < data.records.size
+  }
+
+  // It stops if the keys would join records that are marked as separate, and only then.
+  claim fails == any pair in separate { are_forced_together(data, pair.one, pair.other) }
+  claim if succeeds {
+    every pair in separate {
+      result.numbering.row_of[pair.one] != result.numbering.row_of[pair.other]
+    }
+  }
 
   // Every old record has exactly one new id.
-  claim result.numbering.is_valid_for(data) and result.cells.size == rows.size
+  claim if succeeds { result.numbering.is_valid_for(data) }
 
   // The output satisfies every uniqueness rule.
-  claim are_unique(data, rows, result.cells)
+  claim if succeeds { are_unique(data, result.numbering.rows, result.cells) }
 
   // Two records are merged if the keys force it, and only then.
-  claim every one in 0..data.records.size {
-    every other in 0..data.records.size {
-      (row_of[one] == row_of[other]) == are_forced_together(data, one, other)
+  claim if succeeds {
+    every one, row in result.numbering.row_of {
+      every other, other_row in result.numbering.row_of {
+        (row == other_row) == are_forced_together(data, one, other)
+      }
     }
   }
 
   // Each value comes from one of the row's own records, and a reference follows its target.
-  claim every position, row in rows { come_from(result.cells[position], data, row.sources, row_of) }
+  claim if succeeds {
+    every position, row in result.numbering.rows {
+      come_from(result.cells[position], data, row.sources, result.numbering.row_of)
+    }
+  }
 
   found = matching.find_duplicates(data)
+  joined = separate.filter(pair => found.leaders[pair.one] == found.leaders[pair.other])
+  if not joined.is_empty() { fail Conflict { pairs: joined, merges: take found.merges } }
+
   numbered = numbering.number(data, found.leaders)
   prove is_settled(data, numbered.row_of) by {
     same_groups_are_settled(data, found.leaders, numbered.row_of)

@@ -3,7 +3,7 @@ import ./samples { Sketch }
 
 test "merging the output again finds nothing to merge" (sketches: List<Sketch>) {
   data = samples.dataset_of(sketches)
-  merged = merge(data)
+  merged = merge(data, [])
   var records = List<Record>()
   for position, row in merged.numbering.rows {
     records.push(Record { table: row.table, export: :first, id: "", cells: merged.cells[position] })

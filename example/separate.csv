@@ -1,0 +1,2 @@
+table,one,other
+tags,first:100,second:1

@@ -1,0 +1,53 @@
+// Reads the pairs of records that the user has marked as separate.
+import json { quote }
+import ./dataset { Export }
+import ./exports { Loaded }
+import ./invalid
+import ./merging { Pair }
+import ./sheets { Line, Sheet }
+
+// A mark that names no record is refused, since it would protect nothing.
+pub fn read_pairs(sheet: Sheet, loaded: Loaded) -> List<Pair> {
+  for column in ["table", "one", "other"] { _ = sheet.position_of(column) }
+
+  var pairs = List<Pair>()
+  for line in sheet.lines {
+    one = find_record(sheet, line, "one", loaded)
+    other = find_record(sheet, line, "other", loaded)
+    if one == other {
+      fail invalid.on_line(sheet.file, line.number, "a record can't be separate from itself")
+    }
+
+    pairs.push(Pair { one, other })
+  }
+
+  pairs
+}
+
+fn find_record(sheet: Sheet, line: Line, column: Str, loaded: Loaded) -> Size {
+  name = text_in(sheet, line, "table")
+  table = loaded.data.tables.find_where(table => table.name == name)
+    else fail invalid.on_line(sheet.file, line.number, "the schema has no table {quote(name)}")
+
+  label = text_in(sheet, line, column)
+  (export, id) = parse_label(label) else fail invalid.on_line(
+    sheet.file,
+    line.number,
+    "{quote(label)} should be first:ID or second:ID",
+  )
+
+  loaded.directory.find(table, export, id)
+    else fail invalid.on_line(sheet.file, line.number, "{name} has no record {quote(label)}")
+}
+
+fn text_in(sheet: Sheet, line: Line, column: Str) -> Text {
+  :text(text) = line.cells[sheet.position_of(column)]
+    else fail invalid.on_line(sheet.file, line.number, "the column {quote(column)} is blank")
+
+  text
+}
+
+fn parse_label(label: Str) -> (Export, Str)? {
+  (export, id) = label.cut(':')
+  (try Export.from_name(export), try id)
+}
