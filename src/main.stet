@@ -49,11 +49,10 @@ fn main() -> u8 {
     }
   }
 
-  merged = merging.merge(data, pairs) catch _ {
-    return report(
-      would_join,
-      "records that are marked as separate would be joined, so nothing was written",
-    )
+  merged = merging.merge(data, pairs) catch conflict {
+    io.print_error("unite: the keys would join separate records, so nothing was written")
+    io.print_error(reasons.for_conflict(data, conflict).trim_end())
+    return would_join
   }
 
   save(options.out.path(), data, merged) catch e {

@@ -179,9 +179,45 @@ fn run_with_marks(marks: Str) -> CommandResult {
 
 test "records that are marked as separate stop the run if they would be joined" with scenarios {
   with_example(() => {
+    stderr = """
+      unite: the keys would join separate records, so nothing was written
+      These are marked as separate:
+        tags first:100 and second:1, joined by merge 3
+      This is the chain of reasons:
+        merge 1: companies first:1 and second:7 have the same
+          domain: "acme.example"
+        merge 2: projects first:10 and second:3 have the same
+          company_id: companies first:1 and second:7, joined by merge 1
+          name: "Website"
+        merge 3: tags first:100 and second:1 have the same
+          project_id: projects first:10 and second:3, joined by merge 2
+          label: "urgent"
+
+      """
     expect run_command("{command} --separate separate.csv")
-      == refused(1, "records that are marked as separate would be joined, so nothing was written")
+      == CommandResult { exit_code: 1, stderr }
     expect read_file("out/ids.csv") is none
+  })
+}
+
+test "a third record can join a marked pair, and unrelated merges aren't shown" with scenarios {
+  with_example(() => {
+    write_file(
+      "south/companies.csv",
+      "id,name,domain,tax_number\n1,,birch.example,\n7,,acme.example,GB200\n",
+    )
+    stderr = """
+      unite: the keys would join separate records, so nothing was written
+      These are marked as separate:
+        companies first:1 and first:2, joined by merge 3
+      This is the chain of reasons:
+        merge 2: companies first:1 and second:7 have the same
+          domain: "acme.example"
+        merge 3: companies first:2 and second:7 have the same
+          tax_number: "GB200"
+
+      """
+    expect run_with_marks("companies,first:1,first:2") == CommandResult { exit_code: 1, stderr }
   })
 }
 

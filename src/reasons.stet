@@ -3,7 +3,7 @@ import json { quote }
 import printf
 import ./dataset { Cell, Dataset }
 import ./history { History }
-import ./merging { Merged }
+import ./merging { Conflict, Merged }
 
 // Each row that's made of several records, with the merges that made it. A merge names only the
 // earlier ones that it directly needs, since spelling out every chain would take quadratic space.
@@ -21,6 +21,23 @@ pub fn for_every_merge(data: Dataset, merged: Merged) -> Text {
     sources = row.sources.map(record => label(data, record)).join(", ")
     text.add("{data.tables[row.table].name} {row.id} is made of {sources}\n")
     for merge in merges_of_row[position] { text.add(describe_merge(data, history, merge)) }
+  }
+
+  text
+}
+
+// The marked pairs that would be joined, and just the merges that would do it.
+pub fn for_conflict(data: Dataset, conflict: Conflict) -> Text {
+  history = History(data.records.size, conflict.merges)
+  var text = "These are marked as separate:\n"
+  for pair in conflict.pairs {
+    merge = history.joined_by(pair.one, pair.other) else panic("a pair is two different records")
+    text.add("  {describe_pair(data, pair.one, pair.other)}, joined by {name_of(merge)}\n")
+  }
+
+  text.add("This is the chain of reasons:\n")
+  for merge in history.chain_behind(data, conflict.pairs) {
+    text.add(describe_merge(data, history, merge))
   }
 
   text
