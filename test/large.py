@@ -1,0 +1,95 @@
+#!/usr/bin/env python3
+"""Runs the built program on large exports, in the shapes that would make a careless merge quadratic."""
+import csv
+import json
+import os
+import subprocess
+import sys
+import time
+
+N = int(sys.argv[1]) if len(sys.argv) > 1 else 100_000
+
+
+def write(path, header, rows):
+    os.makedirs(os.path.dirname(path), exist_ok=True)
+    with open(path, "w", newline="") as file:
+        csv.writer(file).writerows([header.split(","), *rows])
+
+
+def read(path):
+    with open(path, newline="") as file:
+        return list(csv.reader(file))[1:]
+
+
+def run(case, tables, mark=None):
+    with open(f"{case}/schema.json", "w") as file:
+        json.dump({"tables": tables}, file)
+    arguments = ["a", "b", "--schema", "schema.json", "--out", "out"]
+    if mark:
+        write(f"{case}/marks.csv", "table,one,other", [mark])
+        arguments += ["--separate", "marks.csv"]
+    start = time.monotonic()
+    result = subprocess.run(
+        [os.environ["PROGRAM"], *arguments], cwd=case, capture_output=True, text=True, timeout=300
+    )
+    print(f"{case}: exit {result.returncode} after {time.monotonic() - start:.1f} s")
+    assert result.returncode == (1 if mark else 0), result.stderr[:1000]
+    return result.stderr
+
+
+def deep():
+    """Each merge causes the next, and every folder comes before its parent."""
+    tables = {"folders": {"references": {"up": "folders"}, "unique": [["drive"], ["up", "name"]]}}
+    for export in "ab":
+        rows = [[i, "", i + 1, "sub"] for i in range(1, N)] + [[N, "C", "", "top"]]
+        write(f"deep/{export}/folders.csv", "id,drive,up,name", rows)
+    assert run("deep", tables, ["folders", "first:1", "second:1"]).count("have the same") == N
+    run("deep", tables)
+    assert read("deep/out/tables/folders.csv") == read("deep/a/folders.csv")
+
+
+def wide():
+    """The badges are off by one, so all the people become one, and so do their lockers."""
+    tables = {
+        "people": {"unique": [["email"], ["badge"]]},
+        "lockers": {"references": {"owner": "people"}, "unique": [["owner"]]},
+    }
+    for shift, export in enumerate("ab"):
+        people = [[i, f"{i}@example", i + shift] for i in range(N)]
+        write(f"wide/{export}/people.csv", "id,email,badge", people)
+        write(f"wide/{export}/lockers.csv", "id,owner", [[i, i] for i in range(N)])
+    shown = run("wide", tables, ["people", "first:0", f"second:{N - 1}"])
+    assert shown.count("have the same") == 2 * N - 1
+    run("wide", tables)
+    assert read("wide/out/tables/people.csv") == [["1", "0@example", "0"]]
+    assert read("wide/out/tables/lockers.csv") == [["1", "1"]]
+    assert len(read("wide/out/lost.csv")) == 4 * N - 3
+
+
+def typical():
+    """Half of the companies are in both exports, each with two projects, of which one is shared."""
+    tables = {
+        "companies": {"unique": [["domain"]]},
+        "projects": {"references": {"company": "companies"}, "unique": [["company", "name"]]},
+    }
+    for shift, export in [(0, "a"), (N // 2, "b")]:
+        companies = [[i, f"{i + shift}.example", f"Company {i}"] for i in range(N)]
+        write(f"typical/{export}/companies.csv", "id,domain,name", companies)
+        projects = [[i, i // 2, "Website" if i % 2 else export, i] for i in range(2 * N)]
+        write(f"typical/{export}/projects.csv", "id,company,name,budget", projects)
+    run("typical", tables)
+    domains = {row[0]: row[1] for row in read("typical/out/tables/companies.csv")}
+    projects = {row[0]: (domains[row[1]], row[2]) for row in read("typical/out/tables/projects.csv")}
+    assert len(set(domains.values())) == len(domains) == N + N // 2
+    assert len(set(projects.values())) == len(projects) == 3 * N + N // 2
+    new_ids = {tuple(row[:3]): row[3] for row in read("typical/out/ids.csv")}
+    assert len(new_ids) == 6 * N
+    for name, export in [("first", "a"), ("second", "b")]:
+        old_domains = {row[0]: row[1] for row in read(f"typical/{export}/companies.csv")}
+        for old_id, company, title, _ in read(f"typical/{export}/projects.csv"):
+            assert projects[new_ids["projects", name, old_id]] == (old_domains[company], title)
+
+
+deep()
+wide()
+typical()
