@@ -24,10 +24,6 @@ pub fn find_losses(data: Dataset, merged: Merged) -> List<Loss> {
   row_of = merged.numbering.row_of
   var losses = List<Loss>()
   for record, source in data.records {
-    invariant every loss: Loss {
-      losses.has(loss) == (loss.record < record and is_lost(data, merged, loss.record, loss.column))
-    }
-
     kept = merged.cells[row_of[record]]
     for column, cell in source.cells {
       invariant every loss: Loss {

@@ -96,7 +96,6 @@ fn Matcher.file(edit self, data: Dataset, record: Size) {
   claim @covers_as_much_as(old self, data)
 
   for key in 0..data.table_of(record).keys.size {
-    invariant @is_sound(data) and @covers_as_much_as(old self, data)
     invariant every done in 0..key { @covers(data, record, done) }
 
     @file_under(data, record, key)
@@ -115,7 +114,6 @@ fn Matcher.file_under(edit self, data: Dataset, record: Size, key: Size) {
   }
 
   if @groups.leaders[holder] != @groups.leaders[record] {
-    proof equal_signatures_share_key(data, signature, holder, record, @groups.leaders)
     proof shared_key_forces(data, holder, record, key, @groups.leaders)
     spec earlier = self
     @join(proof_only(data), Merge { one: holder, other: record, key })

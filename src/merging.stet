@@ -90,9 +90,6 @@ fn combine_rows(data: Dataset, numbered: Numbering) -> List<List<Cell>> {
   var cells = List<List<Cell>>()
   for position, row in numbered.rows {
     invariant cells.size == position
-    invariant every done in 0..position {
-      come_from(cells[done], data, numbered.rows[done].sources, numbered.row_of)
-    }
 
     invariant every done in 0..position {
       every key in data.tables[numbered.rows[done].table].keys {

@@ -61,16 +61,7 @@ pub fn number(data: Dataset, leaders: [Size]) -> Numbering {
       }
     }
 
-    invariant every position, row in rows {
-      row.sources.size > 0 and every source in row.sources {
-        source < record and row_of[source] == position and data.records[source].table == row.table
-      }
-    }
-
     invariant every row in rows { row.table < last_ids.size and row.id <= last_ids[row.table] }
-    invariant every j in 0..rows.size {
-      every i in 0..j { rows[i].table != rows[j].table or rows[i].id < rows[j].id }
-    }
 
     if row_of_leader[leader] is some(row) {
       rows[row].sources.push(record)

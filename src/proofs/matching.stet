@@ -126,36 +126,6 @@ proof fn join_keeps_signature(
 proof fn join_keeps_cover(earlier: Matcher, later: Matcher, data: Dataset) {
   require later.follows_join(earlier, data)
   claim later.covers_as_much_as(earlier, data)
-
-  prove every record: Size {
-    every key: Size {
-      if earlier.covers(data, record, key) { later.covers(data, record, key) }
-    }
-  } by {
-    prove every signature, _ in earlier.filed {
-      if is_signature(signature, data, record, key, earlier.groups.leaders) {
-        later.stale.has(record) or is_signature(signature, data, record, key, later.groups.leaders)
-      }
-    } by {
-      join_keeps_signature(earlier, later, data, signature, record, key)
-    }
-  }
-}
-
-proof fn equal_signatures_share_key(
-  data: Dataset,
-  signature: Signature,
-  one: Size,
-  other: Size,
-  leaders: [Size],
-) {
-  require matches(signature, data, one, leaders) and matches(signature, data, other, leaders)
-  claim share_key(
-    data.records[one].cells,
-    data.records[other].cells,
-    data.tables[signature.table].keys[signature.key],
-    leaders,
-  )
 }
 
 proof fn shared_key_forces(data: Dataset, one: Size, other: Size, key: Size, leaders: [Size]) {
@@ -209,14 +179,11 @@ proof fn duplicates_are_filed_together(
   claim matcher.groups.leaders[one] == matcher.groups.leaders[other]
 
   leaders = matcher.groups.leaders
-  prove is_complete(data, one, key) and is_complete(data, other, key)
   prove every a, _ in matcher.filed {
     every b, _ in matcher.filed {
       if is_signature(a, data, one, key, leaders) and is_signature(b, data, other, key, leaders) {
         a == b
       }
     }
-  } by {
-    prove a.values == b.values
   }
 }

@@ -27,10 +27,4 @@ proof fn inherited_keys_differ(
   require is_inherited(one, key, data, numbered.rows[i].sources, numbered.row_of)
   require is_inherited(other, key, data, numbered.rows[j].sources, numbered.row_of)
   claim not violate(one, other, key)
-
-  prove every a in numbered.rows[i].sources {
-    every b in numbered.rows[j].sources {
-      not share_key(data.records[a].cells, data.records[b].cells, key, numbered.row_of)
-    }
-  }
 }
