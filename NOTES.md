@@ -19,3 +19,23 @@
 5. No value vanishes unreported: it's in the output, or in the list of those that lost out.
 6. The reasons given for a merge are true, and rest only on earlier merges.
 7. My exports are never changed, and the output is there in full or not at all.
+
+## Other rules
+- Duplicates inside one export are merged too, since the output has to satisfy every key.
+- Records that would match only if they were already one, as in a cycle of references, stay apart.
+- Ids and values are compared as text, so 7 isn't 07, and case and spaces count.
+- New ids follow the order of each record's earliest source: the first export's rows, then the
+  second's.
+- Both exports need every table, with the same columns in any order. The output has the first's order.
+- These are refused: a blank or repeated id, a reference to an id that its own export doesn't have, a
+  CSV file that the schema doesn't list (unless it's hidden), an unknown name in the schema, a key that
+  is empty or includes the id, and a mark that names no record or the same record twice.
+- A symbolic link inside an export may not lead out of that folder.
+- Blank lines in a CSV file are skipped. A cell that's `""` is written back as `""`, and one with
+  nothing in it as nothing, since databases read those differently.
+- A record with no id is called by its line, as in `first:line 5`, in reports and in marks. It isn't
+  in ids.csv, and its `new_id` elsewhere is its position among the output's rows.
+- In lost.csv, references are shown as new ids. `kept` is blank if a value was left out so as not to
+  piece a key together.
+- "Joined by merge 5" names the merge that finally made two records one. If it took several, the rest
+  are listed with it in reasons.txt, under the same new record.

@@ -36,7 +36,7 @@ const bad_input: u8 = 2
 const not_saved: u8 = 3
 
 fn main() -> u8 {
-  // Nothing is saved but the result of a merge that kept the marked records apart.
+  // Nothing is saved but the result of a merge that succeeded.
   claim before save(_, saved_data, saved) { merging.merge(saved_data, _) returned saved }
   claim never uses files except [files.read, save]
 
