@@ -30,7 +30,7 @@ columns. The first export's values win. The schema describes the tables:
   such as a join table.
 
 ## What it writes
-`--out` has to be a new or empty folder. It appears whole or not at all.
+`--out` has to be a new or empty folder, outside both exports. It appears whole or not at all.
 
 | File | What's in it |
 |-|-|

@@ -40,9 +40,22 @@ fn main() -> u8 {
   claim before save(_, saved_data, saved) { merging.merge(saved_data, _) returned saved }
   claim never uses files except [files.read, save]
 
+  // It's saved to --out, and only once that has been found to be outside both exports.
+  claim before save(folder, _, _) {
+    any cli.read<Options>(_, _, _, _, _) returned given {
+      folder == given.out.path()
+        and io.is_within(folder, given.first.path()) returned false
+        and io.is_within(folder, given.second.path()) returned false
+    }
+  }
+
   // A second --separate would otherwise silently cancel the first.
   options = cli.read<Options>("unite", reject_repeats: true) catch e { return cli.report(e) }
-  (data, pairs) = load(options) catch e {
+  (data, pairs) = {
+    refuse_output_inside(options.first, options.out)
+    refuse_output_inside(options.second, options.out)
+    load(options)
+  } catch e {
     return match e {
       Invalid(problem) => report(bad_input, problem.message)
       io.Error(problem) => report(bad_input, problem.unquoted())
@@ -65,6 +78,13 @@ fn main() -> u8 {
 
 fn report(exit_code: u8, message: Str) -> u8 {
   io.report(exit_code, "unite: {system.unquoted_line(message)}")
+}
+
+// Even a new folder would change the export that it's in.
+fn refuse_output_inside(export: cli.File, out: cli.File) {
+  if io.is_within(out.path(), export.path()) {
+    fail invalid.in_file(out.text(), "--out has to be outside the export {export.text()}")
+  }
 }
 
 fn load(options: Options) -> (Dataset, List<Pair>) {

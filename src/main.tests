@@ -1,7 +1,8 @@
 // These tests run the real main on a simulated machine.
 import csv
 import server/scenarios {
-  CommandResult, check_all_or_nothing, check_concurrent, read_file, run_command, write_file,
+  CommandResult, check_all_or_nothing, check_concurrent, read_file, read_file_bytes, run_command,
+  write_file,
 }
 
 import ./dataset { Cell, Export, Record }
@@ -251,12 +252,34 @@ test "a mark that would protect nothing is refused" with scenarios {
   })
 }
 
-test "the output never replaces an export" with scenarios {
+test "the output never replaces an export, or goes inside one" with scenarios {
   with_example(() => {
-    before = read_file("north/tags.csv")
-    expect run_command("north south --schema schema.json --out north")
-      == refused(3, "can't create north: it already exists")
-    expect read_file("north/tags.csv") == before
+    (out, export) = each(
+      ("north", "north"),
+      ("north/new", "north"),
+      ("south/new/", "south"),
+      ("./north/../south/new", "south"),
+    )
+    expect run_command("north south --schema schema.json --out {out}")
+      == refused(2, "{out}: --out has to be outside the export {export}")
+    expect read_file("{export}/new/ids.csv") is none
+    for (name, contents) in example { expect read_file_bytes(name) == contents }
+  })
+}
+
+test "the output may be beside an export, even with a name that starts the same" with scenarios {
+  with_example(() => {
+    out = each("north2", "north/../out")
+    expect run_command("north south --schema schema.json --out {out}").exit_code == 0
+    for (name, contents) in example { expect read_file_bytes(name) == contents }
+  })
+}
+
+test "the output never replaces a folder that has something in it" with scenarios {
+  with_example(() => {
+    write_file("out/notes", "mine")
+    expect run_command(command) == refused(3, "can't create out: it already exists")
+    expect read_file("out/notes") == "mine" and read_file("out/ids.csv") is none
   })
 }
 
