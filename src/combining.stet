@@ -11,10 +11,8 @@ pub fn combine(data: Dataset, sources: [Size], row_of: [Size]) -> List<Cell> {
 
   claim result.size == data.table_of(sources[0]).columns.size
 
-  // The first source's values win.
-  claim every column, cell in data.records[sources[0]].cells {
-    cell.is_blank() or resolves_to(cell, result[column], row_of)
-  }
+  // The first source's values win, and the others fill its blanks in order.
+  claim follow_precedence(result, data, sources, row_of)
 
   // No value is made up.
   claim come_from(result, data, sources, row_of)
@@ -26,14 +24,90 @@ pub fn combine(data: Dataset, sources: [Size], row_of: [Size]) -> List<Cell> {
 
   keys = data.table_of(sources[0]).keys
   var cells = resolved_cells(data, sources[0], row_of)
-  for source in sources[1..] {
-    donor = resolved_cells(data, source, row_of)
+  for at in 1..sources.size {
+    invariant every done in 0..at { has_had_turn(done, cells, data, sources, row_of) }
+    invariant come_from(cells, data, sources[..at], row_of)
+
+    donor = resolved_cells(data, sources[at], row_of)
     for column in 0..cells.size {
+      invariant every done in 0..at { has_had_turn(done, cells, data, sources, row_of) }
+      invariant every done in 0..column { has_had_turn_in(done, at, cells, data, sources, row_of) }
+
       if can_fill(cells, column, donor, keys) { cells[column] = donor[column] }
     }
   }
 
   cells
+}
+
+// Whether the cells have all of the first source's values, and each later source has had its turn.
+pub spec fn follow_precedence(
+  cells: [Cell],
+  data: Dataset,
+  sources: [Size],
+  row_of: [Size],
+) -> Bool {
+  sources.size > 0
+    and keeps_values_of(sources[0], cells, data, row_of)
+    and every at in 0..sources.size { has_had_turn(at, cells, data, sources, row_of) }
+}
+
+// Whether every value that a record has is among the cells.
+spec fn keeps_values_of(record: Size, cells: [Cell], data: Dataset, row_of: [Size]) -> Bool {
+  record < data.records.size and every column, cell in data.records[record].cells {
+    cell.is_blank() or (column < cells.size and resolves_to(cell, cells[column], row_of))
+  }
+}
+
+// Whether none of the values of the source at this position was passed over for a blank or for a
+// later source's, except so as not to piece a key together.
+spec fn has_had_turn(
+  at: Int,
+  cells: [Cell],
+  data: Dataset,
+  sources: [Size],
+  row_of: [Size],
+) -> Bool {
+  every column in 0..cells.size { has_had_turn_in(column, at, cells, data, sources, row_of) }
+}
+
+spec fn has_had_turn_in(
+  column: Int,
+  at: Int,
+  cells: [Cell],
+  data: Dataset,
+  sources: [Size],
+  row_of: [Size],
+) -> Bool {
+  sources.get(at) is some(source)
+    and data.records.get(source) is some(record)
+    and record.cells.get(column) is some(offered)
+    and cells.get(column) is some(kept)
+    and (offered.is_blank()
+      or (not kept.is_blank()
+        and any earlier in 0..=at { is_given(kept, column, data, sources[earlier], row_of) })
+      or any key in data.tables[record.table].keys {
+        pieces_together(key, column, cells, data, source, row_of)
+      })
+}
+
+// Whether a column is in a key whose other columns all have values, and those aren't all the
+// source's.
+spec fn pieces_together(
+  key: [Size],
+  column: Int,
+  cells: [Cell],
+  data: Dataset,
+  source: Size,
+  row_of: [Size],
+) -> Bool {
+  (any part in key { part == column })
+    and (every part in key {
+      part == column or (cells.get(part) is some(cell) and not cell.is_blank())
+    })
+    and any part in key {
+      part != column and part < cells.size and not is_given(cells[part], part, data, source, row_of)
+    }
 }
 
 // Whether each cell is one that a source has in that column.

@@ -1,7 +1,7 @@
 // The whole merge, from both exports' records to one renumbered dataset.
 part proofs/merging
 
-import ./combining { come_from, is_inherited }
+import ./combining { come_from, follow_precedence, is_inherited }
 import ./dataset { Cell, Dataset, Key, are_forced_together, is_settled, share_key }
 import ./matching { Merge }
 import ./numbering { Numbering, Row }
@@ -66,6 +66,13 @@ pub fn merge(data: Dataset, separate: [Pair]) -> Merged {
     }
   }
 
+  // An earlier record's values win, and blanks are filled from later ones.
+  claim if succeeds {
+    result.numbering.keeps_precedence() and every position, row in result.numbering.rows {
+      follow_precedence(result.cells[position], data, row.sources, result.numbering.row_of)
+    }
+  }
+
   found = matching.find_duplicates(data)
   joined = separate.filter(pair => found.leaders[pair.one] == found.leaders[pair.other])
   if not joined.is_empty() { fail Conflict { pairs: joined, merges: take found.merges } }
@@ -85,6 +92,10 @@ fn combine_rows(data: Dataset, numbered: Numbering) -> List<List<Cell>> {
   claim are_unique(data, numbered.rows, result)
   claim every position, row in numbered.rows {
     come_from(result[position], data, row.sources, numbered.row_of)
+  }
+
+  claim every position, row in numbered.rows {
+    follow_precedence(result[position], data, row.sources, numbered.row_of)
   }
 
   var cells = List<List<Cell>>()

@@ -26,6 +26,15 @@ pub spec fn Numbering.is_valid_for(self, data: Dataset) -> Bool {
     }
 }
 
+// Whether each row's sources are in the order of the dataset, which is their order of precedence.
+pub spec fn Numbering.keeps_precedence(self) -> Bool {
+  every row in @rows {
+    every j in 0..row.sources.size {
+      every i in 0..j { row.sources[i] < row.sources[j] }
+    }
+  }
+}
+
 // Numbers each table's groups from 1, in the order of their earliest records.
 pub fn number(data: Dataset, leaders: [Size]) -> Numbering {
   proved require leaders.size == data.records.size
@@ -33,7 +42,7 @@ pub fn number(data: Dataset, leaders: [Size]) -> Numbering {
     leader < leaders.size and data.records[leader].table == data.records[record].table
   }
 
-  claim result.is_valid_for(data)
+  claim result.is_valid_for(data) and result.keeps_precedence()
   claim every i in 0..leaders.size {
     every j in 0..leaders.size {
       (result.row_of[i] == result.row_of[j]) == (leaders[i] == leaders[j])
