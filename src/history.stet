@@ -1,6 +1,6 @@
 // Answers when and why two records became one. A merge is known by its position in the list.
 import ./dataset { Dataset }
-import ./matching { Merge }
+import ./justification { Merge }
 import ./merging { Pair }
 
 // Replays the merges in a union-find that never shortens its paths, so each step up from a record

@@ -9,9 +9,7 @@ import ./dataset {
   Cell, Dataset, are_forced_together, is_settled, resolves_to, share_key, values_match,
 }
 import ./groups { Groups }
-
-// Two records that were joined because they share their table's key at position `key`.
-pub data Merge { one: Size, other: Size, key: Size }
+import ./justification { Merge, account_for, are_justified, follows_from }
 
 // `leaders` names each record's group by one of its records. `merges` are in the order they were
 // made.
@@ -27,14 +25,17 @@ pub fn find_duplicates(data: Dataset) -> Matching {
     data.records[leader].table == data.records[record].table
   }
 
+  // Each merge has a true reason that rests only on earlier ones, and none goes unlisted.
+  claim are_justified(result.merges, data) and account_for(result.merges, result.leaders)
+
   var matcher = Matcher.new(data)
   while not matcher.stale.is_empty() {
-    invariant matcher.is_sound(data)
+    invariant matcher.is_sound(data) and matcher.is_explained(data)
     invariant every record in 0..data.records.size { matcher.covers_all(data, record) }
 
     round = replace(edit matcher.stale, Set())
     for record in round {
-      invariant matcher.is_sound(data)
+      invariant matcher.is_sound(data) and matcher.is_explained(data)
       invariant every other in 0..data.records.size {
         _rest.has(other) or matcher.covers_all(data, other)
       }
@@ -62,7 +63,7 @@ type Matcher {
 }
 
 fn Matcher.new(data: Dataset) -> Matcher {
-  claim result.is_sound(data)
+  claim result.is_sound(data) and result.is_explained(data)
   claim every record in 0..data.records.size { result.stale.has(record) }
 
   var stale = Set<Size>()
@@ -91,9 +92,10 @@ fn find_dependents(data: Dataset) -> List<List<Size>> {
 }
 
 fn Matcher.file(edit self, data: Dataset, record: Size) {
-  proved require @is_sound(data) and record < data.records.size
+  proved require @is_sound(data) and @is_explained(data) and record < data.records.size
   claim @is_sound(data) and @covers_all(data, record)
   claim @covers_as_much_as(old self, data)
+  claim @is_explained(data)
 
   for key in 0..data.table_of(record).keys.size {
     invariant every done in 0..key { @covers(data, record, done) }
@@ -103,9 +105,10 @@ fn Matcher.file(edit self, data: Dataset, record: Size) {
 }
 
 fn Matcher.file_under(edit self, data: Dataset, record: Size, key: Size) {
-  proved require @is_sound(data) and has_key(data, record, key)
+  proved require @is_sound(data) and @is_explained(data) and has_key(data, record, key)
   claim @is_sound(data) and @covers(data, record, key)
   claim @covers_as_much_as(old self, data)
+  claim @is_explained(data)
 
   signature = signature_of(data, record, key, @groups.leaders) else return
   holder = @filed.get(signature) else {
@@ -115,6 +118,12 @@ fn Matcher.file_under(edit self, data: Dataset, record: Size, key: Size) {
 
   if @groups.leaders[holder] != @groups.leaders[record] {
     proof shared_key_forces(data, holder, record, key, @groups.leaders)
+    proof shared_key_justifies(
+      data,
+      @merges,
+      Merge { one: holder, other: record, key },
+      @groups.leaders,
+    )
     spec earlier = self
     @join(proof_only(data), Merge { one: holder, other: record, key })
     proof join_keeps_signature(earlier, self, data, signature, record, key)
@@ -125,11 +134,15 @@ fn Matcher.file_under(edit self, data: Dataset, record: Size, key: Size) {
 fn Matcher.join(edit self, data: ProofOnly<read Dataset>, merge: Merge) {
   proved require @is_sound(data) and are_forced_together(data, merge.one, merge.other)
   proved require data.records[merge.one].table == data.records[merge.other].table
+  proved require @is_explained(data) and follows_from(@merges, merge, data)
   claim @is_sound(data) and @follows_join(old self, data)
   claim @groups.leaders[merge.one] == @groups.leaders[merge.other]
+  claim @is_explained(data)
 
+  spec earlier = self
   for moved in @groups.join(merge.one, merge.other) { @stale.extend(@dependents[moved]) }
   @merges.push(merge)
+  proof one_more_merge(data, earlier.merges, merge, earlier.groups.leaders, @groups.leaders)
 }
 
 // Returns none if part of the key is blank, since the record then matches nothing by that key.

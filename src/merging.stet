@@ -3,7 +3,8 @@ part proofs/merging
 
 import ./combining { come_from, follow_precedence, is_inherited }
 import ./dataset { Cell, Dataset, Key, are_forced_together, is_settled, share_key }
-import ./matching { Merge }
+import ./justification { Merge, account_for, are_joined, are_justified }
+import ./matching
 import ./numbering { Numbering, Row }
 
 // `cells` has the values of each of the numbering's rows. A link there is the position of a row.
@@ -70,6 +71,19 @@ pub fn merge(data: Dataset, separate: [Pair]) -> Merged {
   claim if succeeds {
     result.numbering.keeps_precedence() and every position, row in result.numbering.rows {
       follow_precedence(result.cells[position], data, row.sources, result.numbering.row_of)
+    }
+  }
+
+  // Each merge has a true reason that rests only on earlier ones, and they account for every row.
+  claim if succeeds {
+    are_justified(result.merges, data) and account_for(result.merges, result.numbering.row_of)
+  }
+
+  // The same goes for the merges behind a stop, which names just the marked pairs that they join.
+  claim if fails Conflict(conflict) {
+    are_justified(conflict.merges, data) and every pair: Pair {
+      conflict.pairs.has(pair)
+        == (separate.has(pair) and are_joined(conflict.merges, pair.one, pair.other))
     }
   }
 

@@ -69,6 +69,11 @@ spec fn Matcher.is_sound(self, data: Dataset) -> Bool {
     and every signature, holder in @filed { matches(signature, data, holder, @groups.leaders) }
 }
 
+spec fn Matcher.is_explained(self, data: Dataset) -> Bool {
+  opaque
+  are_justified(@merges, data) and account_for(@merges, @groups.leaders)
+}
+
 // Whether a record is in the group that's filed under its present values for a key.
 spec fn Matcher.is_filed(self, data: Dataset, record: Int, key: Int) -> Bool {
   any signature, holder in @filed {
@@ -138,6 +143,33 @@ proof fn shared_key_forces(data: Dataset, one: Size, other: Size, key: Size, lea
     leaders,
   )
   claim are_forced_together(data, one, other)
+}
+
+proof fn shared_key_justifies(data: Dataset, merges: [Merge], merge: Merge, leaders: [Size]) {
+  require account_for(merges, leaders) and leaders.size == data.records.size
+  require has_key(data, merge.one, merge.key) and merge.other < data.records.size
+  require data.records[merge.one].table == data.records[merge.other].table
+  require leaders[merge.one] != leaders[merge.other]
+  require share_key(
+    data.records[merge.one].cells,
+    data.records[merge.other].cells,
+    data.tables[data.records[merge.one].table].keys[merge.key],
+    leaders,
+  )
+  claim follows_from(merges, merge, data)
+}
+
+proof fn one_more_merge(data: Dataset, merges: [Merge], merge: Merge, was: [Size], now: [Size]) {
+  require are_justified(merges, data) and account_for(merges, was)
+  require follows_from(merges, merge, data)
+  require merge.one < was.size and merge.other < was.size and now.size == was.size
+  require now[merge.one] == was[merge.one] or now[merge.one] == was[merge.other]
+  require every record in 0..was.size {
+    is_joined = was[record] == was[merge.one] or was[record] == was[merge.other]
+    now[record] == if is_joined { now[merge.one] } else { was[record] }
+  }
+
+  claim are_justified(merges + [merge], data) and account_for(merges + [merge], now)
 }
 
 proof fn filed_is_settled(matcher: Matcher, data: Dataset) {

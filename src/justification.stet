@@ -1,0 +1,48 @@
+// A list of merges, and what it means for the reasons that it gives to be true.
+import ./dataset { Cell, Dataset }
+
+// Two records that were joined because they share their table's key at position `key`.
+pub data Merge { one: Size, other: Size, key: Size }
+
+// Names the group that a record is in once these merges have been made, and no others.
+pub spec fn group_after(merges: [Merge], record: Size) -> Size {
+  last = merges.last() else return record
+  earlier = merges[..merges.size - 1]
+  group = group_after(earlier, record)
+  if group == group_after(earlier, last.other) { group_after(earlier, last.one) } else { group }
+}
+
+pub spec fn are_joined(merges: [Merge], one: Size, other: Size) -> Bool {
+  group_after(merges, one) == group_after(merges, other)
+}
+
+// Whether these merges put together just the records that have the same number in `groups`.
+pub spec fn account_for(merges: [Merge], groups: [Size]) -> Bool {
+  every one, group in groups {
+    every other, other_group in groups { (group == other_group) == are_joined(merges, one, other) }
+  }
+}
+
+// Whether each merge follows from those before it.
+pub spec fn are_justified(merges: [Merge], data: Dataset) -> Bool {
+  every position, merge in merges { follows_from(merges[..position], merge, data) }
+}
+
+// Whether a merge's records are in one table, are still apart after the earlier merges, and by then
+// match in every column of the key that it names.
+pub spec fn follows_from(earlier: [Merge], merge: Merge, data: Dataset) -> Bool {
+  data.records.get(merge.one) is some(one)
+    and data.records.get(merge.other) is some(other)
+    and one.table == other.table
+    and not are_joined(earlier, merge.one, merge.other)
+    and data.tables[one.table].keys.get(merge.key) is some(key)
+    and every column in key { match_after(earlier, one.cells[column], other.cells[column]) }
+}
+
+pub spec fn match_after(merges: [Merge], one: Cell, other: Cell) -> Bool {
+  match (one, other) {
+    (:text(a), :text(b)) => a == b
+    (:link(a), :link(b)) => are_joined(merges, a, b)
+    else => false
+  }
+}
