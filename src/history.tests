@@ -5,7 +5,7 @@ test "two records are joined by the first merge that puts them in one group" (
   sketches: List<Sketch>,
 ) {
   data = samples.dataset_of(sketches)
-  history = History(data.records.size, matching.find_duplicates(data).merges)
+  history = History(data, matching.find_duplicates(data).merges)
   var groups = samples.ungrouped(data)
   for position, merge in history.merges {
     ones = samples.ungrouped(data).filter(record => groups[record] == groups[merge.one])
@@ -37,7 +37,7 @@ fn replay(data: Dataset, merges: [Merge]) -> List<Size> {
 
 test "a chain is enough to join its pair, and has no merge to spare" (sketches: List<Sketch>) {
   data = samples.dataset_of(sketches)
-  history = History(data.records.size, matching.find_duplicates(data).merges)
+  history = History(data, matching.find_duplicates(data).merges)
   for one, other in samples.model_groups(data) {
     chain = history.chain_behind(data, [Pair { one, other }]).map(at => history.merges[at])
     groups = replay(data, chain)

@@ -16,6 +16,13 @@ pub spec fn are_joined(merges: [Merge], one: Size, other: Size) -> Bool {
   group_after(merges, one) == group_after(merges, other)
 }
 
+// Whether two records are apart until the merge at this position, and are one from then on.
+pub spec fn first_joins(merges: [Merge], position: Size, one: Size, other: Size) -> Bool {
+  position < merges.size and every count in 0..=merges.size {
+    are_joined(merges[..count], one, other) == (count > position)
+  }
+}
+
 // Whether these merges put together just the records that have the same number in `groups`.
 pub spec fn account_for(merges: [Merge], groups: [Size]) -> Bool {
   every one, group in groups {

@@ -7,6 +7,7 @@ import system
 import ./dataset { Dataset }
 import ./exports
 import ./invalid { Invalid }
+import ./justification { are_justified }
 import ./merging { Merged, Pair }
 import ./output
 import ./reasons
@@ -118,6 +119,8 @@ fn read_table(folder: cli.File, table: Str) -> Sheet {
 
 // The folder appears whole or not at all, and never replaces anything but an empty folder.
 fn save(folder: Path, data: Dataset, merged: Merged) {
+  proved require are_justified(merged.merges, data)
+
   options = system.TreeOptions {
     max_total_bytes: Size.largest(),
     mode: 0o666,

@@ -3,12 +3,15 @@ import json { quote }
 import printf
 import ./dataset { Cell, Dataset }
 import ./history { History }
+import ./justification { are_justified, first_joins }
 import ./merging { Conflict, Merged }
 
 // Each row that's made of several records, with the merges that made it. A merge names only the
 // earlier ones that it directly needs, since spelling out every chain would take quadratic space.
 pub fn for_every_merge(data: Dataset, merged: Merged) -> Text {
-  history = History(data.records.size, merged.merges)
+  proved require are_justified(merged.merges, data)
+
+  history = History(data, merged.merges)
   var merges_of_row = List.filled(merged.numbering.rows.size, List<Size>())
   for position, merge in history.merges {
     merges_of_row[merged.numbering.row_of[merge.one]].push(position)
@@ -28,11 +31,16 @@ pub fn for_every_merge(data: Dataset, merged: Merged) -> Text {
 
 // The marked pairs that would be joined, and just the merges that would do it.
 pub fn for_conflict(data: Dataset, conflict: Conflict) -> Text {
-  history = History(data.records.size, conflict.merges)
+  proved require are_justified(conflict.merges, data)
+  claim before describe_join(_, one, other, cited) {
+    first_joins(conflict.merges, cited, one, other)
+  }
+
+  history = History(data, conflict.merges)
   var text = "These are marked as separate:\n"
   for pair in conflict.pairs {
     merge = history.joined_by(pair.one, pair.other) else panic("a pair is two different records")
-    text.add("  {describe_pair(data, pair.one, pair.other)}, joined by {name_of(merge)}\n")
+    text.add("  {describe_join(data, pair.one, pair.other, merge)}\n")
   }
 
   text.add("This is the chain of reasons:\n")
@@ -47,6 +55,13 @@ pub fn for_conflict(data: Dataset, conflict: Conflict) -> Text {
 fn name_of(merge: Size) -> Text { "merge {merge + 1}" }
 
 fn describe_merge(data: Dataset, history: History, position: Size) -> Text {
+  proved require are_justified(history.merges, data)
+
+  // A merge that it cites is an earlier one, and is the one that joined those two records.
+  claim before describe_join(_, one, other, cited) {
+    cited < position and first_joins(history.merges, cited, one, other)
+  }
+
   merge = history.merges[position]
   table = data.table_of(merge.one)
   var text = "  {name_of(position)}: {describe_pair(data, merge.one, merge.other)} have the same\n"
@@ -63,12 +78,16 @@ fn describe_match(data: Dataset, history: History, one: Cell, other: Cell) -> Te
   match (one, other) {
     (:text(value), :text(_)) => quote(value)
     (:link(a), :link(b)) => if history.joined_by(a, b) is some(merge) {
-      "{describe_pair(data, a, b)}, joined by {name_of(merge)}"
+      describe_join(data, a, b, merge)
     } else {
       "{data.table_of(a).name} {label(data, a)}"
     }
     else => panic("merged records match in each column of their key")
   }
+}
+
+fn describe_join(data: Dataset, one: Size, other: Size, merge: Size) -> Text {
+  "{describe_pair(data, one, other)}, joined by {name_of(merge)}"
 }
 
 fn describe_pair(data: Dataset, one: Size, other: Size) -> Text {
