@@ -1,9 +1,12 @@
 // Checks both exports against the schema, and turns them into one dataset.
+part proofs/exports
+
 import json { quote }
 import ./dataset { Cell, Dataset, Export, IdColumn, Key, Record, Table }
+import ./faithful { is_declared, is_faithful, is_id_of, is_read_as, line_count }
 import ./invalid
 import ./schema { Declaration, Schema }
-import ./sheets { Sheet }
+import ./sheets { Line, Sheet, SheetPair }
 
 // Finds a record's position by its old id.
 pub type Directory { positions: Map<(Size, Export), Map<Text, Size>> = Map() }
@@ -12,34 +15,67 @@ pub fn Directory.find(self, table: Size, export: Export, id: Str) -> Size? {
   (try @positions.get((table, export))).get(id)
 }
 
+// Whether the directory finds each record by its table, export and id, and finds nothing else. So
+// no two records have all three the same.
+pub spec fn Directory.indexes(self, records: [Record]) -> Bool {
+  (every position, record in records { @find(record.table, record.export, record.id) == position })
+    and every sheet, positions in @positions {
+      every id, position in positions {
+        records.get(position) is some(record)
+          and (record.table, record.export) == sheet
+          and record.id == id
+      }
+    }
+}
+
 pub data Loaded { data: Dataset, directory: Directory }
 
-// `read_table` returns one export's sheet for the table with that name.
-pub fn load<E>(schema: Schema, read_table: fn(Export, Str) -> Sheet fails E) -> Loaded {
+// `pairs` has the sheets of each of the schema's tables, in order.
+pub fn load(schema: Schema, take pairs: List<SheetPair>) -> Loaded {
+  require pairs.size == schema.tables.size
+  claim if succeeds { is_faithful(result.data, schema, old pairs) }
+  claim if succeeds { result.directory.indexes(result.data.records) }
+
+  declarations = schema.tables.entry_list()
   var loader = Loader {}
-  for name, declaration in schema.tables {
-    first = read_table(:first, name)
-    second = read_table(:second, name)
-    require_same_columns(first, second)
-    loader.tables.push(table_of(name, declaration, first))
-    loader.add_records(:first, first)
-    loader.add_records(:second, second)
+  for position, pair in take pairs {
+    invariant loader.tables.size == position and loader.directory.indexes(loader.records)
+    invariant every sheet, _ in loader.directory.positions { sheet.0 < position }
+    invariant has_copied(loader.tables, loader.records, schema, (old pairs)[..position])
+
+    spec before = loader
+    spec given = pair
+    loader.tables.push(table_of(declarations[position].key, declarations[position].value, pair))
+    loader.add_records(:first, take pair.first)
+    spec between = loader
+    loader.add_records(:second, take pair.second)
+    proof one_more_table(before, between, loader, schema, (old pairs)[..position], given)
   }
 
   // A reference may be to a later table or line, so none is followed until all the ids are known.
+  spec unlinked = loader.records
   loader.link_references(schema)
-  Loaded {
-    data: Dataset { tables: take loader.tables, records: take loader.records },
-    directory: take loader.directory,
-  }
+  data = Dataset { tables: take loader.tables, records: take loader.records }
+  proof linked_is_faithful(unlinked, data, schema, old pairs)
+  Loaded { data, directory: take loader.directory }
 }
 
 fn require_same_columns(first: Sheet, second: Sheet) {
+  claim if succeeds {
+    every column in second.header { first.header.has(column) }
+  }
+
   for column in first.header { _ = second.position_of(column) }
   for column in second.header { _ = first.position_of(column) }
 }
 
-fn table_of(name: Str, declaration: Declaration, sheet: Sheet) -> Table {
+fn table_of(name: Str, declaration: Declaration, pair: SheetPair) -> Table {
+  claim if succeeds {
+    is_declared(result, name, declaration, pair) and are_distinct(result.columns)
+  }
+
+  require_same_columns(pair.first, pair.second)
+  sheet = pair.first
   for column, _ in declaration.references { _ = sheet.position_of(column) }
   for key in declaration.unique {
     for column in key { _ = sheet.position_of(column) }
@@ -66,11 +102,36 @@ type Loader {
 
 // Adds a sheet's lines to the latest table. Without an id column, a record is known by its line.
 fn Loader.add_records(edit self, export: Export, take sheet: Sheet) {
+  proved require @tables.size > 0 and are_distinct(@tables[@tables.size - 1].columns)
+  proved require @directory.indexes(@records)
+    and not @directory.positions.has((@tables.size - 1, export))
+  claim @tables == old @tables
+  claim if succeeds {
+    @records.size == (old @records).size + (old sheet).lines.size
+      and (old @records).is_prefix_of(@records)
+      and are_copies(@records, (old @records).size, @tables, @tables.size - 1, export, old sheet)
+  }
+
+  claim if succeeds {
+    @directory.indexes(@records) and every other, _ in @directory.positions {
+      other == (@tables.size - 1, export) or (old @directory).positions.has(other)
+    }
+  }
+
   table = @tables.size - 1
-  order = @tables[table].columns.map(column => sheet.position_of(column))
+  order = sheet.positions_of(@tables[table].columns)
   id_position = @tables[table].id.map(id => sheet.position_of(id.name))
   var positions = Map<Text, Size>()
-  for edit line in sheet.lines {
+  spec start = @records.size
+  for done, line in take sheet.lines {
+    invariant @records.size == start + done and (old @records).is_prefix_of(@records)
+    invariant every at in 0..done {
+      is_copy(@records[start + at], @tables, table, export, old sheet, (old sheet).lines[at])
+    }
+
+    invariant every at in start..@records.size { positions.get(@records[at].id) == at }
+    invariant every id, at in positions { start <= at < @records.size and @records[at].id == id }
+
     var id = "line {line.number}"
     if id_position is some(at) {
       :text(text) =
@@ -87,41 +148,82 @@ fn Loader.add_records(edit self, export: Export, take sheet: Sheet) {
     }
 
     positions[id] = @records.size
-    var given = replace(edit line.cells, [])
-    cells = order.map(at => replace(edit given[at], :null))
-    @records.push(Record { table, export, id, cells })
     @lines.push(line.number)
+    @records.push(Record { table, export, id, cells: reordered(take line.cells, order) })
   }
 
   @directory.positions[(table, export)] = positions
   @files[(table, export)] = sheet.file
 }
 
-// A column whose values are the ids of the table at position `target`.
-data Reference { column: Size, target: Size }
+// Moves the cells, since copying them would slow down a large load.
+fn reordered(take cells: List<Cell>, order: [Size]) -> List<Cell> {
+  proved require every j in 0..order.size {
+    every i in 0..j { order[i] != order[j] }
+  }
 
-fn references_of(schema: Schema, table: Table) -> List<Reference> {
-  schema.tables[table.name].references.map((column, target) => Reference {
-    column: position_in(table.columns, column),
-    target: position_in(schema.tables.keys(), target),
-  })
+  claim result.size == order.size
+    and every column, at in order { (old cells).get(at) == result[column] }
+
+  var moved = List<Cell>()
+  moved.reserve(order.size)
+  for column, at in order {
+    invariant cells.size == (old cells).size and moved.size == column
+    invariant every done in 0..column { (old cells).get(order[done]) == moved[done] }
+    invariant every later in column..order.size {
+      cells.get(order[later]) == (old cells).get(order[later])
+    }
+
+    moved.push(replace(edit cells[at], :null))
+  }
+
+  moved
+}
+
+// For each of a table's columns, the position of the table that it refers to.
+fn targets_of(table: Table, schema: Schema) -> List<Size?> {
+  claim are_targets(result, table, schema)
+
+  references = schema.tables[table.name].references
+  names = schema.tables.keys()
+  table.columns.map(column => references.get(column).map(name => position_in(names, name)))
 }
 
 fn Loader.link_references(edit self, schema: Schema) {
-  references = @tables.map(table => references_of(schema, table))
+  proved require @directory.indexes(@records)
+    and @tables.map(table => table.name) == schema.tables.keys()
+  claim @tables == old @tables and identical(@directory, old @directory)
+  claim if succeeds {
+    @records.size == (old @records).size and every position, record in @records {
+      is_linked(record, (old @records)[position], schema, @tables, old @records)
+    }
+  }
+
+  targets = @tables.map(table => targets_of(table, schema))
+  spec unlinked = @records
   for position, edit record in @records {
-    for reference in references[record.table] {
-      :text(id) = record.cells[reference.column] else continue
-      target = @directory.find(reference.target, record.export, id) else {
-        column = @tables[record.table].columns[reference.column]
+    invariant @records.size == unlinked.size
+    invariant every done in 0..position {
+      is_linked(@records[done], unlinked[done], schema, @tables, unlinked)
+    }
+
+    invariant every later in position..unlinked.size { @records[later] == unlinked[later] }
+
+    for column, target in targets[record.table] {
+      invariant is_linked_up_to(column, record, unlinked[position], schema, @tables, unlinked)
+
+      table = target else continue
+      :text(id) = record.cells[column] else continue
+      found = @directory.find(table, record.export, id) else {
+        name = @tables[record.table].columns[column]
         fail invalid.on_line(
           @files[(record.table, record.export)],
           @lines[position],
-          "{column} is {quote(id)}, but {@files[(reference.target, record.export)]} has no such id",
+          "{name} is {quote(id)}, but {@files[(table, record.export)]} has no such id",
         )
       }
 
-      record.cells[reference.column] = :link(target)
+      record.cells[column] = :link(found)
     }
   }
 }

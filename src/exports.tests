@@ -4,9 +4,8 @@ const folders =
   `{"tables": {"folders": {"references": {"up": "folders"}, "unique": [["up", "name"]]}}}`
 
 fn load_texts(first: Str, second: Str, declared: Str = folders) -> Loaded {
-  load(schema.parse("schema", declared), (export, _) => {
-    sheets.parse(export.name, if export is :first { first } else { second })
-  })
+  pair = SheetPair { first: sheets.parse("first", first), second: sheets.parse("second", second) }
+  load(schema.parse("schema", declared), [pair])
 }
 
 test "columns are found by name, and references stay inside their own export" {
@@ -41,6 +40,8 @@ fn refusal(first: Str, second: Str = "id,name,up\n9,z,\n") -> Text {
 test "an export that doesn't fit the schema is refused" {
   expect refusal("") == "first: there is no header"
   expect refusal("id,name,up,\n") == "first: a column has no name"
+  expect refusal("id,,name,up,\n") == "first: a column has no name"
+  expect refusal("id,name,up,name\n") == "first, line 1: two columns have the same name"
   expect refusal("id,name,up,size\n") == `second: there is no column "size"`
   expect refusal("id,name,up\n", "id,name,up,size\n") == `first: there is no column "size"`
   expect refusal("id,name\n", "id,name\n") == `first: there is no column "up"`

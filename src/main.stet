@@ -13,7 +13,7 @@ import ./output
 import ./reasons
 import ./schema { Schema }
 import ./separate
-import ./sheets { Sheet }
+import ./sheets { Sheet, SheetPair }
 
 // Merges two exports of the same application. Each is a folder with a CSV file for each table.
 data Options {
@@ -92,10 +92,7 @@ fn load(options: Options) -> (Dataset, List<Pair>) {
   declared = schema.parse(options.schema.text(), io.read(options.schema.path()))
   refuse_undeclared_tables(options.first, declared)
   refuse_undeclared_tables(options.second, declared)
-  loaded = exports.load(declared, (export, table) => match export {
-    :first => read_table(options.first, table)
-    :second => read_table(options.second, table)
-  })
+  loaded = exports.load(declared, read_tables(options, declared))
 
   file = options.separate else return (take loaded.data, [])
   pairs = separate.read_pairs(sheets.parse(file.text(), io.read_text(file.path())), loaded)
@@ -110,6 +107,13 @@ fn refuse_undeclared_tables(folder: cli.File, declared: Schema) {
       fail invalid.in_file(folder.text(), "the schema has no table for {quote(name)}")
     }
   }
+}
+
+fn read_tables(options: Options, declared: Schema) -> List<SheetPair> {
+  declared.tables.keys().map(table => SheetPair {
+    first: read_table(options.first, table),
+    second: read_table(options.second, table),
+  })
 }
 
 fn read_table(folder: cli.File, table: Str) -> Sheet {
