@@ -6,13 +6,14 @@ import json { quote }
 import system
 import ./dataset { Dataset }
 import ./exports
+import ./faithful { is_faithful }
 import ./invalid { Invalid }
 import ./justification { are_justified }
 import ./merging { Merged, Pair }
 import ./output
 import ./reasons
 import ./schema { Schema }
-import ./separate
+import ./separate { are_marked_in }
 import ./sheets { Sheet, SheetPair }
 
 // Merges two exports of the same application. Each is a folder with a CSV file for each table.
@@ -37,8 +38,18 @@ const bad_input: u8 = 2
 const not_saved: u8 = 3
 
 fn main() -> u8 {
+  // What's merged is what the command line names, with all of its marks.
+  claim before merging.merge(data, marks) {
+    any cli.read<Options>(_, _, _, _, _) returned given {
+      any load(options) returned loaded {
+        identical(options, given) and loaded.0 == data and loaded.1 == marks
+      }
+    }
+  }
+
   // Nothing is saved but the result of a merge that succeeded.
   claim before save(_, saved_data, saved) { merging.merge(saved_data, _) returned saved }
+  claim if merging.merge failed _ { result == would_join }
   claim never uses files except [files.read, save]
 
   // It's saved to --out, and only once that has been found to be outside both exports.
@@ -89,13 +100,37 @@ fn refuse_output_inside(export: cli.File, out: cli.File) {
 }
 
 fn load(options: Options) -> (Dataset, List<Pair>) {
+  // The records are those of the two exports, as the schema describes them.
+  claim if succeeds {
+    any io.read(path, _) returned source {
+      path == options.schema.path() and any schema.parse(_, parsed) returned declared {
+        parsed == source and any read_tables(given, asked) returned pairs {
+          identical(given, options)
+            and identical(asked, declared)
+            and is_faithful(result.0, declared, pairs)
+        }
+      }
+    }
+  }
+
+  // The pairs are those in the file of marks.
+  claim if succeeds {
+    if options.separate is some(file) {
+      any read_sheet(path, _) returned sheet {
+        path == file.path() and are_marked_in(sheet, result.1, result.0)
+      }
+    } else {
+      result.1.is_empty()
+    }
+  }
+
   declared = schema.parse(options.schema.text(), io.read(options.schema.path()))
   refuse_undeclared_tables(options.first, declared)
   refuse_undeclared_tables(options.second, declared)
   loaded = exports.load(declared, read_tables(options, declared))
 
   file = options.separate else return (take loaded.data, [])
-  pairs = separate.read_pairs(sheets.parse(file.text(), io.read_text(file.path())), loaded)
+  pairs = separate.read_pairs(read_sheet(file.path(), file.text()), loaded)
   (take loaded.data, pairs)
 }
 
@@ -110,6 +145,14 @@ fn refuse_undeclared_tables(folder: cli.File, declared: Schema) {
 }
 
 fn read_tables(options: Options, declared: Schema) -> List<SheetPair> {
+  claim if succeeds {
+    result.size == declared.tables.size and every position, table in declared.tables.keys() {
+      (first, second) = (result[position].first, result[position].second)
+      read_table(options.first, table) returned first
+        and read_table(options.second, table) returned second
+    }
+  }
+
   declared.tables.keys().map(table => SheetPair {
     first: read_table(options.first, table),
     second: read_table(options.second, table),
@@ -117,8 +160,18 @@ fn read_tables(options: Options, declared: Schema) -> List<SheetPair> {
 }
 
 fn read_table(folder: cli.File, table: Str) -> Sheet {
-  text = io.read_text("{folder.path()}/{table}.csv")
-  sheets.parse("{folder.text().trim_suffix("/")}/{table}.csv", text)
+  read_sheet("{folder.path()}/{table}.csv", "{folder.text().trim_suffix("/")}/{table}.csv")
+}
+
+// `name` is what messages call the file.
+fn read_sheet(path: Path, name: Str) -> Sheet {
+  claim if succeeds {
+    any io.read_text(read_from, _) returned text {
+      read_from == path and sheets.parse(name, text) returned result
+    }
+  }
+
+  sheets.parse(name, io.read_text(path))
 }
 
 // The folder appears whole or not at all, and never replaces anything but an empty folder.

@@ -1,13 +1,32 @@
 // Reads the pairs of records that the user has marked as separate.
 import json { quote }
-import ./dataset { Export }
+import ./dataset { Dataset, Export }
 import ./exports { Loaded }
 import ./invalid
 import ./merging { Pair }
 import ./sheets { Line, Sheet }
 
+// Whether there's a pair for each line of the sheet, made of the two records that the line names.
+pub spec fn are_marked_in(sheet: Sheet, pairs: [Pair], data: Dataset) -> Bool {
+  pairs.size == sheet.lines.size and every at, line in sheet.lines {
+    names(sheet, line, "one", pairs[at].one, data)
+      and names(sheet, line, "other", pairs[at].other, data)
+  }
+}
+
+spec fn names(sheet: Sheet, line: Line, column: Str, position: Size, data: Dataset) -> Bool {
+  data.records.get(position) is some(record)
+    and sheet.cell(line, "table") is some(:text(table))
+    and table == data.tables[record.table].name
+    and sheet.cell(line, column) is some(:text(label))
+    and label == "{record.export.name}:{record.id}"
+}
+
 // A mark that names no record is refused, since it would protect nothing.
 pub fn read_pairs(sheet: Sheet, loaded: Loaded) -> List<Pair> {
+  proved require loaded.directory.indexes(loaded.data.records)
+  claim if succeeds { are_marked_in(sheet, result, loaded.data) }
+
   for column in ["table", "one", "other"] { _ = sheet.position_of(column) }
 
   var pairs = List<Pair>()
@@ -25,6 +44,9 @@ pub fn read_pairs(sheet: Sheet, loaded: Loaded) -> List<Pair> {
 }
 
 fn find_record(sheet: Sheet, line: Line, column: Str, loaded: Loaded) -> Size {
+  proved require loaded.directory.indexes(loaded.data.records)
+  claim if succeeds { names(sheet, line, column, result, loaded.data) }
+
   name = text_in(sheet, line, "table")
   table = loaded.data.tables.find_where(table => table.name == name)
     else fail invalid.on_line(sheet.file, line.number, "the schema has no table {quote(name)}")
