@@ -177,6 +177,9 @@ fn read_sheet(path: Path, name: Str) -> Sheet {
 // The folder appears whole or not at all, and never replaces anything but an empty folder.
 fn save(folder: Path, data: Dataset, merged: Merged) {
   proved require are_justified(merged.merges, data)
+  claim never uses files except [file_trees.save_tree_with, add_files]
+  claim before file_trees.save_tree_with(to, _, _) { to == folder }
+  claim before add_files(_, written_data, written) { written_data == data and written == merged }
 
   options = system.TreeOptions {
     max_total_bytes: Size.largest(),
@@ -184,15 +187,37 @@ fn save(folder: Path, data: Dataset, merged: Merged) {
     allow_empty_target: true,
   }
 
-  file_trees.save_tree_with(folder, options, (edit tree) => {
-    for position, table in data.tables {
-      add_file(edit tree, "tables/{table.name}.csv", output.table_csv(data, merged, position))
-    }
+  file_trees.save_tree_with(folder, options, (edit tree) => add_files(edit tree, data, merged))
+}
 
-    add_file(edit tree, "ids.csv", output.ids_csv(data, merged))
-    add_file(edit tree, "lost.csv", output.lost_csv(data, merged))
-    add_file(edit tree, "reasons.txt", reasons.for_every_merge(data, merged))
-  })
+fn add_files(edit tree: TreeWriter, data: Dataset, merged: Merged) {
+  proved require are_justified(merged.merges, data)
+  claim never uses files except [TreeWriter.add_file]
+
+  // Each file is written, under its own name.
+  claim if succeeds {
+    every position, table in data.tables {
+      is_added("tables/{table.name}.csv", output.table_csv(data, merged, position).text)
+    }
+  }
+
+  claim if succeeds {
+    is_added("ids.csv", output.ids_csv(data, merged).text)
+      and is_added("lost.csv", output.lost_csv(data, merged).text)
+      and is_added("reasons.txt", reasons.for_every_merge(data, merged))
+  }
+
+  for position, table in data.tables {
+    add_file(edit tree, "tables/{table.name}.csv", output.table_csv(data, merged, position).text)
+  }
+
+  add_file(edit tree, "ids.csv", output.ids_csv(data, merged).text)
+  add_file(edit tree, "lost.csv", output.lost_csv(data, merged).text)
+  add_file(edit tree, "reasons.txt", reasons.for_every_merge(data, merged))
+}
+
+spec fn is_added(name: [u8], text: [u8]) -> Bool {
+  any add_file(_, added_name, added) returned _ { added_name == name and added == text }
 }
 
 fn add_file(edit tree: TreeWriter, name: Str, text: Str) {

@@ -1,17 +1,22 @@
 // Writes out the merged tables, and the lists that go with them, as CSV.
-import csv
-import ./dataset { Cell, Dataset }
-import ./losses
+import ./csv_file { CsvFile }
+import ./dataset { Cell, Dataset, Record, Table }
+import ./losses { Loss }
 import ./merging { Merged }
 
 // One table, with its columns in the first export's order.
-pub fn table_csv(data: Dataset, merged: Merged, table: Size) -> Text {
+pub fn table_csv(data: Dataset, merged: Merged, table: Size) -> CsvFile {
+  // After the header come just this table's rows, each once and in order.
+  claim lists_rows(result.rows, data, merged, table, merged.numbering.rows.size)
+
   id_column = data.tables[table].id
-  var text = "", header = copy data.tables[table].columns
+  var header = copy data.tables[table].columns
   if id_column is some(id) { header.insert(id.position, id.name) }
-  csv.add_exact_row(edit text, header, ',', :lf)
+  var file = CsvFile(header)
 
   for position, row in merged.numbering.rows {
+    invariant lists_rows(file.rows, data, merged, table, position)
+
     if row.table != table { continue }
     var values = merged.cells[position].map(cell => value_of(cell, merged))
     var nulls = merged.cells[position].map(cell => cell is :null)
@@ -20,48 +25,159 @@ pub fn table_csv(data: Dataset, merged: Merged, table: Size) -> Text {
       nulls.insert(id.position, false)
     }
 
-    csv.add_row_with_nulls(edit text, values, nulls, ',')
+    file.add_with_nulls(values, nulls)
   }
 
-  text
+  file
+}
+
+// Whether the lines are a table's header, and then its part of the first `count` merged rows.
+spec fn lists_rows(
+  lines: [List<Text>],
+  data: Dataset,
+  merged: Merged,
+  table: Size,
+  count: Int,
+) -> Bool {
+  rows = merged.numbering.rows
+  data.tables.get(table) is some(shape)
+    and 0 <= count <= rows.size
+    and lines.size == 1 + rows[..count].count(row => row.table == table)
+    and has_id(lines[0], shape, shape.id?.name else "")
+    and without_id(lines[0], shape) == shape.columns
+    and every position in 0..count {
+      if rows[position].table == table {
+        lines.get(1 + rows[..position].count(row => row.table == table)) is some(line)
+          and is_line_of(line, shape, merged, position)
+      }
+    }
+}
+
+// Whether a line has a row's new id, and each of its values under the right heading.
+spec fn is_line_of(line: [Text], table: Table, merged: Merged, position: Int) -> Bool {
+  values = without_id(line, table)
+  merged.numbering.rows.get(position) is some(row)
+    and merged.cells.get(position) is some(cells)
+    and has_id(line, table, "{row.id}")
+    and values.size == cells.size
+    and every column, cell in cells { shows(values[column], cell, merged) }
+}
+
+spec fn has_id(line: [Text], table: Table, id: [u8]) -> Bool {
+  if table.id is some(column) { column.position < line.size and line[column.position] == id }
+}
+
+spec fn without_id(line: [Text], table: Table) -> [Text] {
+  if table.id is some(column) and column.position < line.size {
+    line.without(column.position)
+  } else {
+    line
+  }
+}
+
+// A reference is shown as the new id of the row that it leads to.
+spec fn shows(value: Str, cell: Cell, merged: Merged) -> Bool {
+  match cell {
+    :null | :empty => value == ""
+    :text(text) => value == text
+    :link(target) => merged.numbering.rows.get(target) is some(row) and value == "{row.id}"
+  }
+}
+
+spec fn is_new_id(value: Str, record: Int, merged: Merged) -> Bool {
+  merged.numbering.row_of.get(record) is some(row) and shows(value, :link(row), merged)
 }
 
 // The new id of each old one.
-pub fn ids_csv(data: Dataset, merged: Merged) -> Text {
-  var text = "table,export,old_id,new_id\n"
+pub fn ids_csv(data: Dataset, merged: Merged) -> CsvFile {
+  // After the header comes just one line for each record that has an id.
+  claim lists_ids(result.rows, data, merged, data.records.size)
+
+  var file = CsvFile(["table", "export", "old_id", "new_id"])
   for position, record in data.records {
+    invariant lists_ids(file.rows, data, merged, position)
+
     table = data.tables[record.table]
     if table.id is none { continue }
     row = merged.numbering.rows[merged.numbering.row_of[position]]
-    csv.add_exact_row(edit text, [table.name, record.export.name, record.id, "{row.id}"], ',', :lf)
+    file.add([table.name, record.export.name, record.id, "{row.id}"])
   }
 
-  text
+  file
+}
+
+spec fn lists_ids(lines: [List<Text>], data: Dataset, merged: Merged, count: Int) -> Bool {
+  0 <= count <= data.records.size
+    and lines.size == 1 + data.records[..count].count(record => has_old_id(data, record))
+    and every position in 0..count {
+      record = data.records[position]
+      if has_old_id(data, record) {
+        lines.get(1 + data.records[..position].count(earlier => has_old_id(data, earlier)))
+            is some(line)
+          and line.size == 4
+          and line[0] == data.tables[record.table].name
+          and line[1] == record.export.name
+          and line[2] == record.id
+          and is_new_id(line[3], position, merged)
+      }
+    }
+}
+
+spec fn has_old_id(data: Dataset, record: Record) -> Bool {
+  data.tables.get(record.table) is some(table) and table.id is not none
 }
 
 // Each value that lost out, beside the one that was kept. References are shown as new ids.
-pub fn lost_csv(data: Dataset, merged: Merged) -> Text {
-  var text = "table,new_id,column,kept,lost,lost_from\n"
-  for loss in losses.find_losses(data, merged) {
+pub fn lost_csv(data: Dataset, merged: Merged) -> CsvFile {
+  // After the header comes just one line for each loss.
+  claim any losses.find_losses(searched, outcome) returned found {
+    searched == data
+      and outcome == merged
+      and result.rows.size == 1 + found.size
+      and every at, loss in found { reports(result.rows[1 + at], loss, data, merged) }
+  }
+
+  found = losses.find_losses(data, merged)
+  var file = CsvFile(["table", "new_id", "column", "kept", "lost", "lost_from"])
+  for at, loss in found {
+    invariant file.rows.size == 1 + at
+    invariant every done in 0..at { reports(file.rows[1 + done], found[done], data, merged) }
+
     record = data.records[loss.record]
     table = data.tables[record.table]
     row = merged.numbering.row_of[loss.record]
     kept = value_of(merged.cells[row][loss.column], merged)
     lost = value_of(record.cells[loss.column].resolved(merged.numbering.row_of), merged)
     new_id = "{merged.numbering.rows[row].id}"
-    csv.add_exact_row(
-      edit text,
-      [table.name, new_id, table.columns[loss.column], kept, lost, record.label()],
-      ',',
-      :lf,
-    )
+    file.add([table.name, new_id, table.columns[loss.column], kept, lost, record.label()])
   }
 
-  text
+  file
+}
+
+spec fn reports(line: [Text], loss: Loss, data: Dataset, merged: Merged) -> Bool {
+  data.records.get(loss.record) is some(record)
+    and record.cells.get(loss.column) is some(lost)
+    and merged.numbering.row_of.get(loss.record) is some(row)
+    and merged.cells.get(row) is some(cells)
+    and cells.get(loss.column) is some(kept)
+    and line.size == 6
+    and line[0] == data.tables[record.table].name
+    and is_new_id(line[1], loss.record, merged)
+    and line[2] == data.tables[record.table].columns[loss.column]
+    and shows(line[3], kept, merged)
+    and (if lost is :link(target) {
+      is_new_id(line[4], target, merged)
+    } else {
+      shows(line[4], lost, merged)
+    })
+    and line[5] == "{record.export.name}:{record.id}"
 }
 
 // A link has to be resolved to a row already.
 fn value_of(cell: Cell, merged: Merged) -> Text {
+  claim shows(result, cell, merged)
+
   match cell {
     :null | :empty => ""
     :text(text) => text
