@@ -6,7 +6,9 @@ import server/scenarios {
 }
 
 import ./dataset { Cell, Export, Record }
+import ./model
 import ./samples { Sketch }
+import ./worlds { World }
 
 const example = embed "../example/"
 const command = "north south --schema schema.json --out out"
@@ -389,4 +391,21 @@ test "the written files agree with a slow model" (first: List<Sketch>, second: L
       }
     }
   })
+}
+
+// Writes a world's files, runs the command on them, and compares all that it leaves with the model.
+fn check_world(world: World) {
+  scenarios.run(main, autostart: false, () => {
+    for name, text in world.files { write_file(name, text) }
+    groups = model.final_groups(world)
+    stdout = "{world.entries.size.with_noun("record", "records")} became {Set.of(groups).size}.\n"
+    expect run_command("first second --schema schema --out out") == CommandResult { stdout }
+    for name, text in model.csv_files(world, groups) { expect read_file("out/{name}") == text }
+    for name, text in world.files { expect read_file(name) == text }
+  })
+}
+
+test "the files are the model's, for any schema, order of columns and text" (seed: u64)
+    with scenarios {
+  check_world(worlds.generate(seed))
 }

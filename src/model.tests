@@ -1,0 +1,143 @@
+// A slow model of the files that a world should give. It follows README.md and NOTES.md, works on
+// old ids and text, and uses none of the program's code.
+import ./samples
+import ./worlds { World, field }
+
+// In all of these, `groups` names each entry's group by its earliest entry.
+
+pub fn ungrouped(world: World) -> List<Size> { List<Size>.filled_by(world.entries.size, at => at) }
+
+// The entry that a value refers to, if it's a reference.
+pub fn target_of(world: World, position: Size, column: Size) -> Size? {
+  entry = world.entries[position]
+  table = try world.tables[entry.table].columns[column].refers_to
+  world.entries.find_where(other => {
+    other.table == table and other.export == entry.export and other.id == entry.values[column]
+  })
+}
+
+pub fn is_blank(value: Str?) -> Bool { value is none or value == "" }
+
+pub fn collide(world: World, one: Size, other: Size, key: [Size], groups: [Size]) -> Bool {
+  key.all(column => match (target_of(world, one, column), target_of(world, other, column)) {
+    (some(a), some(b)) => groups[a] == groups[b]
+    else => {
+      value = world.entries[one].values[column]
+      not is_blank(value) and value == world.entries[other].values[column]
+    }
+  })
+}
+
+// Two entries that are still apart, and a key that they share.
+pub data Collision { one: Size, other: Size, key: List<Size> }
+
+pub fn collisions(world: World, groups: [Size]) -> List<Collision> {
+  var found = List<Collision>()
+  for other, entry in world.entries {
+    for one in 0..other {
+      if groups[one] == groups[other] or world.entries[one].table != entry.table { continue }
+      for key in world.tables[entry.table].keys {
+        if collide(world, one, other, key, groups) { found.push(Collision { one, other, key }) }
+      }
+    }
+  }
+
+  found
+}
+
+pub fn final_groups(world: World) -> List<Size> {
+  var groups = ungrouped(world)
+  while collisions(world, groups).first() is some(next) {
+    samples.join(edit groups, next.one, next.other)
+  }
+
+  groups
+}
+
+pub fn members(groups: [Size], earliest: Size) -> List<Size> {
+  List<Size>.filled_by(groups.size, at => at).filter(at => groups[at] == earliest)
+}
+
+pub fn new_id(world: World, groups: [Size], position: Size) -> Text {
+  table = world.entries[position].table
+  "{Set.of(groups).count(earliest => earliest <= groups[position] and world.entries[earliest].table == table)}"
+}
+
+// An entry's values, with new ids for its references.
+fn renumbered(world: World, groups: [Size], position: Size) -> List<Text?> {
+  var values = copy world.entries[position].values
+  for column, edit value in values {
+    if target_of(world, position, column) is some(target) { value = new_id(world, groups, target) }
+  }
+
+  values
+}
+
+// Tries each later value in each blank, and keeps it unless that completes a key that isn't its own
+// record's.
+pub fn merged_values(world: World, groups: [Size], earliest: Size) -> List<Text?> {
+  keys = world.tables[world.entries[earliest].table].keys
+  var kept = renumbered(world, groups, earliest)
+  for member in members(groups, earliest) {
+    offered = renumbered(world, groups, member)
+    for column, value in offered {
+      if is_blank(value) or not is_blank(kept[column]) { continue }
+      var tried = copy kept
+      tried[column] = value
+      completed = keys.filter(key => key.has(column) and not key.any(at => is_blank(tried[at])))
+      if completed.all(key => key.all(at => tried[at] == offered[at])) { kept = tried }
+    }
+  }
+
+  kept
+}
+
+fn line(values: [Text?]) -> Text { values.map(value => field(value)).join(",") + "\n" }
+
+// The name and the text of each CSV file in the output.
+pub fn csv_files(world: World, groups: [Size]) -> Map<Text, Text> {
+  var files = Map<Text, Text>()
+  for table in world.tables {
+    files["tables/{table.name}.csv"] = line(table.headers[0].map(name => some(copy name)))
+  }
+
+  files["ids.csv"] = "table,export,old_id,new_id\n"
+  files["lost.csv"] = "table,new_id,column,kept,lost,lost_from\n"
+  for position, entry in world.entries {
+    (table, id) = (world.tables[entry.table], new_id(world, groups, position))
+    if table.id is not none {
+      files["ids.csv"].add(line([table.name, entry.export, entry.id, id]))
+    }
+
+    if groups[position] != position { continue }
+
+    kept = merged_values(world, groups, position)
+    row: List<Text?> = table.headers[0].map(name => {
+      if table.columns.find_where(column => column.name == name) is some(at) {
+        kept[at]
+      } else {
+        id
+      }
+    })
+
+    files["tables/{table.name}.csv"].add(line(row))
+    for column, winner in kept {
+      shown = if is_blank(winner) { none } else { winner }
+      for member in members(groups, position) {
+        value = renumbered(world, groups, member)[column]
+        if is_blank(value) or value == winner { continue }
+        source = world.entries[member].label()
+        files["lost.csv"].add(line([
+          table.name,
+          id,
+          table.columns[column].name,
+          shown,
+          value,
+          source,
+        ]))
+      }
+    }
+  }
+
+  files
+}

@@ -1,0 +1,189 @@
+// Generates a schema, two exports and some marks, and writes them as a user's files. It uses none
+// of the program's code.
+import json { quote }
+import random { Rng }
+
+// `refers_to` is a table's position.
+pub data Column { name: Text, refers_to: Size? }
+
+// `columns` are in the first export's order, without the id. `headers` has each export's own.
+pub data Shape {
+  name: Text,
+  id: Text?,
+  columns: List<Column>,
+  keys: List<List<Size>>,
+  headers: List<List<Text>>,
+}
+
+// A value is none for a null. A reference is an old id. `id` is "line N" in a table without ids.
+pub data Entry { table: Size, export: Text, id: Text, values: List<Text?> }
+
+// Entries are in order of table, export and line. A mark is the positions of two entries.
+pub data World {
+  tables: List<Shape>,
+  entries: List<Entry>,
+  marks: List<(Size, Size)>,
+  files: Map<Text, Text>,
+}
+
+const exports: List<Text> = ["first", "second"]
+const table_names: List<Text> = ["people", "teams", "a, \"b\"", "é.csv"]
+const column_names: List<Text> = ["name", "Name", "up", "a,b", "say \"x\"", " ", "é"]
+const id_names: List<Text?> = ["id", "id", "key, old", none]
+
+// Both exports draw from the same ids, some of which look like new ids, labels or each other.
+const ids: List<Text> = ["1", "2", "3", "01", " 1", "7,8", "second:1", "line 2", "\"", "x\ny"]
+
+const awkward: List<Text> = [
+  "A",
+  "a ",
+  "1",
+  "01",
+  "a,b",
+  "\"a\"",
+  "a\nb",
+  "a\r\nb",
+  "é",
+  "=1",
+  "\u{feff}a",
+  "NULL",
+]
+
+pub fn generate(seed: u64) -> World {
+  var rng = random.new(seed)
+  tables = generate_tables(edit rng)
+
+  // Every id is chosen first, so that a reference can lead to any line of any table.
+  var ids_of = Map<(Size, Text), List<Text>>()
+  for table in 0..tables.size {
+    for export in exports { ids_of[(table, export)] = rng.sample(ids, rng.below(6)) }
+  }
+
+  var world = World { tables, entries: [], marks: [], files: Map() }
+  for table in 0..tables.size {
+    for side in 0..2 { world.add_sheet(table, side, ids_of, edit rng) }
+  }
+
+  world.add_marks(edit rng)
+  world.files["schema"] = schema_text(tables)
+  world
+}
+
+fn pick<T: Copy>(items: [T], edit rng: Rng) -> T { rng.choice(items) else panic("there are some") }
+
+fn positions(count: Size) -> List<Size> { List<Size>.filled_by(count, at => at) }
+
+fn generate_tables(edit rng: Rng) -> List<Shape> {
+  names = rng.sample(table_names, rng.between(1, 3))
+  id_columns = names.map(_ => pick(id_names, edit rng))
+  targets = positions(names.size).filter(table => id_columns[table] is not none)
+  positions(names.size).map(table => {
+    id = id_columns[table]
+    columns = rng.sample(column_names, rng.between(if id is none { 1 } else { 0 }, 4)).map(name => {
+      Column { name, refers_to: if rng.chance(0.4) { rng.choice(targets) } else { none } }
+    })
+
+    var keys = List<List<Size>>()
+    for _ in 0..min(columns.size, rng.below(4)) {
+      keys.push(rng.sample(positions(columns.size), rng.between(1, min(columns.size, 3))))
+    }
+
+    var header = columns.map(column => copy column.name)
+    if id is some(name) { header.insert(rng.below(header.size + 1), name) }
+    var shuffled = copy header
+    rng.shuffle(edit shuffled)
+    Shape { name: names[table], id, columns, keys, headers: [header, shuffled] }
+  })
+}
+
+fn World.add_sheet(
+  edit self,
+  table: Size,
+  side: Size,
+  ids_of: Map<(Size, Text), List<Text>>,
+  edit rng: Rng,
+) {
+  (shape, export) = (@tables[table], exports[side])
+  header = shape.headers[side]
+  ending = if rng.chance(0.3) { "\r\n" } else { "\n" }
+  var text = if rng.chance(0.2) { "\u{feff}" } else { "" }
+  text.add(header.map(name => field(name, rng.chance(0.2))).join(",") + ending)
+  for id in ids_of[(table, export)] {
+    if rng.chance(0.1) { text.add(ending) }
+    var values = shape.columns.map(column => {
+      generate_value(column.refers_to.map(target => copy ids_of[(target, export)]), edit rng)
+    })
+
+    // A lone null would be a blank line, which isn't a record.
+    if header.size == 1 and values == [none] { values = [""] }
+    line = "line {text.count("\n") + 1}"
+    fields = header.map(name => {
+      column = shape.columns.find_where(column => column.name == name) else return field(id)
+      field(values[column], rng.chance(0.2))
+    })
+
+    text.add(fields.join(",") + ending)
+    @entries.push(Entry { table, export, id: if shape.id is none { line } else { id }, values })
+  }
+
+  @files["{export}/{shape.name}.csv"] = if rng.chance(0.2) {
+    text.trim_suffix(ending)
+  } else {
+    text
+  }
+}
+
+// Most values are one of two, so that records often collide.
+fn generate_value(targets: List<Text>?, edit rng: Rng) -> Text? {
+  if rng.chance(0.25) { return pick<Text?>([none, none, ""], edit rng) }
+  if targets is some(choices) { return rng.choice(choices) }
+  if rng.chance(0.3) { pick(awkward, edit rng) } else { pick<Text>(["a", "b"], edit rng) }
+}
+
+fn World.add_marks(edit self, edit rng: Rng) {
+  var header: List<Text> = ["table", "one", "other", "why"]
+  rng.shuffle(edit header)
+  var text = header.join(",") + "\n"
+  for _ in 0..rng.below(4) {
+    one = rng.choice(positions(@entries.size)) else break
+    table = @entries[one].table
+    others = positions(@entries.size).filter(at => at != one and @entries[at].table == table)
+    other = rng.choice(others) else continue
+    @marks.push((one, other))
+    fields = header.map(column => match column {
+      "table" => field(@tables[table].name)
+      "one" => field(@entries[one].label())
+      "other" => field(@entries[other].label())
+      else => "a note"
+    })
+
+    text.add(fields.join(",") + "\n")
+  }
+
+  @files["marks"] = text
+}
+
+pub fn Entry.label(self) -> Text { "{@export}:{@id}" }
+
+// One CSV field, which is quoted only if it has to be or `is_quoted` says so.
+pub fn field(value: Str?, is_quoted: Bool = false) -> Text {
+  text = value else return ""
+  is_plain = text != ""
+    and not text.starts_with("\u{feff}")
+    and not text.chars.any(c => c is ',' | '"' | '\r' | '\n')
+  if is_plain and not is_quoted { text } else { "\"{text.replace("\"", "\"\"")}\"" }
+}
+
+fn schema_text(tables: [Shape]) -> Text {
+  declarations = tables.map(table => {
+    id = table.id.map(name => quote(name)) else "null"
+    references = table.columns.filter_map(column => {
+      "{quote(column.name)}: {quote(tables[try column.refers_to].name)}"
+    })
+
+    keys = table.keys.map(key => "[{key.map(at => quote(table.columns[at].name)).join(", ")}]")
+    "{quote(table.name)}: \{\"id\": {id}, \"references\": \{{references.join(", ")}}, \"unique\": [{keys.join(", ")}]}"
+  })
+
+  "\{\"tables\": \{{declarations.join(", ")}}}"
+}
