@@ -5,6 +5,7 @@ import server/scenarios {
   write_file,
 }
 
+import ./audit
 import ./dataset { Cell, Export, Record }
 import ./model
 import ./samples { Sketch }
@@ -97,6 +98,20 @@ test "duplicates inside one export are merged too" with scenarios {
           project_id: projects first:11
           label: "x"
       """)
+  })
+}
+
+test "a column's name can't add a line to the reasons" with scenarios {
+  with_example(() => {
+    for export in ["a", "b"] { write_file("{export}/t.csv", "id,\"x\n  merge 9\"\n1,v\n") }
+    write_file("s", `{"tables": {"t": {"unique": [["x\n  merge 9"]]}}}`)
+    expect run_command("a b --schema s --out out").exit_code == 0
+    expect read_file("out/reasons.txt") == """
+      t 1 is made of first:1, second:1
+        merge 1: t first:1 and second:1 have the same
+          x\u{fffd}  merge 9: "v"
+
+      """
   })
 }
 
@@ -393,19 +408,33 @@ test "the written files agree with a slow model" (first: List<Sketch>, second: L
   })
 }
 
-// Writes a world's files, runs the command on them, and compares all that it leaves with the model.
+// Runs the command on a world, without its marks and then with them, and compares all that it
+// leaves with the model.
 fn check_world(world: World) {
-  scenarios.run(main, autostart: false, () => {
-    for name, text in world.files { write_file(name, text) }
-    groups = model.final_groups(world)
-    stdout = "{world.entries.size.with_noun("record", "records")} became {Set.of(groups).size}.\n"
-    expect run_command("first second --schema schema --out out") == CommandResult { stdout }
-    for name, text in model.csv_files(world, groups) { expect read_file("out/{name}") == text }
-    for name, text in world.files { expect read_file(name) == text }
-  })
+  for name, text in world.files { write_file(name, text) }
+  groups = model.final_groups(world)
+  stdout = "{world.entries.size.with_noun("record", "records")} became {Set.of(groups).size}.\n"
+  expect run_command("first second --schema schema --out out") == CommandResult { stdout }
+
+  merges = audit.true_merges(world, read_file("out/reasons.txt") else panic("the run succeeded"))
+  expect audit.replay(world, merges) == groups
+  var files = model.csv_files(world, groups)
+  files["reasons.txt"] = audit.reasons_text(world, merges)
+  for name, text in files { expect read_file("out/{name}") == text }
+
+  marked = run_command("first second --schema schema --out marked --separate marks")
+  if audit.stop_text(world, merges) is some(stderr) {
+    expect marked == CommandResult { exit_code: 1, stderr }
+    for name, _ in files { expect read_file("marked/{name}") is none }
+  } else {
+    expect marked == CommandResult { stdout }
+    for name, text in files { expect read_file("marked/{name}") == text }
+  }
+
+  for name, text in world.files { expect read_file(name) == text }
 }
 
-test "the files are the model's, for any schema, order of columns and text" (seed: u64)
+test "the files and the stops are the model's, for any schema, text and marks" (seed: u64)
     with scenarios {
-  check_world(worlds.generate(seed))
+  scenarios.run(main, autostart: false, () => check_world(worlds.generate(seed)))
 }

@@ -68,7 +68,8 @@ fn describe_merge(data: Dataset, history: History, position: Size) -> Text {
   for column in table.keys[merge.key] {
     one = data.records[merge.one].cells[column]
     other = data.records[merge.other].cells[column]
-    text.add("    {table.columns[column]}: {describe_match(data, history, one, other)}\n")
+    name = printf.replace_control_chars(table.columns[column])
+    text.add("    {name}: {describe_match(data, history, one, other)}\n")
   }
 
   text

@@ -28,7 +28,7 @@ pub data World {
 
 const exports: List<Text> = ["first", "second"]
 const table_names: List<Text> = ["people", "teams", "a, \"b\"", "é.csv"]
-const column_names: List<Text> = ["name", "Name", "up", "a,b", "say \"x\"", " ", "é"]
+const column_names: List<Text> = ["name", "Name", "up", "a,b", "say \"x\"", " ", "é\ny"]
 const id_names: List<Text?> = ["id", "id", "key, old", none]
 
 // Both exports draw from the same ids, some of which look like new ids, labels or each other.
@@ -56,7 +56,7 @@ pub fn generate(seed: u64) -> World {
   // Every id is chosen first, so that a reference can lead to any line of any table.
   var ids_of = Map<(Size, Text), List<Text>>()
   for table in 0..tables.size {
-    for export in exports { ids_of[(table, export)] = rng.sample(ids, rng.below(6)) }
+    for export in exports { ids_of[(table, export)] = rng.sample(ids, rng.below(8)) }
   }
 
   var world = World { tables, entries: [], marks: [], files: Map() }
@@ -84,7 +84,7 @@ fn generate_tables(edit rng: Rng) -> List<Shape> {
     })
 
     var keys = List<List<Size>>()
-    for _ in 0..min(columns.size, rng.below(4)) {
+    for _ in 0..min(columns.size, rng.below(5)) {
       keys.push(rng.sample(positions(columns.size), rng.between(1, min(columns.size, 3))))
     }
 

@@ -1,0 +1,142 @@
+// Checks the reasons for a world's merges. The spec leaves their order open, so this reads that
+// from reasons.txt, accepts only merges that are true when their turn comes, and then writes out
+// all the text that should follow from them.
+import json { quote }
+import ./model { Collision }
+import ./samples
+import ./worlds { World }
+
+// Returns the merges that reasons.txt lists, as far as each follows from those before it.
+pub fn true_merges(world: World, reasons: Str) -> List<Collision> {
+  var merges = List<Collision>()
+  loop {
+    listed = model.collisions(world, replay(world, merges))
+      .filter(next => { reasons.contains(describe(world, merges, next)) })
+
+    // One key's text may be the start of another's.
+    merges.push(listed.max_by(next => next.key.size) else return merges)
+  }
+}
+
+// Makes these merges, leaving out any whose key doesn't match when its turn comes.
+pub fn replay(world: World, merges: [Collision]) -> List<Size> {
+  var groups = model.ungrouped(world)
+  for merge in merges {
+    if model.collide(world, merge.one, merge.other, merge.key, groups) {
+      samples.join(edit groups, merge.one, merge.other)
+    }
+  }
+
+  groups
+}
+
+pub fn reasons_text(world: World, merges: [Collision]) -> Text {
+  groups = replay(world, merges)
+  var sections = List<Text>()
+  for position, entry in world.entries {
+    sources = model.members(groups, position).map(member => label(world, member))
+    if sources.size < 2 { continue }
+    id = model.new_id(world, groups, position)
+    var text = "{world.tables[entry.table].name} {id} is made of {sources.join(", ")}\n"
+    for at, merge in merges {
+      if groups[merge.one] == position { text.add(describe(world, merges[..at], merge)) }
+    }
+
+    sections.push(text)
+  }
+
+  sections.join("\n")
+}
+
+// What a stop should show, or none if no marked pair is joined. A merge belongs in the chain if
+// some marked pair would stay apart without it.
+pub fn stop_text(world: World, merges: [Collision]) -> Text? {
+  joined = joined_marks(world, merges)
+  if joined.is_empty() { return none }
+  var text = "unite: the keys would join separate records, so nothing was written\n"
+  text.add("These are marked as separate:\n")
+  for (one, other) in joined { text.add("  {describe_join(world, merges, one, other)}\n") }
+  text.add("This is the chain of reasons:\n")
+  for at, merge in merges {
+    if joined_marks(world, merges.filter(other => other != merge)) != joined {
+      text.add(describe(world, merges[..at], merge))
+    }
+  }
+
+  text
+}
+
+fn joined_marks(world: World, merges: [Collision]) -> List<(Size, Size)> {
+  groups = replay(world, merges)
+  world.marks.filter(((one, other)) => groups[one] == groups[other])
+}
+
+fn describe(world: World, earlier: [Collision], merge: Collision) -> Text {
+  entry = world.entries[merge.one]
+  var text = "  merge {earlier.size + 1}: {pair(world, merge.one, merge.other)} have the same\n"
+  for column in merge.key {
+    targets =
+      (model.target_of(world, merge.one, column), model.target_of(world, merge.other, column))
+    shared = match targets {
+      (some(a), some(b)) if a == b => "{table_name(world, a)} {label(world, a)}"
+      (some(a), some(b)) => describe_join(world, earlier, a, b)
+      else => quote(entry.values[column] else panic("a null matches nothing"))
+    }
+
+    text.add("    {on_one_line(world.tables[entry.table].columns[column].name)}: {shared}\n")
+  }
+
+  text
+}
+
+fn describe_join(world: World, merges: [Collision], one: Size, other: Size) -> Text {
+  for count in 1..=merges.size {
+    groups = replay(world, merges[..count])
+    if groups[one] == groups[other] { return "{pair(world, one, other)}, joined by merge {count}" }
+  }
+
+  panic("these merges join the two")
+}
+
+fn pair(world: World, one: Size, other: Size) -> Text {
+  "{table_name(world, one)} {label(world, min(one, other))} and {label(world, max(one, other))}"
+}
+
+fn table_name(world: World, entry: Size) -> Text { world.tables[world.entries[entry].table].name }
+
+fn label(world: World, entry: Size) -> Text { on_one_line(world.entries[entry].label()) }
+
+fn on_one_line(text: Str) -> Text { text.replace("\n", "\u{fffd}") }
+
+// The test of main would still pass if an edit to the generator made its worlds dull.
+test "the generated worlds have the cases that matter" {
+  var seen = Map<Text, Int>()
+  for seed in 0..500 {
+    world = worlds.generate(u64(seed))
+    var merges = List<Collision>()
+    while model.collisions(world, replay(world, merges)).first() is some(next) { merges.push(next) }
+    groups = replay(world, merges)
+    if reasons_text(world, merges).contains("joined by") { seen.increment("a chain reaction") }
+    if stop_text(world, merges) is some(text) {
+      seen.increment("a stop")
+      if text.count("have the same") > 2 { seen.increment("a stop with a long chain") }
+      if text.contains("first:line 3") { seen.increment("a stop at a record with no id") }
+    } else if not world.marks.is_empty() {
+      seen.increment("marks that nothing threatens")
+    }
+
+    for position, entry in world.entries {
+      for column, kept in model.merged_values(world, groups, groups[position]) {
+        (is_blank, is_kept_blank) = (model.is_blank(entry.values[column]), model.is_blank(kept))
+        if groups[position] == position and is_blank and not is_kept_blank {
+          seen.increment("a filled blank")
+        }
+
+        if is_kept_blank and not is_blank { seen.increment("a blank that stays for a key's sake") }
+      }
+    }
+  }
+
+  expect seen.size == 7
+  for _, count in seen { expect count >= 5 }
+}
