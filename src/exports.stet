@@ -43,13 +43,9 @@ pub fn load(schema: Schema, take pairs: List<SheetPair>) -> Loaded {
     invariant every sheet, _ in loader.directory.positions { sheet.0 < position }
     invariant has_copied(loader.tables, loader.records, schema, (old pairs)[..position])
 
-    spec before = loader
-    spec given = pair
     loader.tables.push(table_of(declarations[position].key, declarations[position].value, pair))
     loader.add_records(:first, take pair.first)
-    spec between = loader
     loader.add_records(:second, take pair.second)
-    proof one_more_table(before, between, loader, schema, (old pairs)[..position], given)
   }
 
   // A reference may be to a later table or line, so none is followed until all the ids are known.
@@ -168,8 +164,6 @@ fn reordered(take cells: List<Cell>, order: [Size]) -> List<Cell> {
   var moved = List<Cell>()
   moved.reserve(order.size)
   for column, at in order {
-    invariant cells.size == (old cells).size and moved.size == column
-    invariant every done in 0..column { (old cells).get(order[done]) == moved[done] }
     invariant every later in column..order.size {
       cells.get(order[later]) == (old cells).get(order[later])
     }

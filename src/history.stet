@@ -21,13 +21,11 @@ pub fn History.new(data: Dataset, take merges: List<Merge>) -> History {
   for position, merge in merges {
     invariant steps.size == record_count and replays(steps, merges, position)
 
-    spec before = steps
     var larger = root_of(steps, merge.one, proof_only(merges), proof_only(position))
     var smaller = root_of(steps, merge.other, proof_only(merges), proof_only(position))
     if sizes[larger] < sizes[smaller] { swap(edit larger, edit smaller) }
     steps[smaller] = Step { parent: larger, merge: position }
     sizes[larger] += sizes[smaller]
-    proof one_more_step(before, steps, merges, position, smaller, larger)
   }
 
   History { merges, steps }
@@ -45,11 +43,7 @@ fn root_of(
     and are_joined(merges[..count], record, result)
 
   var at = record
-  while steps[at] is some(step) {
-    invariant are_joined(merges[..count], record, at)
-
-    at = step.parent
-  }
+  while steps[at] is some(step) { at = step.parent }
 
   at
 }
@@ -70,6 +64,8 @@ pub fn History.joined_by(self, one: Size, other: Size) -> Size? {
 
     if @leaves_before(waiter, climber) { swap(edit climber, edit waiter) }
     step = @steps[climber] else panic("the records are in the same group")
+
+    // Until this step both were roots, and so were in different groups.
     prove every count in 0..=step.merge {
       is_root(@steps, climber, count)
         and is_root(@steps, waiter, count)

@@ -118,12 +118,6 @@ fn Matcher.file_under(edit self, data: Dataset, record: Size, key: Size) {
 
   if @groups.leaders[holder] != @groups.leaders[record] {
     proof shared_key_forces(data, holder, record, key, @groups.leaders)
-    proof shared_key_justifies(
-      data,
-      @merges,
-      Merge { one: holder, other: record, key },
-      @groups.leaders,
-    )
     spec earlier = self
     @join(proof_only(data), Merge { one: holder, other: record, key })
     proof join_keeps_signature(earlier, self, data, signature, record, key)

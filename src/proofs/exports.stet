@@ -59,36 +59,6 @@ spec fn has_copied(tables: [Table], records: [Record], schema: Schema, pairs: [S
     }
 }
 
-proof fn one_more_table(
-  before: Loader,
-  between: Loader,
-  after: Loader,
-  schema: Schema,
-  pairs: [SheetPair],
-  pair: SheetPair,
-) {
-  require has_copied(before.tables, before.records, schema, pairs)
-    and pairs.size < schema.tables.size
-  require after.tables.size == pairs.size + 1 and before.tables.is_prefix_of(after.tables)
-  require is_declared(
-    after.tables[pairs.size],
-    schema.tables.entry_list()[pairs.size].key,
-    schema.tables.entry_list()[pairs.size].value,
-    pair,
-  )
-  require before.records.is_prefix_of(between.records)
-    and between.records.is_prefix_of(after.records)
-  require between.records.size == before.records.size + pair.first.lines.size
-  require after.records.size == between.records.size + pair.second.lines.size
-  require are_copies(
-    between.records, before.records.size, after.tables, pairs.size, :first, pair.first,
-  )
-  require are_copies(
-    after.records, between.records.size, after.tables, pairs.size, :second, pair.second,
-  )
-  claim has_copied(after.tables, after.records, schema, pairs + [pair])
-}
-
 spec fn are_targets(targets: [Size?], table: Table, schema: Schema) -> Bool {
   targets.size == table.columns.size
     and schema.tables.get(table.name) is some(declaration)

@@ -51,22 +51,3 @@ spec fn History.has_climbed(
       are_joined(@merges[..count], one, other) == are_joined(@merges[..count], climber, waiter)
     }
 }
-
-proof fn one_more_step(
-  before: [Step?],
-  after: [Step?],
-  merges: [Merge],
-  position: Size,
-  child: Size,
-  parent: Size,
-) {
-  require replays(before, merges, position) and position < merges.size
-  require child < before.size and parent < before.size and child != parent
-  require before[child] is none and before[parent] is none
-  require after == before.with_item_at(child, Step { parent, merge: position })
-  require (are_joined(merges[..position], merges[position].one, child)
-      and are_joined(merges[..position], merges[position].other, parent))
-    or (are_joined(merges[..position], merges[position].one, parent)
-      and are_joined(merges[..position], merges[position].other, child))
-  claim replays(after, merges, position + 1)
-}

@@ -145,20 +145,6 @@ proof fn shared_key_forces(data: Dataset, one: Size, other: Size, key: Size, lea
   claim are_forced_together(data, one, other)
 }
 
-proof fn shared_key_justifies(data: Dataset, merges: [Merge], merge: Merge, leaders: [Size]) {
-  require account_for(merges, leaders) and leaders.size == data.records.size
-  require has_key(data, merge.one, merge.key) and merge.other < data.records.size
-  require data.records[merge.one].table == data.records[merge.other].table
-  require leaders[merge.one] != leaders[merge.other]
-  require share_key(
-    data.records[merge.one].cells,
-    data.records[merge.other].cells,
-    data.tables[data.records[merge.one].table].keys[merge.key],
-    leaders,
-  )
-  claim follows_from(merges, merge, data)
-}
-
 proof fn one_more_merge(data: Dataset, merges: [Merge], merge: Merge, was: [Size], now: [Size]) {
   require are_justified(merges, data) and account_for(merges, was)
   require follows_from(merges, merge, data)
