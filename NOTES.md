@@ -31,6 +31,7 @@
   CSV file that the schema doesn't list (unless it's hidden), an unknown name in the schema, a key that
   is empty or includes the id, and a mark that names no record or the same record twice.
 - A symbolic link inside an export may not lead out of that folder.
+- `--out` is refused, with exit code 2, if it leads to an export or into one, even by way of a link.
 - Blank lines in a CSV file are skipped. A cell that's `""` is written back as `""`, and one with
   nothing in it as nothing, since databases read those differently.
 - A record with no id is called by its line, as in `first:line 5`, in reports and in marks. It isn't
@@ -39,3 +40,5 @@
   piece a key together.
 - "Joined by merge 5" names the merge that finally made two records one. If it took several, the rest
   are listed with it in reasons.txt, under the same new record.
+- In the reasons, a line break or another control character in an id or a column's name is shown as
+  U+FFFD, so ids that differ only there look alike. The CSV files have them exactly.

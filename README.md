@@ -69,23 +69,52 @@ couldn't be saved.
 Everything is held in memory. Six million short records (180 MB) took 18 seconds and 2.6 GB.
 
 ## What's proved, and what's tested
-These are proved of the records in memory, for every merge that finishes:
+The proofs start from the parsed schema and the cells that were parsed from each CSV file. They end at
+the values that are handed to the CSV writer. They cover every run that finishes.
+
+Reading:
+- Each line of an export becomes exactly one record, with each value under its own column, and the
+  keys are the schema's. A reference leads to the record with that id, in the declared table and the
+  same export.
+- Each line of `--separate` gives the two records that it names, and the merge is given just those
+  marks.
+
+Merging:
 - No two merged records break a uniqueness rule.
 - Two records are merged if, and only if, every way of removing the duplicates would join them.
 - Every old record belongs to exactly one new one, and no two in a table get the same new id.
-- The merge stops if, and only if, the keys force together a pair that's marked as separate. Nothing
-  is saved unless the merge succeeded.
+- The merge stops if, and only if, the keys force together a pair that's marked as separate. The exit
+  code is then 1, and nothing is saved.
 - Every value in a merged record comes from one of its old records, and a reference follows the
   record that it referred to.
+- The earliest record's values win, and the first export comes before the second. A later record's
+  value is passed over only for an earlier one's, or if it would piece a key together.
 - A value counts as lost exactly when it isn't blank and the merged record doesn't have it.
+- In each merge, the two records were still apart, and matched on the key that it names, given only
+  the merges before it. Together those merges account for every record that was joined.
+- The merge that a reason cites as "joined by" is an earlier one, and is the one that joined those
+  two records.
+
+Writing:
+- Each table has just its merged records, with their new ids, and references as their targets' new
+  ids. ids.csv has just one line for each old id, with its new one, and lost.csv one for each lost
+  value.
+- It saves only to `--out`, and only after checking that this is outside both exports. If a merge ends
+  with exit code 0, the save succeeded.
 
 These are only tested:
-- Reading the schema, the exports and the marks, and writing the files. The CSV files that come out
-  are compared with a slow model's, on generated exports.
-- That the first export's values win, and that blanks are filled.
-- That each reason is true and rests on earlier merges, and that the chain shown for a marked pair is
-  enough to join it, with no merge to spare.
+- Parsing the schema and the CSV files, finding each table's file, and turning the output's values
+  into CSV text, including whether a blank is written as `""`.
+- That valid input is accepted, and that bad input is refused with the right message.
+- That new ids count from 1 in the order of the earliest records.
+- The wording of the reasons and of a stop, and that each merge is printed where it belongs. That the
+  chain shown for a marked pair is enough to join it, with no merge to spare.
+- That the check on `--out` sees through links and `..` (test/run.sh).
 - That the output is whole or absent after a crash, a power cut or a second run at the same time.
 - That it finishes without a crash, in good time, on deep chains and huge groups (test/large.py).
 
-The limits in package.stet are enforced as it runs: it can write nowhere but to `--out`.
+One test generates schemas, exports and marks, with awkward text and the columns in any order. It
+compares every file that comes out, and the text of each stop, with a slow model's.
+
+The limits in package.stet are enforced as it runs: it can write nowhere but to `--out`, and to a
+hidden folder beside it while it saves.
