@@ -50,6 +50,7 @@ fn main() -> u8 {
   // Nothing is saved but the result of a merge that succeeded.
   claim before save(_, saved_data, saved) { merging.merge(saved_data, _) returned saved }
   claim if merging.merge failed _ { result == would_join }
+  claim if result == would_join { merging.merge failed _ }
   claim if result == 0 { save returned _ }
   claim never uses files except [files.read, save]
 
