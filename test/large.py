@@ -3,6 +3,7 @@
 import csv
 import json
 import os
+import random
 import subprocess
 import sys
 import time
@@ -66,6 +67,30 @@ def wide():
     assert len(read("wide/out/lost.csv")) == 4 * N - 3
 
 
+def processor_seconds(action):
+    start = os.times().children_user
+    action()
+    return os.times().children_user - start
+
+
+def tangled():
+    """All the people become one, and then so do their laptops, whose owners are far apart."""
+    count, rng = 8000, random.Random(1)
+    tables = {
+        "people": {"unique": [["email"], ["badge"]]},
+        "laptops": {"references": {"owner": "people"}, "unique": [["owner", "name"], ["serial"]]},
+    }
+    for shift, export in enumerate("ab"):
+        people = [[i, f"{i}@example", i + shift] for i in range(count)]
+        write(f"tangled/{export}/people.csv", "id,email,badge", people)
+        laptops = [[i, rng.randrange(count), i, i + shift] for i in range(count)]
+        write(f"tangled/{export}/laptops.csv", "id,owner,name,serial", laptops)
+    mark = ["laptops", "first:0", f"second:{count - 1}"]
+    stopping = processor_seconds(lambda: run("tangled", tables, mark))
+    merging = processor_seconds(lambda: run("tangled", tables))
+    assert stopping < 1 + 5 * merging, f"{stopping:.1f} s to stop, and {merging:.1f} s to merge"
+
+
 def typical():
     """Half of the companies are in both exports, each with two projects, of which one is shared."""
     tables = {
@@ -92,4 +117,5 @@ def typical():
 
 deep()
 wide()
+tangled()
 typical()
