@@ -1,6 +1,7 @@
 // Puts the reasons for merges into words.
 import json { quote }
 import printf
+import ./chain { chain_behind }
 import ./dataset { Cell, Dataset }
 import ./history { History }
 import ./justification { are_justified, first_joins }
@@ -44,7 +45,7 @@ pub fn for_conflict(data: Dataset, conflict: Conflict) -> Text {
   }
 
   text.add("This is the chain of reasons:\n")
-  for merge in history.chain_behind(data, conflict.pairs) {
+  for merge in chain_behind(data, conflict.merges, conflict.pairs) {
     text.add(describe_merge(data, history, merge))
   }
 
