@@ -91,6 +91,19 @@ def tangled():
     assert stopping < 1 + 5 * merging, f"{stopping:.1f} s to stop, and {merging:.1f} s to merge"
 
 
+def many_tables():
+    """One table has nearly all the records, and a few thousand others have one each."""
+    small = {f"small{i}": {} for i in range(3000)}
+    for export in "ab":
+        for case in ["alone", "many"]:
+            write(f"{case}/{export}/events.csv", "id", [[i] for i in range(2 * N)])
+        for name in small:
+            write(f"many/{export}/{name}.csv", "id", [[1]])
+    alone = processor_seconds(lambda: run("alone", {"events": {}}))
+    many = processor_seconds(lambda: run("many", {"events": {}, **small}))
+    assert many < 1 + 3 * alone, f"{many:.1f} s with the small tables, and {alone:.1f} s without"
+
+
 def typical():
     """Half of the companies are in both exports, each with two projects, of which one is shared."""
     tables = {
@@ -118,4 +131,5 @@ def typical():
 deep()
 wide()
 tangled()
+many_tables()
 typical()
