@@ -59,6 +59,24 @@ def family(levels, is_shuffled, mark_count, rng):
     return files
 
 
+def catalog(tables, columns, keys, rows):
+    """One table of this shape, and the rest with a line each. Only the last key has duplicates."""
+    names = [f"c{column}" for column in range(columns)]
+    files = {"marks": "table,one,other\n"}
+    declared = {"main": {"unique": [[name] for name in names[-keys:]]}}
+
+    def lines(side):
+        shift = side * rows * 9 // 10
+        return [[row, *[2 * row + side] * (columns - 1), row + shift] for row in range(rows)]
+
+    add_table(files, "main", ",".join(["id", *names]), lines)
+    for table in range(1, tables):
+        declared[f"t{table}"] = {"references": {"main": "main"}, "unique": [["main"]]}
+        add_table(files, f"t{table}", "id,main", lambda side: [[1, table % rows]])
+    files["schema"] = json.dumps({"tables": declared})
+    return files
+
+
 def measure(files, exit_code):
     """Returns the processor's seconds, and the bytes that went in and came out."""
     with tempfile.TemporaryDirectory(dir=".") as folder:
@@ -84,6 +102,11 @@ def cases():
         ]
         shape = (levels, rng.random() < 0.3, rng.choice([0, 1, 1, ROWS]))
         yield shape, family(*shape, rng), 1 if shape[2] else 0
+
+    # The schema may be large too. The number of cells stays the same.
+    for tables, columns, keys in [(10_000, 1, 1), (1, 2000, 1), (1, 100, 100), (1000, 1000, 30)]:
+        shape = {"tables": tables, "columns": columns, "keys": keys, "rows": 200_000 // columns}
+        yield shape, catalog(**shape), 0
 
 
 plain_seconds, plain_size = measure(family([("pairs", "own")] * 20, False, 0, random.Random(0)), 0)
