@@ -175,11 +175,11 @@ fn reordered(take cells: List<Cell>, order: [Size]) -> List<Cell> {
 }
 
 // For each of a table's columns, the position of the table that it refers to.
-fn targets_of(table: Table, schema: Schema) -> List<Size?> {
+fn targets_of(table: Table, schema: Schema, names: [Text]) -> List<Size?> {
+  proved require names == schema.tables.keys()
   claim are_targets(result, table, schema)
 
   references = schema.tables[table.name].references
-  names = schema.tables.keys()
   table.columns.map(column => references.get(column).map(name => position_in(names, name)))
 }
 
@@ -193,7 +193,8 @@ fn Loader.link_references(edit self, schema: Schema) {
     }
   }
 
-  targets = @tables.map(table => targets_of(table, schema))
+  names = schema.tables.keys()
+  targets = @tables.map(table => targets_of(table, schema, names))
   spec unlinked = @records
   for position, edit record in @records {
     invariant @records.size == unlinked.size

@@ -198,8 +198,8 @@ fn add_files(edit tree: TreeWriter, data: Dataset, merged: Merged) {
 
   // Each file is written, under its own name.
   claim if succeeds {
-    every position, table in data.tables {
-      is_added("tables/{table.name}.csv", output.table_csv(data, merged, position).text)
+    every position, file in output.table_csvs(data, merged) {
+      is_added("tables/{data.tables[position].name}.csv", file.text)
     }
   }
 
@@ -209,8 +209,8 @@ fn add_files(edit tree: TreeWriter, data: Dataset, merged: Merged) {
       and is_added("reasons.txt", reasons.for_every_merge(data, merged))
   }
 
-  for position, table in data.tables {
-    add_file(edit tree, "tables/{table.name}.csv", output.table_csv(data, merged, position).text)
+  for position, file in output.table_csvs(data, merged) {
+    add_file(edit tree, "tables/{data.tables[position].name}.csv", file.text)
   }
 
   add_file(edit tree, "ids.csv", output.ids_csv(data, merged).text)

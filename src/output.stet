@@ -4,31 +4,35 @@ import ./dataset { Cell, Dataset, Record, Table }
 import ./losses { Loss }
 import ./merging { Merged }
 
-// One table, with its columns in the first export's order.
-pub fn table_csv(data: Dataset, merged: Merged, table: Size) -> CsvFile {
-  // After the header come just this table's rows, each once and in order.
-  claim lists_rows(result.rows, data, merged, table, merged.numbering.rows.size)
+// A file for each table, with its columns in the first export's order.
+pub fn table_csvs(data: Dataset, merged: Merged) -> List<CsvFile> {
+  // After each header come just that table's rows, each once and in order.
+  claim result.size == data.tables.size and every table, file in result {
+    lists_rows(file.rows, data, merged, table, merged.numbering.rows.size)
+  }
 
-  id_column = data.tables[table].id
-  var header = copy data.tables[table].columns
-  if id_column is some(id) { header.insert(id.position, id.name) }
-  var file = CsvFile(header)
-
+  var files = data.tables.map(table => CsvFile(header_of(table)))
   for position, row in merged.numbering.rows {
-    invariant lists_rows(file.rows, data, merged, table, position)
+    invariant files.size == data.tables.size
+      and every table, file in files { lists_rows(file.rows, data, merged, table, position) }
 
-    if row.table != table { continue }
     var values = merged.cells[position].map(cell => value_of(cell, merged))
     var nulls = merged.cells[position].map(cell => cell is :null)
-    if id_column is some(id) {
+    if data.tables[row.table].id is some(id) {
       values.insert(id.position, "{row.id}")
       nulls.insert(id.position, false)
     }
 
-    file.add_with_nulls(values, nulls)
+    files[row.table].add_with_nulls(values, nulls)
   }
 
-  file
+  files
+}
+
+fn header_of(table: Table) -> List<Text> {
+  var header = copy table.columns
+  if table.id is some(id) { header.insert(id.position, id.name) }
+  header
 }
 
 // Whether the lines are a table's header, and then its part of the first `count` merged rows.
