@@ -115,6 +115,23 @@ test "a column's name can't add a line to the reasons" with scenarios {
   })
 }
 
+test "the reasons tell odd ids apart, and escape what a terminal would act on" with scenarios {
+  with_example(() => {
+    value = "\u{202e}a\u{85}\u{10fe80}"
+    write_file("a/t.csv", "id,x\n\"a\tb\",{value}\n\"a\nb\",{value}\n\"1, second:2\",{value}\n")
+    write_file("b/t.csv", "id,x\n2,other\n")
+    write_file("s", `{"tables": {"t": {"unique": [["x"]]}}}`)
+    expect run_command("a b --schema s --out out").exit_code == 0
+    expect (read_file("out/reasons.txt") else "").lines() == [
+      `t 1 is made of first:"a\tb", first:"a\nb", first:"1, second:2"`,
+      `  merge 1: t first:"a\tb" and first:"a\nb" have the same`,
+      `    x: "\u202ea\u0085\udbff\ude80"`,
+      `  merge 2: t first:"a\tb" and first:"1, second:2" have the same`,
+      `    x: "\u202ea\u0085\udbff\ude80"`,
+    ]
+  })
+}
+
 test "the values that lost out are listed" with scenarios {
   with_example(() => {
     expect run_command(command).exit_code == 0
