@@ -40,5 +40,6 @@
   piece a key together.
 - "Joined by merge 5" names the merge that finally made two records one. If it took several, the rest
   are listed with it in reasons.txt, under the same new record.
-- In the reasons, a line break or another control character in an id or a column's name is shown as
-  U+FFFD, so ids that differ only there look alike. The CSV files have them exactly.
+- In the reasons, a value is a JSON string, with control characters and direction marks escaped. So is
+  an id or a column's name that has one of those, starts with a quote, or has both a space and a colon.
+  The CSV files and the marks have them as they are.

@@ -83,7 +83,7 @@ fn describe(world: World, earlier: [Collision], merge: Collision) -> Text {
       else => quote(entry.values[column] else panic("a null matches nothing"))
     }
 
-    text.add("    {on_one_line(world.tables[entry.table].columns[column].name)}: {shared}\n")
+    text.add("    {shown(world.tables[entry.table].columns[column].name)}: {shared}\n")
   }
 
   text
@@ -104,9 +104,14 @@ fn pair(world: World, one: Size, other: Size) -> Text {
 
 fn table_name(world: World, entry: Size) -> Text { world.tables[world.entries[entry].table].name }
 
-fn label(world: World, entry: Size) -> Text { on_one_line(world.entries[entry].label()) }
+fn label(world: World, entry: Size) -> Text {
+  "{world.entries[entry].export}:{shown(world.entries[entry].id)}"
+}
 
-fn on_one_line(text: Str) -> Text { text.replace("\n", "\u{fffd}") }
+// Of the ids and names that a world may have, just these need quotes.
+fn shown(text: Str) -> Text {
+  if text == "\"" or text.contains("\n") { quote(text) } else { text }
+}
 
 // The test of main would still pass if an edit to the generator made its worlds dull.
 test "the generated worlds have the cases that matter" {

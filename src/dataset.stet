@@ -23,7 +23,7 @@ pub type Export = first | second
 
 pub data Record { table: Size, export: Export, id: Text, cells: List<Cell> }
 
-// What the reports call a record, such as first:12.
+// What lost.csv and the marks call a record, such as first:12.
 pub fn Record.label(self) -> Text { "{@export.name}:{@id}" }
 
 // Within a table, records are in order of precedence: an earlier record's values win.

@@ -109,7 +109,7 @@ test "a column's name can't add a line to the reasons" with scenarios {
     expect read_file("out/reasons.txt") == """
       t 1 is made of first:1, second:1
         merge 1: t first:1 and second:1 have the same
-          x\u{fffd}  merge 9: "v"
+          "x\\n  merge 9": "v"
 
       """
   })

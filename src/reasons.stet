@@ -1,6 +1,5 @@
 // Puts the reasons for merges into words.
-import json { quote }
-import printf
+import json
 import ./chain { chain_behind }
 import ./dataset { Cell, Dataset }
 import ./history { History }
@@ -69,7 +68,7 @@ fn describe_merge(data: Dataset, history: History, position: Size) -> Text {
   for column in table.keys[merge.key] {
     one = data.records[merge.one].cells[column]
     other = data.records[merge.other].cells[column]
-    name = printf.replace_control_chars(table.columns[column])
+    name = quoted_if_unclear(table.columns[column])
     text.add("    {name}: {describe_match(data, history, one, other)}\n")
   }
 
@@ -78,7 +77,7 @@ fn describe_merge(data: Dataset, history: History, position: Size) -> Text {
 
 fn describe_match(data: Dataset, history: History, one: Cell, other: Cell) -> Text {
   match (one, other) {
-    (:text(value), :text(_)) => quote(value)
+    (:text(value), :text(_)) => quoted(value)
     (:link(a), :link(b)) => if history.joined_by(a, b) is some(merge) {
       describe_join(data, a, b, merge)
     } else {
@@ -96,6 +95,29 @@ fn describe_pair(data: Dataset, one: Size, other: Size) -> Text {
   "{data.table_of(one).name} {label(data, min(one, other))} and {label(data, max(one, other))}"
 }
 
-fn label(data: Dataset, record: Size) -> Text {
-  printf.replace_control_chars(data.records[record].label())
+fn label(data: Dataset, position: Size) -> Text {
+  record = data.records[position]
+  "{record.export.name}:{quoted_if_unclear(record.id)}"
+}
+
+// It takes a space and a colon to pass for the start of another label, or of a column's value.
+fn quoted_if_unclear(name: Str) -> Text {
+  is_unclear = name.starts_with("\"")
+    or (name.has(' ') and name.has(':'))
+    or name.chars.any(c => c.is_unsafe_to_print())
+  if is_unclear { quoted(name) } else { name }
+}
+
+// A JSON string that's safe to show. JSON itself lets through direction marks and some controls.
+fn quoted(text: Str) -> Text {
+  var escaped = ""
+  for c in json.quote(text).chars {
+    if c.is_unsafe_to_print() {
+      for unit in "{c}".to_utf16() { escaped.add("\\u{Int(unit).hex(4)}") }
+    } else {
+      escaped.push_char(c)
+    }
+  }
+
+  escaped
 }
