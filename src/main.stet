@@ -180,7 +180,8 @@ fn read_sheet(path: Path, name: Str) -> Sheet {
 fn save(folder: Path, data: Dataset, merged: Merged) {
   proved require are_justified(merged.merges, data)
   claim never uses files except [file_trees.save_tree_with, add_files]
-  claim before file_trees.save_tree_with(to, _, _) { to == folder }
+  claim before file_trees.save_tree_with(to, given, _) { to == folder and not given.replace_target }
+  claim if succeeds { file_trees.save_tree_with returned _ and add_files returned _ }
   claim before add_files(_, written_data, written) { written_data == data and written == merged }
 
   options = system.TreeOptions {
@@ -223,6 +224,8 @@ spec fn is_added(name: [u8], text: [u8]) -> Bool {
 }
 
 fn add_file(edit tree: TreeWriter, name: Str, text: Str) {
+  claim if succeeds { TreeWriter.add_file(name: name) returned _ }
+
   tree.add_file(name, fill: add => add(text))
 }
 
