@@ -21,6 +21,9 @@ pub fn find_losses(data: Dataset, merged: Merged) -> List<Loss> {
     result.has(loss) == is_lost(data, merged, loss.record, loss.column)
   }
 
+  // None is listed twice.
+  claim every loss in result { result.count(other => other == loss) == 1 }
+
   row_of = merged.numbering.row_of
   var losses = List<Loss>()
   for record, source in data.records {
