@@ -10,6 +10,21 @@
 - **Which value wins?** The first export's, and within an export the earlier row's. A blank is filled
   from the next record that has a value, unless that would piece together a key that this record
   didn't have, which might be somebody else's. That value is reported as lost.
+- **Should a blank be filled when it means something?** We always fill it, and no report says so. A
+  user with no `deleted_at` in the first export and one in the second comes out deleted. If Bob reports
+  to Ann in one export and Ann to Bob in the other, each comes out reporting to the other, a cycle that
+  neither export had. We could list each filled blank, or let the schema name columns not to fill.
+- **Is `NULL`, `\N` or a space a blank?** We say no, since it could be a real value. So if a tool
+  exports nulls that way, all the records with no tax number are merged into one, and only reasons.txt
+  shows it. The schema could say how nulls are spelled.
+- **Is a blank line a record in a table with one column and no id?** We skip it, as we do everywhere.
+  But that's how Postgres writes a row whose only value is null, and such a row is then dropped without
+  a word. We could keep it, and then a stray blank line would add a record. Or we could refuse it.
+- **Should one folder be accepted as both exports?** We accept it. Each record that has a whole key is
+  merged with itself, and each of the others comes out twice. We could refuse it as a likely slip.
+- **Should an empty `--out` folder be accepted?** We replace it, which keeps the output whole or absent.
+  But it then has the user's own group, so a folder that was shared with one group may be open to
+  another. We could insist on a new folder.
 
 ## What must always hold
 1. No two records in the output break a uniqueness rule.
@@ -30,6 +45,7 @@
 - These are refused: a blank or repeated id, a reference to an id that its own export doesn't have, a
   CSV file that the schema doesn't list (unless it's hidden), an unknown name in the schema, a key that
   is empty or includes the id, and a mark that names no record or the same record twice.
+- Subfolders of an export, and files that don't end in .csv, are ignored.
 - A symbolic link inside an export may not lead out of that folder.
 - `--out` is refused, with exit code 2, if it leads to an export or into one, even by way of a link.
 - Blank lines in a CSV file are skipped. A cell that's `""` is written back as `""`, and one with

@@ -23,14 +23,17 @@ columns. The first export's values win. The schema describes the tables:
 ```
 
 - `unique` lists the keys, each of which is one or more columns. Values have to match exactly, and a
-  key that's partly blank matches nothing.
+  key that's partly blank matches nothing. Export nulls as empty cells: `NULL` and `\N` are text like
+  any other, so records that have them in a key would be merged.
 - `references` says which table's ids a column holds. Declare them all: any other column is copied
   as it is, old ids and all. A table may refer to itself, and tables may refer to each other.
 - `id` names the id column, and is `"id"` unless you say. Write `"id": null` for a table with none,
   such as a join table.
 
 ## What it writes
-`--out` has to be a new or empty folder, outside both exports. It appears whole or not at all.
+`--out` has to be a new or empty folder, outside both exports, and can't be `.` or a link. It appears
+whole or not at all. An empty folder is replaced by a new one, which doesn't keep its group or its
+access list. To keep those in force, name a new folder inside it.
 
 | File | What's in it |
 |-|-|
@@ -63,8 +66,10 @@ If the keys would join a pair, the run writes nothing, and shows just the merges
         project_id: projects first:10 and second:3, joined by merge 2
         label: "urgent"
 
+That's one chain that joins the pair. If there's another, it's shown once you've broken this one.
+
 The exit code is then 1. It's 2 for a mistake in the command line or the input, and 3 if the output
-couldn't be saved.
+couldn't be saved. If the output was saved but the summary couldn't be printed, it's 101.
 
 Everything is held in memory. Six million short records (180 MB) took 18 seconds and 2.6 GB.
 
@@ -73,9 +78,9 @@ The proofs start from the parsed schema and the cells that were parsed from each
 the values that are handed to the CSV writer. They cover every run that finishes.
 
 Reading:
-- Each line of an export becomes exactly one record, with each value under its own column, and the
-  keys are the schema's. A reference leads to the record with that id, in the declared table and the
-  same export.
+- Each parsed row of an export becomes exactly one record, with each value under its own column, and
+  the keys are the schema's. A reference leads to the record with that id, in the declared table and
+  the same export.
 - Each line of `--separate` gives the two records that it names, and the merge is given just those
   marks.
 
@@ -99,19 +104,23 @@ Writing:
 - Each table has just its merged records, with their new ids, and references as their targets' new
   ids. ids.csv has just one line for each old id, with its new one, and lost.csv one for each lost
   value.
-- It saves only to `--out`, and only after checking that this is outside both exports. If a merge ends
-  with exit code 0, the save succeeded.
+- It saves only to `--out`, and only after checking that this is outside both exports. It never asks
+  to replace a folder that has something in it. If a merge ends with exit code 0, every file was
+  added and the save succeeded.
 
 These are only tested:
 - Parsing the schema and the CSV files, finding each table's file, and turning the output's values
-  into CSV text, including whether a blank is written as `""`.
+  into the text in its files, including whether a blank is written as `""`.
 - That valid input is accepted, and that bad input is refused with the right message.
 - That new ids count from 1 in the order of the earliest records.
-- The wording of the reasons and of a stop, and that each merge is printed where it belongs. That the
-  chain shown for a marked pair is enough to join it, with no merge to spare.
+- The wording of the reasons and of a stop, that each merge is printed where it belongs, and that odd
+  text there can't be misread or act on a terminal.
+- That the chain shown for a marked pair is enough to join it, with no merge to spare.
 - That the check on `--out` sees through links and `..` (test/run.sh).
 - That the output is whole or absent after a crash, a power cut or a second run at the same time.
 - That it finishes without a crash, in good time, on deep chains and huge groups (test/large.py).
+  That its time follows the bytes that it reads and writes, even with thousands of marks, tables or
+  columns (test/cost.py).
 
 One test generates schemas, exports and marks, with awkward text and the columns in any order. It
 compares every file that comes out, and the text of each stop, with a slow model's.
