@@ -181,7 +181,10 @@ fn save(folder: Path, data: Dataset, merged: Merged) {
   proved require are_justified(merged.merges, data)
   claim never uses files except [file_trees.save_tree_with, add_files]
   claim before file_trees.save_tree_with(to, given, _) { to == folder and not given.replace_target }
-  claim if succeeds { file_trees.save_tree_with returned _ and add_files returned _ }
+  claim if succeeds {
+    file_trees.save_tree_with returned _ and add_files returned _
+  }
+
   claim before add_files(_, written_data, written) { written_data == data and written == merged }
 
   options = system.TreeOptions {
