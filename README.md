@@ -10,7 +10,8 @@ reaction until nothing changes.
 
 ## What it reads
 Each export is a folder with a UTF-8 file `TABLE.csv` for each table, whose first row names the
-columns. The first export's values win. The schema describes the tables:
+columns. Blank lines are skipped, even in a table of one column, where some tools write a null that
+way. One folder can't be both exports. The first export's values win. The schema describes the tables:
 
 ```json
 {

@@ -47,6 +47,13 @@ fn main() -> u8 {
     }
   }
 
+  // An export is never merged with itself.
+  claim before merging.merge(_, _) {
+    any cli.read<Options>(_, _, _, _, _) returned given {
+      io.is_same_file(given.first.path(), given.second.path()) returned false
+    }
+  }
+
   // Nothing is saved but the result of a merge that succeeded.
   claim before save(_, saved_data, saved) { merging.merge(saved_data, _) returned saved }
   claim if merging.merge failed _ { result == would_join }
@@ -66,6 +73,7 @@ fn main() -> u8 {
   // A second --separate would otherwise silently cancel the first.
   options = cli.read<Options>("unite", reject_repeats: true) catch e { return cli.report(e) }
   (data, pairs) = {
+    refuse_same_folder(options.first, options.second)
     refuse_output_inside(options.first, options.out)
     refuse_output_inside(options.second, options.out)
     load(options)
@@ -92,6 +100,13 @@ fn main() -> u8 {
 
 fn report(exit_code: u8, message: Str) -> u8 {
   io.report(exit_code, "unite: {system.unquoted_line(message)}")
+}
+
+// Each record that has no whole key would come out twice.
+fn refuse_same_folder(first: cli.File, second: cli.File) {
+  if io.is_same_file(first.path(), second.path()) {
+    fail Invalid { message: "the exports {first.text()} and {second.text()} are the same folder" }
+  }
 }
 
 // Even a new folder would change the export that it's in.

@@ -286,6 +286,15 @@ test "a mark that would protect nothing is refused" with scenarios {
   })
 }
 
+test "one folder can't be both exports" with scenarios {
+  with_example(() => {
+    again = each("north", "./north/", "south/../north")
+    expect run_command("north {again} --schema schema.json --out out")
+      == refused(2, "the exports north and {again} are the same folder")
+    expect read_file("out/ids.csv") is none
+  })
+}
+
 test "the output never replaces an export, or goes inside one" with scenarios {
   with_example(() => {
     (out, export) = each(

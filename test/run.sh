@@ -17,14 +17,26 @@ grep -qx 'companies,second,7,1' merged/ids.csv
 # The output can't get into an export by way of a link, or of the working folder.
 ln -s north shortcut
 refused() {
+  message=$1
+  shift
   code=0
   "$PROGRAM" "$@" 2> "$errors" || code=$?
   [ "$code" = 2 ]
-  grep -q -e '--out has to be outside the export' "$errors"
+  grep -q -e "$message" "$errors"
 }
 errors=$PWD/err
-refused north south --schema schema.json --out shortcut/new
-refused south shortcut --schema schema.json --out "$PWD/north/new"
-(cd north && refused . ../south --schema ../schema.json --out new)
+inside='--out has to be outside the export'
+refused "$inside" north south --schema schema.json --out shortcut/new
+refused "$inside" south shortcut --schema schema.json --out "$PWD/north/new"
+(cd north && refused "$inside" . ../south --schema ../schema.json --out new)
 diff -r north "$example/north"
 diff -r south "$example/south"
+
+# Nor can one folder be both exports by those ways, though a copy of it is another export.
+same='are the same folder'
+refused "$same" north shortcut --schema schema.json --out twice
+refused "$same" shortcut/ "$PWD/north" --schema schema.json --out twice
+(cd north && refused "$same" . ../shortcut --schema ../schema.json --out ../twice)
+[ ! -e twice ]
+cp -R north copy
+"$PROGRAM" north copy --schema schema.json --out twice
