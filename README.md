@@ -42,6 +42,10 @@ access list. To keep those in force, name a new folder inside it.
 | `ids.csv` | The new id for each old one |
 | `reasons.txt` | For each merged record, the merges that made it: their keys, and the earlier merges that made those collide |
 | `lost.csv` | Each value that lost out, the one that was kept, and the record that it came from |
+| `filled.csv` | Each blank in a merged record's earliest source that was filled, its value, and the earliest record that has that value |
+
+A filled blank can change what a record means: a live user may get the other export's `deleted_at`, and
+two reporting lines may become a cycle. So the summary says if any were filled.
 
 Values are written unaltered, so a spreadsheet may run one that starts with `=`.
 

@@ -117,7 +117,7 @@ pub spec fn come_from(cells: [Cell], data: Dataset, sources: [Size], row_of: [Si
   }
 }
 
-spec fn is_given(cell: Cell, column: Int, data: Dataset, source: Size, row_of: [Size]) -> Bool {
+pub spec fn is_given(cell: Cell, column: Int, data: Dataset, source: Size, row_of: [Size]) -> Bool {
   data.records.get(source) is some(record)
     and record.cells.get(column) is some(given)
     and resolves_to(given, cell, row_of)

@@ -7,6 +7,7 @@ import system
 import ./dataset { Dataset }
 import ./exports
 import ./faithful { is_faithful }
+import ./fills
 import ./invalid { Invalid }
 import ./justification { are_justified }
 import ./merging { Merged, Pair }
@@ -225,6 +226,7 @@ fn add_files(edit tree: TreeWriter, data: Dataset, merged: Merged) {
   claim if succeeds {
     is_added("ids.csv", output.ids_csv(data, merged).text)
       and is_added("lost.csv", output.lost_csv(data, merged).text)
+      and is_added("filled.csv", output.filled_csv(data, merged).text)
       and is_added("reasons.txt", reasons.for_every_merge(data, merged))
   }
 
@@ -234,6 +236,7 @@ fn add_files(edit tree: TreeWriter, data: Dataset, merged: Merged) {
 
   add_file(edit tree, "ids.csv", output.ids_csv(data, merged).text)
   add_file(edit tree, "lost.csv", output.lost_csv(data, merged).text)
+  add_file(edit tree, "filled.csv", output.filled_csv(data, merged).text)
   add_file(edit tree, "reasons.txt", reasons.for_every_merge(data, merged))
 }
 
@@ -248,5 +251,12 @@ fn add_file(edit tree: TreeWriter, name: Str, text: Str) {
 }
 
 fn summary(data: Dataset, merged: Merged) -> Text {
-  "{data.records.size.with_noun("record", "records")} became {merged.numbering.rows.size.with_commas()}."
+  var text =
+    "{data.records.size.with_noun("record")} became {merged.numbering.rows.size.with_commas()}."
+  filled = fills.find_fills(data, merged).size
+  if filled > 0 {
+    text.add("\nFilled {filled.with_noun("blank")}, listed in filled.csv.")
+  }
+
+  text
 }

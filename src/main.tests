@@ -13,6 +13,7 @@ import ./worlds { World }
 
 const example = embed "../example/"
 const command = "north south --schema schema.json --out out"
+const example_summary = "12 records became 9.\nFilled 1 blank, listed in filled.csv.\n"
 
 fn with_example(scene: fn()) { scenarios.run(main, autostart: false, files: example, scene) }
 
@@ -22,7 +23,7 @@ fn refused(exit_code: u8, message: Str) -> CommandResult {
 
 test "joining two companies joins their projects, and then those projects' tags" with scenarios {
   with_example(() => {
-    expect run_command(command) == CommandResult { stdout: "12 records became 9.\n" }
+    expect run_command(command) == CommandResult { stdout: example_summary }
     expect read_file("out/tables/companies.csv") == """
       id,name,domain,tax_number
       1,Acme,acme.example,GB100
@@ -165,6 +166,46 @@ test "a value that would piece together another record's key is listed as lost" 
   })
 }
 
+const no_fills = "table,new_id,column,value,filled_from\n"
+
+// Merges two exports of one table, which both have this header.
+fn run_on(schema: Str, table: Str, header: Str, first: Str, second: Str) -> CommandResult {
+  write_file("schema.json", schema)
+  write_file("first/{table}.csv", "{header}\n{first}")
+  write_file("second/{table}.csv", "{header}\n{second}")
+  run_command("first second --schema schema.json --out out")
+}
+
+// Bob is live and reports to Ann in one export. In the other he's deleted, and she reports to him.
+fn run_on_ann_and_bob(schema: Str) -> CommandResult {
+  header = "id,email,manager_id,deleted_at"
+  run_on(schema, "users", header, "1,ann@x,,\n2,bob@x,1,\n", "7,bob@x,,2026-03-01\n8,ann@x,7,\n")
+}
+
+test "the blanks that were filled are listed, and counted in the summary" with scenarios {
+  with_example(() => {
+    schema = `{"tables": {"users": {"unique": [["email"]], "references": {"manager_id": "users"}}}}`
+    expect run_on_ann_and_bob(schema)
+      == CommandResult { stdout: "4 records became 2.\nFilled 2 blanks, listed in filled.csv.\n" }
+    expect read_file("out/filled.csv") == """
+      table,new_id,column,value,filled_from
+      users,1,manager_id,2,second:8
+      users,2,deleted_at,2026-03-01,second:7
+
+      """
+  })
+}
+
+test "a value is filled from the earliest record that has it, even one that was passed over"
+    with scenarios {
+  with_example(() => {
+    schema = `{"tables": {"t": {"id": null, "unique": [["email"], ["team", "badge"]]}}}`
+    expect run_on(schema, "t", "email,team,badge", "a,red,\n", "a,blue,3\na,blue,2\na,red,2\n")
+      == CommandResult { stdout: "4 records became 1.\nFilled 1 blank, listed in filled.csv.\n" }
+    expect read_file("out/filled.csv") == "{no_fills}t,1,badge,2,second:line 3\n"
+  })
+}
+
 test "quotes, line breaks, nulls and empty texts come through as they were" with scenarios {
   with_example(() => {
     tags = "label,id,color,project_id\n\"a \"\"b\"\",\nc\",1,\"\",\n é ,2,,\n"
@@ -263,7 +304,7 @@ test "a third record can join a marked pair, and unrelated merges aren't shown" 
 test "marks that nothing threatens change nothing" with scenarios {
   with_example(() => {
     expect run_with_marks("companies,first:1,second:1\ntags,first:100,first:101")
-      == CommandResult { stdout: "12 records became 9.\n" }
+      == CommandResult { stdout: example_summary }
   })
 }
 
@@ -439,7 +480,7 @@ test "the written files agree with a slow model" (first: List<Sketch>, second: L
 fn check_world(world: World) {
   for name, text in world.files { write_file(name, text) }
   groups = model.final_groups(world)
-  stdout = "{world.entries.size.with_noun("record", "records")} became {Set.of(groups).size}.\n"
+  stdout = model.summary(world, groups)
   expect run_command("first second --schema schema --out out") == CommandResult { stdout }
 
   merges = audit.true_merges(world, read_file("out/reasons.txt") else panic("the run succeeded"))

@@ -94,6 +94,17 @@ pub fn merged_values(world: World, groups: [Size], earliest: Size) -> List<Text?
 
 fn line(values: [Text?]) -> Text { values.map(value => field(value)).join(",") + "\n" }
 
+pub fn summary(world: World, groups: [Size]) -> Text {
+  filled = Set.of(groups).keys().sum(earliest => {
+    world.entries[earliest].values.count(value => is_blank(value))
+      - merged_values(world, groups, earliest).count(value => is_blank(value))
+  })
+
+  text = "{world.entries.size.with_noun("record", "records")} became {Set.of(groups).size}.\n"
+  if filled == 0 { return text }
+  "{text}Filled {filled.with_noun("blank", "blanks")}, listed in filled.csv.\n"
+}
+
 // The name and the text of each CSV file in the output.
 pub fn csv_files(world: World, groups: [Size]) -> Map<Text, Text> {
   var files = Map<Text, Text>()
@@ -103,6 +114,7 @@ pub fn csv_files(world: World, groups: [Size]) -> Map<Text, Text> {
 
   files["ids.csv"] = "table,export,old_id,new_id\n"
   files["lost.csv"] = "table,new_id,column,kept,lost,lost_from\n"
+  files["filled.csv"] = "table,new_id,column,value,filled_from\n"
   for position, entry in world.entries {
     (table, id) = (world.tables[entry.table], new_id(world, groups, position))
     if table.id is not none {
@@ -122,6 +134,13 @@ pub fn csv_files(world: World, groups: [Size]) -> Map<Text, Text> {
 
     files["tables/{table.name}.csv"].add(line(row))
     for column, winner in kept {
+      if is_blank(entry.values[column]) and not is_blank(winner) {
+        holders = members(groups, position)
+          .filter(member => renumbered(world, groups, member)[column] == winner)
+        source = world.entries[holders[0]].label()
+        files["filled.csv"].add(line([table.name, id, table.columns[column].name, winner, source]))
+      }
+
       shown = if is_blank(winner) { none } else { winner }
       for member in members(groups, position) {
         value = renumbered(world, groups, member)[column]

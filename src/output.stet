@@ -1,6 +1,7 @@
 // Writes out the merged tables, and the lists that go with them, as CSV.
 import ./csv_file { CsvFile }
 import ./dataset { Cell, Dataset, Record, Table }
+import ./fills { Fill }
 import ./losses { Loss }
 import ./merging { Merged }
 
@@ -176,6 +177,47 @@ spec fn reports(line: [Text], loss: Loss, data: Dataset, merged: Merged) -> Bool
       shows(line[4], lost, merged)
     })
     and line[5] == "{record.export.name}:{record.id}"
+}
+
+// Each blank that was filled, with its value and the record that had it. References are shown as
+// new ids.
+pub fn filled_csv(data: Dataset, merged: Merged) -> CsvFile {
+  // After the header comes just one line for each fill.
+  claim any fills.find_fills(searched, outcome) returned found {
+    searched == data
+      and outcome == merged
+      and result.rows.size == 1 + found.size
+      and every at, fill in found { reports_fill(result.rows[1 + at], fill, data, merged) }
+  }
+
+  found = fills.find_fills(data, merged)
+  var file = CsvFile(["table", "new_id", "column", "value", "filled_from"])
+  for at, fill in found {
+    invariant file.rows.size == 1 + at
+    invariant every done in 0..at { reports_fill(file.rows[1 + done], found[done], data, merged) }
+
+    row = merged.numbering.rows[fill.row]
+    table = data.tables[row.table]
+    value = value_of(merged.cells[fill.row][fill.column], merged)
+    source = data.records[fill.source]
+    file.add([table.name, "{row.id}", table.columns[fill.column], value, source.label()])
+  }
+
+  file
+}
+
+spec fn reports_fill(line: [Text], fill: Fill, data: Dataset, merged: Merged) -> Bool {
+  merged.numbering.rows.get(fill.row) is some(row)
+    and data.tables.get(row.table) is some(table)
+    and merged.cells.get(fill.row) is some(cells)
+    and cells.get(fill.column) is some(cell)
+    and data.records.get(fill.source) is some(source)
+    and line.size == 5
+    and line[0] == table.name
+    and line[1] == "{row.id}"
+    and table.columns.get(fill.column) == line[2]
+    and shows(line[3], cell, merged)
+    and line[4] == "{source.export.name}:{source.id}"
 }
 
 // A link has to be resolved to a row already.

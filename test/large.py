@@ -35,7 +35,7 @@ def run(case, tables, mark=None):
     )
     print(f"{case}: exit {result.returncode} after {time.monotonic() - start:.1f} s")
     assert result.returncode == (1 if mark else 0), result.stderr[:1000]
-    return result.stderr
+    return result.stderr if mark else result.stdout
 
 
 def deep():
@@ -104,6 +104,20 @@ def many_tables():
     assert many < 1 + 3 * alone, f"{many:.1f} s with the small tables, and {alone:.1f} s without"
 
 
+def blanks():
+    """Each person has a blank to fill, and all the visits become one whose last source fills its note."""
+    tables = {"people": {"unique": [["email"]]}, "visits": {"unique": [["day"]]}}
+    for export in "ab":
+        people = [[i, f"{i}@example", i if export == "b" else ""] for i in range(N)]
+        write(f"blanks/{export}/people.csv", "id,email,phone", people)
+        visits = [[i, "today", "late" if (export, i) == ("b", N - 1) else ""] for i in range(N)]
+        write(f"blanks/{export}/visits.csv", "id,day,note", visits)
+    assert run("blanks", tables).splitlines()[1] == f"Filled {N + 1:,} blanks, listed in filled.csv."
+    filled = [["people", f"{i + 1}", "phone", f"{i}", f"second:{i}"] for i in range(N)]
+    filled.append(["visits", "1", "note", "late", f"second:{N - 1}"])
+    assert read("blanks/out/filled.csv") == filled
+
+
 def typical():
     """Half of the companies are in both exports, each with two projects, of which one is shared."""
     tables = {
@@ -132,4 +146,5 @@ deep()
 wide()
 tangled()
 many_tables()
+blanks()
 typical()

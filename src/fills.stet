@@ -1,0 +1,77 @@
+// Finds the blanks that were filled from a later record.
+import ./combining { is_given }
+import ./dataset { Dataset }
+import ./merging { Merged }
+
+// A cell of the output, and the old record that it's reported to have come from.
+pub data Fill { row: Size, column: Size, source: Size }
+
+// Whether a row has a value in this column, where its earliest source has a blank.
+spec fn is_filled(data: Dataset, merged: Merged, row: Int, column: Int) -> Bool {
+  merged.numbering.rows.get(row) is some(made)
+    and made.sources.first() is some(earliest)
+    and data.records.get(earliest) is some(record)
+    and record.cells.get(column) is some(had)
+    and had.is_blank()
+    and merged.cells.get(row) is some(cells)
+    and cells.get(column) is some(cell)
+    and not cell.is_blank()
+}
+
+// Whether a fill names the earliest of its row's sources that has the value.
+spec fn names_earliest(fill: Fill, data: Dataset, merged: Merged) -> Bool {
+  row_of = merged.numbering.row_of
+  merged.numbering.rows.get(fill.row) is some(row)
+    and merged.cells.get(fill.row) is some(cells)
+    and cells.get(fill.column) is some(cell)
+    and any at, source in row.sources {
+      source == fill.source
+        and is_given(cell, fill.column, data, source, row_of)
+        and every earlier in 0..at {
+          not is_given(cell, fill.column, data, row.sources[earlier], row_of)
+        }
+    }
+}
+
+spec fn comes_before(fill: Fill, row: Int, column: Int) -> Bool {
+  fill.row < row or (fill.row == row and fill.column < column)
+}
+
+pub fn find_fills(data: Dataset, merged: Merged) -> List<Fill> {
+  // Each filled blank is listed, and nothing else is.
+  claim every row: Size {
+    every column: Size {
+      if is_filled(data, merged, row, column) {
+        any fill in result { fill.row == row and fill.column == column }
+      }
+    }
+  }
+
+  claim every fill in result {
+    is_filled(data, merged, fill.row, fill.column) and names_earliest(fill, data, merged)
+  }
+
+  // They're in the order of the output's rows, and then of its columns, so none is listed twice.
+  claim every j, later in result {
+    every i in 0..j { comes_before(result[i], later.row, later.column) }
+  }
+
+  row_of = merged.numbering.row_of
+  var fills = List<Fill>()
+  for position, row in merged.numbering.rows {
+    earliest = data.records[row.sources[0]]
+    for column, cell in merged.cells[position] {
+      if cell.is_blank() or not earliest.cells[column].is_blank() { continue }
+
+      // This may not be the record that filled it, since one that would have pieced a key together
+      // is passed over.
+      source = row.sources.first_where(source => {
+        data.records[source].cells[column].resolved(row_of) == cell
+      }) else panic("each value comes from one of its row's sources")
+
+      fills.push(Fill { row: position, column, source })
+    }
+  }
+
+  fills
+}
