@@ -30,6 +30,8 @@ way. One folder can't be both exports. The first export's values win. The schema
   as it is, old ids and all. A table may refer to itself, and tables may refer to each other.
 - `id` names the id column, and is `"id"` unless you say. Write `"id": null` for a table with none,
   such as a join table.
+- `keep_blank` lists the columns whose blanks mean something, as in `["deleted_at", "manager_id"]`. They
+  are never filled, and a later record's value goes to lost.csv. The same records are merged either way.
 
 ## What it writes
 `--out` has to be a new or empty folder, outside both exports, and can't be `.` or a link. It appears
@@ -45,7 +47,8 @@ access list. To keep those in force, name a new folder inside it.
 | `filled.csv` | Each blank in a merged record's earliest source that was filled, its value, and the earliest record that has that value |
 
 A filled blank can change what a record means: a live user may get the other export's `deleted_at`, and
-two reporting lines may become a cycle. So the summary says if any were filled.
+two reporting lines may become a cycle. So the summary says if any were filled, and `keep_blank`
+prevents it.
 
 Values are written unaltered, so a spreadsheet may run one that starts with `=`.
 

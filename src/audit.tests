@@ -137,11 +137,16 @@ test "the generated worlds have the cases that matter" {
           seen.increment("a filled blank")
         }
 
-        if is_kept_blank and not is_blank { seen.increment("a blank that stays for a key's sake") }
+        if is_kept_blank and not is_blank {
+          is_asked = world.tables[entry.table].columns[column].is_kept_blank
+          seen.increment(
+            if is_asked { "a blank that's kept" } else { "a blank that stays for a key's sake" }
+          )
+        }
       }
     }
   }
 
-  expect seen.size == 7
+  expect seen.size == 8
   for _, count in seen { expect count >= 5 }
 }

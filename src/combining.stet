@@ -1,5 +1,5 @@
 // Chooses the values of a record that's made of several.
-import ./dataset { Cell, Dataset, Key, resolves_to }
+import ./dataset { Cell, Dataset, Key, Table, resolves_to }
 
 // Starts from the first source, and fills its blanks from the others in turn. The links that it
 // returns are resolved by `row_of`.
@@ -14,6 +14,9 @@ pub fn combine(data: Dataset, sources: [Size], row_of: [Size]) -> List<Cell> {
   // The first source's values win, and the others fill its blanks in order.
   claim follow_precedence(result, data, sources, row_of)
 
+  // A column that's kept blank is never filled, and a blank that stays is the first source's own.
+  claim leave_blanks(result, data, sources[0])
+
   // No value is made up.
   claim come_from(result, data, sources, row_of)
 
@@ -22,7 +25,7 @@ pub fn combine(data: Dataset, sources: [Size], row_of: [Size]) -> List<Cell> {
     is_inherited(result, key, data, sources, row_of)
   }
 
-  keys = data.table_of(sources[0]).keys
+  table = data.table_of(sources[0])
   var cells = resolved_cells(data, sources[0], row_of)
   for at in 1..sources.size {
     invariant every done in 0..at { has_had_turn(done, cells, data, sources, row_of) }
@@ -33,7 +36,7 @@ pub fn combine(data: Dataset, sources: [Size], row_of: [Size]) -> List<Cell> {
       invariant every done in 0..at { has_had_turn(done, cells, data, sources, row_of) }
       invariant every done in 0..column { has_had_turn_in(done, at, cells, data, sources, row_of) }
 
-      if can_fill(cells, column, donor, keys) { cells[column] = donor[column] }
+      if can_fill(cells, column, donor, table) { cells[column] = donor[column] }
     }
   }
 
@@ -60,7 +63,7 @@ spec fn keeps_values_of(record: Size, cells: [Cell], data: Dataset, row_of: [Siz
 }
 
 // Whether none of the values of the source at this position was passed over for a blank or for a
-// later source's, except so as not to piece a key together.
+// later source's, except in a column that's kept blank or so as not to piece a key together.
 spec fn has_had_turn(
   at: Int,
   cells: [Cell],
@@ -84,6 +87,7 @@ spec fn has_had_turn_in(
     and record.cells.get(column) is some(offered)
     and cells.get(column) is some(kept)
     and (offered.is_blank()
+      or data.tables[record.table].keeps_blank[column]
       or (not kept.is_blank()
         and any earlier in 0..=at { is_given(kept, column, data, sources[earlier], row_of) })
       or any key in data.tables[record.table].keys {
@@ -108,6 +112,18 @@ spec fn pieces_together(
     and any part in key {
       part != column and part < cells.size and not is_given(cells[part], part, data, source, row_of)
     }
+}
+
+// Whether each of a record's blanks is among the cells just as it was, or else has been filled with
+// a value in a column that isn't kept blank.
+pub spec fn leave_blanks(cells: [Cell], data: Dataset, record: Size) -> Bool {
+  data.records.get(record) is some(earliest) and every column, had in earliest.cells {
+    if had.is_blank() {
+      cells.get(column) is some(cell)
+        and (cell == had
+          or not (cell.is_blank() or data.tables[earliest.table].keeps_blank[column]))
+    }
+  }
 }
 
 // Whether each cell is one that a source has in that column.
@@ -143,10 +159,11 @@ fn resolved_cells(data: Dataset, record: Size, row_of: [Size]) -> List<Cell> {
   data.records[record].cells.map(cell => cell.resolved(row_of))
 }
 
-fn can_fill(cells: [Cell], column: Size, donor: [Cell], keys: [Key]) -> Bool {
+fn can_fill(cells: [Cell], column: Size, donor: [Cell], table: Table) -> Bool {
   cells[column].is_blank()
     and not donor[column].is_blank()
-    and not keys.any(key => would_invent(key, cells, column, donor))
+    and not table.keeps_blank[column]
+    and not table.keys.any(key => would_invent(key, cells, column, donor))
 }
 
 // Whether filling a column would complete a key with values that the donor doesn't have.

@@ -1,8 +1,10 @@
 import ./dataset { Record, Table }
 
 // Combines people whose team and badge together are unique. A row is "team,badge,note".
-fn combined(rows: [Str]) -> Text {
-  table = Table { name: "people", id: none, columns: ["team", "badge", "note"], keys: [[0, 1]] }
+fn combined(rows: [Str], keep_blank: Str = "") -> Text {
+  columns: List<Text> = ["team", "badge", "note"]
+  keeps_blank = columns.map(column => column == keep_blank)
+  table = Table { name: "people", id: none, columns, keys: [[0, 1]], keeps_blank }
   records = rows.map(row => {
     cells = row.split(',').map(text => if text == "" { Cell.null } else { Cell.text(text) })
     Record { table: 0, export: :first, id: "", cells }
@@ -20,6 +22,12 @@ test "a blank takes the next value that there is" {
   expect combined([",,", "blue,2,"]) == "blue,2,"
   expect combined(["red,,", "red,2,"]) == "red,2,"
   expect combined([",,", ",2,"]) == ",2,"
+}
+
+test "a column that's kept blank isn't filled, though the others are" {
+  expect combined([",,", "blue,2,b"], keep_blank: "note") == "blue,2,"
+  expect combined([",,", "blue,2,b"], keep_blank: "team") == ",2,b"
+  expect combined(["red,,a", "red,2,b"], keep_blank: "note") == "red,2,a"
 }
 
 test "a key isn't pieced together from different records" {

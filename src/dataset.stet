@@ -16,8 +16,15 @@ pub type Key = List<Size>
 
 pub data IdColumn { name: Text, position: Size }
 
-// `columns` leaves out the id column, and so do a record's cells.
-pub data Table { name: Text, id: IdColumn?, columns: List<Text>, keys: List<Key> }
+// `columns` leaves out the id column, and so do a record's cells. `keeps_blank` says, for each of
+// those columns, whether its blanks are never filled.
+pub data Table {
+  name: Text,
+  id: IdColumn?,
+  columns: List<Text>,
+  keys: List<Key>,
+  keeps_blank: List<Bool>,
+}
 
 pub type Export = first | second
 
@@ -33,6 +40,7 @@ pub data Dataset { tables: List<Table>, records: List<Record> }
       every column in key { column < table.columns.size }
     }
   },
+    every table in tables { table.keeps_blank.size == table.columns.size },
     every record in records {
       record.table < tables.size and record.cells.size == tables[record.table].columns.size
     },

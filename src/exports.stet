@@ -73,6 +73,7 @@ fn table_of(name: Str, declaration: Declaration, pair: SheetPair) -> Table {
   require_same_columns(pair.first, pair.second)
   sheet = pair.first
   for column, _ in declaration.references { _ = sheet.position_of(column) }
+  for column in declaration.keep_blank { _ = sheet.position_of(column) }
   for key in declaration.unique {
     for column in key { _ = sheet.position_of(column) }
   }
@@ -80,7 +81,8 @@ fn table_of(name: Str, declaration: Declaration, pair: SheetPair) -> Table {
   columns = sheet.header.filter(column => declaration.id != column)
   id = declaration.id.map(column => IdColumn { name: column, position: sheet.position_of(column) })
   keys = declaration.unique.map(key => key.map(column => position_in(columns, column)))
-  Table { name, id, columns, keys }
+  keeps_blank = columns.map(column => declaration.keep_blank.has(column))
+  Table { name, id, columns, keys, keeps_blank }
 }
 
 fn position_in(names: [Text], name: Str) -> Size {

@@ -16,6 +16,7 @@ test "columns are found by name, and references stay inside their own export" {
       id: IdColumn { name: "id", position: 1 },
       columns: ["name", "up"],
       keys: [[1, 0]],
+      keeps_blank: [false, false],
     },
   ]
   expect loaded.data.records == [
@@ -32,8 +33,8 @@ test "a record with no id is known by its line" {
   expect loaded.data.records.map(record => record.id) == ["line 2", "line 4"]
 }
 
-fn refusal(first: Str, second: Str = "id,name,up\n9,z,\n") -> Text {
-  _ = load_texts(first, second) catch Invalid(e) { return e.message }
+fn refusal(first: Str, second: Str = "id,name,up\n9,z,\n", declared: Str = folders) -> Text {
+  _ = load_texts(first, second, declared) catch Invalid(e) { return e.message }
   "accepted"
 }
 
@@ -51,4 +52,9 @@ test "an export that doesn't fit the schema is refused" {
   expect refusal("id,name,up\n,a,\n") == "first, line 2: the id is blank"
   expect refusal("id,name,up\n1,a,\n1,b,\n") == `first, line 3: the id "1" is also on line 2`
   expect refusal("id,name,up\n1,a,9\n") == `first, line 2: up is "9", but first has no such id`
+}
+
+test "a column to keep blank has to be in the exports" {
+  declared = `{"tables": {"folders": {"keep_blank": ["name", "Up"]}}}`
+  expect refusal("id,name,up\n", declared: declared) == `first: there is no column "Up"`
 }

@@ -29,7 +29,8 @@ pub spec fn line_count(pairs: [SheetPair]) -> Int {
   pairs.sum(pair => pair.first.lines.size + pair.second.lines.size)
 }
 
-// Whether a table has its declared name, id and keys, and every column of both sheets.
+// Whether a table has its declared name, id, keys and columns to keep blank, and every column of
+// both sheets.
 pub spec fn is_declared(
   table: Table,
   name: Str,
@@ -40,6 +41,10 @@ pub spec fn is_declared(
     and table.id?.name == declaration.id
     and (every column in pair.first.header + pair.second.header {
       table.columns.has(column) == (declaration.id != column)
+    })
+    and table.keeps_blank.size == table.columns.size
+    and (every at, column in table.columns {
+      table.keeps_blank[at] == declaration.keep_blank.has(column)
     })
     and table.keys.size == declaration.unique.size
     and every position, key in table.keys {

@@ -206,6 +206,40 @@ test "a value is filled from the earliest record that has it, even one that was 
   })
 }
 
+test "a column that's kept blank isn't filled, and the later value is listed as lost"
+    with scenarios {
+  with_example(() => {
+    schema = """
+      \{"tables": \{"users": \{
+        "unique": [["email"]],
+        "references": \{"manager_id": "users"},
+        "keep_blank": ["deleted_at", "manager_id"]}}}
+      """
+    expect run_on_ann_and_bob(schema) == CommandResult { stdout: "4 records became 2.\n" }
+    expect read_file("out/filled.csv") == no_fills
+    expect read_file("out/tables/users.csv")
+      == "id,email,manager_id,deleted_at\n1,ann@x,,\n2,bob@x,1,\n"
+    expect read_file("out/lost.csv") == """
+      table,new_id,column,kept,lost,lost_from
+      users,1,manager_id,,2,second:8
+      users,2,deleted_at,,2026-03-01,second:7
+
+      """
+  })
+}
+
+test "a key that's kept blank still joins the records that have it" with scenarios {
+  with_example(() => {
+    schema = `{"tables": {"companies": {"unique": [["domain"], ["tax_number"]], "keep_blank": ["tax_number"]}}}`
+    header = "id,domain,tax_number,phone"
+    second = "1,acme.example,GB1,\n2,acme.test,GB1,555\n"
+    expect run_on(schema, "companies", header, "1,acme.example,,\n", second)
+      == CommandResult { stdout: "3 records became 1.\nFilled 1 blank, listed in filled.csv.\n" }
+    expect read_file("out/tables/companies.csv") == "{header}\n1,acme.example,,555\n"
+    expect read_file("out/filled.csv") == "{no_fills}companies,1,phone,555,second:2\n"
+  })
+}
+
 test "quotes, line breaks, nulls and empty texts come through as they were" with scenarios {
   with_example(() => {
     tags = "label,id,color,project_id\n\"a \"\"b\"\",\nc\",1,\"\",\n é ,2,,\n"

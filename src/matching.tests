@@ -24,7 +24,15 @@ test "each merge follows from the earlier ones, and none is missing" (sketches: 
 // Folders are unique by their label, and by their parent.
 fn folders(rows: [(Cell, Cell)]) -> Dataset {
   Dataset {
-    tables: [Table { name: "folders", id: none, columns: ["label", "parent"], keys: [[0], [1]] }],
+    tables: [
+      Table {
+        name: "folders",
+        id: none,
+        columns: ["label", "parent"],
+        keys: [[0], [1]],
+        keeps_blank: [false, false],
+      },
+    ],
     records: rows.map(((label, parent)) => {
       Record { table: 0, export: :first, id: "", cells: [label, parent] }
     }),

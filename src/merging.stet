@@ -1,7 +1,7 @@
 // The whole merge, from both exports' records to one renumbered dataset.
 part proofs/merging
 
-import ./combining { come_from, follow_precedence, is_inherited }
+import ./combining { come_from, follow_precedence, is_inherited, leave_blanks }
 import ./dataset { Cell, Dataset, Key, are_forced_together, is_settled, share_key }
 import ./justification { Merge, account_for, are_joined, are_justified }
 import ./matching
@@ -74,6 +74,14 @@ pub fn merge(data: Dataset, separate: [Pair]) -> Merged {
     }
   }
 
+  // A column that's kept blank is never filled, and a blank that stays is the earliest record's
+  // own.
+  claim if succeeds {
+    every position, row in result.numbering.rows {
+      leave_blanks(result.cells[position], data, row.sources[0])
+    }
+  }
+
   // Each merge has a true reason that rests only on earlier ones, and they account for every row.
   claim if succeeds {
     are_justified(result.merges, data) and account_for(result.merges, result.numbering.row_of)
@@ -110,6 +118,10 @@ fn combine_rows(data: Dataset, numbered: Numbering) -> List<List<Cell>> {
 
   claim every position, row in numbered.rows {
     follow_precedence(result[position], data, row.sources, numbered.row_of)
+  }
+
+  claim every position, row in numbered.rows {
+    leave_blanks(result[position], data, row.sources[0])
   }
 
   var cells = List<List<Cell>>()

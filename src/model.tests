@@ -73,18 +73,20 @@ fn renumbered(world: World, groups: [Size], position: Size) -> List<Text?> {
   values
 }
 
-// Tries each later value in each blank, and keeps it unless that completes a key that isn't its own
-// record's.
+// Tries each later value in each blank that may be filled, and keeps it unless that completes a key
+// that isn't its own record's.
 pub fn merged_values(world: World, groups: [Size], earliest: Size) -> List<Text?> {
-  keys = world.tables[world.entries[earliest].table].keys
+  table = world.tables[world.entries[earliest].table]
   var kept = renumbered(world, groups, earliest)
   for member in members(groups, earliest) {
     offered = renumbered(world, groups, member)
     for column, value in offered {
       if is_blank(value) or not is_blank(kept[column]) { continue }
+      if table.columns[column].is_kept_blank { continue }
       var tried = copy kept
       tried[column] = value
-      completed = keys.filter(key => key.has(column) and not key.any(at => is_blank(tried[at])))
+      completed =
+        table.keys.filter(key => key.has(column) and not key.any(at => is_blank(tried[at])))
       if completed.all(key => key.all(at => tried[at] == offered[at])) { kept = tried }
     }
   }

@@ -9,9 +9,10 @@ pub data Sketch { is_project: Bool, words: [Word; 2], links: [u8?; 2] }
 // project. So references can form cycles, and the keys overlap.
 pub fn dataset_of(sketches: [Sketch]) -> Dataset {
   columns: List<Text> = ["name", "code", "company", "project"]
+  keeps_blank = columns.map(_ => false)
   tables: List<Table> = [
-    Table { name: "companies", id: none, columns, keys: [[0], [1, 3]] },
-    Table { name: "projects", id: none, columns, keys: [[2, 0], [3, 1], [2, 3]] },
+    Table { name: "companies", id: none, columns, keys: [[0], [1, 3]], keeps_blank },
+    Table { name: "projects", id: none, columns, keys: [[2, 0], [3, 1], [2, 3]], keeps_blank },
   ]
 
   var records = List<Record>()

@@ -7,6 +7,7 @@ pub data Declaration {
   id: Text? = "id",
   references: Map<Text, Text> = Map(),  // from a column to the table that it refers to
   unique: List<List<Text>> = [],
+  keep_blank: List<Text> = [],  // the columns that are never filled
 }
 
 data Document { tables: Map<Text, Declaration> }
@@ -51,6 +52,10 @@ fn problem_with(name: Str, declaration: Declaration, tables: Map<Text, Declarati
     if declaration.id is some(id) and key.has(id) {
       return "a unique key can't include the id, since each export has its own ids"
     }
+  }
+
+  if declaration.id is some(id) and declaration.keep_blank.has(id) {
+    return "keep_blank can't include the id, which is never blank"
   }
 
   none

@@ -30,6 +30,8 @@ test "a schema that makes no sense is refused" {
   expect refusal(`"a": {"unique": [[]]}`) == `s: table "a": a unique key needs at least one column`
   expect refusal(`"a": {"unique": [["id"]]}`)
     == `s: table "a": a unique key can't include the id, since each export has its own ids`
+  expect refusal(`"a": {"id": "key", "keep_blank": ["key"]}`)
+    == `s: table "a": keep_blank can't include the id, which is never blank`
 }
 
 test "a misspelled name, a repeated one and broken JSON are refused" {

@@ -4,7 +4,7 @@ import json { quote }
 import random { Rng }
 
 // `refers_to` is a table's position.
-pub data Column { name: Text, refers_to: Size? }
+pub data Column { name: Text, refers_to: Size?, is_kept_blank: Bool }
 
 // `columns` are in the first export's order, without the id. `headers` has each export's own.
 pub data Shape {
@@ -80,7 +80,8 @@ fn generate_tables(edit rng: Rng) -> List<Shape> {
   positions(names.size).map(table => {
     id = id_columns[table]
     columns = rng.sample(column_names, rng.between(if id is none { 1 } else { 0 }, 4)).map(name => {
-      Column { name, refers_to: if rng.chance(0.4) { rng.choice(targets) } else { none } }
+      refers_to = if rng.chance(0.4) { rng.choice(targets) } else { none }
+      Column { name, refers_to, is_kept_blank: rng.chance(0.15) }
     })
 
     var keys = List<List<Size>>()
@@ -182,7 +183,15 @@ fn schema_text(tables: [Shape]) -> Text {
     })
 
     keys = table.keys.map(key => "[{key.map(at => quote(table.columns[at].name)).join(", ")}]")
-    "{quote(table.name)}: \{\"id\": {id}, \"references\": \{{references.join(", ")}}, \"unique\": [{keys.join(", ")}]}"
+    kept = table.columns.filter(column => column.is_kept_blank).map(column => quote(column.name))
+    fields: List<Text> = [
+      "\"id\": {id}",
+      "\"references\": \{{references.join(", ")}}",
+      "\"unique\": [{keys.join(", ")}]",
+      "\"keep_blank\": [{kept.join(", ")}]",
+    ]
+
+    "{quote(table.name)}: \{{fields.join(", ")}}"
   })
 
   "\{\"tables\": \{{declarations.join(", ")}}}"
