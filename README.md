@@ -24,14 +24,19 @@ way. One folder can't be both exports. The first export's values win. The schema
 ```
 
 - `unique` lists the keys, each of which is one or more columns. Values have to match exactly, and a
-  key that's partly blank matches nothing. Export nulls as empty cells: `NULL` and `\N` are text like
-  any other, so records that have them in a key would be merged.
+  key that's partly blank matches nothing.
 - `references` says which table's ids a column holds. Declare them all: any other column is copied
   as it is, old ids and all. A table may refer to itself, and tables may refer to each other.
 - `id` names the id column, and is `"id"` unless you say. Write `"id": null` for a table with none,
   such as a join table.
 - `keep_blank` lists the columns whose blanks mean something, as in `["deleted_at", "manager_id"]`. They
   are never filled, and a later record's value goes to lost.csv. The same records are merged either way.
+
+Empty cells are blank. If your exports spell a null as text, put that one spelling beside `"tables"`, as
+`"null": "NULL"` or `"null": "\\N"`. It can't be digits alone. A cell with exactly that text is then
+blank too: it matches nothing, refers to nothing, can be filled, isn't reported as lost, and can't be an
+id. That holds whether or not the cell is quoted, so **a real value with the same text, such as the
+surname NULL, is taken for a null**.
 
 ## What it writes
 `--out` has to be a new or empty folder, outside both exports, and can't be `.` or a link. It appears

@@ -132,9 +132,13 @@ test "the generated worlds have the cases that matter" {
 
     for position, entry in world.entries {
       for column, kept in model.merged_values(world, groups, groups[position]) {
-        (is_blank, is_kept_blank) = (model.is_blank(entry.values[column]), model.is_blank(kept))
+        (is_blank, is_kept_blank) =
+          (model.is_blank(world, entry.values[column]), model.is_blank(world, kept))
         if groups[position] == position and is_blank and not is_kept_blank {
           seen.increment("a filled blank")
+          if entry.values[column] is some(text) and text != "" {
+            seen.increment("a spelled null that's filled")
+          }
         }
 
         if is_kept_blank and not is_blank {
@@ -147,6 +151,6 @@ test "the generated worlds have the cases that matter" {
     }
   }
 
-  expect seen.size == 8
+  expect seen.size == 9
   for _, count in seen { expect count >= 5 }
 }

@@ -1,10 +1,11 @@
 // The records of both exports, side by side, and what it means for two of them to collide.
 
-// Both `null` and `empty` are blank. They differ only in how they're written back, as nothing or
-// as "". A link is a reference, and holds the position of the record that it refers to.
-pub type Cell = null | empty | text(Text) | link(Size)
+// The first three are blank. They differ only in how they're written back: as nothing, as "", or as
+// the schema's spelling of a null. A link is a reference, and holds the position of the record that
+// it refers to.
+pub type Cell = null | empty | spelled_null(Text) | text(Text) | link(Size)
 
-pub fn Cell.is_blank(self) -> Bool { self is :null | :empty }
+pub fn Cell.is_blank(self) -> Bool { self is :null | :empty | :spelled_null(_) }
 
 // Sends a link to the group that its record belongs to. Any other cell stays as it is.
 pub fn Cell.resolved(self, groups: [Size]) -> Cell {

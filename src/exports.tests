@@ -4,8 +4,13 @@ const folders =
   `{"tables": {"folders": {"references": {"up": "folders"}, "unique": [["up", "name"]]}}}`
 
 fn load_texts(first: Str, second: Str, declared: Str = folders) -> Loaded {
-  pair = SheetPair { first: sheets.parse("first", first), second: sheets.parse("second", second) }
-  load(schema.parse("schema", declared), [pair])
+  parsed = schema.parse("schema", declared)
+  pair = SheetPair {
+    first: sheets.parse("first", first, parsed.null),
+    second: sheets.parse("second", second, parsed.null),
+  }
+
+  load(parsed, [pair])
 }
 
 test "columns are found by name, and references stay inside their own export" {
@@ -57,4 +62,10 @@ test "an export that doesn't fit the schema is refused" {
 test "a column to keep blank has to be in the exports" {
   declared = `{"tables": {"folders": {"keep_blank": ["name", "Up"]}}}`
   expect refusal("id,name,up\n", declared: declared) == `first: there is no column "Up"`
+}
+
+test "a spelled null can't be an id" {
+  id = each("NULL", `"NULL"`)
+  expect refusal("id,name,up\n{id},a,\n", declared: `{"null": "NULL", "tables": {"folders": {}}}`)
+    == "first, line 2: the id is blank"
 }

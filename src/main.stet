@@ -15,7 +15,7 @@ import ./output
 import ./reasons
 import ./schema { Schema }
 import ./separate { are_marked_in }
-import ./sheets { Sheet, SheetPair }
+import ./sheets { Sheet, SheetPair, are_nulls_blank }
 
 // Merges two exports of the same application. Each is a folder with a CSV file for each table.
 data Options {
@@ -134,8 +134,8 @@ fn load(options: Options) -> (Dataset, List<Pair>) {
   // The pairs are those in the file of marks.
   claim if succeeds {
     if options.separate is some(file) {
-      any read_sheet(path, _) returned sheet {
-        path == file.path() and are_marked_in(sheet, result.1, result.0)
+      any read_sheet(path, _, null) returned sheet {
+        path == file.path() and null is none and are_marked_in(sheet, result.1, result.0)
       }
     } else {
       result.1.is_empty()
@@ -148,7 +148,7 @@ fn load(options: Options) -> (Dataset, List<Pair>) {
   loaded = exports.load(declared, read_tables(options, declared))
 
   file = options.separate else return (take loaded.data, [])
-  pairs = separate.read_pairs(read_sheet(file.path(), file.text()), loaded)
+  pairs = separate.read_pairs(read_sheet(file.path(), file.text(), null: none), loaded)
   (take loaded.data, pairs)
 }
 
@@ -166,30 +166,38 @@ fn read_tables(options: Options, declared: Schema) -> List<SheetPair> {
   claim if succeeds {
     result.size == declared.tables.size and every position, table in declared.tables.keys() {
       (first, second) = (result[position].first, result[position].second)
-      read_table(options.first, table) returned first
-        and read_table(options.second, table) returned second
+      read_table(options.first, table, declared.null) returned first
+        and read_table(options.second, table, declared.null) returned second
+    }
+  }
+
+  // In both exports, a null that's spelled as the schema says is blank, so it matches nothing.
+  claim if succeeds {
+    every pair in result {
+      are_nulls_blank(pair.first.lines, declared.null)
+        and are_nulls_blank(pair.second.lines, declared.null)
     }
   }
 
   declared.tables.keys().map(table => SheetPair {
-    first: read_table(options.first, table),
-    second: read_table(options.second, table),
+    first: read_table(options.first, table, declared.null),
+    second: read_table(options.second, table, declared.null),
   })
 }
 
-fn read_table(folder: cli.File, table: Str) -> Sheet {
-  read_sheet("{folder.path()}/{table}.csv", "{folder.text().trim_suffix("/")}/{table}.csv")
+fn read_table(folder: cli.File, table: Str, null: Str?) -> Sheet {
+  read_sheet("{folder.path()}/{table}.csv", "{folder.text().trim_suffix("/")}/{table}.csv", null)
 }
 
 // `name` is what messages call the file.
-fn read_sheet(path: Path, name: Str) -> Sheet {
+fn read_sheet(path: Path, name: Str, null: Str?) -> Sheet {
   claim if succeeds {
     any io.read_text(read_from, _) returned text {
-      read_from == path and sheets.parse(name, text) returned result
+      read_from == path and sheets.parse(name, text, null) returned result
     }
   }
 
-  sheets.parse(name, io.read_text(path))
+  sheets.parse(name, io.read_text(path), null)
 }
 
 // The folder appears whole or not at all, and never replaces anything but an empty folder.

@@ -240,6 +240,57 @@ test "a key that's kept blank still joins the records that have it" with scenari
   })
 }
 
+const no_losses = "table,new_id,column,kept,lost,lost_from\n"
+
+// Three of the four companies have NULL for their tax number. `setting` goes beside "tables".
+fn run_on_null_taxes(setting: Str) -> CommandResult {
+  tables = `"tables": {"companies": {"unique": [["domain"], ["tax_number"]]}}`
+  first = "1,acme.example,NULL\n2,bolt.example,NULL\n"
+  second = "1,cove.example,NULL\n2,acme.example,GB1\n"
+  run_on("\{{setting}{tables}}", "companies", "id,domain,tax_number", first, second)
+}
+
+test "a spelled null joins nothing, can be filled, and isn't lost" with scenarios {
+  with_example(() => {
+    expect run_on_null_taxes(`"null": "NULL", `)
+      == CommandResult { stdout: "4 records became 3.\nFilled 1 blank, listed in filled.csv.\n" }
+    expect read_file("out/tables/companies.csv")
+      == "id,domain,tax_number\n1,acme.example,GB1\n2,bolt.example,NULL\n3,cove.example,NULL\n"
+    expect read_file("out/lost.csv") == no_losses
+  })
+}
+
+test "with an empty spelling, NULL is ordinary text" with scenarios {
+  with_example(() => {
+    expect run_on_null_taxes(`"null": "", `) == CommandResult { stdout: "4 records became 1.\n" }
+  })
+}
+
+test "a spelled null refers to nothing, and a blank that stays is written as it was"
+    with scenarios {
+  with_example(() => {
+    schema = `{"null": "\\N", "tables": {"users": {"unique": [["email"]], "references": {"manager_id": "users"}}}}`
+    header = "id,email,manager_id,deleted_at"
+    first = "1,ann@x,\\N,\"\"\n2,bob@x,\\N,\\N\n"
+    expect run_on(schema, "users", header, first, "7,bob@x,8,\n8,ann@x,\\N,\\N\n")
+      == CommandResult { stdout: "4 records became 2.\nFilled 1 blank, listed in filled.csv.\n" }
+    expect read_file("out/tables/users.csv") == "{header}\n1,ann@x,\\N,\"\"\n2,bob@x,1,\\N\n"
+    expect read_file("out/lost.csv") == no_losses
+  })
+}
+
+test "headers and marks may have a null's spelling, and lost.csv doesn't show it as kept"
+    with scenarios {
+  with_example(() => {
+    schema = `{"null": "t", "tables": {"t": {"unique": [["key"]], "keep_blank": ["t"]}}}`
+    expect run_on(schema, "t", "id,key,t", "1,k,\"t\"\n", "1,k,T\n").exit_code == 0
+    expect read_file("out/tables/t.csv") == "id,key,t\n1,k,t\n"
+    expect read_file("out/lost.csv") == "{no_losses}t,1,t,,T,second:1\n"
+    write_file("marks", "table,one,other\nt,first:1,second:1\n")
+    expect run_command("first second --schema schema.json --out o --separate marks").exit_code == 1
+  })
+}
+
 test "quotes, line breaks, nulls and empty texts come through as they were" with scenarios {
   with_example(() => {
     tags = "label,id,color,project_id\n\"a \"\"b\"\",\nc\",1,\"\",\n é ,2,,\n"
@@ -443,7 +494,7 @@ fn write_export(export: Export, sketches: [Sketch], edit all: List<Record>) {
 fn show(cell: Cell, id_of: fn(Size) -> Text) -> Text {
   match cell {
     :null | :empty => ""
-    :text(text) => text
+    :spelled_null(text) | :text(text) => text
     :link(target) => id_of(target)
   }
 }

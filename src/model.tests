@@ -16,14 +16,16 @@ pub fn target_of(world: World, position: Size, column: Size) -> Size? {
   })
 }
 
-pub fn is_blank(value: Str?) -> Bool { value is none or value == "" }
+pub fn is_blank(world: World, value: Str?) -> Bool {
+  value is none or value == "" or value == world.null
+}
 
 pub fn collide(world: World, one: Size, other: Size, key: [Size], groups: [Size]) -> Bool {
   key.all(column => match (target_of(world, one, column), target_of(world, other, column)) {
     (some(a), some(b)) => groups[a] == groups[b]
     else => {
       value = world.entries[one].values[column]
-      not is_blank(value) and value == world.entries[other].values[column]
+      not is_blank(world, value) and value == world.entries[other].values[column]
     }
   })
 }
@@ -81,12 +83,12 @@ pub fn merged_values(world: World, groups: [Size], earliest: Size) -> List<Text?
   for member in members(groups, earliest) {
     offered = renumbered(world, groups, member)
     for column, value in offered {
-      if is_blank(value) or not is_blank(kept[column]) { continue }
+      if is_blank(world, value) or not is_blank(world, kept[column]) { continue }
       if table.columns[column].is_kept_blank { continue }
       var tried = copy kept
       tried[column] = value
       completed =
-        table.keys.filter(key => key.has(column) and not key.any(at => is_blank(tried[at])))
+        table.keys.filter(key => key.has(column) and not key.any(at => is_blank(world, tried[at])))
       if completed.all(key => key.all(at => tried[at] == offered[at])) { kept = tried }
     }
   }
@@ -98,8 +100,8 @@ fn line(values: [Text?]) -> Text { values.map(value => field(value)).join(",") +
 
 pub fn summary(world: World, groups: [Size]) -> Text {
   filled = Set.of(groups).keys().sum(earliest => {
-    world.entries[earliest].values.count(value => is_blank(value))
-      - merged_values(world, groups, earliest).count(value => is_blank(value))
+    world.entries[earliest].values.count(value => is_blank(world, value))
+      - merged_values(world, groups, earliest).count(value => is_blank(world, value))
   })
 
   text = "{world.entries.size.with_noun("record", "records")} became {Set.of(groups).size}.\n"
@@ -136,17 +138,17 @@ pub fn csv_files(world: World, groups: [Size]) -> Map<Text, Text> {
 
     files["tables/{table.name}.csv"].add(line(row))
     for column, winner in kept {
-      if is_blank(entry.values[column]) and not is_blank(winner) {
+      if is_blank(world, entry.values[column]) and not is_blank(world, winner) {
         holders = members(groups, position)
           .filter(member => renumbered(world, groups, member)[column] == winner)
         source = world.entries[holders[0]].label()
         files["filled.csv"].add(line([table.name, id, table.columns[column].name, winner, source]))
       }
 
-      shown = if is_blank(winner) { none } else { winner }
+      shown = if is_blank(world, winner) { none } else { winner }
       for member in members(groups, position) {
         value = renumbered(world, groups, member)[column]
-        if is_blank(value) or value == winner { continue }
+        if is_blank(world, value) or value == winner { continue }
         source = world.entries[member].label()
         files["lost.csv"].add(line([
           table.name,

@@ -84,7 +84,7 @@ spec fn without_id(line: [Text], table: Table) -> [Text] {
 spec fn shows(value: Str, cell: Cell, merged: Merged) -> Bool {
   match cell {
     :null | :empty => value == ""
-    :text(text) => value == text
+    :spelled_null(text) | :text(text) => value == text
     :link(target) => merged.numbering.rows.get(target) is some(row) and value == "{row.id}"
   }
 }
@@ -151,7 +151,8 @@ pub fn lost_csv(data: Dataset, merged: Merged) -> CsvFile {
     record = data.records[loss.record]
     table = data.tables[record.table]
     row = merged.numbering.row_of[loss.record]
-    kept = value_of(merged.cells[row][loss.column], merged)
+    winner = merged.cells[row][loss.column]
+    kept = if winner.is_blank() { "" } else { value_of(winner, merged) }
     lost = value_of(record.cells[loss.column].resolved(merged.numbering.row_of), merged)
     new_id = "{merged.numbering.rows[row].id}"
     file.add([table.name, new_id, table.columns[loss.column], kept, lost, record.label()])
@@ -170,7 +171,7 @@ spec fn reports(line: [Text], loss: Loss, data: Dataset, merged: Merged) -> Bool
     and line[0] == data.tables[record.table].name
     and is_new_id(line[1], loss.record, merged)
     and line[2] == data.tables[record.table].columns[loss.column]
-    and shows(line[3], kept, merged)
+    and (if kept.is_blank() { line[3] == "" } else { shows(line[3], kept, merged) })
     and (if lost is :link(target) {
       is_new_id(line[4], target, merged)
     } else {
@@ -226,7 +227,7 @@ fn value_of(cell: Cell, merged: Merged) -> Text {
 
   match cell {
     :null | :empty => ""
-    :text(text) => text
+    :spelled_null(text) | :text(text) => text
     :link(row) => "{merged.numbering.rows[row].id}"
   }
 }

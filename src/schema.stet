@@ -10,11 +10,13 @@ pub data Declaration {
   keep_blank: List<Text> = [],  // the columns that are never filled
 }
 
-data Document { tables: Map<Text, Declaration> }
+data Document { null: Text? = none, tables: Map<Text, Declaration> }
 
 Document is Json
 
-pub type Schema { pub readonly tables: Map<Text, Declaration> }
+// `null` is how the exports spell a null. It's "" if they have no spelling, and none if the user
+// hasn't said.
+pub type Schema { pub readonly null: Text?, pub readonly tables: Map<Text, Declaration> }
 
 pub fn parse(file: Str, source: [u8]) -> Schema {
   document = json.decode_strict<Document>(source) catch e {
@@ -22,13 +24,20 @@ pub fn parse(file: Str, source: [u8]) -> Schema {
   }
 
   if document.tables.is_empty() { fail invalid.in_file(file, "there are no tables") }
+  if document.null is some(spelling) and is_digits(spelling) {
+    fail invalid.in_file(
+      file,
+      "null can't be spelled with digits alone, since that could be a new id",
+    )
+  }
+
   for name, declaration in document.tables {
     if problem_with(name, declaration, document.tables) is some(problem) {
       fail invalid.in_file(file, "table {quote(name)}: {problem}")
     }
   }
 
-  Schema { tables: document.tables }
+  Schema { null: document.null, tables: document.tables }
 }
 
 fn problem_with(name: Str, declaration: Declaration, tables: Map<Text, Declaration>) -> Text? {
@@ -59,6 +68,10 @@ fn problem_with(name: Str, declaration: Declaration, tables: Map<Text, Declarati
   }
 
   none
+}
+
+fn is_digits(text: Str) -> Bool {
+  not text.is_empty() and text.bytes.all(byte => byte.is_digit())
 }
 
 fn is_file_name(name: Str) -> Bool {

@@ -40,3 +40,16 @@ test "a misspelled name, a repeated one and broken JSON are refused" {
   expect refusal(`"a": {}, "a": {}`) == "s: tables.a: appears twice"
   expect refusal(`"a": {`) == "s: must be JSON, but ends too soon"
 }
+
+fn with_null(spelling: Str) -> Schema {
+  parse("s", "\{\"null\": {quote(spelling)}, \"tables\": \{\"a\": \{}}}")
+}
+
+test "a null may have any spelling but digits alone" {
+  for spelling in ["", "NULL", `\N`, "-1", "0000-00-00"] {
+    expect with_null(spelling).null == spelling
+  }
+
+  message = "s: null can't be spelled with digits alone, since that could be a new id"
+  expect with_null(each("0", "7", "007", "99999999999999999999")) fails Invalid { message }
+}

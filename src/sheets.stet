@@ -24,8 +24,18 @@ pub spec fn Sheet.cell(self, line: Line, column: Str) -> Cell? {
   line.cells.get(try @header.find(column))
 }
 
-pub fn parse(file: Str, text: Str) -> Sheet {
-  (names, lines) = read_lines(text) catch e {
+// Whether each cell is blank, or else has text that isn't the spelling of a null.
+pub spec fn are_nulls_blank(lines: [Line], null: Str?) -> Bool {
+  every line in lines {
+    every cell in line.cells { cell.is_blank() or (cell is :text(text) and null != text) }
+  }
+}
+
+// `null` is the spelling of a null in the rows, if they have one.
+pub fn parse(file: Str, text: Str, null: Str?) -> Sheet {
+  claim if succeeds { are_nulls_blank(result.lines, null) }
+
+  (names, lines) = read_lines(text, null) catch e {
     fail invalid.on_line(file, e.line, "{e.kind.message()}")
   }
 
@@ -34,17 +44,25 @@ pub fn parse(file: Str, text: Str) -> Sheet {
   Sheet { file, header: names, lines }
 }
 
-fn read_lines(text: Str) -> (List<Text>, List<Line>) {
+fn read_lines(text: Str, null: Str?) -> (List<Text>, List<Line>) {
+  claim if succeeds { are_nulls_blank(result.1, null) }
+
   var reader = csv.named_reader(text, ','), nulls = List<Bool>(), lines = List<Line>()
   while reader.next_with_nulls(edit nulls) {
     cells = List<Cell>.filled_by(nulls.size, at => {
-      if nulls[at] { :null } else if reader.row[at] == "" { :empty } else { :text(reader.row[at]) }
+      if nulls[at] { :null } else { cell_of(reader.row[at], null) }
     })
 
     lines.push(Line { number: reader.line, cells })
   }
 
   (reader.names, lines)
+}
+
+fn cell_of(text: Str, null: Str?) -> Cell {
+  claim result.is_blank() == (text == "" or null == text)
+
+  if text == "" { :empty } else if null == text { :spelled_null(text) } else { :text(text) }
 }
 
 pub fn Sheet.position_of(self, column: Str) -> Size {

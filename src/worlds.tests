@@ -20,6 +20,7 @@ pub data Entry { table: Size, export: Text, id: Text, values: List<Text?> }
 
 // Entries are in order of table, export and line. A mark is the positions of two entries.
 pub data World {
+  null: Text?,
   tables: List<Shape>,
   entries: List<Entry>,
   marks: List<(Size, Size)>,
@@ -34,6 +35,9 @@ const id_names: List<Text?> = ["id", "id", "key, old", none]
 // Both exports draw from the same ids, some of which look like new ids, labels or each other.
 const ids: List<Text> = ["1", "2", "3", "01", " 1", "7,8", "second:1", "line 2", "\"", "x\ny"]
 
+// Some of these need quotes, or are also the name of a column or a table. None is one of the ids.
+const spellings: List<Text?> = [none, none, none, "", "NULL", `\N`, "a,b", " ", "people"]
+
 const awkward: List<Text> = [
   "A",
   "a ",
@@ -47,6 +51,7 @@ const awkward: List<Text> = [
   "=1",
   "\u{feff}a",
   "NULL",
+  `\N`,
 ]
 
 pub fn generate(seed: u64) -> World {
@@ -59,13 +64,20 @@ pub fn generate(seed: u64) -> World {
     for export in exports { ids_of[(table, export)] = rng.sample(ids, rng.below(8)) }
   }
 
-  var world = World { tables, entries: [], marks: [], files: Map() }
+  var world = World {
+    null: pick(spellings, edit rng),
+    tables,
+    entries: [],
+    marks: [],
+    files: Map(),
+  }
+
   for table in 0..tables.size {
     for side in 0..2 { world.add_sheet(table, side, ids_of, edit rng) }
   }
 
   world.add_marks(edit rng)
-  world.files["schema"] = schema_text(tables)
+  world.files["schema"] = schema_text(tables, world.null)
   world
 }
 
@@ -112,6 +124,7 @@ fn World.add_sheet(
   for id in ids_of[(table, export)] {
     if rng.chance(0.1) { text.add(ending) }
     var values = shape.columns.map(column => {
+      if @null is some(spelling) and rng.chance(0.15) { return spelling }
       generate_value(column.refers_to.map(target => copy ids_of[(target, export)]), edit rng)
     })
 
@@ -175,7 +188,7 @@ pub fn field(value: Str?, is_quoted: Bool = false) -> Text {
   if is_plain and not is_quoted { text } else { "\"{text.replace("\"", "\"\"")}\"" }
 }
 
-fn schema_text(tables: [Shape]) -> Text {
+fn schema_text(tables: [Shape], null: Str?) -> Text {
   declarations = tables.map(table => {
     id = table.id.map(name => quote(name)) else "null"
     references = table.columns.filter_map(column => {
@@ -194,5 +207,6 @@ fn schema_text(tables: [Shape]) -> Text {
     "{quote(table.name)}: \{{fields.join(", ")}}"
   })
 
-  "\{\"tables\": \{{declarations.join(", ")}}}"
+  setting = null.map(spelling => "\"null\": {quote(spelling)}, ") else ""
+  "\{{setting}\"tables\": \{{declarations.join(", ")}}}"
 }
