@@ -38,6 +38,10 @@ blank too: it matches nothing, refers to nothing, can be filled, isn't reported 
 id. That holds whether or not the cell is quoted, so **a real value with the same text, such as the
 surname NULL, is taken for a null**.
 
+If the schema has no `"null"`, a key's column that has `NULL` or `\N` is refused, since all those records
+would become one. `"null": ""` says that both are ordinary text. With any other spelling they're text
+too, so spell nulls the same way in both exports.
+
 ## What it writes
 `--out` has to be a new or empty folder, outside both exports, and can't be `.` or a link. It appears
 whole or not at all. An empty folder is replaced by a new one, which doesn't keep its group or its

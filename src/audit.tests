@@ -122,6 +122,7 @@ test "the generated worlds have the cases that matter" {
     while model.collisions(world, replay(world, merges)).first() is some(next) { merges.push(next) }
     groups = replay(world, merges)
     if reasons_text(world, merges).contains("joined by") { seen.increment("a chain reaction") }
+    if model.null_refusal(world) is not none { seen.increment("a likely null in a key") }
     if stop_text(world, merges) is some(text) {
       seen.increment("a stop")
       if text.count("have the same") > 2 { seen.increment("a stop with a long chain") }
@@ -151,6 +152,6 @@ test "the generated worlds have the cases that matter" {
     }
   }
 
-  expect seen.size == 9
+  expect seen.size == 10
   for _, count in seen { expect count >= 5 }
 }

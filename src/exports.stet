@@ -36,14 +36,23 @@ pub fn load(schema: Schema, take pairs: List<SheetPair>) -> Loaded {
   claim if succeeds { is_faithful(result.data, schema, old pairs) }
   claim if succeeds { result.directory.indexes(result.data.records) }
 
+  // No key has a NULL or a \N, unless the schema says how to read it.
+  claim if succeeds and schema.null is none { have_plain_keys(old pairs, schema) }
+
   declarations = schema.tables.entry_list()
   var loader = Loader {}
   for position, pair in take pairs {
     invariant loader.tables.size == position and loader.directory.indexes(loader.records)
     invariant every sheet, _ in loader.directory.positions { sheet.0 < position }
     invariant has_copied(loader.tables, loader.records, schema, (old pairs)[..position])
+    invariant if schema.null is none { have_plain_keys((old pairs)[..position], schema) }
 
     loader.tables.push(table_of(declarations[position].key, declarations[position].value, pair))
+    if schema.null is none {
+      refuse_likely_nulls(pair.first, declarations[position].value)
+      refuse_likely_nulls(pair.second, declarations[position].value)
+    }
+
     loader.add_records(:first, take pair.first)
     loader.add_records(:second, take pair.second)
   }
@@ -83,6 +92,46 @@ fn table_of(name: Str, declaration: Declaration, pair: SheetPair) -> Table {
   keys = declaration.unique.map(key => key.map(column => position_in(columns, column)))
   keeps_blank = columns.map(column => declaration.keep_blank.has(column))
   Table { name, id, columns, keys, keeps_blank }
+}
+
+// As text, one of these in a key would join all the records that have no value there.
+fn refuse_likely_nulls(sheet: Sheet, declaration: Declaration) {
+  claim if succeeds { has_plain_keys(sheet, declaration) }
+
+  keys = declaration.unique.map(key => sheet.positions_of(key))
+  for line in sheet.lines {
+    for key in keys {
+      for at in key {
+        if line.cells[at] is :text(text) and (text == "NULL" or text == `\N`) {
+          fail invalid.on_line(sheet.file, line.number, likely_null_problem(sheet.header[at], text))
+        }
+      }
+    }
+  }
+}
+
+fn likely_null_problem(column: Str, text: Str) -> Text {
+  "the key column {quote(column)} has {text}. "
+    + "If that means null, add \"null\": {quote(text)} to the schema, beside \"tables\". "
+    + "If it's ordinary text, add \"null\": \"\""
+}
+
+spec fn has_plain_keys(sheet: Sheet, declaration: Declaration) -> Bool {
+  every line in sheet.lines {
+    every key in declaration.unique {
+      every column in key {
+        if sheet.cell(line, column) is some(:text(text)) { text != "NULL" and text != `\N` }
+      }
+    }
+  }
+}
+
+spec fn have_plain_keys(pairs: [SheetPair], schema: Schema) -> Bool {
+  every position, pair in pairs {
+    schema.tables.entry_list().get(position) is some(entry)
+      and has_plain_keys(pair.first, entry.value)
+      and has_plain_keys(pair.second, entry.value)
+  }
 }
 
 fn position_in(names: [Text], name: Str) -> Size {

@@ -69,3 +69,18 @@ test "a spelled null can't be an id" {
   expect refusal("id,name,up\n{id},a,\n", declared: `{"null": "NULL", "tables": {"folders": {}}}`)
     == "first, line 2: the id is blank"
 }
+
+test "a likely null is refused in any part of a key, even quoted or as a reference" {
+  expect refusal("id,name,up\n1,a,\n2,\"NULL\",\n")
+    .starts_with(`first, line 3: the key column "name" has NULL.`)
+  expect refusal("id,name,up\n", "up,name,id\n\\N,a,1\n")
+    == `second, line 2: the key column "up" has \N. If that means null, add "null": "\\N" to the `
+      + `schema, beside "tables". If it's ordinary text, add "null": ""`
+}
+
+test "only those exact texts are refused, in a key, and if the schema has no spelling" {
+  expect refusal("id,name,up\nNULL,null,\n2,NULL ,\n3,\\n,\n") == "accepted"
+  expect refusal("id,name,up,note\n1,a,,NULL\n", "id,name,up,note\n1,a,,\\N\n") == "accepted"
+  declared = `{"null": "NULL", "tables": {"folders": {"unique": [["name"]]}}}`
+  expect refusal("id,name,up\n1,\\N,\n", declared: declared) == "accepted"
+}

@@ -250,6 +250,16 @@ fn run_on_null_taxes(setting: Str) -> CommandResult {
   run_on("\{{setting}{tables}}", "companies", "id,domain,tax_number", first, second)
 }
 
+test "a NULL in a key is refused until the schema says what it means" with scenarios {
+  with_example(() => {
+    message =
+      `first/companies.csv, line 2: the key column "tax_number" has NULL. If that means null, `
+        + `add "null": "NULL" to the schema, beside "tables". If it's ordinary text, add "null": ""`
+    expect run_on_null_taxes("") == refused(2, message)
+    expect read_file("out/ids.csv") is none
+  })
+}
+
 test "a spelled null joins nothing, can be filled, and isn't lost" with scenarios {
   with_example(() => {
     expect run_on_null_taxes(`"null": "NULL", `)
@@ -561,9 +571,14 @@ test "the written files agree with a slow model" (first: List<Sketch>, second: L
 }
 
 // Runs the command on a world, without its marks and then with them, and compares all that it
-// leaves with the model.
+// leaves with the model. If it's refused for a likely null, that's then declared to be text.
 fn check_world(world: World) {
   for name, text in world.files { write_file(name, text) }
+  if model.null_refusal(world) is some(message) {
+    expect run_command("first second --schema schema --out out") == refused(2, message)
+    return check_world(world.with_nulls_as_text())
+  }
+
   groups = model.final_groups(world)
   stdout = model.summary(world, groups)
   expect run_command("first second --schema schema --out out") == CommandResult { stdout }

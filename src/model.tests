@@ -1,5 +1,6 @@
 // A slow model of the files that a world should give. It follows README.md and NOTES.md, works on
 // old ids and text, and uses none of the program's code.
+import json { quote }
 import ./samples
 import ./worlds { World, field }
 
@@ -18,6 +19,24 @@ pub fn target_of(world: World, position: Size, column: Size) -> Size? {
 
 pub fn is_blank(world: World, value: Str?) -> Bool {
   value is none or value == "" or value == world.null
+}
+
+// The message for the first likely null in a key, if the schema doesn't say how nulls are spelled.
+pub fn null_refusal(world: World) -> Text? {
+  if world.null is not none { return none }
+  for entry in world.entries {
+    table = world.tables[entry.table]
+    for column in table.keys.flat_map(key => copy key) {
+      text = entry.values[column] else continue
+      if text is not "NULL" | `\N` { continue }
+      return "{entry.export}/{table.name}.csv, line {entry.line}: "
+        + "the key column {quote(table.columns[column].name)} has {text}. If that means null, add "
+        + "\"null\": {quote(text)} to the schema, beside \"tables\". "
+        + `If it's ordinary text, add "null": ""`
+    }
+  }
+
+  none
 }
 
 pub fn collide(world: World, one: Size, other: Size, key: [Size], groups: [Size]) -> Bool {

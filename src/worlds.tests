@@ -16,7 +16,7 @@ pub data Shape {
 }
 
 // A value is none for a null. A reference is an old id. `id` is "line N" in a table without ids.
-pub data Entry { table: Size, export: Text, id: Text, values: List<Text?> }
+pub data Entry { table: Size, export: Text, line: Int, id: Text, values: List<Text?> }
 
 // Entries are in order of table, export and line. A mark is the positions of two entries.
 pub data World {
@@ -81,6 +81,12 @@ pub fn generate(seed: u64) -> World {
   world
 }
 
+pub fn World.with_nulls_as_text(self) -> World {
+  var world = World { ..self, null: "" }
+  world.files["schema"] = schema_text(@tables, world.null)
+  world
+}
+
 fn pick<T: Copy>(items: [T], edit rng: Rng) -> T { rng.choice(items) else panic("there are some") }
 
 fn positions(count: Size) -> List<Size> { List<Size>.filled_by(count, at => at) }
@@ -130,14 +136,20 @@ fn World.add_sheet(
 
     // A lone null would be a blank line, which isn't a record.
     if header.size == 1 and values == [none] { values = [""] }
-    line = "line {text.count("\n") + 1}"
+    line = text.count("\n") + 1
     fields = header.map(name => {
       column = shape.columns.find_where(column => column.name == name) else return field(id)
       field(values[column], rng.chance(0.2))
     })
 
     text.add(fields.join(",") + ending)
-    @entries.push(Entry { table, export, id: if shape.id is none { line } else { id }, values })
+    @entries.push(Entry {
+      table,
+      export,
+      line,
+      id: if shape.id is none { "line {line}" } else { id },
+      values,
+    })
   }
 
   @files["{export}/{shape.name}.csv"] = if rng.chance(0.2) {
