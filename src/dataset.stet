@@ -2,8 +2,8 @@
 
 // The first three are blank. They differ only in how they're written back: as nothing, as "", or as
 // the schema's spelling of a null. A link is a reference, and holds the position of the record that
-// it refers to.
-pub type Cell = null | empty | spelled_null(Text) | text(Text) | link(Size)
+// it refers to. The spelling is behind a pointer, since a second Text would make every cell larger.
+pub type Cell = null | empty | spelled_null(Frozen<Text>) | text(Text) | link(Size)
 
 pub fn Cell.is_blank(self) -> Bool { self is :null | :empty | :spelled_null(_) }
 

@@ -504,7 +504,8 @@ fn write_export(export: Export, sketches: [Sketch], edit all: List<Record>) {
 fn show(cell: Cell, id_of: fn(Size) -> Text) -> Text {
   match cell {
     :null | :empty => ""
-    :spelled_null(text) | :text(text) => text
+    :spelled_null(spelling) => spelling.value
+    :text(text) => text
     :link(target) => id_of(target)
   }
 }

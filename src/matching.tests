@@ -53,6 +53,6 @@ test "records that would match only if they were already one stay apart" {
 }
 
 test "blanks match nothing" {
-  blank: Cell = each(:null, :empty, :spelled_null("NULL"))
+  blank: Cell = each(:null, :empty, :spelled_null(Frozen.of("NULL")))
   expect find_duplicates(folders([(blank, :null), (blank, :null)])).merges == []
 }

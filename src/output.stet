@@ -84,7 +84,8 @@ spec fn without_id(line: [Text], table: Table) -> [Text] {
 spec fn shows(value: Str, cell: Cell, merged: Merged) -> Bool {
   match cell {
     :null | :empty => value == ""
-    :spelled_null(text) | :text(text) => value == text
+    :spelled_null(spelling) => value == spelling.value
+    :text(text) => value == text
     :link(target) => merged.numbering.rows.get(target) is some(row) and value == "{row.id}"
   }
 }
@@ -227,7 +228,8 @@ fn value_of(cell: Cell, merged: Merged) -> Text {
 
   match cell {
     :null | :empty => ""
-    :spelled_null(text) | :text(text) => text
+    :spelled_null(spelling) => spelling.value
+    :text(text) => text
     :link(row) => "{merged.numbering.rows[row].id}"
   }
 }

@@ -62,7 +62,13 @@ fn read_lines(text: Str, null: Str?) -> (List<Text>, List<Line>) {
 fn cell_of(text: Str, null: Str?) -> Cell {
   claim result.is_blank() == (text == "" or null == text)
 
-  if text == "" { :empty } else if null == text { :spelled_null(text) } else { :text(text) }
+  if text == "" {
+    :empty
+  } else if null == text {
+    :spelled_null(Frozen.of(copy text))
+  } else {
+    :text(text)
+  }
 }
 
 pub fn Sheet.position_of(self, column: Str) -> Size {
