@@ -33,34 +33,60 @@ spec fn names_earliest(fill: Fill, data: Dataset, merged: Merged) -> Bool {
     }
 }
 
-spec fn comes_before(fill: Fill, row: Int, column: Int) -> Bool {
-  fill.row < row or (fill.row == row and fill.column < column)
+spec fn lists(fills: [Fill], row: Int, column: Int) -> Bool {
+  any fill in fills { fill.row == row and fill.column == column }
+}
+
+spec fn is_before(row: Int, column: Int, later_row: Int, later_column: Int) -> Bool {
+  row < later_row or (row == later_row and column < later_column)
+}
+
+// Whether the fills are just those of the cells before this one, in order.
+spec fn are_fills_before(
+  fills: [Fill],
+  data: Dataset,
+  merged: Merged,
+  end_row: Int,
+  end_column: Int,
+) -> Bool {
+  (every row: Size {
+    every column: Size {
+      lists(fills, row, column)
+        == (is_before(row, column, end_row, end_column) and is_filled(data, merged, row, column))
+    }
+  }) and are_in_order(fills)
+}
+
+spec fn are_in_order(fills: [Fill]) -> Bool {
+  every j, later in fills {
+    every i in 0..j {
+      is_before(fills[i].row, fills[i].column, later.row, later.column)
+    }
+  }
 }
 
 pub fn find_fills(data: Dataset, merged: Merged) -> List<Fill> {
   // Each filled blank is listed, and nothing else is.
   claim every row: Size {
     every column: Size {
-      if is_filled(data, merged, row, column) {
-        any fill in result { fill.row == row and fill.column == column }
-      }
+      lists(result, row, column) == is_filled(data, merged, row, column)
     }
   }
 
-  claim every fill in result {
-    is_filled(data, merged, fill.row, fill.column) and names_earliest(fill, data, merged)
-  }
+  claim every fill in result { names_earliest(fill, data, merged) }
 
   // They're in the order of the output's rows, and then of its columns, so none is listed twice.
-  claim every j, later in result {
-    every i in 0..j { comes_before(result[i], later.row, later.column) }
-  }
+  claim are_in_order(result)
 
   row_of = merged.numbering.row_of
   var fills = List<Fill>()
   for position, row in merged.numbering.rows {
+    invariant are_fills_before(fills, data, merged, position, 0)
+
     earliest = data.records[row.sources[0]]
     for column, cell in merged.cells[position] {
+      invariant are_fills_before(fills, data, merged, position, column)
+
       if cell.is_blank() or not earliest.cells[column].is_blank() { continue }
 
       // This may not be the record that filled it, since one that would have pieced a key together
