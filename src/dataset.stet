@@ -100,3 +100,10 @@ pub spec fn are_forced_together(data: Dataset, one: Size, other: Size) -> Bool {
     if is_settled(data, groups) { groups[one] == groups[other] }
   }
 }
+
+// Which records are merged depends on nothing in a table but its keys, and so not on `keeps_blank`.
+pub proof fn only_keys_force_merges(data: Dataset, changed: Dataset, one: Size, other: Size) {
+  require changed.records == data.records and changed.tables.size == data.tables.size
+  require every position, table in data.tables { changed.tables[position].keys == table.keys }
+  claim are_forced_together(changed, one, other) == are_forced_together(data, one, other)
+}

@@ -1,7 +1,7 @@
 // Finds the blanks that were filled from a later record.
 import ./combining { is_given }
-import ./dataset { Dataset }
-import ./merging { Merged }
+import ./dataset { Dataset, resolves_to }
+import ./merging { Merged, Pair }
 
 // A cell of the output, and the old record that it's reported to have come from.
 pub data Fill { row: Size, column: Size, source: Size }
@@ -100,4 +100,20 @@ pub fn find_fills(data: Dataset, merged: Merged) -> List<Fill> {
   }
 
   fills
+}
+
+// The winning record is never changed without a word: a cell of the output differs from that
+// record's if, and only if, it's listed.
+pub proof fn no_change_is_silent(data: Dataset, marks: [Pair], row: Size, column: Size) {
+  require every pair in marks {
+    pair.one < data.records.size and pair.other < data.records.size
+  }
+
+  claim if merging.merge(data, marks) returns merged and find_fills(data, merged) returns found {
+    if merged.numbering.rows.get(row) is some(made)
+        and data.records[made.sources[0]].cells.get(column) is some(had) {
+      is_unchanged = resolves_to(had, merged.cells[row][column], merged.numbering.row_of)
+      lists(found, row, column) == not is_unchanged
+    }
+  }
 }
