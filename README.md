@@ -96,21 +96,29 @@ the values that are handed to the CSV writer. They cover every run that finishes
 
 Reading:
 - Each parsed row of an export becomes exactly one record, with each value under its own column, and
-  the keys are the schema's. A reference leads to the record with that id, in the declared table and
-  the same export.
+  the keys and the columns to keep blank are the schema's. A reference leads to the record with that
+  id, in the declared table and the same export.
+- In both exports, a cell that has the schema's spelling of a null is read as a blank. If the schema has
+  no `"null"`, no merge starts with `NULL` or `\N` in a key's column.
+- It merges only after checking that the exports aren't one folder.
 - Each line of `--separate` gives the two records that it names, and the merge is given just those
   marks.
 
 Merging:
 - No two merged records break a uniqueness rule.
-- Two records are merged if, and only if, every way of removing the duplicates would join them.
+- Two records are merged if, and only if, every way of removing the duplicates would join them. A
+  blank, however it's spelled, matches nothing, and `keep_blank` makes no difference to this.
 - Every old record belongs to exactly one new one, and no two in a table get the same new id.
 - The merge stops if, and only if, the keys force together a pair that's marked as separate. The exit
   code is then 1, and nothing is saved.
 - Every value in a merged record comes from one of its old records, and a reference follows the
   record that it referred to.
 - The earliest record's values win, and the first export comes before the second. A later record's
-  value is passed over only for an earlier one's, or if it would piece a key together.
+  value is passed over only for an earlier one's, in a column that's kept blank, or if it would piece a
+  key together.
+- A column that's kept blank is never filled. A blank that stays is the earliest record's own kind.
+- A cell counts as filled exactly when it differs from the earliest record's, which is exactly when that
+  was blank and this isn't. It's credited to the earliest of its records that has the value.
 - A value counts as lost exactly when it isn't blank and the merged record doesn't have it.
 - In each merge, the two records were still apart, and matched on the key that it names, given only
   the merges before it. Together those merges account for every record that was joined.
@@ -119,8 +127,8 @@ Merging:
 
 Writing:
 - Each table has just its merged records, with their new ids, and references as their targets' new
-  ids. ids.csv has just one line for each old id, with its new one, and lost.csv one for each lost
-  value.
+  ids. ids.csv has just one line for each old id, with its new one, lost.csv one for each lost value,
+  and filled.csv one for each filled cell.
 - It saves only to `--out`, and only after checking that this is outside both exports. It never asks
   to replace a folder that has something in it. If a merge ends with exit code 0, every file was
   added and the save succeeded.
@@ -129,18 +137,20 @@ These are only tested:
 - Parsing the schema and the CSV files, finding each table's file, and turning the output's values
   into the text in its files, including whether a blank is written as `""`.
 - That valid input is accepted, and that bad input is refused with the right message.
+- The summary, with its count of filled blanks.
 - That new ids count from 1 in the order of the earliest records.
 - The wording of the reasons and of a stop, that each merge is printed where it belongs, and that odd
   text there can't be misread or act on a terminal.
 - That the chain shown for a marked pair is enough to join it, with no merge to spare.
-- That the check on `--out` sees through links and `..` (test/run.sh).
+- That the checks on `--out` and on one folder given twice see through links and `..` (test/run.sh).
 - That the output is whole or absent after a crash, a power cut or a second run at the same time.
 - That it finishes without a crash, in good time, on deep chains and huge groups (test/large.py).
   That its time follows the bytes that it reads and writes, even with thousands of marks, tables or
   columns (test/cost.py).
 
-One test generates schemas, exports and marks, with awkward text and the columns in any order. It
-compares every file that comes out, and the text of each stop, with a slow model's.
+One test generates schemas, exports and marks, with awkward text, spelled nulls, columns to keep blank
+and the columns in any order. It compares every file that comes out, the summary, and the text of each
+stop, with a slow model's.
 
 The limits in package.stet are enforced as it runs: it can write nowhere but to `--out`, and to a
 hidden folder beside it while it saves.
