@@ -99,7 +99,7 @@ Reading:
   the keys and the columns to keep blank are the schema's. A reference leads to the record with that
   id, in the declared table and the same export.
 - In both exports, a cell that has the schema's spelling of a null is read as a blank. If the schema has
-  no `"null"`, no merge starts with `NULL` or `\N` in a key's column.
+  no `"null"`, nothing is merged while a key's column has `NULL` or `\N`.
 - It merges only after checking that the exports aren't one folder.
 - Each line of `--separate` gives the two records that it names, and the merge is given just those
   marks.
