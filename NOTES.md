@@ -1,13 +1,10 @@
 # Notes
 
 ## Open questions about the spec
-- **Should `\N` in a key be refused when the schema says `"null": "NULL"`, or the other way around?**
-  The ticket refuses them only when the schema has no `"null"`, so we take the other spelling as text.
-  If the two exports spell nulls differently, the records that have the other one in a key are merged,
-  and only reasons.txt shows it. We could refuse that too, or take a spelling for each export.
+None.
 
 ## What must always hold
-1. No two records in the output break a uniqueness rule.
+1. No two records in the output break a key as I've declared it, with all of its options.
 2. Records are merged only when a declared key forces it.
 3. Every old identifier leads to exactly one new one, and every reference follows its record.
 4. Records that I marked as separate are never joined: the run stops, and shows why.
@@ -16,19 +13,26 @@
 7. My exports are never changed, and the output is there in full or not at all.
 8. Every value that my winning record didn't have is listed in filled.csv, once, and nothing else is.
 9. A column that I keep blank is never filled, and that never changes which records merge.
-10. A null, as I've spelled it, never joins two records.
+10. A null, as I've spelled it, never joins two records, except in a column that the key lists in
+    `blanks_match`.
+11. A record that a key's `where` leaves out never matches by that key.
 
 ## Other rules
 - A key value that loses still forces a merge. If A and B share a domain, and B and C share a tax
   number that loses to A's, all three are merged.
 - A blank is a cell with nothing in it, `""`, or the schema's spelling of a null, quoted or not. A
-  space isn't blank. Blanks match nothing, not even each other.
+  space isn't blank. Blanks match nothing, not even each other, except under `blanks_match`. If that
+  lists all of a key's columns, the records that are blank in all of them become one.
 - The earliest record's values win: the first export's, and within an export the earlier row's. A blank
-  is filled from the next record that has a value, unless its column is in `keep_blank`, or that would
-  piece together a key that this record didn't have. That value is then reported as lost.
+  is filled from the next record that has a value, unless its column is in `keep_blank` or in any of its
+  table's `blanks_match` or `where`, or that would complete a key that this record doesn't have, as
+  that key compares. That value is then reported as lost.
+- Blanks are filled one at a time, in the order of the output's columns. So a record that `where` leaves
+  out may fill part of that key, but never the blank that would complete it.
 - Duplicates inside one export are merged too, since the output has to satisfy every key.
 - Records that would match only if they were already one, as in a cycle of references, stay apart.
-- Ids and values are compared as text, so 7 isn't 07, and case and spaces count.
+- Ids and values are compared as text, so 7 isn't 07, and spaces count. So does case, except in a key's
+  `ignore_case` columns. A `where` text and the spelling of a null are exact even there.
 - New ids follow the order of each record's earliest source: the first export's rows, then the
   second's.
 - Both exports need every table, with the same columns in any order. The output has the first's order.
@@ -36,8 +40,13 @@
   CSV file that the schema doesn't list (unless it's hidden), an unknown name in the schema, a key that
   is empty or includes the id, a `keep_blank` that names the id or an unknown column, a spelling of
   null that's only the digits 0 to 9, and a mark that names no record or the same record twice.
-- If the schema has no `"null"`, a cell in a key's column that's exactly `NULL` or `\N` is refused, even
-  if it's quoted or is a reference. `"null": null` is the same as having none.
+- So are these, in a key: a `blanks_match` or `ignore_case` column that isn't among its `columns`, and
+  `ignore_case` or a `where` text on a reference. A `where` can't name the id or an unknown column, or
+  have an empty list, a text that counts as blank, or anything but texts and `null`. An empty
+  `blanks_match`, `ignore_case` or `where` is the same as having none.
+- If the schema has no `"null"`, a cell in a key's column or a `where` column that's exactly `NULL` or
+  `\N` is refused, even if it's quoted, is a reference, or is in a record that `where` leaves out.
+  `"null": null` is the same as having none. Once the schema has a spelling, any other is text.
 - The spelling of a null applies only to the exports' rows, and not to headers or marks.
 - One folder can't be both exports, by whatever path or link. Two folders with the same contents can.
 - Subfolders of an export, and files that don't end in .csv, are ignored.
@@ -53,6 +62,9 @@
   value if they lead to the same new record.
 - "Joined by merge 5" names the merge that finally made two records one. If it took several, the rest
   are listed with it in reasons.txt, under the same new record.
+- In the reasons, blanks are shown as `blank`, and two blanks count as the same however they're spelled.
+  Two values that differ are in the order of the two records. After a key's columns comes a line for
+  each `where` column, in the schema's order, even if it's one of the key's columns too.
 - In the reasons, a value is a JSON string, with control characters and direction marks escaped. So is
   an id or a column's name that has one of those, starts with a quote, or has both a space and a colon.
   The CSV files and the marks have them as they are.
