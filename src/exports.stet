@@ -84,12 +84,12 @@ fn table_of(name: Str, declaration: Declaration, pair: SheetPair) -> Table {
   for column, _ in declaration.references { _ = sheet.position_of(column) }
   for column in declaration.keep_blank { _ = sheet.position_of(column) }
   for key in declaration.unique {
-    for column in key { _ = sheet.position_of(column) }
+    for column in key.columns { _ = sheet.position_of(column) }
   }
 
   columns = sheet.header.filter(column => declaration.id != column)
   id = declaration.id.map(column => IdColumn { name: column, position: sheet.position_of(column) })
-  keys = declaration.unique.map(key => key.map(column => position_in(columns, column)))
+  keys = declaration.unique.map(key => key.columns.map(column => position_in(columns, column)))
   keeps_blank = columns.map(column => declaration.keep_blank.has(column))
   Table { name, id, columns, keys, keeps_blank }
 }
@@ -98,7 +98,7 @@ fn table_of(name: Str, declaration: Declaration, pair: SheetPair) -> Table {
 fn refuse_likely_nulls(sheet: Sheet, declaration: Declaration) {
   claim if succeeds { has_plain_keys(sheet, declaration) }
 
-  keys = declaration.unique.map(key => sheet.positions_of(key))
+  keys = declaration.unique.map(key => sheet.positions_of(key.columns))
   for line in sheet.lines {
     for key in keys {
       for at in key {
@@ -119,7 +119,7 @@ fn likely_null_problem(column: Str, text: Str) -> Text {
 spec fn has_plain_keys(sheet: Sheet, declaration: Declaration) -> Bool {
   every line in sheet.lines {
     every key in declaration.unique {
-      every column in key {
+      every column in key.columns {
         if sheet.cell(line, column) is some(:text(text)) { text != "NULL" and text != `\N` }
       }
     }

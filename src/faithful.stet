@@ -48,7 +48,7 @@ pub spec fn is_declared(
     })
     and table.keys.size == declaration.unique.size
     and every position, key in table.keys {
-      names = declaration.unique[position]
+      names = declaration.unique[position].columns
       key.size == names.size and every at, column in key { table.columns.get(column) == names[at] }
     }
 }

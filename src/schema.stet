@@ -2,17 +2,30 @@
 import json { Json, quote }
 import ./invalid
 
-// Unknown names are refused, since a misspelled "unique" would otherwise merge nothing.
 pub data Declaration {
-  id: Text? = "id",
-  references: Map<Text, Text> = Map(),  // from a column to the table that it refers to
-  unique: List<List<Text>> = [],
-  keep_blank: List<Text> = [],  // the columns that are never filled
+  id: Text?,
+  references: Map<Text, Text>,  // from a column to the table that it refers to
+  unique: List<KeyDeclaration>,
+  keep_blank: List<Text>,  // the columns that are never filled
 }
 
-data Document { null: Text? = none, tables: Map<Text, Declaration> }
+pub data KeyDeclaration { columns: List<Text> }
+
+// Unknown names are refused, since a misspelled "unique" would otherwise merge nothing.
+data Document { null: Text? = none, tables: Map<Text, WrittenTable> }
+
+data WrittenTable {
+  id: Text? = "id",
+  references: Map<Text, Text> = Map(),
+  unique: List<WrittenKey> = [],
+  keep_blank: List<Text> = [],
+}
+
+// A list of columns is short for an object that has no options.
+type WrittenKey = list(List<Text>) | object(KeyDeclaration)
 
 Document is Json
+WrittenKey is Json { tag = :untagged }
 
 // `null` is how the exports spell a null. It's "" if they have no spelling, and none if the user
 // hasn't said.
@@ -31,13 +44,24 @@ pub fn parse(file: Str, source: [u8]) -> Schema {
     )
   }
 
-  for name, declaration in document.tables {
-    if problem_with(name, declaration, document.tables) is some(problem) {
+  var tables = Map<Text, Declaration>()
+  for name, written in document.tables { tables[name] = declaration_of(written) }
+  for name, declaration in tables {
+    if problem_with(name, declaration, tables) is some(problem) {
       fail invalid.in_file(file, "table {quote(name)}: {problem}")
     }
   }
 
-  Schema { null: document.null, tables: document.tables }
+  Schema { null: document.null, tables }
+}
+
+fn declaration_of(table: WrittenTable) -> Declaration {
+  unique = table.unique.map(written => match written {
+    :list(columns) => KeyDeclaration { columns }
+    :object(key) => key
+  })
+
+  Declaration { id: table.id, references: table.references, unique, keep_blank: table.keep_blank }
 }
 
 fn problem_with(name: Str, declaration: Declaration, tables: Map<Text, Declaration>) -> Text? {
@@ -56,15 +80,21 @@ fn problem_with(name: Str, declaration: Declaration, tables: Map<Text, Declarati
   }
 
   for key in declaration.unique {
-    // Every record would share an empty key.
-    if key.is_empty() { return "a unique key needs at least one column" }
-    if declaration.id is some(id) and key.has(id) {
-      return "a unique key can't include the id, since each export has its own ids"
-    }
+    if problem_with_key(key, declaration) is some(problem) { return problem }
   }
 
   if declaration.id is some(id) and declaration.keep_blank.has(id) {
     return "keep_blank can't include the id, which is never blank"
+  }
+
+  none
+}
+
+fn problem_with_key(key: KeyDeclaration, table: Declaration) -> Text? {
+  // Every record would share an empty key.
+  if key.columns.is_empty() { return "a unique key needs at least one column" }
+  if table.id is some(id) and key.columns.has(id) {
+    return "a unique key can't include the id, since each export has its own ids"
   }
 
   none

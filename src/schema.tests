@@ -9,7 +9,12 @@ test "a table's id is called id, unless the schema gives another name or null" {
 test "references and keys are read" {
   schema = parse("s", `{"tables": {"a": {"references": {"up": "a"}, "unique": [["up", "name"]]}}}`)
   expect schema.tables["a"].references.get("up") == "a"
-  expect schema.tables["a"].unique == [["up", "name"]]
+  expect schema.tables["a"].unique == [KeyDeclaration { columns: ["up", "name"] }]
+}
+
+test "a key may be an object, beside the plain lists" {
+  keys = parse("s", `{"tables": {"a": {"unique": [["x"], {"columns": ["x"]}]}}}`).tables["a"].unique
+  expect keys == [KeyDeclaration { columns: ["x"] }, KeyDeclaration { columns: ["x"] }]
 }
 
 fn refusal(tables: Str) -> Text {
@@ -39,6 +44,21 @@ test "a misspelled name, a repeated one and broken JSON are refused" {
     == `s: tables.a.uniqe: line 1: uniqe isn't allowed here. Did you mean unique?`
   expect refusal(`"a": {}, "a": {}`) == "s: tables.a: appears twice"
   expect refusal(`"a": {`) == "s: must be JSON, but ends too soon"
+}
+
+// The table has a key and a reference, which is "up".
+fn key_refusal(key: Str) -> Text {
+  refusal("\"a\": \{\"references\": \{\"up\": \"a\"}, \"unique\": [{key}]}")
+}
+
+test "a key's object needs columns other than the id, and may have nothing unknown" {
+  expect key_refusal(`"x"`) == "s: tables.a.unique[0]: must be a list or an object"
+  expect key_refusal(`{}`) == "s: tables.a.unique[0].columns: is needed"
+  expect key_refusal(`{"columns": []}`) == `s: table "a": a unique key needs at least one column`
+  expect key_refusal(`{"columns": ["x", "id"]}`)
+    == `s: table "a": a unique key can't include the id, since each export has its own ids`
+  expect key_refusal(`{"columns": ["x"], "trim": ["x"]}`)
+    == "s: tables.a.unique[0].trim: line 1: the name at column 76 isn't allowed here"
 }
 
 fn with_null(spelling: Str) -> Schema {
