@@ -14,7 +14,7 @@ pub fn true_merges(world: World, reasons: Str) -> List<Collision> {
       .filter(next => { reasons.contains(describe(world, merges, next)) })
 
     // One key's text may be the start of another's.
-    merges.push(listed.max_by(next => next.key.size) else return merges)
+    merges.push(listed.max_by(next => next.key.columns.size) else return merges)
   }
 }
 
@@ -74,7 +74,7 @@ fn joined_marks(world: World, merges: [Collision]) -> List<(Size, Size)> {
 fn describe(world: World, earlier: [Collision], merge: Collision) -> Text {
   entry = world.entries[merge.one]
   var text = "  merge {earlier.size + 1}: {pair(world, merge.one, merge.other)} have the same\n"
-  for column in merge.key {
+  for column in merge.key.columns {
     targets =
       (model.target_of(world, merge.one, column), model.target_of(world, merge.other, column))
     shared = match targets {

@@ -79,9 +79,9 @@ fn Shortcuts.follow(edit self, record: Size) -> Size {
 
 // The pairs of records that a merge's two records refer to in its key.
 fn matched_references(data: Dataset, merge: Merge) -> List<Pair> {
-  data.table_of(merge.one).keys[merge.key].filter_map(column => {
-    :link(one) = data.records[merge.one].cells[column] else return none
-    :link(other) = data.records[merge.other].cells[column] else return none
+  data.table_of(merge.one).keys[merge.key].parts.filter_map(part => {
+    :link(one) = data.records[merge.one].cells[part.column] else return none
+    :link(other) = data.records[merge.other].cells[part.column] else return none
     Pair { one, other }
   })
 }

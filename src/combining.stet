@@ -98,19 +98,21 @@ spec fn has_had_turn_in(
 // Whether a column is in a key whose other columns all have values, and those aren't all the
 // source's.
 spec fn pieces_together(
-  key: [Size],
+  key: Key,
   column: Int,
   cells: [Cell],
   data: Dataset,
   source: Size,
   row_of: [Size],
 ) -> Bool {
-  (any part in key { part == column })
-    and (every part in key {
-      part == column or (cells.get(part) is some(cell) and not cell.is_blank())
+  (any part in key.parts { part.column == column })
+    and (every part in key.parts {
+      part.column == column or (cells.get(part.column) is some(cell) and not cell.is_blank())
     })
-    and any part in key {
-      part != column and part < cells.size and not is_given(cells[part], part, data, source, row_of)
+    and any part in key.parts {
+      part.column != column
+        and cells.get(part.column) is some(cell)
+        and not is_given(cell, part.column, data, source, row_of)
     }
 }
 
@@ -142,15 +144,15 @@ pub spec fn is_given(cell: Cell, column: Int, data: Dataset, source: Size, row_o
 // Whether a key is partly blank, or else has just the values that one of the sources has for it.
 pub spec fn is_inherited(
   cells: [Cell],
-  key: [Size],
+  key: Key,
   data: Dataset,
   sources: [Size],
   row_of: [Size],
 ) -> Bool {
-  (any column in key { cells.get(column) is some(cell) and cell.is_blank() })
+  (any part in key.parts { cells.get(part.column) is some(cell) and cell.is_blank() })
     or any source in sources {
-      every column in key {
-        column < cells.size and is_given(cells[column], column, data, source, row_of)
+      every part in key.parts {
+        cells.get(part.column) is some(cell) and is_given(cell, part.column, data, source, row_of)
       }
     }
 }
@@ -168,7 +170,7 @@ fn can_fill(cells: [Cell], column: Size, donor: [Cell], table: Table) -> Bool {
 
 // Whether filling a column would complete a key with values that the donor doesn't have.
 fn would_invent(key: Key, cells: [Cell], filled: Size, donor: [Cell]) -> Bool {
-  key.has(filled)
-    and key.all(column => column == filled or not cells[column].is_blank())
-    and key.any(column => column != filled and cells[column] != donor[column])
+  key.parts.any(part => part.column == filled)
+    and key.parts.all(part => part.column == filled or not cells[part.column].is_blank())
+    and key.parts.any(part => part.column != filled and cells[part.column] != donor[part.column])
 }

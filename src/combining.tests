@@ -1,10 +1,11 @@
 import ./dataset { Record, Table }
+import ./samples { plain_keys }
 
 // Combines people whose team and badge together are unique. A row is "team,badge,note".
 fn combined(rows: [Str], keep_blank: Str = "") -> Text {
   columns: List<Text> = ["team", "badge", "note"]
   keeps_blank = columns.map(column => column == keep_blank)
-  table = Table { name: "people", id: none, columns, keys: [[0, 1]], keeps_blank }
+  table = Table { name: "people", id: none, columns, keys: plain_keys([[0, 1]]), keeps_blank }
   records = rows.map(row => {
     cells = row.split(',').map(text => if text == "" { Cell.null } else { Cell.text(text) })
     Record { table: 0, export: :first, id: "", cells }

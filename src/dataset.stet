@@ -12,8 +12,11 @@ pub fn Cell.resolved(self, groups: [Size]) -> Cell {
   if self is :link(target) { :link(groups[target]) } else { self }
 }
 
-// The positions of the columns whose values together have to be unique.
-pub type Key = List<Size>
+// One of a key's columns, by its position in the table.
+pub data KeyPart { column: Size }
+
+// The columns whose values together have to be unique.
+pub data Key { parts: List<KeyPart> }
 
 pub data IdColumn { name: Text, position: Size }
 
@@ -38,7 +41,7 @@ pub fn Record.label(self) -> Text { "{@export.name}:{@id}" }
 pub data Dataset { tables: List<Table>, records: List<Record> }
   where every table in tables {
     every key in table.keys {
-      every column in key { column < table.columns.size }
+      every part in key.parts { part.column < table.columns.size }
     }
   },
     every table in tables { table.keeps_blank.size == table.columns.size },
@@ -75,9 +78,11 @@ pub spec fn values_match(one: Cell, other: Cell, groups: [Size]) -> Bool {
   }
 }
 
-pub spec fn share_key(one: [Cell], other: [Cell], key: [Size], groups: [Size]) -> Bool {
-  every column in key {
-    column < one.size and column < other.size and values_match(one[column], other[column], groups)
+pub spec fn share_key(one: [Cell], other: [Cell], key: Key, groups: [Size]) -> Bool {
+  every part in key.parts {
+    part.column < one.size
+      and part.column < other.size
+      and values_match(one[part.column], other[part.column], groups)
   }
 }
 

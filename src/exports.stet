@@ -2,10 +2,10 @@
 part proofs/exports
 
 import json { quote }
-import ./dataset { Cell, Dataset, Export, IdColumn, Key, Record, Table }
+import ./dataset { Cell, Dataset, Export, IdColumn, Key, KeyPart, Record, Table }
 import ./faithful { is_declared, is_faithful, is_id_of, is_read_as, line_count }
 import ./invalid
-import ./schema { Declaration, Schema }
+import ./schema { Declaration, KeyDeclaration, Schema }
 import ./sheets { Line, Sheet, SheetPair }
 
 // Finds a record's position by its old id.
@@ -89,9 +89,13 @@ fn table_of(name: Str, declaration: Declaration, pair: SheetPair) -> Table {
 
   columns = sheet.header.filter(column => declaration.id != column)
   id = declaration.id.map(column => IdColumn { name: column, position: sheet.position_of(column) })
-  keys = declaration.unique.map(key => key.columns.map(column => position_in(columns, column)))
+  keys = declaration.unique.map(key => key_of(key, columns))
   keeps_blank = columns.map(column => declaration.keep_blank.has(column))
   Table { name, id, columns, keys, keeps_blank }
+}
+
+fn key_of(declared: KeyDeclaration, columns: [Text]) -> Key {
+  Key { parts: declared.columns.map(name => KeyPart { column: position_in(columns, name) }) }
 }
 
 // As text, one of these in a key would join all the records that have no value there.

@@ -1,4 +1,5 @@
 import ./invalid { Invalid }
+import ./samples { plain_keys }
 
 const folders =
   `{"tables": {"folders": {"references": {"up": "folders"}, "unique": [["up", "name"]]}}}`
@@ -20,7 +21,7 @@ test "columns are found by name, and references stay inside their own export" {
       name: "folders",
       id: IdColumn { name: "id", position: 1 },
       columns: ["name", "up"],
-      keys: [[1, 0]],
+      keys: plain_keys([[1, 0]]),
       keeps_blank: [false, false],
     },
   ]

@@ -1,6 +1,6 @@
 // What it means for a dataset to say just what the schema and the exports' sheets do.
-import ./dataset { Cell, Dataset, Export, Record, Table }
-import ./schema { Declaration, Schema }
+import ./dataset { Cell, Dataset, Export, Key, Record, Table }
+import ./schema { Declaration, KeyDeclaration, Schema }
 import ./sheets { Line, Sheet, SheetPair }
 
 // The tables are those of the schema. The records are the sheets' lines, with none added or left
@@ -48,9 +48,13 @@ pub spec fn is_declared(
     })
     and table.keys.size == declaration.unique.size
     and every position, key in table.keys {
-      names = declaration.unique[position].columns
-      key.size == names.size and every at, column in key { table.columns.get(column) == names[at] }
+      is_declared_key(key, declaration.unique[position], table.columns)
     }
+}
+
+pub spec fn is_declared_key(key: Key, declared: KeyDeclaration, columns: [Text]) -> Bool {
+  key.parts.size == declared.columns.size
+    and every at, part in key.parts { columns.get(part.column) == declared.columns[at] }
 }
 
 // Whether the records from `start` on are a sheet's lines, with each value under its own column.

@@ -43,7 +43,9 @@ pub spec fn follows_from(earlier: [Merge], merge: Merge, data: Dataset) -> Bool 
     and one.table == other.table
     and not are_joined(earlier, merge.one, merge.other)
     and data.tables[one.table].keys.get(merge.key) is some(key)
-    and every column in key { match_after(earlier, one.cells[column], other.cells[column]) }
+    and every part in key.parts {
+      match_after(earlier, one.cells[part.column], other.cells[part.column])
+    }
 }
 
 pub spec fn match_after(merges: [Merge], one: Cell, other: Cell) -> Bool {

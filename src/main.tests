@@ -563,7 +563,7 @@ test "the written files agree with a slow model" (first: List<Sketch>, second: L
     for position, table in data.tables {
       for key in table.keys {
         values = tables[position]
-          .map(row => key.map(column => row[column + 1]))
+          .map(row => key.parts.map(part => row[part.column + 1]))
           .filter(it => not it.has(""))
         expect Set.of(values).size == values.size
       }

@@ -146,8 +146,8 @@ fn signature_of(data: Dataset, record: Size, key: Size, leaders: [Size]) -> Sign
   claim if result is some(signature) { is_signature(signature, data, record, key, leaders) }
 
   cells = data.records[record].cells
-  columns = data.table_of(record).keys[key]
-  if columns.any(column => cells[column].is_blank()) { return none }
-  values = columns.map(column => cells[column].resolved(leaders))
+  parts = data.table_of(record).keys[key].parts
+  if parts.any(part => cells[part.column].is_blank()) { return none }
+  values = parts.map(part => cells[part.column].resolved(leaders))
   Signature { table: data.records[record].table, key, values }
 }

@@ -1,5 +1,5 @@
 import ./dataset { Record, Table }
-import ./samples { Sketch }
+import ./samples { Sketch, plain_keys }
 
 test "the groups are those of a slow model" (sketches: List<Sketch>) {
   data = samples.dataset_of(sketches)
@@ -29,7 +29,7 @@ fn folders(rows: [(Cell, Cell)]) -> Dataset {
         name: "folders",
         id: none,
         columns: ["label", "parent"],
-        keys: [[0], [1]],
+        keys: plain_keys([[0], [1]]),
         keeps_blank: [false, false],
       },
     ],

@@ -11,9 +11,9 @@ import ./numbering { Numbering, Row }
 pub data Merged { numbering: Numbering, cells: List<List<Cell>>, merges: List<Merge> }
 
 // Whether two rows break a uniqueness rule, as a database would see it.
-spec fn violate(one: [Cell], other: [Cell], key: [Size]) -> Bool {
-  every column in key {
-    one.get(column) is some(cell) and not cell.is_blank() and other.get(column) == cell
+spec fn violate(one: [Cell], other: [Cell], key: Key) -> Bool {
+  every part in key.parts {
+    one.get(part.column) is some(cell) and not cell.is_blank() and other.get(part.column) == cell
   }
 }
 

@@ -2,7 +2,7 @@
 // old ids and text, and uses none of the program's code.
 import json { quote }
 import ./samples
-import ./worlds { World, field }
+import ./worlds { Rule, World, field }
 
 // In all of these, `groups` names each entry's group by its earliest entry.
 
@@ -26,7 +26,7 @@ pub fn null_refusal(world: World) -> Text? {
   if world.null is not none { return none }
   for entry in world.entries {
     table = world.tables[entry.table]
-    for column in table.keys.flat_map(key => copy key) {
+    for column in table.keys.flat_map(key => copy key.columns) {
       text = entry.values[column] else continue
       if text is not "NULL" | `\N` { continue }
       return "{entry.export}/{table.name}.csv, line {entry.line}: "
@@ -39,8 +39,8 @@ pub fn null_refusal(world: World) -> Text? {
   none
 }
 
-pub fn collide(world: World, one: Size, other: Size, key: [Size], groups: [Size]) -> Bool {
-  key.all(column => match (target_of(world, one, column), target_of(world, other, column)) {
+pub fn collide(world: World, one: Size, other: Size, key: Rule, groups: [Size]) -> Bool {
+  key.columns.all(column => match (target_of(world, one, column), target_of(world, other, column)) {
     (some(a), some(b)) => groups[a] == groups[b]
     else => {
       value = world.entries[one].values[column]
@@ -50,7 +50,7 @@ pub fn collide(world: World, one: Size, other: Size, key: [Size], groups: [Size]
 }
 
 // Two entries that are still apart, and a key that they share.
-pub data Collision { one: Size, other: Size, key: List<Size> }
+pub data Collision { one: Size, other: Size, key: Rule }
 
 pub fn collisions(world: World, groups: [Size]) -> List<Collision> {
   var found = List<Collision>()
@@ -106,9 +106,10 @@ pub fn merged_values(world: World, groups: [Size], earliest: Size) -> List<Text?
       if table.columns[column].is_kept_blank { continue }
       var tried = copy kept
       tried[column] = value
-      completed =
-        table.keys.filter(key => key.has(column) and not key.any(at => is_blank(world, tried[at])))
-      if completed.all(key => key.all(at => tried[at] == offered[at])) { kept = tried }
+      completed = table.keys.filter(
+        key => key.columns.has(column) and not key.columns.any(at => is_blank(world, tried[at]))
+      )
+      if completed.all(key => key.columns.all(at => tried[at] == offered[at])) { kept = tried }
     }
   }
 

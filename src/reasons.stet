@@ -65,10 +65,10 @@ fn describe_merge(data: Dataset, history: History, position: Size) -> Text {
   merge = history.merges[position]
   table = data.table_of(merge.one)
   var text = "  {name_of(position)}: {describe_pair(data, merge.one, merge.other)} have the same\n"
-  for column in table.keys[merge.key] {
-    one = data.records[merge.one].cells[column]
-    other = data.records[merge.other].cells[column]
-    name = quoted_if_unclear(table.columns[column])
+  for part in table.keys[merge.key].parts {
+    one = data.records[merge.one].cells[part.column]
+    other = data.records[merge.other].cells[part.column]
+    name = quoted_if_unclear(table.columns[part.column])
     text.add("    {name}: {describe_match(data, history, one, other)}\n")
   }
 

@@ -1,10 +1,12 @@
 import ./dataset { Record, Table }
 import ./merging
+import ./samples { plain_keys }
 
 // The lines of the reasons for merging two records, whose key is one column.
 fn reasons_for(one: Str, other: Str, column: Str, value: Str) -> List<Text> {
+  keys = plain_keys([[0]])
   data = Dataset {
-    tables: [Table { name: "t", id: none, columns: [column], keys: [[0]], keeps_blank: [false] }],
+    tables: [Table { name: "t", id: none, columns: [column], keys, keeps_blank: [false] }],
     records: [
       Record { table: 0, export: :first, id: one, cells: [:text(value)] },
       Record { table: 0, export: :second, id: other, cells: [:text(value)] },

@@ -1,5 +1,5 @@
 // Small datasets for the tests, and a slow model of which records belong together.
-import ./dataset { Cell, Dataset, Record, Table }
+import ./dataset { Cell, Dataset, Key, KeyPart, Record, Table }
 
 // With so few values, generated records often collide.
 pub type Word = null | empty | a | b | c
@@ -11,8 +11,14 @@ pub fn dataset_of(sketches: [Sketch]) -> Dataset {
   columns: List<Text> = ["name", "code", "company", "project"]
   keeps_blank = columns.map(_ => false)
   tables: List<Table> = [
-    Table { name: "companies", id: none, columns, keys: [[0], [1, 3]], keeps_blank },
-    Table { name: "projects", id: none, columns, keys: [[2, 0], [3, 1], [2, 3]], keeps_blank },
+    Table { name: "companies", id: none, columns, keys: plain_keys([[0], [1, 3]]), keeps_blank },
+    Table {
+      name: "projects",
+      id: none,
+      columns,
+      keys: plain_keys([[2, 0], [3, 1], [2, 3]]),
+      keeps_blank,
+    },
   ]
 
   var records = List<Record>()
@@ -31,6 +37,11 @@ pub fn dataset_of(sketches: [Sketch]) -> Dataset {
   }
 
   Dataset { tables, records }
+}
+
+// Keys that have these columns, and no options.
+pub fn plain_keys(keys: [List<Size>]) -> List<Key> {
+  keys.map(columns => Key { parts: columns.map(column => KeyPart { column }) })
 }
 
 fn text_cell(word: Word) -> Cell {
@@ -81,8 +92,8 @@ pub fn join(edit groups: List<Size>, one: Size, other: Size) {
   }
 }
 
-pub fn collide(one: [Cell], other: [Cell], key: [Size], groups: [Size]) -> Bool {
-  key.all(column => match (one[column], other[column]) {
+pub fn collide(one: [Cell], other: [Cell], key: Key, groups: [Size]) -> Bool {
+  key.parts.all(part => match (one[part.column], other[part.column]) {
     (:text(a), :text(b)) => a == b
     (:link(a), :link(b)) => groups[a] == groups[b]
     else => false

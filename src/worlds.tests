@@ -6,12 +6,15 @@ import random { Rng }
 // `refers_to` is a table's position.
 pub data Column { name: Text, refers_to: Size?, is_kept_blank: Bool }
 
+// `columns` are positions among a Shape's.
+pub data Rule { columns: List<Size> }
+
 // `columns` are in the first export's order, without the id. `headers` has each export's own.
 pub data Shape {
   name: Text,
   id: Text?,
   columns: List<Column>,
-  keys: List<List<Size>>,
+  keys: List<Rule>,
   headers: List<List<Text>>,
 }
 
@@ -102,10 +105,8 @@ fn generate_tables(edit rng: Rng) -> List<Shape> {
       Column { name, refers_to, is_kept_blank: rng.chance(0.15) }
     })
 
-    var keys = List<List<Size>>()
-    for _ in 0..min(columns.size, rng.below(5)) {
-      keys.push(rng.sample(positions(columns.size), rng.between(1, min(columns.size, 3))))
-    }
+    var keys = List<Rule>()
+    for _ in 0..min(columns.size, rng.below(5)) { keys.push(generate_key(columns, edit rng)) }
 
     var header = columns.map(column => copy column.name)
     if id is some(name) { header.insert(rng.below(header.size + 1), name) }
@@ -113,6 +114,10 @@ fn generate_tables(edit rng: Rng) -> List<Shape> {
     rng.shuffle(edit shuffled)
     Shape { name: names[table], id, columns, keys, headers: [header, shuffled] }
   })
+}
+
+fn generate_key(columns: [Column], edit rng: Rng) -> Rule {
+  Rule { columns: rng.sample(positions(columns.size), rng.between(1, min(columns.size, 3))) }
 }
 
 fn World.add_sheet(
@@ -207,7 +212,7 @@ fn schema_text(tables: [Shape], null: Str?) -> Text {
       "{quote(column.name)}: {quote(tables[try column.refers_to].name)}"
     })
 
-    keys = table.keys.map(key => "[{key.map(at => quote(table.columns[at].name)).join(", ")}]")
+    keys = table.keys.map(key => key_text(key, table))
     kept = table.columns.filter(column => column.is_kept_blank).map(column => quote(column.name))
     fields: List<Text> = [
       "\"id\": {id}",
@@ -221,4 +226,10 @@ fn schema_text(tables: [Shape], null: Str?) -> Text {
 
   setting = null.map(spelling => "\"null\": {quote(spelling)}, ") else ""
   "\{{setting}\"tables\": \{{declarations.join(", ")}}}"
+}
+
+fn key_text(key: Rule, table: Shape) -> Text { names_text(key.columns, table) }
+
+fn names_text(columns: [Size], table: Shape) -> Text {
+  "[{columns.map(at => quote(table.columns[at].name)).join(", ")}]"
 }

@@ -8,8 +8,8 @@ spec fn has_key(data: Dataset, record: Int, key: Int) -> Bool {
 spec fn key_cells(data: Dataset, record: Int, key: Int) -> [Cell] {
   require has_key(data, record, key)
 
-  data.tables[data.records[record].table].keys[key].map(
-    column => data.records[record].cells[column]
+  data.tables[data.records[record].table].keys[key].parts.map(
+    part => data.records[record].cells[part.column]
   )
 }
 
