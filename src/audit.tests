@@ -80,13 +80,22 @@ fn describe(world: World, earlier: [Collision], merge: Collision) -> Text {
     shared = match targets {
       (some(a), some(b)) if a == b => "{table_name(world, a)} {label(world, a)}"
       (some(a), some(b)) => describe_join(world, earlier, a, b)
-      else => quote(entry.values[column] else panic("a null matches nothing"))
+      else => describe_values(world, merge, column, ", ignoring case")
     }
 
     text.add("    {shown(world.tables[entry.table].columns[column].name)}: {shared}\n")
   }
 
   text
+}
+
+// `remark` follows two values that differ.
+fn describe_values(world: World, merge: Collision, column: Size, remark: Str) -> Text {
+  [one, other] = [merge.one, merge.other].map(entry => {
+    quote(world.entries[entry].values[column] else panic("a null matches nothing"))
+  }) else panic("there are two")
+
+  if one == other { one } else { "{one} and {other}{remark}" }
 }
 
 fn describe_join(world: World, merges: [Collision], one: Size, other: Size) -> Text {
@@ -121,7 +130,9 @@ test "the generated worlds have the cases that matter" {
     var merges = List<Collision>()
     while model.collisions(world, replay(world, merges)).first() is some(next) { merges.push(next) }
     groups = replay(world, merges)
-    if reasons_text(world, merges).contains("joined by") { seen.increment("a chain reaction") }
+    reasons = reasons_text(world, merges)
+    if reasons.contains("joined by") { seen.increment("a chain reaction") }
+    if reasons.contains("ignoring case") { seen.increment("values that differ by case") }
     if model.null_refusal(world) is not none { seen.increment("a likely null in a key") }
     if stop_text(world, merges) is some(text) {
       seen.increment("a stop")
@@ -152,6 +163,6 @@ test "the generated worlds have the cases that matter" {
     }
   }
 
-  expect seen.size == 10
+  expect seen.size == 11
   for _, count in seen { expect count >= 5 }
 }

@@ -1,5 +1,5 @@
 // Chooses the values of a record that's made of several.
-import ./dataset { Cell, Dataset, Key, Table, resolves_to }
+import ./dataset { Cell, Dataset, Key, KeyPart, Table, matches_resolved, resolves_to }
 
 // Starts from the first source, and fills its blanks from the others in turn. The links that it
 // returns are resolved by `row_of`.
@@ -95,7 +95,7 @@ spec fn has_had_turn_in(
       })
 }
 
-// Whether a column is in a key whose other columns all have values, and those aren't all the
+// Whether a column is in a key whose other columns all have values, and those don't all match the
 // source's.
 spec fn pieces_together(
   key: Key,
@@ -110,9 +110,7 @@ spec fn pieces_together(
       part.column == column or (cells.get(part.column) is some(cell) and not cell.is_blank())
     })
     and any part in key.parts {
-      part.column != column
-        and cells.get(part.column) is some(cell)
-        and not is_given(cell, part.column, data, source, row_of)
+      part.column != column and not match_source(cells, part, data, source, row_of)
     }
 }
 
@@ -141,7 +139,21 @@ pub spec fn is_given(cell: Cell, column: Int, data: Dataset, source: Size, row_o
     and resolves_to(given, cell, row_of)
 }
 
-// Whether a key is partly blank, or else has just the values that one of the sources has for it.
+// Whether the cells match a source's in one part of a key.
+spec fn match_source(
+  cells: [Cell],
+  part: KeyPart,
+  data: Dataset,
+  source: Size,
+  row_of: [Size],
+) -> Bool {
+  data.records.get(source) is some(record)
+    and record.cells.get(part.column) is some(given)
+    and cells.get(part.column) is some(cell)
+    and matches_resolved(given, cell, part, row_of)
+}
+
+// Whether a key is partly blank, or else matches one of the sources' in every part.
 pub spec fn is_inherited(
   cells: [Cell],
   key: Key,
@@ -151,9 +163,7 @@ pub spec fn is_inherited(
 ) -> Bool {
   (any part in key.parts { cells.get(part.column) is some(cell) and cell.is_blank() })
     or any source in sources {
-      every part in key.parts {
-        cells.get(part.column) is some(cell) and is_given(cell, part.column, data, source, row_of)
-      }
+      every part in key.parts { match_source(cells, part, data, source, row_of) }
     }
 }
 
@@ -172,5 +182,8 @@ fn can_fill(cells: [Cell], column: Size, donor: [Cell], table: Table) -> Bool {
 fn would_invent(key: Key, cells: [Cell], filled: Size, donor: [Cell]) -> Bool {
   key.parts.any(part => part.column == filled)
     and key.parts.all(part => part.column == filled or not cells[part.column].is_blank())
-    and key.parts.any(part => part.column != filled and cells[part.column] != donor[part.column])
+    and key.parts.any(part => {
+      part.column != filled
+        and part.compared(cells[part.column]) != part.compared(donor[part.column])
+    })
 }

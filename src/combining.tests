@@ -1,11 +1,11 @@
 import ./dataset { Record, Table }
-import ./samples { plain_keys }
 
 // Combines people whose team and badge together are unique. A row is "team,badge,note".
-fn combined(rows: [Str], keep_blank: Str = "") -> Text {
+fn combined(rows: [Str], keep_blank: Str = "", team: KeyPart = KeyPart { column: 0 }) -> Text {
   columns: List<Text> = ["team", "badge", "note"]
   keeps_blank = columns.map(column => column == keep_blank)
-  table = Table { name: "people", id: none, columns, keys: plain_keys([[0, 1]]), keeps_blank }
+  key = Key { parts: [team, KeyPart { column: 1 }] }
+  table = Table { name: "people", id: none, columns, keys: [key], keeps_blank }
   records = rows.map(row => {
     cells = row.split(',').map(text => if text == "" { Cell.null } else { Cell.text(text) })
     Record { table: 0, export: :first, id: "", cells }
@@ -35,4 +35,11 @@ test "a key isn't pieced together from different records" {
   expect combined(["red,,", "blue,2,b"]) == "red,,b"
   expect combined(["red,,", ",2,"]) == "red,,"
   expect combined(["red,,", "blue,2,", "red,3,"]) == "red,3,"
+}
+
+test "a key that ignores case may be completed by a record that spells the rest another way" {
+  team = KeyPart { column: 0, ignores_case: true }
+  expect combined(["red,,", "RED,2,"]) == "red,,"
+  expect combined(["red,,", "RED,2,"], team: team) == "red,2,"
+  expect combined(["red,,", "blue,2,"], team: team) == "red,,"
 }

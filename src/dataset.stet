@@ -1,4 +1,5 @@
 // The records of both exports, side by side, and what it means for two of them to collide.
+import unicode
 
 // The first three are blank. They differ only in how they're written back: as nothing, as "", or as
 // the schema's spelling of a null. A link is a reference, and holds the position of the record that
@@ -13,7 +14,12 @@ pub fn Cell.resolved(self, groups: [Size]) -> Cell {
 }
 
 // One of a key's columns, by its position in the table.
-pub data KeyPart { column: Size }
+pub data KeyPart { column: Size, ignores_case: Bool = false }
+
+// The form in which the key compares a cell, so two cells that match have the same one.
+pub fn KeyPart.compared(self, take cell: Cell) -> Cell {
+  if @ignores_case and cell is :text(text) { :text(unicode.fold_simple(text)) } else { cell }
+}
 
 // The columns whose values together have to be unique.
 pub data Key { parts: List<KeyPart> }
@@ -68,13 +74,26 @@ pub spec fn resolves_to(cell: Cell, value: Cell, groups: [Size]) -> Bool {
   }
 }
 
-// Two values match if they're the same text, or refer to records that count as one. A blank matches
-// nothing, not even another blank.
-pub spec fn values_match(one: Cell, other: Cell, groups: [Size]) -> Bool {
+pub spec fn texts_match(one: Str, other: Str, part: KeyPart) -> Bool {
+  if part.ignores_case { unicode.equals_no_case(one, other) } else { one == other }
+}
+
+// Two values match if they're matching texts, or refer to records that count as one. A blank
+// matches nothing, not even another blank.
+pub spec fn values_match(one: Cell, other: Cell, part: KeyPart, groups: [Size]) -> Bool {
   match (one, other) {
-    (:text(a), :text(b)) => a == b
+    (:text(a), :text(b)) => texts_match(a, b, part)
     (:link(a), :link(b)) => a < groups.size and b < groups.size and groups[a] == groups[b]
     else => false
+  }
+}
+
+// Whether `cell` matches `value`, which has been resolved already.
+pub spec fn matches_resolved(cell: Cell, value: Cell, part: KeyPart, groups: [Size]) -> Bool {
+  if cell is :link(_) {
+    resolves_to(cell, value, groups)
+  } else {
+    values_match(cell, value, part, groups)
   }
 }
 
@@ -82,7 +101,7 @@ pub spec fn share_key(one: [Cell], other: [Cell], key: Key, groups: [Size]) -> B
   every part in key.parts {
     part.column < one.size
       and part.column < other.size
-      and values_match(one[part.column], other[part.column], groups)
+      and values_match(one[part.column], other[part.column], part, groups)
   }
 }
 

@@ -95,7 +95,12 @@ fn table_of(name: Str, declaration: Declaration, pair: SheetPair) -> Table {
 }
 
 fn key_of(declared: KeyDeclaration, columns: [Text]) -> Key {
-  Key { parts: declared.columns.map(name => KeyPart { column: position_in(columns, name) }) }
+  parts = declared.columns.map(name => KeyPart {
+    column: position_in(columns, name),
+    ignores_case: declared.ignore_case.has(name),
+  })
+
+  Key { parts }
 }
 
 // As text, one of these in a key would join all the records that have no value there.

@@ -53,8 +53,10 @@ pub spec fn is_declared(
 }
 
 pub spec fn is_declared_key(key: Key, declared: KeyDeclaration, columns: [Text]) -> Bool {
-  key.parts.size == declared.columns.size
-    and every at, part in key.parts { columns.get(part.column) == declared.columns[at] }
+  key.parts.size == declared.columns.size and every at, part in key.parts {
+    name = declared.columns[at]
+    columns.get(part.column) == name and part.ignores_case == declared.ignore_case.has(name)
+  }
 }
 
 // Whether the records from `start` on are a sheet's lines, with each value under its own column.

@@ -1,5 +1,5 @@
 // A list of merges, and what it means for the reasons that it gives to be true.
-import ./dataset { Cell, Dataset }
+import ./dataset { Cell, Dataset, KeyPart, texts_match }
 
 // Two records that were joined because they share their table's key at position `key`.
 pub data Merge { one: Size, other: Size, key: Size }
@@ -44,13 +44,13 @@ pub spec fn follows_from(earlier: [Merge], merge: Merge, data: Dataset) -> Bool 
     and not are_joined(earlier, merge.one, merge.other)
     and data.tables[one.table].keys.get(merge.key) is some(key)
     and every part in key.parts {
-      match_after(earlier, one.cells[part.column], other.cells[part.column])
+      match_after(earlier, one.cells[part.column], other.cells[part.column], part)
     }
 }
 
-pub spec fn match_after(merges: [Merge], one: Cell, other: Cell) -> Bool {
+pub spec fn match_after(merges: [Merge], one: Cell, other: Cell, part: KeyPart) -> Bool {
   match (one, other) {
-    (:text(a), :text(b)) => a == b
+    (:text(a), :text(b)) => texts_match(a, b, part)
     (:link(a), :link(b)) => are_joined(merges, a, b)
     else => false
   }

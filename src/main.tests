@@ -301,6 +301,48 @@ test "headers and marks may have a null's spelling, and lost.csv doesn't show it
   })
 }
 
+test "ignore_case applies to its own key, and a spelling that loses is listed" with scenarios {
+  with_example(() => {
+    schema = `{"tables": {"users": {"unique": [{"columns": ["email"], "ignore_case": ["email"]}, {"columns": ["token"]}]}}}`
+    first = "1,Ann@X,k1\n2,éva@x,k2\n3,weiß@x,ab\n"
+    second = "1,ann@x,k1\n2,ÉVA@X,\n3,WEISS@X,AB\n4,eva@x,k4\n"
+    expect run_on(schema, "users", "id,email,token", first, second)
+      == CommandResult { stdout: "7 records became 5.\n" }
+    expect read_file("out/tables/users.csv") == "id,email,token\n{first}4,WEISS@X,AB\n5,eva@x,k4\n"
+    expect read_file("out/lost.csv")
+      == "{no_losses}users,1,email,Ann@X,ann@x,second:1\nusers,2,email,éva@x,ÉVA@X,second:2\n"
+    expect read_file("out/reasons.txt") == """
+      users 1 is made of first:1, second:1
+        merge 1: users first:1 and second:1 have the same
+          email: "Ann@X" and "ann@x", ignoring case
+
+      users 2 is made of first:2, second:2
+        merge 2: users first:2 and second:2 have the same
+          email: "éva@x" and "ÉVA@X", ignoring case
+
+      """
+  })
+}
+
+test "two spellings are shown in the records' order, though the later one was filed first"
+    with scenarios {
+  with_example(() => {
+    schema = `{"tables": {"t": {"references": {"up": "t"}, "unique": [["drive"], {"columns": ["up", "name"], "ignore_case": ["name"]}]}}}`
+    expect run_on(
+      schema,
+      "t",
+      "id,drive,up,name",
+      "1,,3,Docs\n2,,4,docs\n4,C,,\n3,C,,\n",
+      "",
+    ).exit_code == 0
+    expect (read_file("out/reasons.txt") else "").contains("""
+      merge 2: t first:1 and first:2 have the same
+          up: t first:4 and first:3, joined by merge 1
+          name: "Docs" and "docs", ignoring case
+      """)
+  })
+}
+
 test "quotes, line breaks, nulls and empty texts come through as they were" with scenarios {
   with_example(() => {
     tags = "label,id,color,project_id\n\"a \"\"b\"\",\nc\",1,\"\",\n é ,2,,\n"

@@ -5,9 +5,7 @@
 // are filed again, and a deep chain costs no more than a wide one.
 part proofs/matching
 
-import ./dataset {
-  Cell, Dataset, are_forced_together, is_settled, resolves_to, share_key, values_match,
-}
+import ./dataset { Cell, Dataset, Key, are_forced_together, is_settled, share_key, values_match }
 import ./groups { Groups }
 import ./justification { Merge, account_for, are_justified, follows_from }
 
@@ -49,7 +47,7 @@ pub fn find_duplicates(data: Dataset) -> Matching {
   Matching { leaders: matcher.groups.leaders, merges: take matcher.merges }
 }
 
-// The values that a record has for one of its table's keys.
+// The values that a record has for one of its table's keys, as that key compares them.
 data Signature { table: Size, key: Size, values: List<Cell> }
 
 // `filed` keeps signatures that a join has outdated. Those name a former leader, so nothing looks
@@ -148,6 +146,6 @@ fn signature_of(data: Dataset, record: Size, key: Size, leaders: [Size]) -> Sign
   cells = data.records[record].cells
   parts = data.table_of(record).keys[key].parts
   if parts.any(part => cells[part.column].is_blank()) { return none }
-  values = parts.map(part => cells[part.column].resolved(leaders))
+  values = parts.map(part => part.compared(cells[part.column].resolved(leaders)))
   Signature { table: data.records[record].table, key, values }
 }

@@ -1,4 +1,4 @@
-import ./dataset { Record, Table }
+import ./dataset { KeyPart, Record, Table }
 import ./samples { Sketch, plain_keys }
 
 test "the groups are those of a slow model" (sketches: List<Sketch>) {
@@ -55,4 +55,36 @@ test "records that would match only if they were already one stay apart" {
 test "blanks match nothing" {
   blank: Cell = each(:null, :empty, :spelled_null(Frozen.of("NULL")))
   expect find_duplicates(folders([(blank, :null), (blank, :null)])).merges == []
+}
+
+fn match_ignoring_case(one: Str, other: Str) -> Bool {
+  data = folders([(:text(one), :null), (:text(other), :null)])
+  key = Key { parts: [KeyPart { column: 0, ignores_case: true }] }
+  tables: List<Table> = [Table { ..data.tables[0], keys: [key] }]
+  find_duplicates(Dataset { tables, records: data.records }).merges.size == 1
+}
+
+test "case is ignored by simple folding, which is neither lowercasing nor full folding" {
+  // The last two are the Kelvin sign, and a letter that takes four bytes.
+  for (one, other) in [
+    ("É", "é"),
+    ("ẞ", "ß"),
+    ("ς", "Σ"),
+    ("ſ", "s"),
+    ("\u{212a}", "k"),
+    ("𐐀", "𐐨"),
+  ] {
+    expect match_ignoring_case(one, other)
+  }
+
+  for (one, other) in [
+    ("É", "e"),
+    ("ß", "ss"),
+    ("İ", "i"),
+    ("ı", "I"),
+    ("é", "e\u{301}"),
+    ("a", "A "),
+  ] {
+    expect not match_ignoring_case(one, other)
+  }
 }

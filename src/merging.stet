@@ -1,6 +1,7 @@
 // The whole merge, from both exports' records to one renumbered dataset.
 part proofs/merging
 
+import unicode
 import ./combining { come_from, follow_precedence, is_inherited, leave_blanks }
 import ./dataset { Cell, Dataset, Key, are_forced_together, is_settled, share_key }
 import ./justification { Merge, account_for, are_joined, are_justified }
@@ -13,7 +14,10 @@ pub data Merged { numbering: Numbering, cells: List<List<Cell>>, merges: List<Me
 // Whether two rows break a uniqueness rule, as a database would see it.
 spec fn violate(one: [Cell], other: [Cell], key: Key) -> Bool {
   every part in key.parts {
-    one.get(part.column) is some(cell) and not cell.is_blank() and other.get(part.column) == cell
+    one.get(part.column) is some(a) and other.get(part.column) is some(b) and match (a, b) {
+      (:text(x), :text(y)) if part.ignores_case => unicode.equals_no_case(x, y)
+      else => not a.is_blank() and a == b
+    }
   }
 }
 

@@ -42,12 +42,19 @@ pub fn null_refusal(world: World) -> Text? {
 pub fn collide(world: World, one: Size, other: Size, key: Rule, groups: [Size]) -> Bool {
   key.columns.all(column => match (target_of(world, one, column), target_of(world, other, column)) {
     (some(a), some(b)) => groups[a] == groups[b]
-    else => {
-      value = world.entries[one].values[column]
-      not is_blank(world, value) and value == world.entries[other].values[column]
-    }
+    else => are_alike(world, key, column, world.entries[one].values, world.entries[other].values)
   })
 }
+
+// Whether a key takes two records' values in one of its columns for the same.
+fn are_alike(world: World, key: Rule, column: Size, one: [Text?], other: [Text?]) -> Bool {
+  (a, b) = (one[column] else "", other[column] else "")
+  if is_blank(world, a) or is_blank(world, b) { return false }
+  if key.ignore_case.has(column) { folded(a) == folded(b) } else { a == b }
+}
+
+// A world has just one capital outside ASCII.
+fn folded(text: Str) -> Text { text.lower_ascii().replace("É", "é") }
 
 // Two entries that are still apart, and a key that they share.
 pub data Collision { one: Size, other: Size, key: Rule }
@@ -109,7 +116,9 @@ pub fn merged_values(world: World, groups: [Size], earliest: Size) -> List<Text?
       completed = table.keys.filter(
         key => key.columns.has(column) and not key.columns.any(at => is_blank(world, tried[at]))
       )
-      if completed.all(key => key.columns.all(at => tried[at] == offered[at])) { kept = tried }
+      if completed.all(key => key.columns.all(at => are_alike(world, key, at, tried, offered))) {
+        kept = tried
+      }
     }
   }
 

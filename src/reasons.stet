@@ -65,11 +65,13 @@ fn describe_merge(data: Dataset, history: History, position: Size) -> Text {
   merge = history.merges[position]
   table = data.table_of(merge.one)
   var text = "  {name_of(position)}: {describe_pair(data, merge.one, merge.other)} have the same\n"
+  earlier = data.records[min(merge.one, merge.other)].cells
+  later = data.records[max(merge.one, merge.other)].cells
   for part in table.keys[merge.key].parts {
-    one = data.records[merge.one].cells[part.column]
-    other = data.records[merge.other].cells[part.column]
     name = quoted_if_unclear(table.columns[part.column])
-    text.add("    {name}: {describe_match(data, history, one, other)}\n")
+    text.add(
+      "    {name}: {describe_match(data, history, earlier[part.column], later[part.column])}\n"
+    )
   }
 
   text
@@ -77,7 +79,8 @@ fn describe_merge(data: Dataset, history: History, position: Size) -> Text {
 
 fn describe_match(data: Dataset, history: History, one: Cell, other: Cell) -> Text {
   match (one, other) {
-    (:text(value), :text(_)) => quoted(value)
+    (:text(a), :text(b)) if a == b => quoted(a)
+    (:text(a), :text(b)) => "{quoted(a)} and {quoted(b)}, ignoring case"
     (:link(a), :link(b)) => if history.joined_by(a, b) is some(merge) {
       describe_join(data, a, b, merge)
     } else {

@@ -9,7 +9,7 @@ pub data Declaration {
   keep_blank: List<Text>,  // the columns that are never filled
 }
 
-pub data KeyDeclaration { columns: List<Text> }
+pub data KeyDeclaration { columns: List<Text>, ignore_case: List<Text> = [] }
 
 // Unknown names are refused, since a misspelled "unique" would otherwise merge nothing.
 data Document { null: Text? = none, tables: Map<Text, WrittenTable> }
@@ -90,11 +90,23 @@ fn problem_with(name: Str, declaration: Declaration, tables: Map<Text, Declarati
   none
 }
 
+const own_ids = "since each export has its own ids"
+
 fn problem_with_key(key: KeyDeclaration, table: Declaration) -> Text? {
   // Every record would share an empty key.
   if key.columns.is_empty() { return "a unique key needs at least one column" }
   if table.id is some(id) and key.columns.has(id) {
-    return "a unique key can't include the id, since each export has its own ids"
+    return "a unique key can't include the id, {own_ids}"
+  }
+
+  for column in key.ignore_case {
+    if not key.columns.has(column) {
+      return "ignore_case has {quote(column)}, which isn't among its key's columns"
+    }
+
+    if table.references.has(column) {
+      return "ignore_case can't include the reference {quote(column)}, {own_ids}"
+    }
   }
 
   none

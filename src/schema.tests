@@ -61,6 +61,15 @@ test "a key's object needs columns other than the id, and may have nothing unkno
     == "s: tables.a.unique[0].trim: line 1: the name at column 76 isn't allowed here"
 }
 
+test "ignore_case is only for its key's columns, and not for references" {
+  expect key_refusal(`{"columns": ["up", "x"], "ignore_case": ["x"]}`) == "accepted"
+  column = each("y", "id")
+  expect key_refusal(`["y"], {"columns": ["x"], "ignore_case": ["` + column + `"]}`)
+    == "s: table \"a\": ignore_case has \"{column}\", which isn't among its key's columns"
+  expect key_refusal(`{"columns": ["up"], "ignore_case": ["up"]}`)
+    == `s: table "a": ignore_case can't include the reference "up", since each export has its own ids`
+}
+
 fn with_null(spelling: Str) -> Schema {
   parse("s", "\{\"null\": {quote(spelling)}, \"tables\": \{\"a\": \{}}}")
 }

@@ -2,12 +2,13 @@
 // of the program's code.
 import json { quote }
 import random { Rng }
+import unicode
 
 // `refers_to` is a table's position.
 pub data Column { name: Text, refers_to: Size?, is_kept_blank: Bool }
 
-// `columns` are positions among a Shape's.
-pub data Rule { columns: List<Size> }
+// A key. Each column is a position among its Shape's.
+pub data Rule { columns: List<Size>, ignore_case: List<Size> = [] }
 
 // `columns` are in the first export's order, without the id. `headers` has each export's own.
 pub data Shape {
@@ -51,6 +52,9 @@ const awkward: List<Text> = [
   "a\nb",
   "a\r\nb",
   "é",
+  "ß",
+  "ss",
+  "null",
   "=1",
   "\u{feff}a",
   "NULL",
@@ -117,7 +121,10 @@ fn generate_tables(edit rng: Rng) -> List<Shape> {
 }
 
 fn generate_key(columns: [Column], edit rng: Rng) -> Rule {
-  Rule { columns: rng.sample(positions(columns.size), rng.between(1, min(columns.size, 3))) }
+  chosen = rng.sample(positions(columns.size), rng.between(1, min(columns.size, 3)))
+  if rng.chance(0.5) { return Rule { columns: chosen } }
+  ignore_case = chosen.filter(at => columns[at].refers_to is none and rng.chance(0.5))
+  Rule { columns: chosen, ignore_case }
 }
 
 fn World.add_sheet(
@@ -138,6 +145,12 @@ fn World.add_sheet(
       if @null is some(spelling) and rng.chance(0.15) { return spelling }
       generate_value(column.refers_to.map(target => copy ids_of[(target, export)]), edit rng)
     })
+
+    for column in shape.keys.flat_map(key => copy key.ignore_case) {
+      if rng.chance(0.3) {
+        values[column] = values[column].map(value => unicode.upper(value))
+      }
+    }
 
     // A lone null would be a blank line, which isn't a record.
     if header.size == 1 and values == [none] { values = [""] }
@@ -228,7 +241,16 @@ fn schema_text(tables: [Shape], null: Str?) -> Text {
   "\{{setting}\"tables\": \{{declarations.join(", ")}}}"
 }
 
-fn key_text(key: Rule, table: Shape) -> Text { names_text(key.columns, table) }
+fn key_text(key: Rule, table: Shape) -> Text {
+  columns = names_text(key.columns, table)
+  if key == (Rule { columns: key.columns }) { return columns }
+  fields: List<Text> = [
+    "\"columns\": {columns}",
+    "\"ignore_case\": {names_text(key.ignore_case, table)}",
+  ]
+
+  "\{{fields.join(", ")}}"
+}
 
 fn names_text(columns: [Size], table: Shape) -> Text {
   "[{columns.map(at => quote(table.columns[at].name)).join(", ")}]"

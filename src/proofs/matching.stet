@@ -4,17 +4,16 @@ spec fn has_key(data: Dataset, record: Int, key: Int) -> Bool {
   0 <= record < data.records.size and 0 <= key < data.tables[data.records[record].table].keys.size
 }
 
-// A record's cells in the columns of one of its keys.
-spec fn key_cells(data: Dataset, record: Int, key: Int) -> [Cell] {
+spec fn key_at(data: Dataset, record: Int, key: Int) -> Key {
   require has_key(data, record, key)
 
-  data.tables[data.records[record].table].keys[key].parts.map(
-    part => data.records[record].cells[part.column]
-  )
+  data.tables[data.records[record].table].keys[key]
 }
 
 spec fn is_complete(data: Dataset, record: Int, key: Int) -> Bool {
-  has_key(data, record, key) and every cell in key_cells(data, record, key) { not cell.is_blank() }
+  has_key(data, record, key) and every part in key_at(data, record, key).parts {
+    not data.records[record].cells[part.column].is_blank()
+  }
 }
 
 spec fn is_signature(
@@ -27,9 +26,11 @@ spec fn is_signature(
   has_key(data, record, key)
     and signature.table == data.records[record].table
     and signature.key == key
-    and signature.values.size == key_cells(data, record, key).size
-    and every i, cell in key_cells(data, record, key) {
-      resolves_to(cell, signature.values[i], leaders)
+    and signature.values.size == key_at(data, record, key).parts.size
+    and leaders.size == data.records.size
+    and every i, part in key_at(data, record, key).parts {
+      signature.values[i]
+        == part.compared(data.records[record].cells[part.column].resolved(leaders))
     }
 }
 
@@ -37,9 +38,9 @@ spec fn is_signature(
 spec fn matches(signature: Signature, data: Dataset, record: Int, leaders: [Size]) -> Bool {
   has_key(data, record, signature.key)
     and signature.table == data.records[record].table
-    and signature.values.size == key_cells(data, record, signature.key).size
-    and every i, cell in key_cells(data, record, signature.key) {
-      values_match(cell, signature.values[i], leaders)
+    and signature.values.size == key_at(data, record, signature.key).parts.size
+    and every i, part in key_at(data, record, signature.key).parts {
+      values_match(data.records[record].cells[part.column], signature.values[i], part, leaders)
     }
 }
 
