@@ -92,7 +92,8 @@ fn describe(world: World, earlier: [Collision], merge: Collision) -> Text {
 // `remark` follows two values that differ.
 fn describe_values(world: World, merge: Collision, column: Size, remark: Str) -> Text {
   [one, other] = [merge.one, merge.other].map(entry => {
-    quote(world.entries[entry].values[column] else panic("a null matches nothing"))
+    value = world.entries[entry].values[column] else ""
+    if model.is_blank(world, value) { "blank" } else { quote(value) }
   }) else panic("there are two")
 
   if one == other { one } else { "{one} and {other}{remark}" }
@@ -132,6 +133,7 @@ test "the generated worlds have the cases that matter" {
     groups = replay(world, merges)
     reasons = reasons_text(world, merges)
     if reasons.contains("joined by") { seen.increment("a chain reaction") }
+    if reasons.contains(": blank") { seen.increment("blanks that match") }
     if reasons.contains("ignoring case") { seen.increment("values that differ by case") }
     if model.null_refusal(world) is not none { seen.increment("a likely null in a key") }
     if stop_text(world, merges) is some(text) {
@@ -154,7 +156,7 @@ test "the generated worlds have the cases that matter" {
         }
 
         if is_kept_blank and not is_blank {
-          is_asked = world.tables[entry.table].columns[column].is_kept_blank
+          is_asked = model.is_never_filled(world.tables[entry.table], column)
           seen.increment(
             if is_asked { "a blank that's kept" } else { "a blank that stays for a key's sake" }
           )
@@ -163,6 +165,6 @@ test "the generated worlds have the cases that matter" {
     }
   }
 
-  expect seen.size == 11
+  expect seen.size == 12
   for _, count in seen { expect count >= 5 }
 }

@@ -95,8 +95,8 @@ spec fn has_had_turn_in(
       })
 }
 
-// Whether a column is in a key whose other columns all have values, and those don't all match the
-// source's.
+// Whether a column is in a key whose other columns could all match something, and they don't all
+// match the source's.
 spec fn pieces_together(
   key: Key,
   column: Int,
@@ -107,7 +107,7 @@ spec fn pieces_together(
 ) -> Bool {
   (any part in key.parts { part.column == column })
     and (every part in key.parts {
-      part.column == column or (cells.get(part.column) is some(cell) and not cell.is_blank())
+      part.column == column or (cells.get(part.column) is some(cell) and part.can_match(cell))
     })
     and any part in key.parts {
       part.column != column and not match_source(cells, part, data, source, row_of)
@@ -153,7 +153,8 @@ spec fn match_source(
     and matches_resolved(given, cell, part, row_of)
 }
 
-// Whether a key is partly blank, or else matches one of the sources' in every part.
+// Whether a key has a blank that matches nothing, or else matches one of the sources' in every
+// part.
 pub spec fn is_inherited(
   cells: [Cell],
   key: Key,
@@ -161,7 +162,9 @@ pub spec fn is_inherited(
   sources: [Size],
   row_of: [Size],
 ) -> Bool {
-  (any part in key.parts { cells.get(part.column) is some(cell) and cell.is_blank() })
+  (any part in key.parts {
+    cells.get(part.column) is some(cell) and not part.can_match(cell)
+  })
     or any source in sources {
       every part in key.parts { match_source(cells, part, data, source, row_of) }
     }
@@ -181,7 +184,7 @@ fn can_fill(cells: [Cell], column: Size, donor: [Cell], table: Table) -> Bool {
 // Whether filling a column would complete a key with values that the donor doesn't have.
 fn would_invent(key: Key, cells: [Cell], filled: Size, donor: [Cell]) -> Bool {
   key.parts.any(part => part.column == filled)
-    and key.parts.all(part => part.column == filled or not cells[part.column].is_blank())
+    and key.parts.all(part => part.column == filled or part.can_match(cells[part.column]))
     and key.parts.any(part => {
       part.column != filled
         and part.compared(cells[part.column]) != part.compared(donor[part.column])

@@ -43,3 +43,9 @@ test "a key that ignores case may be completed by a record that spells the rest 
   expect combined(["red,,", "RED,2,"], team: team) == "red,2,"
   expect combined(["red,,", "blue,2,"], team: team) == "red,,"
 }
+
+test "a key whose blank can match is completed only by a record that has that blank too" {
+  team = KeyPart { column: 0, blanks_match: true }
+  expect combined([",,", "blue,2,"], keep_blank: "team", team: team) == ",,"
+  expect combined([",,", "blue,2,", ",3,"], keep_blank: "team", team: team) == ",3,"
+}

@@ -14,10 +14,13 @@ pub fn Cell.resolved(self, groups: [Size]) -> Cell {
 }
 
 // One of a key's columns, by its position in the table.
-pub data KeyPart { column: Size, ignores_case: Bool = false }
+pub data KeyPart { column: Size, blanks_match: Bool = false, ignores_case: Bool = false }
+
+pub fn KeyPart.can_match(self, cell: Cell) -> Bool { @blanks_match or not cell.is_blank() }
 
 // The form in which the key compares a cell, so two cells that match have the same one.
 pub fn KeyPart.compared(self, take cell: Cell) -> Cell {
+  if cell.is_blank() { return :null }
   if @ignores_case and cell is :text(text) { :text(unicode.fold_simple(text)) } else { cell }
 }
 
@@ -51,6 +54,13 @@ pub data Dataset { tables: List<Table>, records: List<Record> }
     }
   },
     every table in tables { table.keeps_blank.size == table.columns.size },
+    every table in tables {
+      every key in table.keys {
+        every part in key.parts {
+          if part.blanks_match { table.keeps_blank[part.column] }
+        }
+      }
+    },
     every record in records {
       record.table < tables.size and record.cells.size == tables[record.table].columns.size
     },
@@ -79,12 +89,12 @@ pub spec fn texts_match(one: Str, other: Str, part: KeyPart) -> Bool {
 }
 
 // Two values match if they're matching texts, or refer to records that count as one. A blank
-// matches nothing, not even another blank.
+// matches nothing, except another blank if the key says so.
 pub spec fn values_match(one: Cell, other: Cell, part: KeyPart, groups: [Size]) -> Bool {
   match (one, other) {
     (:text(a), :text(b)) => texts_match(a, b, part)
     (:link(a), :link(b)) => a < groups.size and b < groups.size and groups[a] == groups[b]
-    else => false
+    else => part.blanks_match and one.is_blank() and other.is_blank()
   }
 }
 

@@ -90,13 +90,14 @@ fn table_of(name: Str, declaration: Declaration, pair: SheetPair) -> Table {
   columns = sheet.header.filter(column => declaration.id != column)
   id = declaration.id.map(column => IdColumn { name: column, position: sheet.position_of(column) })
   keys = declaration.unique.map(key => key_of(key, columns))
-  keeps_blank = columns.map(column => declaration.keep_blank.has(column))
+  keeps_blank = columns.map(column => declaration.keeps_blank(column))
   Table { name, id, columns, keys, keeps_blank }
 }
 
 fn key_of(declared: KeyDeclaration, columns: [Text]) -> Key {
   parts = declared.columns.map(name => KeyPart {
     column: position_in(columns, name),
+    blanks_match: declared.blanks_match.has(name),
     ignores_case: declared.ignore_case.has(name),
   })
 

@@ -44,7 +44,9 @@ pub spec fn is_declared(
     })
     and table.keeps_blank.size == table.columns.size
     and (every at, column in table.columns {
-      table.keeps_blank[at] == declaration.keep_blank.has(column)
+      table.keeps_blank[at]
+        == (declaration.keep_blank.has(column)
+          or any key in declaration.unique { key.blanks_match.has(column) })
     })
     and table.keys.size == declaration.unique.size
     and every position, key in table.keys {
@@ -55,7 +57,9 @@ pub spec fn is_declared(
 pub spec fn is_declared_key(key: Key, declared: KeyDeclaration, columns: [Text]) -> Bool {
   key.parts.size == declared.columns.size and every at, part in key.parts {
     name = declared.columns[at]
-    columns.get(part.column) == name and part.ignores_case == declared.ignore_case.has(name)
+    columns.get(part.column) == name
+      and part.blanks_match == declared.blanks_match.has(name)
+      and part.ignores_case == declared.ignore_case.has(name)
   }
 }
 

@@ -52,6 +52,6 @@ pub spec fn match_after(merges: [Merge], one: Cell, other: Cell, part: KeyPart) 
   match (one, other) {
     (:text(a), :text(b)) => texts_match(a, b, part)
     (:link(a), :link(b)) => are_joined(merges, a, b)
-    else => false
+    else => part.blanks_match and one.is_blank() and other.is_blank()
   }
 }

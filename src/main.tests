@@ -343,6 +343,48 @@ test "two spellings are shown in the records' order, though the later one was fi
   })
 }
 
+test "top folders with one name are merged if their blank parents match, and then what's in them"
+    with scenarios {
+  with_example(() => {
+    schema = `{"null": "NULL", "tables": {"projects": {"unique": [["name"]]}, "folders": {"references": {"project_id": "projects", "parent_id": "folders"}, "unique": [{"columns": ["project_id", "parent_id", "name"], "blanks_match": ["parent_id"]}]}}}`
+    write_file("first/projects.csv", "id,name\n1,Website\n")
+    write_file("second/projects.csv", "id,name\n5,Website\n")
+    header = "id,project_id,parent_id,name"
+    first = "1,1,,docs\n2,1,1,contracts\n3,,,docs\n"
+    second = "6,5,7,contracts\n7,5,NULL,docs\n8,5,7,docs\n9,,,docs\n"
+    expect run_on(schema, "folders", header, first, second)
+      == CommandResult { stdout: "9 records became 6.\n" }
+    expect read_file("out/tables/folders.csv") == "{header}\n{first}4,1,1,docs\n5,,,docs\n"
+    expect read_file("out/lost.csv") == no_losses
+    expect (read_file("out/reasons.txt") else "").contains("""
+      merge 2: folders first:1 and second:7 have the same
+          project_id: projects first:1 and second:5, joined by merge 1
+          parent_id: blank
+          name: "docs"
+      """)
+  })
+}
+
+test "a blank that can match is never filled, and no key is pieced together around it"
+    with scenarios {
+  with_example(() => {
+    schema = `{"tables": {"users": {"unique": [["email"], {"columns": ["team", "nick"], "blanks_match": ["team"], "ignore_case": ["team"]}]}}}`
+    header = "id,email,team,nick"
+    first = "1,ann@x,Ops,\n2,bob@x,,\n3,rob@x,,bobby\n"
+    expect run_on(schema, "users", header, first, "7,ann@x,OPS,annie\n8,bob@x,Ops,bobby\n")
+      == CommandResult { stdout: "5 records became 3.\nFilled 1 blank, listed in filled.csv.\n" }
+    expect read_file("out/tables/users.csv")
+      == "{header}\n1,ann@x,Ops,annie\n2,bob@x,,\n3,rob@x,,bobby\n"
+    expect read_file("out/lost.csv") == """
+      table,new_id,column,kept,lost,lost_from
+      users,1,team,Ops,OPS,second:7
+      users,2,team,,Ops,second:8
+      users,2,nick,,bobby,second:8
+
+      """
+  })
+}
+
 test "quotes, line breaks, nulls and empty texts come through as they were" with scenarios {
   with_example(() => {
     tags = "label,id,color,project_id\n\"a \"\"b\"\",\nc\",1,\"\",\n é ,2,,\n"

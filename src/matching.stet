@@ -137,7 +137,7 @@ fn Matcher.join(edit self, data: ProofOnly<read Dataset>, merge: Merge) {
   proof one_more_merge(data, earlier.merges, merge, earlier.groups.leaders, @groups.leaders)
 }
 
-// Returns none if part of the key is blank, since the record then matches nothing by that key.
+// Returns none if the key has a blank that matches nothing.
 fn signature_of(data: Dataset, record: Size, key: Size, leaders: [Size]) -> Signature? {
   proved require has_key(data, record, key) and leaders.size == data.records.size
   claim (result is not none) == is_complete(data, record, key)
@@ -145,7 +145,7 @@ fn signature_of(data: Dataset, record: Size, key: Size, leaders: [Size]) -> Sign
 
   cells = data.records[record].cells
   parts = data.table_of(record).keys[key].parts
-  if parts.any(part => cells[part.column].is_blank()) { return none }
+  if not parts.all(part => part.can_match(cells[part.column])) { return none }
   values = parts.map(part => part.compared(cells[part.column].resolved(leaders)))
   Signature { table: data.records[record].table, key, values }
 }

@@ -57,11 +57,25 @@ test "blanks match nothing" {
   expect find_duplicates(folders([(blank, :null), (blank, :null)])).merges == []
 }
 
-fn match_ignoring_case(one: Str, other: Str) -> Bool {
-  data = folders([(:text(one), :null), (:text(other), :null)])
-  key = Key { parts: [KeyPart { column: 0, ignores_case: true }] }
-  tables: List<Table> = [Table { ..data.tables[0], keys: [key] }]
+// Whether two folders with these labels are merged by a key on the label.
+fn labels_match(one: Cell, other: Cell, key: Key) -> Bool {
+  data = folders([(one, :null), (other, :null)])
+  tables: List<Table> = [Table { ..data.tables[0], keys: [key], keeps_blank: [true, true] }]
   find_duplicates(Dataset { tables, records: data.records }).merges.size == 1
+}
+
+test "if blanks match, they do so however they're spelled, and never match a value" {
+  key = Key { parts: [KeyPart { column: 0, blanks_match: true, ignores_case: each(false, true) }] }
+  blanks: List<Cell> = [:null, :empty, :spelled_null(Frozen.of("NULL"))]
+  values: List<Cell> = [:text("null"), :text(" "), :link(0)]
+  for blank in blanks {
+    for other in blanks { expect labels_match(blank, other, key) }
+    for value in values { expect not labels_match(blank, value, key) }
+  }
+}
+
+fn match_ignoring_case(one: Str, other: Str) -> Bool {
+  labels_match(:text(one), :text(other), Key { parts: [KeyPart { column: 0, ignores_case: true }] })
 }
 
 test "case is ignored by simple folding, which is neither lowercasing nor full folding" {

@@ -16,7 +16,7 @@ spec fn violate(one: [Cell], other: [Cell], key: Key) -> Bool {
   every part in key.parts {
     one.get(part.column) is some(a) and other.get(part.column) is some(b) and match (a, b) {
       (:text(x), :text(y)) if part.ignores_case => unicode.equals_no_case(x, y)
-      else => not a.is_blank() and a == b
+      else => if a.is_blank() { part.blanks_match and b.is_blank() } else { a == b }
     }
   }
 }

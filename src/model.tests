@@ -2,7 +2,7 @@
 // old ids and text, and uses none of the program's code.
 import json { quote }
 import ./samples
-import ./worlds { Rule, World, field }
+import ./worlds { Rule, Shape, World, field }
 
 // In all of these, `groups` names each entry's group by its earliest entry.
 
@@ -49,7 +49,10 @@ pub fn collide(world: World, one: Size, other: Size, key: Rule, groups: [Size]) 
 // Whether a key takes two records' values in one of its columns for the same.
 fn are_alike(world: World, key: Rule, column: Size, one: [Text?], other: [Text?]) -> Bool {
   (a, b) = (one[column] else "", other[column] else "")
-  if is_blank(world, a) or is_blank(world, b) { return false }
+  if is_blank(world, a) or is_blank(world, b) {
+    return key.blanks_match.has(column) and is_blank(world, a) and is_blank(world, b)
+  }
+
   if key.ignore_case.has(column) { folded(a) == folded(b) } else { a == b }
 }
 
@@ -101,6 +104,15 @@ fn renumbered(world: World, groups: [Size], position: Size) -> List<Text?> {
   values
 }
 
+pub fn is_never_filled(table: Shape, column: Size) -> Bool {
+  table.columns[column].is_kept_blank or table.keys.any(key => key.blanks_match.has(column))
+}
+
+// Whether a record with these values could collide with another by this key.
+fn has_key(world: World, key: Rule, values: [Text?]) -> Bool {
+  key.columns.all(column => key.blanks_match.has(column) or not is_blank(world, values[column]))
+}
+
 // Tries each later value in each blank that may be filled, and keeps it unless that completes a key
 // that isn't its own record's.
 pub fn merged_values(world: World, groups: [Size], earliest: Size) -> List<Text?> {
@@ -110,12 +122,10 @@ pub fn merged_values(world: World, groups: [Size], earliest: Size) -> List<Text?
     offered = renumbered(world, groups, member)
     for column, value in offered {
       if is_blank(world, value) or not is_blank(world, kept[column]) { continue }
-      if table.columns[column].is_kept_blank { continue }
+      if is_never_filled(table, column) { continue }
       var tried = copy kept
       tried[column] = value
-      completed = table.keys.filter(
-        key => key.columns.has(column) and not key.columns.any(at => is_blank(world, tried[at]))
-      )
+      completed = table.keys.filter(key => key.columns.has(column) and has_key(world, key, tried))
       if completed.all(key => key.columns.all(at => are_alike(world, key, at, tried, offered))) {
         kept = tried
       }

@@ -78,6 +78,7 @@ fn describe_merge(data: Dataset, history: History, position: Size) -> Text {
 }
 
 fn describe_match(data: Dataset, history: History, one: Cell, other: Cell) -> Text {
+  if one.is_blank() and other.is_blank() { return "blank" }
   match (one, other) {
     (:text(a), :text(b)) if a == b => quoted(a)
     (:text(a), :text(b)) => "{quoted(a)} and {quoted(b)}, ignoring case"

@@ -9,7 +9,16 @@ pub data Declaration {
   keep_blank: List<Text>,  // the columns that are never filled
 }
 
-pub data KeyDeclaration { columns: List<Text>, ignore_case: List<Text> = [] }
+// A blank that a key gives a meaning to is never filled either.
+pub fn Declaration.keeps_blank(self, column: Str) -> Bool {
+  @keep_blank.has(column) or @unique.any(key => key.blanks_match.has(column))
+}
+
+pub data KeyDeclaration {
+  columns: List<Text>,
+  blanks_match: List<Text> = [],
+  ignore_case: List<Text> = [],
+}
 
 // Unknown names are refused, since a misspelled "unique" would otherwise merge nothing.
 data Document { null: Text? = none, tables: Map<Text, WrittenTable> }
@@ -99,14 +108,16 @@ fn problem_with_key(key: KeyDeclaration, table: Declaration) -> Text? {
     return "a unique key can't include the id, {own_ids}"
   }
 
-  for column in key.ignore_case {
-    if not key.columns.has(column) {
-      return "ignore_case has {quote(column)}, which isn't among its key's columns"
-    }
+  if key.blanks_match.first_where(name => not key.columns.has(name)) is some(column) {
+    return "blanks_match has {quote(column)}, which isn't among its key's columns"
+  }
 
-    if table.references.has(column) {
-      return "ignore_case can't include the reference {quote(column)}, {own_ids}"
-    }
+  if key.ignore_case.first_where(name => not key.columns.has(name)) is some(column) {
+    return "ignore_case has {quote(column)}, which isn't among its key's columns"
+  }
+
+  if key.ignore_case.first_where(name => table.references.has(name)) is some(column) {
+    return "ignore_case can't include the reference {quote(column)}, {own_ids}"
   }
 
   none

@@ -61,6 +61,13 @@ test "a key's object needs columns other than the id, and may have nothing unkno
     == "s: tables.a.unique[0].trim: line 1: the name at column 76 isn't allowed here"
 }
 
+test "blanks_match is only for its key's columns, which may be references" {
+  expect key_refusal(`{"columns": ["up", "x"], "blanks_match": ["up", "x"]}`) == "accepted"
+  column = each("y", "id")
+  expect key_refusal(`["y"], {"columns": ["x"], "blanks_match": ["` + column + `"]}`)
+    == "s: table \"a\": blanks_match has \"{column}\", which isn't among its key's columns"
+}
+
 test "ignore_case is only for its key's columns, and not for references" {
   expect key_refusal(`{"columns": ["up", "x"], "ignore_case": ["x"]}`) == "accepted"
   column = each("y", "id")

@@ -8,7 +8,7 @@ import unicode
 pub data Column { name: Text, refers_to: Size?, is_kept_blank: Bool }
 
 // A key. Each column is a position among its Shape's.
-pub data Rule { columns: List<Size>, ignore_case: List<Size> = [] }
+pub data Rule { columns: List<Size>, blanks_match: List<Size> = [], ignore_case: List<Size> = [] }
 
 // `columns` are in the first export's order, without the id. `headers` has each export's own.
 pub data Shape {
@@ -123,8 +123,9 @@ fn generate_tables(edit rng: Rng) -> List<Shape> {
 fn generate_key(columns: [Column], edit rng: Rng) -> Rule {
   chosen = rng.sample(positions(columns.size), rng.between(1, min(columns.size, 3)))
   if rng.chance(0.5) { return Rule { columns: chosen } }
+  blanks_match = chosen.filter(_ => rng.chance(0.4))
   ignore_case = chosen.filter(at => columns[at].refers_to is none and rng.chance(0.5))
-  Rule { columns: chosen, ignore_case }
+  Rule { columns: chosen, blanks_match, ignore_case }
 }
 
 fn World.add_sheet(
@@ -246,6 +247,7 @@ fn key_text(key: Rule, table: Shape) -> Text {
   if key == (Rule { columns: key.columns }) { return columns }
   fields: List<Text> = [
     "\"columns\": {columns}",
+    "\"blanks_match\": {names_text(key.blanks_match, table)}",
     "\"ignore_case\": {names_text(key.ignore_case, table)}",
   ]
 

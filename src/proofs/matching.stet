@@ -12,7 +12,7 @@ spec fn key_at(data: Dataset, record: Int, key: Int) -> Key {
 
 spec fn is_complete(data: Dataset, record: Int, key: Int) -> Bool {
   has_key(data, record, key) and every part in key_at(data, record, key).parts {
-    not data.records[record].cells[part.column].is_blank()
+    part.can_match(data.records[record].cells[part.column])
   }
 }
 
