@@ -1,5 +1,5 @@
 // Chooses the values of a record that's made of several.
-import ./dataset { Cell, Dataset, Key, KeyPart, Table, matches_resolved, resolves_to }
+import ./dataset { Cell, Dataset, Key, KeyPart, Table, is_covered, matches_resolved, resolves_to }
 
 // Starts from the first source, and fills its blanks from the others in turn. The links that it
 // returns are resolved by `row_of`.
@@ -95,8 +95,8 @@ spec fn has_had_turn_in(
       })
 }
 
-// Whether a column is in a key whose other columns could all match something, and they don't all
-// match the source's.
+// Whether a value in this column would give the cells a whole key, which the source doesn't have:
+// either the key leaves it out, or they differ in another of its columns.
 spec fn pieces_together(
   key: Key,
   column: Int,
@@ -106,12 +106,17 @@ spec fn pieces_together(
   row_of: [Size],
 ) -> Bool {
   (any part in key.parts { part.column == column })
+    and is_covered(cells, key)
     and (every part in key.parts {
       part.column == column or (cells.get(part.column) is some(cell) and part.can_match(cell))
     })
-    and any part in key.parts {
+    and (not covers_source(key, data, source) or any part in key.parts {
       part.column != column and not match_source(cells, part, data, source, row_of)
-    }
+    })
+}
+
+spec fn covers_source(key: Key, data: Dataset, source: Size) -> Bool {
+  data.records.get(source) is some(record) and is_covered(record.cells, key)
 }
 
 // Whether each of a record's blanks is among the cells just as it was, or else has been filled with
@@ -153,8 +158,8 @@ spec fn match_source(
     and matches_resolved(given, cell, part, row_of)
 }
 
-// Whether a key has a blank that matches nothing, or else matches one of the sources' in every
-// part.
+// Whether the cells could collide with nothing by this key, or else one of the sources has that key
+// too.
 pub spec fn is_inherited(
   cells: [Cell],
   key: Key,
@@ -162,11 +167,13 @@ pub spec fn is_inherited(
   sources: [Size],
   row_of: [Size],
 ) -> Bool {
-  (any part in key.parts {
-    cells.get(part.column) is some(cell) and not part.can_match(cell)
-  })
+  not is_covered(cells, key)
+    or (any part in key.parts {
+      cells.get(part.column) is some(cell) and not part.can_match(cell)
+    })
     or any source in sources {
-      every part in key.parts { match_source(cells, part, data, source, row_of) }
+      covers_source(key, data, source)
+        and every part in key.parts { match_source(cells, part, data, source, row_of) }
     }
 }
 
@@ -181,12 +188,13 @@ fn can_fill(cells: [Cell], column: Size, donor: [Cell], table: Table) -> Bool {
     and not table.keys.any(key => would_invent(key, cells, column, donor))
 }
 
-// Whether filling a column would complete a key with values that the donor doesn't have.
+// Whether filling a column would complete a key that the donor doesn't have.
 fn would_invent(key: Key, cells: [Cell], filled: Size, donor: [Cell]) -> Bool {
   key.parts.any(part => part.column == filled)
+    and key.covers(cells)
     and key.parts.all(part => part.column == filled or part.can_match(cells[part.column]))
-    and key.parts.any(part => {
+    and (not key.covers(donor) or key.parts.any(part => {
       part.column != filled
         and part.compared(cells[part.column]) != part.compared(donor[part.column])
-    })
+    }))
 }

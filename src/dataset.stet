@@ -24,8 +24,35 @@ pub fn KeyPart.compared(self, take cell: Cell) -> Cell {
   if @ignores_case and cell is :text(text) { :text(unicode.fold_simple(text)) } else { cell }
 }
 
-// The columns whose values together have to be unique.
-pub data Key { parts: List<KeyPart> }
+// What one column has to hold. No link meets a condition.
+pub data Condition { column: Size, allows_blank: Bool, texts: Set<Text> }
+
+// The columns whose values together have to be unique, among the records that meet every condition.
+pub data Key { parts: List<KeyPart>, conditions: List<Condition> = [] }
+
+pub fn Key.covers(self, cells: [Cell]) -> Bool {
+  claim result == is_covered(cells, self)
+
+  @conditions.all(condition => match cells[condition.column] {
+    :null | :empty | :spelled_null(_) => condition.allows_blank
+    :text(text) => condition.texts.has(text)
+    :link(_) => false
+  })
+}
+
+pub spec fn is_covered(cells: [Cell], key: Key) -> Bool {
+  every condition in key.conditions {
+    cells.get(condition.column) is some(cell) and meets(cell, condition)
+  }
+}
+
+pub spec fn meets(cell: Cell, condition: Condition) -> Bool {
+  if cell is :text(text) {
+    condition.texts.has(text)
+  } else {
+    cell.is_blank() and condition.allows_blank
+  }
+}
 
 pub data IdColumn { name: Text, position: Size }
 
@@ -58,6 +85,13 @@ pub data Dataset { tables: List<Table>, records: List<Record> }
       every key in table.keys {
         every part in key.parts {
           if part.blanks_match { table.keeps_blank[part.column] }
+        }
+      }
+    },
+    every table in tables {
+      every key in table.keys {
+        every condition in key.conditions {
+          condition.column < table.columns.size and table.keeps_blank[condition.column]
         }
       }
     },
@@ -108,7 +142,7 @@ pub spec fn matches_resolved(cell: Cell, value: Cell, part: KeyPart, groups: [Si
 }
 
 pub spec fn share_key(one: [Cell], other: [Cell], key: Key, groups: [Size]) -> Bool {
-  every part in key.parts {
+  is_covered(one, key) and is_covered(other, key) and every part in key.parts {
     part.column < one.size
       and part.column < other.size
       and values_match(one[part.column], other[part.column], part, groups)

@@ -2,10 +2,10 @@
 part proofs/exports
 
 import json { quote }
-import ./dataset { Cell, Dataset, Export, IdColumn, Key, KeyPart, Record, Table }
+import ./dataset { Cell, Condition, Dataset, Export, IdColumn, Key, KeyPart, Record, Table }
 import ./faithful { is_declared, is_faithful, is_id_of, is_read_as, line_count }
 import ./invalid
-import ./schema { Declaration, KeyDeclaration, Schema }
+import ./schema { Declaration, KeyDeclaration, Schema, choices_of }
 import ./sheets { Line, Sheet, SheetPair }
 
 // Finds a record's position by its old id.
@@ -85,6 +85,7 @@ fn table_of(name: Str, declaration: Declaration, pair: SheetPair) -> Table {
   for column in declaration.keep_blank { _ = sheet.position_of(column) }
   for key in declaration.unique {
     for column in key.columns { _ = sheet.position_of(column) }
+    for column, _ in key.conditions { _ = sheet.position_of(column) }
   }
 
   columns = sheet.header.filter(column => declaration.id != column)
@@ -101,7 +102,19 @@ fn key_of(declared: KeyDeclaration, columns: [Text]) -> Key {
     ignores_case: declared.ignore_case.has(name),
   })
 
-  Key { parts }
+  conditions = declared.conditions.entry_list()
+    .map(entry => condition_of(position_in(columns, entry.key), choices_of(entry.value)))
+
+  Key { parts, conditions }
+}
+
+fn condition_of(column: Size, choices: [Text?]) -> Condition {
+  var texts = Set<Text>()
+  for choice in choices {
+    if choice is some(text) { texts.add(text) }
+  }
+
+  Condition { column, allows_blank: choices.has(none), texts }
 }
 
 // As text, one of these in a key would join all the records that have no value there.

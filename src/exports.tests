@@ -65,6 +65,12 @@ test "a column to keep blank has to be in the exports" {
   expect refusal("id,name,up\n", declared: declared) == `first: there is no column "Up"`
 }
 
+test "so do the columns of a key's object and of its where" {
+  key = each(`{"columns": ["Up"]}`, `{"columns": ["name"], "where": {"Up": null}}`)
+  declared = `{"tables": {"folders": {"unique": [` + key + `]}}}`
+  expect refusal("id,name,up\n", declared: declared) == `first: there is no column "Up"`
+}
+
 test "a spelled null can't be an id" {
   id = each("NULL", `"NULL"`)
   expect refusal("id,name,up\n{id},a,\n", declared: `{"null": "NULL", "tables": {"folders": {}}}`)

@@ -1,6 +1,6 @@
 // What it means for a dataset to say just what the schema and the exports' sheets do.
-import ./dataset { Cell, Dataset, Export, Key, Record, Table }
-import ./schema { Declaration, KeyDeclaration, Schema }
+import ./dataset { Cell, Condition, Dataset, Export, Key, Record, Table }
+import ./schema { Allowed, Declaration, KeyDeclaration, Schema }
 import ./sheets { Line, Sheet, SheetPair }
 
 // The tables are those of the schema. The records are the sheets' lines, with none added or left
@@ -45,8 +45,9 @@ pub spec fn is_declared(
     and table.keeps_blank.size == table.columns.size
     and (every at, column in table.columns {
       table.keeps_blank[at]
-        == (declaration.keep_blank.has(column)
-          or any key in declaration.unique { key.blanks_match.has(column) })
+        == (declaration.keep_blank.has(column) or any key in declaration.unique {
+          key.blanks_match.has(column) or key.conditions.has(column)
+        })
     })
     and table.keys.size == declaration.unique.size
     and every position, key in table.keys {
@@ -55,11 +56,30 @@ pub spec fn is_declared(
 }
 
 pub spec fn is_declared_key(key: Key, declared: KeyDeclaration, columns: [Text]) -> Bool {
-  key.parts.size == declared.columns.size and every at, part in key.parts {
-    name = declared.columns[at]
-    columns.get(part.column) == name
-      and part.blanks_match == declared.blanks_match.has(name)
-      and part.ignores_case == declared.ignore_case.has(name)
+  key.parts.size == declared.columns.size
+    and (every at, part in key.parts {
+      name = declared.columns[at]
+      columns.get(part.column) == name
+        and part.blanks_match == declared.blanks_match.has(name)
+        and part.ignores_case == declared.ignore_case.has(name)
+    })
+    and key.conditions.size == declared.conditions.size
+    and every at, entry in declared.conditions.entry_list() {
+      columns.get(key.conditions[at].column) == entry.key
+        and allows_just(key.conditions[at], entry.value)
+    }
+}
+
+pub spec fn allows_just(condition: Condition, allowed: Allowed?) -> Bool {
+  condition.allows_blank == is_allowed(none, allowed)
+    and every text: Text { condition.texts.has(text) == is_allowed(text, allowed) }
+}
+
+spec fn is_allowed(value: Text?, allowed: Allowed?) -> Bool {
+  match allowed {
+    none => value is none
+    some(:one(text)) => value == text
+    some(:several(choices)) => choices.has(value)
   }
 }
 

@@ -1,5 +1,5 @@
 // A list of merges, and what it means for the reasons that it gives to be true.
-import ./dataset { Cell, Dataset, KeyPart, texts_match }
+import ./dataset { Cell, Dataset, KeyPart, is_covered, texts_match }
 
 // Two records that were joined because they share their table's key at position `key`.
 pub data Merge { one: Size, other: Size, key: Size }
@@ -35,14 +35,16 @@ pub spec fn are_justified(merges: [Merge], data: Dataset) -> Bool {
   every position, merge in merges { follows_from(merges[..position], merge, data) }
 }
 
-// Whether a merge's records are in one table, are still apart after the earlier merges, and by then
-// match in every column of the key that it names.
+// Whether a merge's records are in one table, are still apart after the earlier merges, are both
+// covered by the key that it names, and by then match in each of its columns.
 pub spec fn follows_from(earlier: [Merge], merge: Merge, data: Dataset) -> Bool {
   data.records.get(merge.one) is some(one)
     and data.records.get(merge.other) is some(other)
     and one.table == other.table
     and not are_joined(earlier, merge.one, merge.other)
     and data.tables[one.table].keys.get(merge.key) is some(key)
+    and is_covered(one.cells, key)
+    and is_covered(other.cells, key)
     and every part in key.parts {
       match_after(earlier, one.cells[part.column], other.cells[part.column], part)
     }

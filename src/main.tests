@@ -385,6 +385,88 @@ test "a blank that can match is never filled, and no key is pieced together arou
   })
 }
 
+test "a project that where leaves out isn't merged, and nor are its tags" with scenarios {
+  with_example(() => {
+    schema = `{"tables": {"projects": {"unique": [{"columns": ["name"], "where": {"deleted_at": null}}]}, "tags": {"references": {"project_id": "projects"}, "unique": [["project_id", "label"]]}}}`
+    for export in ["first", "second"] {
+      write_file("{export}/tags.csv", "id,project_id,label\n1,1,urgent\n2,2,urgent\n")
+    }
+
+    first = "1,Website,2026-01-05\n2,Website,\n3,Audit,\n"
+    second = "1,Website,\"\"\n2,Website,2026-01-05\n3,Audit,2026-03-01\n"
+    expect run_on(schema, "projects", "id,name,deleted_at", first, second)
+      == CommandResult { stdout: "10 records became 8.\n" }
+    expect read_file("out/reasons.txt") == """
+      projects 2 is made of first:2, second:1
+        merge 1: projects first:2 and second:1 have the same
+          name: "Website"
+          where deleted_at: blank
+
+      tags 2 is made of first:2, second:1
+        merge 2: tags first:2 and second:1 have the same
+          project_id: projects first:2 and second:1, joined by merge 1
+          label: "urgent"
+
+      """
+  })
+}
+
+test "a deleted user may merge by another key, and its email fills only a deleted user's blank"
+    with scenarios {
+  with_example(() => {
+    schema = `{"tables": {"users": {"unique": [["staff_number"], {"columns": ["email"], "where": {"deleted_at": null}}]}}}`
+    header = "id,staff_number,email,phone,deleted_at"
+    first = "1,S1,,,\n2,S2,desk@x,,\n3,S3,,,2026-01-05\n"
+    second = "7,S1,desk@x,555,2026-03-01\n8,S3,desk@x,,2026-01-05\n"
+    expect run_on(schema, "users", header, first, second)
+      == CommandResult { stdout: "5 records became 3.\nFilled 2 blanks, listed in filled.csv.\n" }
+    expect read_file("out/tables/users.csv")
+      == "{header}\n1,S1,,555,\n2,S2,desk@x,,\n3,S3,desk@x,,2026-01-05\n"
+    expect read_file("out/lost.csv")
+      == "{no_losses}users,1,email,,desk@x,second:7\nusers,1,deleted_at,,2026-03-01,second:7\n"
+  })
+}
+
+test "a stop shows all of a key's options, and where compares exactly" with scenarios {
+  with_example(() => {
+    write_file(
+      "s",
+      `{"tables": {"folders": {"references": {"parent_id": "folders"}, "unique": [{"columns": ["parent_id", "name"], "blanks_match": ["parent_id"], "ignore_case": ["name"], "where": {"deleted_at": null, "status": ["open", "held"]}}]}}}`,
+    )
+    header = "id,parent_id,name,status,deleted_at"
+    write_file("a/folders.csv", "{header}\n1,,Docs,open,\n2,,Docs,Open,\n")
+    write_file("b/folders.csv", "{header}\n7,,docs,held,\n")
+    write_file("marks", "table,one,other\nfolders,first:2,second:7\nfolders,first:1,second:7\n")
+    stderr = """
+      unite: the keys would join separate records, so nothing was written
+      These are marked as separate:
+        folders first:1 and second:7, joined by merge 1
+      This is the chain of reasons:
+        merge 1: folders first:1 and second:7 have the same
+          parent_id: blank
+          name: "Docs" and "docs", ignoring case
+          where deleted_at: blank
+          where status: "open" and "held"
+
+      """
+    expect run_command("a b --schema s --out out --separate marks")
+      == CommandResult { exit_code: 1, stderr }
+  })
+}
+
+test "a where text for a reference exits with 2" with scenarios {
+  with_example(() => {
+    schema = `{"tables": {"projects": {"unique": [["name"]]}, "tags": {"references": {"project_id": "projects"}, "unique": [{"columns": ["label"], "where": {"project_id": "1"}}]}}}`
+    write_file("first/projects.csv", "id,name\n1,Website\n")
+    write_file("second/projects.csv", "id,name\n1,Audit\n")
+    message =
+      `schema.json: table "tags": "where" can only have null for the reference "project_id", `
+        + "since each export has its own ids"
+    expect run_on(schema, "tags", "id,project_id,label", "1,1,urgent\n", "1,1,urgent\n")
+      == refused(2, message)
+  })
+}
+
 test "quotes, line breaks, nulls and empty texts come through as they were" with scenarios {
   with_example(() => {
     tags = "label,id,color,project_id\n\"a \"\"b\"\",\nc\",1,\"\",\n é ,2,,\n"

@@ -5,7 +5,9 @@
 // are filed again, and a deep chain costs no more than a wide one.
 part proofs/matching
 
-import ./dataset { Cell, Dataset, Key, are_forced_together, is_settled, share_key, values_match }
+import ./dataset {
+  Cell, Dataset, Key, are_forced_together, is_covered, is_settled, share_key, values_match,
+}
 import ./groups { Groups }
 import ./justification { Merge, account_for, are_justified, follows_from }
 
@@ -137,13 +139,14 @@ fn Matcher.join(edit self, data: ProofOnly<read Dataset>, merge: Merge) {
   proof one_more_merge(data, earlier.merges, merge, earlier.groups.leaders, @groups.leaders)
 }
 
-// Returns none if the key has a blank that matches nothing.
+// Returns none if the key leaves the record out, or has a blank that matches nothing.
 fn signature_of(data: Dataset, record: Size, key: Size, leaders: [Size]) -> Signature? {
   proved require has_key(data, record, key) and leaders.size == data.records.size
   claim (result is not none) == is_complete(data, record, key)
   claim if result is some(signature) { is_signature(signature, data, record, key, leaders) }
 
   cells = data.records[record].cells
+  if not data.table_of(record).keys[key].covers(cells) { return none }
   parts = data.table_of(record).keys[key].parts
   if not parts.all(part => part.can_match(cells[part.column])) { return none }
   values = parts.map(part => part.compared(cells[part.column].resolved(leaders)))

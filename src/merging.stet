@@ -3,7 +3,7 @@ part proofs/merging
 
 import unicode
 import ./combining { come_from, follow_precedence, is_inherited, leave_blanks }
-import ./dataset { Cell, Dataset, Key, are_forced_together, is_settled, share_key }
+import ./dataset { Cell, Dataset, Key, are_forced_together, is_covered, is_settled, share_key }
 import ./justification { Merge, account_for, are_joined, are_justified }
 import ./matching
 import ./numbering { Numbering, Row }
@@ -13,7 +13,7 @@ pub data Merged { numbering: Numbering, cells: List<List<Cell>>, merges: List<Me
 
 // Whether two rows break a uniqueness rule, as a database would see it.
 spec fn violate(one: [Cell], other: [Cell], key: Key) -> Bool {
-  every part in key.parts {
+  is_covered(one, key) and is_covered(other, key) and every part in key.parts {
     one.get(part.column) is some(a) and other.get(part.column) is some(b) and match (a, b) {
       (:text(x), :text(y)) if part.ignores_case => unicode.equals_no_case(x, y)
       else => if a.is_blank() { part.blanks_match and b.is_blank() } else { a == b }

@@ -68,10 +68,13 @@ fn describe_merge(data: Dataset, history: History, position: Size) -> Text {
   earlier = data.records[min(merge.one, merge.other)].cells
   later = data.records[max(merge.one, merge.other)].cells
   for part in table.keys[merge.key].parts {
-    name = quoted_if_unclear(table.columns[part.column])
-    text.add(
-      "    {name}: {describe_match(data, history, earlier[part.column], later[part.column])}\n"
-    )
+    shared = describe_match(data, history, earlier[part.column], later[part.column])
+    text.add("    {quoted_if_unclear(table.columns[part.column])}: {shared}\n")
+  }
+
+  for condition in table.keys[merge.key].conditions {
+    values = describe_values(earlier[condition.column], later[condition.column])
+    text.add("    where {quoted_if_unclear(table.columns[condition.column])}: {values}\n")
   }
 
   text
@@ -88,6 +91,19 @@ fn describe_match(data: Dataset, history: History, one: Cell, other: Cell) -> Te
       "{data.table_of(a).name} {label(data, a)}"
     }
     else => panic("merged records match in each column of their key")
+  }
+}
+
+fn describe_values(one: Cell, other: Cell) -> Text {
+  (a, b) = (describe_value(one), describe_value(other))
+  if a == b { a } else { "{a} and {b}" }
+}
+
+fn describe_value(cell: Cell) -> Text {
+  match cell {
+    :null | :empty | :spelled_null(_) => "blank"
+    :text(text) => quoted(text)
+    :link(_) => panic("no link meets a condition")
   }
 }
 

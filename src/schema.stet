@@ -11,13 +11,26 @@ pub data Declaration {
 
 // A blank that a key gives a meaning to is never filled either.
 pub fn Declaration.keeps_blank(self, column: Str) -> Bool {
-  @keep_blank.has(column) or @unique.any(key => key.blanks_match.has(column))
+  @keep_blank.has(column)
+    or @unique.any(key => key.blanks_match.has(column) or key.conditions.has(column))
 }
 
 pub data KeyDeclaration {
   columns: List<Text>,
   blanks_match: List<Text> = [],
   ignore_case: List<Text> = [],
+  conditions: Map<Text, Allowed?> = Map(),  // the key's "where"
+}
+
+// What a column may have in a record that the key covers. None stands for any blank.
+pub type Allowed = one(Text) | several(List<Text?>)
+
+pub fn choices_of(allowed: Allowed?) -> List<Text?> {
+  match allowed {
+    none => [none]
+    some(:one(text)) => [text]
+    some(:several(choices)) => choices
+  }
 }
 
 // Unknown names are refused, since a misspelled "unique" would otherwise merge nothing.
@@ -35,6 +48,8 @@ type WrittenKey = list(List<Text>) | object(KeyDeclaration)
 
 Document is Json
 WrittenKey is Json { tag = :untagged }
+pub KeyDeclaration is Json { conditions as "where" }
+pub Allowed is Json { tag = :untagged }
 
 // `null` is how the exports spell a null. It's "" if they have no spelling, and none if the user
 // hasn't said.
@@ -56,7 +71,7 @@ pub fn parse(file: Str, source: [u8]) -> Schema {
   var tables = Map<Text, Declaration>()
   for name, written in document.tables { tables[name] = declaration_of(written) }
   for name, declaration in tables {
-    if problem_with(name, declaration, tables) is some(problem) {
+    if problem_with(name, declaration, tables, document.null) is some(problem) {
       fail invalid.in_file(file, "table {quote(name)}: {problem}")
     }
   }
@@ -73,7 +88,12 @@ fn declaration_of(table: WrittenTable) -> Declaration {
   Declaration { id: table.id, references: table.references, unique, keep_blank: table.keep_blank }
 }
 
-fn problem_with(name: Str, declaration: Declaration, tables: Map<Text, Declaration>) -> Text? {
+fn problem_with(
+  name: Str,
+  declaration: Declaration,
+  tables: Map<Text, Declaration>,
+  null: Str?,
+) -> Text? {
   if not is_file_name(name) { return "that can't be the name of a file" }
   for column, target in declaration.references {
     if declaration.id == column {
@@ -89,7 +109,7 @@ fn problem_with(name: Str, declaration: Declaration, tables: Map<Text, Declarati
   }
 
   for key in declaration.unique {
-    if problem_with_key(key, declaration) is some(problem) { return problem }
+    if problem_with_key(key, declaration, null) is some(problem) { return problem }
   }
 
   if declaration.id is some(id) and declaration.keep_blank.has(id) {
@@ -101,7 +121,7 @@ fn problem_with(name: Str, declaration: Declaration, tables: Map<Text, Declarati
 
 const own_ids = "since each export has its own ids"
 
-fn problem_with_key(key: KeyDeclaration, table: Declaration) -> Text? {
+fn problem_with_key(key: KeyDeclaration, table: Declaration, null: Str?) -> Text? {
   // Every record would share an empty key.
   if key.columns.is_empty() { return "a unique key needs at least one column" }
   if table.id is some(id) and key.columns.has(id) {
@@ -118,6 +138,29 @@ fn problem_with_key(key: KeyDeclaration, table: Declaration) -> Text? {
 
   if key.ignore_case.first_where(name => table.references.has(name)) is some(column) {
     return "ignore_case can't include the reference {quote(column)}, {own_ids}"
+  }
+
+  for column, allowed in key.conditions {
+    if problem_with_condition(column, choices_of(allowed), table, null) is some(problem) {
+      return problem
+    }
+  }
+
+  none
+}
+
+fn problem_with_condition(column: Str, choices: [Text?], table: Declaration, null: Str?) -> Text? {
+  if table.id == column { return "\"where\" can't include the id, {own_ids}" }
+  if choices.is_empty() { return "\"where\" has an empty list for {quote(column)}" }
+  for choice in choices {
+    text = choice else continue
+    if text == "" or null == text {
+      return "\"where\" has {quote(text)} for {quote(column)}, which counts as blank. Write null instead"
+    }
+
+    if table.references.has(column) {
+      return "\"where\" can only have null for the reference {quote(column)}, {own_ids}"
+    }
   }
 
   none

@@ -77,6 +77,41 @@ test "ignore_case is only for its key's columns, and not for references" {
     == `s: table "a": ignore_case can't include the reference "up", since each export has its own ids`
 }
 
+fn where_refusal(entries: Str) -> Text {
+  key_refusal(`{"columns": ["x"], "where": {` + entries + `}}`)
+}
+
+test "a where has texts, nulls and lists of those, and only nulls for a reference" {
+  for entries in ["", `"x": "a", "y": null, "z": ["a", null, " "]`, `"up": null`, `"up": [null]`] {
+    expect where_refusal(entries) == "accepted"
+  }
+
+  expect where_refusal(each(`"up": "1"`, `"up": [null, "1"]`))
+    == `s: table "a": "where" can only have null for the reference "up", since each export has its own ids`
+}
+
+test "a where can't have the id, an empty list, a number, true or false" {
+  expect where_refusal(`"id": null`)
+    == `s: table "a": "where" can't include the id, since each export has its own ids`
+  expect where_refusal(`"y": []`) == `s: table "a": "where" has an empty list for "y"`
+  expect where_refusal(`"y": "a", "y": "b"`) == "s: tables.a.unique[0].where.y: appears twice"
+  value = each("1", "0.5", "true", "false", `{}`)
+  expect where_refusal("\"y\": {value}")
+    == "s: tables.a.unique[0].where.y: must be a string or a list"
+  expect where_refusal("\"y\": [null, {value}]")
+    == "s: tables.a.unique[0].where.y[1]: must be a string"
+}
+
+test "a where can't have a text that counts as blank" {
+  (allowed, text) = each((`""`, `""`), (`"NULL"`, `"NULL"`), (`["a", "NULL"]`, `"NULL"`))
+  key = `{"columns": ["x"], "where": {"y": ` + allowed + `}}`
+  message =
+    `s: table "a": "where" has ` + text + ` for "y", which counts as blank. Write null instead`
+  expect parse("s", `{"null": "NULL", "tables": {"a": {"unique": [` + key + `]}}}`) fails Invalid {
+    message,
+  }
+}
+
 fn with_null(spelling: Str) -> Schema {
   parse("s", "\{\"null\": {quote(spelling)}, \"tables\": \{\"a\": \{}}}")
 }

@@ -11,9 +11,11 @@ spec fn key_at(data: Dataset, record: Int, key: Int) -> Key {
 }
 
 spec fn is_complete(data: Dataset, record: Int, key: Int) -> Bool {
-  has_key(data, record, key) and every part in key_at(data, record, key).parts {
-    part.can_match(data.records[record].cells[part.column])
-  }
+  has_key(data, record, key)
+    and is_covered(data.records[record].cells, key_at(data, record, key))
+    and every part in key_at(data, record, key).parts {
+      part.can_match(data.records[record].cells[part.column])
+    }
 }
 
 spec fn is_signature(
@@ -37,6 +39,7 @@ spec fn is_signature(
 // Unlike `is_signature`, this stays true after a join.
 spec fn matches(signature: Signature, data: Dataset, record: Int, leaders: [Size]) -> Bool {
   has_key(data, record, signature.key)
+    and is_covered(data.records[record].cells, key_at(data, record, signature.key))
     and signature.table == data.records[record].table
     and signature.values.size == key_at(data, record, signature.key).parts.size
     and every i, part in key_at(data, record, signature.key).parts {
