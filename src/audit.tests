@@ -14,7 +14,9 @@ pub fn true_merges(world: World, reasons: Str) -> List<Collision> {
       .filter(next => { reasons.contains(describe(world, merges, next)) })
 
     // One key's text may be the start of another's.
-    merges.push(listed.max_by(next => next.key.columns.size) else return merges)
+    merges.push(
+      listed.max_by(next => next.key.columns.size + next.key.conditions.size) else return merges
+    )
   }
 }
 
@@ -86,6 +88,11 @@ fn describe(world: World, earlier: [Collision], merge: Collision) -> Text {
     text.add("    {shown(world.tables[entry.table].columns[column].name)}: {shared}\n")
   }
 
+  for (column, _) in merge.key.conditions {
+    name = shown(world.tables[entry.table].columns[column].name)
+    text.add("    where {name}: {describe_values(world, merge, column, "")}\n")
+  }
+
   text
 }
 
@@ -134,6 +141,10 @@ test "the generated worlds have the cases that matter" {
     reasons = reasons_text(world, merges)
     if reasons.contains("joined by") { seen.increment("a chain reaction") }
     if reasons.contains(": blank") { seen.increment("blanks that match") }
+    if reasons.lines().any(line => line.starts_with("    where ") and line.contains("blank and ")) {
+      seen.increment("a where that's met in two ways")
+    }
+
     if reasons.contains("ignoring case") { seen.increment("values that differ by case") }
     if model.null_refusal(world) is not none { seen.increment("a likely null in a key") }
     if stop_text(world, merges) is some(text) {
@@ -145,6 +156,9 @@ test "the generated worlds have the cases that matter" {
     }
 
     for position, entry in world.entries {
+      is_left_out =
+        world.tables[entry.table].keys.any(key => model.is_left_out(world, key, entry.values))
+      if is_left_out and groups[position] != position { seen.increment("left out, but merged") }
       for column, kept in model.merged_values(world, groups, groups[position]) {
         (is_blank, is_kept_blank) =
           (model.is_blank(world, entry.values[column]), model.is_blank(world, kept))
@@ -165,6 +179,6 @@ test "the generated worlds have the cases that matter" {
     }
   }
 
-  expect seen.size == 12
+  expect seen.size == 14
   for _, count in seen { expect count >= 5 }
 }

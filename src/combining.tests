@@ -1,10 +1,15 @@
-import ./dataset { Record, Table }
+import ./dataset { Condition, Record, Table }
 
 // Combines people whose team and badge together are unique. A row is "team,badge,note".
-fn combined(rows: [Str], keep_blank: Str = "", team: KeyPart = KeyPart { column: 0 }) -> Text {
+fn combined(
+  rows: [Str],
+  keep_blank: Str = "",
+  team: KeyPart = KeyPart { column: 0 },
+  conditions: [Condition] = [],
+) -> Text {
   columns: List<Text> = ["team", "badge", "note"]
   keeps_blank = columns.map(column => column == keep_blank)
-  key = Key { parts: [team, KeyPart { column: 1 }] }
+  key = Key { parts: [team, KeyPart { column: 1 }], conditions: copy conditions }
   table = Table { name: "people", id: none, columns, keys: [key], keeps_blank }
   records = rows.map(row => {
     cells = row.split(',').map(text => if text == "" { Cell.null } else { Cell.text(text) })
@@ -48,4 +53,16 @@ test "a key whose blank can match is completed only by a record that has that bl
   team = KeyPart { column: 0, blanks_match: true }
   expect combined([",,", "blue,2,"], keep_blank: "team", team: team) == ",,"
   expect combined([",,", "blue,2,", ",3,"], keep_blank: "team", team: team) == ",3,"
+}
+
+// The key covers only the people who have no note.
+fn combined_where_no_note(rows: [Str]) -> Text {
+  combined(rows, "note", conditions: [Condition { column: 2, allows_blank: true, texts: Set() }])
+}
+
+test "a record that a key leaves out can't complete it, except for another that's left out" {
+  expect combined_where_no_note(["red,,", "red,2,gone"]) == "red,,"
+  expect combined_where_no_note(["red,,", "red,2,gone", "red,3,"]) == "red,3,"
+  expect combined_where_no_note([",,", "blue,2,gone"]) == "blue,,"
+  expect combined_where_no_note(["red,,gone", "blue,2,"]) == "red,2,gone"
 }

@@ -40,9 +40,16 @@ pub fn null_refusal(world: World) -> Text? {
 }
 
 pub fn collide(world: World, one: Size, other: Size, key: Rule, groups: [Size]) -> Bool {
+  if [one, other].any(at => is_left_out(world, key, world.entries[at].values)) { return false }
   key.columns.all(column => match (target_of(world, one, column), target_of(world, other, column)) {
     (some(a), some(b)) => groups[a] == groups[b]
     else => are_alike(world, key, column, world.entries[one].values, world.entries[other].values)
+  })
+}
+
+pub fn is_left_out(world: World, key: Rule, values: [Text?]) -> Bool {
+  key.conditions.any(((column, choices)) => {
+    not choices.has(if is_blank(world, values[column]) { none } else { values[column] })
   })
 }
 
@@ -105,12 +112,17 @@ fn renumbered(world: World, groups: [Size], position: Size) -> List<Text?> {
 }
 
 pub fn is_never_filled(table: Shape, column: Size) -> Bool {
-  table.columns[column].is_kept_blank or table.keys.any(key => key.blanks_match.has(column))
+  table.columns[column].is_kept_blank or table.keys.any(key => {
+    key.blanks_match.has(column) or key.conditions.any(((at, _)) => at == column)
+  })
 }
 
 // Whether a record with these values could collide with another by this key.
 fn has_key(world: World, key: Rule, values: [Text?]) -> Bool {
-  key.columns.all(column => key.blanks_match.has(column) or not is_blank(world, values[column]))
+  not is_left_out(world, key, values)
+    and key.columns.all(
+      column => key.blanks_match.has(column) or not is_blank(world, values[column])
+    )
 }
 
 // Tries each later value in each blank that may be filled, and keeps it unless that completes a key
@@ -126,7 +138,10 @@ pub fn merged_values(world: World, groups: [Size], earliest: Size) -> List<Text?
       var tried = copy kept
       tried[column] = value
       completed = table.keys.filter(key => key.columns.has(column) and has_key(world, key, tried))
-      if completed.all(key => key.columns.all(at => are_alike(world, key, at, tried, offered))) {
+      if completed.all(key => {
+        has_key(world, key, offered)
+          and key.columns.all(at => are_alike(world, key, at, tried, offered))
+      }) {
         kept = tried
       }
     }

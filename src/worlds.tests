@@ -7,8 +7,14 @@ import unicode
 // `refers_to` is a table's position.
 pub data Column { name: Text, refers_to: Size?, is_kept_blank: Bool }
 
-// A key. Each column is a position among its Shape's.
-pub data Rule { columns: List<Size>, blanks_match: List<Size> = [], ignore_case: List<Size> = [] }
+// A key. Each column is a position among its Shape's. A condition has the values that its column
+// may have, with none for any blank.
+pub data Rule {
+  columns: List<Size>,
+  blanks_match: List<Size> = [],
+  ignore_case: List<Size> = [],
+  conditions: List<(Size, List<Text?>)> = [],
+}
 
 // `columns` are in the first export's order, without the id. `headers` has each export's own.
 pub data Shape {
@@ -125,7 +131,18 @@ fn generate_key(columns: [Column], edit rng: Rng) -> Rule {
   if rng.chance(0.5) { return Rule { columns: chosen } }
   blanks_match = chosen.filter(_ => rng.chance(0.4))
   ignore_case = chosen.filter(at => columns[at].refers_to is none and rng.chance(0.5))
-  Rule { columns: chosen, blanks_match, ignore_case }
+  conditions = rng.sample(
+    positions(columns.size),
+    min(columns.size, pick<Size>([0, 0, 1, 1, 2], edit rng)),
+  ).map(at => (at, generate_choices(columns[at], edit rng)))
+  Rule { columns: chosen, blanks_match, ignore_case, conditions }
+}
+
+// Most lists are long, so that records still collide often. No text here is a spelling of null.
+fn generate_choices(column: Column, edit rng: Rng) -> List<Text?> {
+  if column.refers_to is not none { return [none] }
+  choices: List<Text?> = [none, "a", "b", "A"]
+  rng.sample(choices, pick<Size>([1, 3, 4, 4], edit rng))
 }
 
 fn World.add_sheet(
@@ -189,7 +206,7 @@ fn World.add_marks(edit self, edit rng: Rng) {
   var header: List<Text> = ["table", "one", "other", "why"]
   rng.shuffle(edit header)
   var text = header.join(",") + "\n"
-  for _ in 0..rng.below(4) {
+  for _ in 0..rng.below(7) {
     one = rng.choice(positions(@entries.size)) else break
     table = @entries[one].table
     others = positions(@entries.size).filter(at => at != one and @entries[at].table == table)
@@ -245,10 +262,16 @@ fn schema_text(tables: [Shape], null: Str?) -> Text {
 fn key_text(key: Rule, table: Shape) -> Text {
   columns = names_text(key.columns, table)
   if key == (Rule { columns: key.columns }) { return columns }
+  conditions = key.conditions.map(((at, choices)) => {
+    listed = choices.map(choice => choice.map(text => quote(text)) else "null").join(", ")
+    "{quote(table.columns[at].name)}: {if choices.size == 1 { listed } else { "[{listed}]" }}"
+  })
+
   fields: List<Text> = [
     "\"columns\": {columns}",
     "\"blanks_match\": {names_text(key.blanks_match, table)}",
     "\"ignore_case\": {names_text(key.ignore_case, table)}",
+    "\"where\": \{{conditions.join(", ")}}",
   ]
 
   "\{{fields.join(", ")}}"
