@@ -36,7 +36,7 @@ pub fn load(schema: Schema, take pairs: List<SheetPair>) -> Loaded {
   claim if succeeds { is_faithful(result.data, schema, old pairs) }
   claim if succeeds { result.directory.indexes(result.data.records) }
 
-  // No key has a NULL or a \N, unless the schema says how to read it.
+  // No key or "where" column has a NULL or a \N, unless the schema says how to read it.
   claim if succeeds and schema.null is none { have_plain_keys(old pairs, schema) }
 
   declarations = schema.tables.entry_list()
@@ -117,36 +117,42 @@ fn condition_of(column: Size, choices: [Text?]) -> Condition {
   Condition { column, allows_blank: choices.has(none), texts }
 }
 
-// As text, one of these in a key would join all the records that have no value there.
+// As text, one of these in a key would join all the records that have no value there. In a
+// "where", it would leave out records that the key should cover.
 fn refuse_likely_nulls(sheet: Sheet, declaration: Declaration) {
   claim if succeeds { has_plain_keys(sheet, declaration) }
 
   keys = declaration.unique.map(key => sheet.positions_of(key.columns))
+  conditions = declaration.unique.map(key => sheet.positions_of(key.conditions.keys()))
   for line in sheet.lines {
-    for key in keys {
-      for at in key {
-        if line.cells[at] is :text(text) and (text == "NULL" or text == `\N`) {
-          fail invalid.on_line(sheet.file, line.number, likely_null_problem(sheet.header[at], text))
-        }
-      }
-    }
+    for columns in keys { refuse_likely_nulls_in(sheet, line, columns, "key") }
+    for columns in conditions { refuse_likely_nulls_in(sheet, line, columns, `"where"`) }
   }
 }
 
-fn likely_null_problem(column: Str, text: Str) -> Text {
-  "the key column {quote(column)} has {text}. "
-    + "If that means null, add \"null\": {quote(text)} to the schema, beside \"tables\". "
-    + "If it's ordinary text, add \"null\": \"\""
+// `role` is what the message calls these columns.
+fn refuse_likely_nulls_in(sheet: Sheet, line: Line, columns: [Size], role: Str) {
+  for at in columns {
+    if line.cells[at] is :text(text) and (text == "NULL" or text == `\N`) {
+      problem = "the {role} column {quote(sheet.header[at])} has {text}. "
+        + "If that means null, add \"null\": {quote(text)} to the schema, beside \"tables\". "
+        + "If it's ordinary text, add \"null\": \"\""
+      fail invalid.on_line(sheet.file, line.number, problem)
+    }
+  }
 }
 
 spec fn has_plain_keys(sheet: Sheet, declaration: Declaration) -> Bool {
   every line in sheet.lines {
     every key in declaration.unique {
-      every column in key.columns {
-        if sheet.cell(line, column) is some(:text(text)) { text != "NULL" and text != `\N` }
-      }
+      (every column in key.columns { is_plain(sheet.cell(line, column)) })
+        and every column in key.conditions.keys() { is_plain(sheet.cell(line, column)) }
     }
   }
+}
+
+spec fn is_plain(cell: Cell?) -> Bool {
+  if cell is some(:text(text)) { text != "NULL" and text != `\N` }
 }
 
 spec fn have_plain_keys(pairs: [SheetPair], schema: Schema) -> Bool {

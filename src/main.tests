@@ -454,6 +454,23 @@ test "a stop shows all of a key's options, and where compares exactly" with scen
   })
 }
 
+test "a NULL in a where column is refused until the schema says what it means" with scenarios {
+  with_example(() => {
+    tables =
+      `"tables": {"projects": {"unique": [{"columns": ["name"], "where": {"deleted_at": null}}]}}`
+    message =
+      `first/projects.csv, line 2: the "where" column "deleted_at" has NULL. If that means null, `
+        + `add "null": "NULL" to the schema, beside "tables". If it's ordinary text, add "null": ""`
+    (setting, expected) = each(
+      ("", refused(2, message)),
+      (`"null": "NULL", `, CommandResult { stdout: "2 records became 1.\n" }),
+      (`"null": "\\N", `, CommandResult { stdout: "2 records became 2.\n" }),
+    )
+    row = "1,Website,NULL\n"
+    expect run_on("\{{setting}{tables}}", "projects", "id,name,deleted_at", row, row) == expected
+  })
+}
+
 test "a where text for a reference exits with 2" with scenarios {
   with_example(() => {
     schema = `{"tables": {"projects": {"unique": [["name"]]}, "tags": {"references": {"project_id": "projects"}, "unique": [{"columns": ["label"], "where": {"project_id": "1"}}]}}}`

@@ -21,16 +21,19 @@ pub fn is_blank(world: World, value: Str?) -> Bool {
   value is none or value == "" or value == world.null
 }
 
-// The message for the first likely null in a key, if the schema doesn't say how nulls are spelled.
+// The message for the first likely null that a key reads, if the schema doesn't say how nulls are
+// spelled.
 pub fn null_refusal(world: World) -> Text? {
   if world.null is not none { return none }
   for entry in world.entries {
     table = world.tables[entry.table]
-    for column in table.keys.flat_map(key => copy key.columns) {
+    in_keys = table.keys.flat_map(key => copy key.columns)
+    for column in in_keys + table.keys.flat_map(key => key.conditions.map(((at, _)) => at)) {
       text = entry.values[column] else continue
       if text is not "NULL" | `\N` { continue }
+      role = if in_keys.has(column) { "key" } else { `"where"` }
       return "{entry.export}/{table.name}.csv, line {entry.line}: "
-        + "the key column {quote(table.columns[column].name)} has {text}. If that means null, add "
+        + "the {role} column {quote(table.columns[column].name)} has {text}. If that means null, add "
         + "\"null\": {quote(text)} to the schema, beside \"tables\". "
         + `If it's ordinary text, add "null": ""`
     }
