@@ -118,6 +118,35 @@ def blanks():
     assert read("blanks/out/filled.csv") == filled
 
 
+def options():
+    """A blank parent starts a deep chain of names that differ by case, and half of the folders are
+    deleted twins. A long list in the key's where should cost no more than a short one."""
+    for export, name in [("a", "Été"), ("b", "éTÉ")]:
+        live = [[i, i + 1 if i < N else "", name, "open", ""] for i in range(1, N + 1)]
+        deleted = [[N + i, up, name, "open", "2026-01-05"] for i, up, *_ in live]
+        for case in ["short", "long"]:
+            write(f"{case}/{export}/folders.csv", "id,up,name,status,deleted_at", live + deleted)
+
+    def seconds(case, statuses):
+        key = {
+            "columns": ["up", "name"],
+            "blanks_match": ["up"],
+            "ignore_case": ["name"],
+            "where": {"status": statuses, "deleted_at": None},
+        }
+        tables = {"folders": {"references": {"up": "folders"}, "unique": [key]}}
+        return processor_seconds(lambda: run(case, tables))
+
+    short = seconds("short", "open")
+    long = seconds("long", [f"{i:04}" for i in range(10_000)] + ["open"])
+    assert long < 1 + 3 * short, f"{long:.1f} s with the long list, and {short:.1f} s with one text"
+    for case in ["short", "long"]:
+        folders = read(f"{case}/out/tables/folders.csv")
+        assert folders[: 2 * N] == read(f"{case}/a/folders.csv")
+        assert [row[1:] for row in folders[2 * N :]] == [[str(c) for c in row[1:]] for row in deleted]
+        assert len(read(f"{case}/out/lost.csv")) == N
+
+
 def typical():
     """Half of the companies are in both exports, each with two projects, of which one is shared."""
     tables = {
@@ -147,4 +176,5 @@ wide()
 tangled()
 many_tables()
 blanks()
+options()
 typical()
