@@ -108,7 +108,8 @@ spec fn pieces_together(
   (any part in key.parts { part.column == column })
     and is_covered(cells, key)
     and (every part in key.parts {
-      part.column == column or (cells.get(part.column) is some(cell) and part.can_match(cell))
+      part.column == column
+        or (cells.get(part.column) is some(cell) and (part.blanks_match or not cell.is_blank()))
     })
     and (not covers_source(key, data, source) or any part in key.parts {
       part.column != column and not match_source(cells, part, data, source, row_of)
@@ -169,7 +170,7 @@ pub spec fn is_inherited(
 ) -> Bool {
   not is_covered(cells, key)
     or (any part in key.parts {
-      cells.get(part.column) is some(cell) and not part.can_match(cell)
+      cells.get(part.column) is some(cell) and cell.is_blank() and not part.blanks_match
     })
     or any source in sources {
       covers_source(key, data, source)

@@ -20,8 +20,19 @@ pub fn KeyPart.can_match(self, cell: Cell) -> Bool { @blanks_match or not cell.i
 
 // The form in which the key compares a cell, so two cells that match have the same one.
 pub fn KeyPart.compared(self, take cell: Cell) -> Cell {
+  claim is_compared_as(old cell, result, self)
+
   if cell.is_blank() { return :null }
   if @ignores_case and cell is :text(text) { :text(unicode.fold_simple(text)) } else { cell }
+}
+
+pub spec fn is_compared_as(cell: Cell, form: Cell, part: KeyPart) -> Bool {
+  match cell {
+    :null | :empty | :spelled_null(_) => form is :null
+    :text(text) if part.ignores_case =>
+      form is :text(folded) and folded.bytes == unicode.folded(text)
+    else => form == cell
+  }
 }
 
 // What one column has to hold. No link meets a condition.
@@ -84,15 +95,13 @@ pub data Dataset { tables: List<Table>, records: List<Record> }
     every table in tables {
       every key in table.keys {
         every part in key.parts {
-          if part.blanks_match { table.keeps_blank[part.column] }
+          if part.blanks_match { table.keeps_blank.get(part.column) == true }
         }
       }
     },
     every table in tables {
       every key in table.keys {
-        every condition in key.conditions {
-          condition.column < table.columns.size and table.keeps_blank[condition.column]
-        }
+        every condition in key.conditions { table.keeps_blank.get(condition.column) == true }
       }
     },
     every record in records {
@@ -172,6 +181,9 @@ pub spec fn are_forced_together(data: Dataset, one: Size, other: Size) -> Bool {
 // Which records are merged depends on nothing in a table but its keys, and so not on `keeps_blank`.
 pub proof fn only_keys_force_merges(data: Dataset, changed: Dataset, one: Size, other: Size) {
   require changed.records == data.records and changed.tables.size == data.tables.size
-  require every position, table in data.tables { changed.tables[position].keys == table.keys }
+  require every position, table in data.tables {
+    identical(changed.tables[position].keys, table.keys)
+  }
+
   claim are_forced_together(changed, one, other) == are_forced_together(data, one, other)
 }

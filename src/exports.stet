@@ -3,9 +3,11 @@ part proofs/exports
 
 import json { quote }
 import ./dataset { Cell, Condition, Dataset, Export, IdColumn, Key, KeyPart, Record, Table }
-import ./faithful { is_declared, is_faithful, is_id_of, is_read_as, line_count }
+import ./faithful {
+  allows_just, is_declared, is_declared_key, is_faithful, is_id_of, is_read_as, line_count,
+}
 import ./invalid
-import ./schema { Declaration, KeyDeclaration, Schema, choices_of }
+import ./schema { Allowed, Declaration, KeyDeclaration, Schema, choices_of }
 import ./sheets { Line, Sheet, SheetPair }
 
 // Finds a record's position by its old id.
@@ -96,6 +98,8 @@ fn table_of(name: Str, declaration: Declaration, pair: SheetPair) -> Table {
 }
 
 fn key_of(declared: KeyDeclaration, columns: [Text]) -> Key {
+  claim is_declared_key(result, declared, columns)
+
   parts = declared.columns.map(name => KeyPart {
     column: position_in(columns, name),
     blanks_match: declared.blanks_match.has(name),
@@ -103,14 +107,19 @@ fn key_of(declared: KeyDeclaration, columns: [Text]) -> Key {
   })
 
   conditions = declared.conditions.entry_list()
-    .map(entry => condition_of(position_in(columns, entry.key), choices_of(entry.value)))
+    .map(entry => condition_of(position_in(columns, entry.key), entry.value))
 
   Key { parts, conditions }
 }
 
-fn condition_of(column: Size, choices: [Text?]) -> Condition {
+fn condition_of(column: Size, allowed: Allowed?) -> Condition {
+  claim result.column == column and allows_just(result, allowed)
+
+  choices = choices_of(allowed)
   var texts = Set<Text>()
-  for choice in choices {
+  for at, choice in choices {
+    invariant every text: Text { texts.has(text) == choices[..at].has(text) }
+
     if choice is some(text) { texts.add(text) }
   }
 
@@ -132,6 +141,10 @@ fn refuse_likely_nulls(sheet: Sheet, declaration: Declaration) {
 
 // `role` is what the message calls these columns.
 fn refuse_likely_nulls_in(sheet: Sheet, line: Line, columns: [Size], role: Str) {
+  claim if succeeds {
+    every at in columns { is_plain(line.cells.get(at)) }
+  }
+
   for at in columns {
     if line.cells[at] is :text(text) and (text == "NULL" or text == `\N`) {
       problem = "the {role} column {quote(sheet.header[at])} has {text}. "
@@ -181,7 +194,7 @@ fn Loader.add_records(edit self, export: Export, take sheet: Sheet) {
   proved require @tables.size > 0 and are_distinct(@tables[@tables.size - 1].columns)
   proved require @directory.indexes(@records)
     and not @directory.positions.has((@tables.size - 1, export))
-  claim @tables == old @tables
+  claim identical(@tables, old @tables)
   claim if succeeds {
     @records.size == (old @records).size + (old sheet).lines.size
       and (old @records).is_prefix_of(@records)
@@ -266,7 +279,7 @@ fn targets_of(table: Table, schema: Schema, names: [Text]) -> List<Size?> {
 fn Loader.link_references(edit self, schema: Schema) {
   proved require @directory.indexes(@records)
     and @tables.map(table => table.name) == schema.tables.keys()
-  claim @tables == old @tables and identical(@directory, old @directory)
+  claim identical(@tables, old @tables) and identical(@directory, old @directory)
   claim if succeeds {
     @records.size == (old @records).size and every position, record in @records {
       is_linked(record, (old @records)[position], schema, @tables, old @records)

@@ -43,7 +43,7 @@ fn main() -> u8 {
   claim before merging.merge(data, marks) {
     any cli.read<Options>(_, _, _, _, _) returned given {
       any load(options) returned loaded {
-        identical(options, given) and loaded.0 == data and loaded.1 == marks
+        identical(options, given) and identical(loaded.0, data) and loaded.1 == marks
       }
     }
   }
@@ -209,7 +209,9 @@ fn save(folder: Path, data: Dataset, merged: Merged) {
     file_trees.save_tree_with returned _ and add_files returned _
   }
 
-  claim before add_files(_, written_data, written) { written_data == data and written == merged }
+  claim before add_files(_, written_data, written) {
+    identical(written_data, data) and written == merged
+  }
 
   options = system.TreeOptions {
     max_total_bytes: Size.largest(),

@@ -6,7 +6,8 @@
 part proofs/matching
 
 import ./dataset {
-  Cell, Dataset, Key, are_forced_together, is_covered, is_settled, share_key, values_match,
+  Cell, Dataset, Key, are_forced_together, is_compared_as, is_covered, is_settled, resolves_to,
+  share_key, values_match,
 }
 import ./groups { Groups }
 import ./justification { Merge, account_for, are_justified, follows_from }

@@ -137,7 +137,7 @@ spec fn has_old_id(data: Dataset, record: Record) -> Bool {
 pub fn lost_csv(data: Dataset, merged: Merged) -> CsvFile {
   // After the header comes just one line for each loss.
   claim any losses.find_losses(searched, outcome) returned found {
-    searched == data
+    identical(searched, data)
       and outcome == merged
       and result.rows.size == 1 + found.size
       and every at, loss in found { reports(result.rows[1 + at], loss, data, merged) }
@@ -186,7 +186,7 @@ spec fn reports(line: [Text], loss: Loss, data: Dataset, merged: Merged) -> Bool
 pub fn filled_csv(data: Dataset, merged: Merged) -> CsvFile {
   // After the header comes just one line for each fill.
   claim any fills.find_fills(searched, outcome) returned found {
-    searched == data
+    identical(searched, data)
       and outcome == merged
       and result.rows.size == 1 + found.size
       and every at, fill in found { reports_fill(result.rows[1 + at], fill, data, merged) }

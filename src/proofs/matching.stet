@@ -29,10 +29,13 @@ spec fn is_signature(
     and signature.table == data.records[record].table
     and signature.key == key
     and signature.values.size == key_at(data, record, key).parts.size
-    and leaders.size == data.records.size
     and every i, part in key_at(data, record, key).parts {
-      signature.values[i]
-        == part.compared(data.records[record].cells[part.column].resolved(leaders))
+      cell = data.records[record].cells[part.column]
+      if cell is :link(_) {
+        resolves_to(cell, signature.values[i], leaders)
+      } else {
+        is_compared_as(cell, signature.values[i], part)
+      }
     }
 }
 
