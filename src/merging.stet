@@ -153,3 +153,32 @@ fn combine_rows(data: Dataset, numbered: Numbering) -> List<List<Cell>> {
 
   cells
 }
+
+// A record that all of its table's keys leave out, such as a deleted one, is joined to no other.
+pub proof fn left_out_stays_alone(data: Dataset, record: Size, other: Size) {
+  require record < data.records.size and other < data.records.size and other != record
+  require every key in data.table_of(record).keys {
+    not is_covered(data.records[record].cells, key)
+  }
+
+  claim if merge(data, []) returns merged {
+    merged.numbering.row_of[record] != merged.numbering.row_of[other]
+  }
+
+  apart = range_list(0, data.records.size).map(at => if at == record { Size(1) } else { Size(0) })
+  prove is_settled(data, apart)
+  prove not are_forced_together(data, record, other)
+}
+
+// No merge moves a record into a key's "where" or out of it, so a live winner isn't deleted.
+pub proof fn winner_stays_covered(data: Dataset, marks: [Pair], row: Size) {
+  require every pair in marks {
+    pair.one < data.records.size and pair.other < data.records.size
+  }
+
+  claim if merge(data, marks) returns merged and merged.numbering.rows.get(row) is some(made) {
+    every key in data.tables[made.table].keys {
+      is_covered(merged.cells[row], key) == is_covered(data.records[made.sources[0]].cells, key)
+    }
+  }
+}
