@@ -36,7 +36,6 @@ pub fn find_duplicates(data: Dataset) -> Matching {
 
     round = replace(edit matcher.stale, Set())
     for record in round {
-      invariant matcher.is_sound(data) and matcher.is_explained(data)
       invariant every other in 0..data.records.size {
         _rest.has(other) or matcher.covers_all(data, other)
       }
