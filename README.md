@@ -24,7 +24,7 @@ way. One folder can't be both exports. The first export's values win. The schema
 ```
 
 - `unique` lists the keys, each of which is one or more columns. Values have to match exactly, and a
-  key that's partly blank matches nothing.
+  key that's partly blank matches nothing, unless it has the options below.
 - `references` says which table's ids a column holds. Declare them all: any other column is copied
   as it is, old ids and all. A table may refer to itself, and tables may refer to each other.
 - `id` names the id column, and is `"id"` unless you say. Write `"id": null` for a table with none,
@@ -34,13 +34,47 @@ way. One folder can't be both exports. The first export's values win. The schema
 
 Empty cells are blank. If your exports spell a null as text, put that one spelling beside `"tables"`, as
 `"null": "NULL"` or `"null": "\\N"`. It can't be digits alone. A cell with exactly that text is then
-blank too: it matches nothing, refers to nothing, can be filled, isn't reported as lost, and can't be an
+blank too: it matches no value, refers to nothing, can be filled, isn't reported as lost, and can't be an
 id. That holds whether or not the cell is quoted, so **a real value with the same text, such as the
 surname NULL, is taken for a null**.
 
 If the schema has no `"null"`, a key's column that has `NULL` or `\N` is refused, since all those records
-would become one. `"null": ""` says that both are ordinary text. With any other spelling they're text
-too, so spell nulls the same way in both exports.
+would become one. So is a `where` column. `"null": ""` says that both are ordinary text. With any other
+spelling they're text too, so spell nulls the same way in both exports.
+
+## Keys with options
+An entry in `unique` may be an object, in which only `columns` is required:
+
+| The database's unique index | The entry in `unique` |
+|-|-|
+| `(lower(email))` | `{"columns": ["email"], "ignore_case": ["email"]}` |
+| `(parent_id, name) NULLS NOT DISTINCT` | `{"columns": ["parent_id", "name"], "blanks_match": ["parent_id", "name"]}` |
+| `(name) WHERE deleted_at IS NULL` | `{"columns": ["name"], "where": {"deleted_at": null}}` |
+
+Each option applies to its own key alone, and a key may have all three.
+
+- `blanks_match` lists the key's columns in which a blank matches any other blank, however it's spelled.
+- `ignore_case` lists those that are compared by Unicode's simple case folding, which can't be
+  references. É matches é, but not e, and ß doesn't match ss. A database's `lower` may differ on a few
+  letters, such as İ and ς. Values are written unaltered, and a spelling that loses goes to lost.csv.
+- `where` limits the key to the records that meet every entry, as they were exported. An entry is an
+  exact text, `null` for any blank (even `""`), or a list of those, as in `"status": ["open", "held"]`.
+  Write a number or a boolean as the text that the exports have. A reference can only have `null`.
+
+A record that `where` leaves out may still merge by another key, and the earliest record's values win
+there too. So to keep deleted records apart from live ones, give each of the table's keys that `where`.
+
+A column that's in any `blanks_match` or `where` is never filled, as if it were in `keep_blank`. Nor is
+a blank filled if that would complete a key that the giving record doesn't have. So a deleted user's
+email can't fill a live user's blank, and goes to lost.csv.
+
+The reasons show how each option was met:
+
+    merge 1: folders first:1 and second:7 have the same
+      parent_id: blank
+      name: "Docs" and "docs", ignoring case
+      where deleted_at: blank
+      where status: "open" and "held"
 
 ## What it writes
 `--out` has to be a new or empty folder, outside both exports, and can't be `.` or a link. It appears
@@ -96,26 +130,31 @@ the values that are handed to the CSV writer. They cover every run that finishes
 
 Reading:
 - Each parsed row of an export becomes exactly one record, with each value under its own column, and
-  the keys and the columns to keep blank are the schema's. A reference leads to the record with that
-  id, in the declared table and the same export.
+  the keys and their options are the schema's. The columns kept blank are just those in `keep_blank`,
+  a `blanks_match` or a `where`. A reference leads to the record with that id, in the declared table and
+  the same export.
 - In both exports, a cell that has the schema's spelling of a null is read as a blank. If the schema has
-  no `"null"`, nothing is merged while a key's column has `NULL` or `\N`.
+  no `"null"`, nothing is merged while a key's column or a `where` column has `NULL` or `\N`.
 - It merges only after checking that the exports aren't one folder.
 - Each line of `--separate` gives the two records that it names, and the merge is given just those
   marks.
 
 Merging:
-- No two merged records break a uniqueness rule.
+- No two records in the output break a key, with all of its options.
 - Two records are merged if, and only if, every way of removing the duplicates would join them. A
-  blank, however it's spelled, matches nothing, and `keep_blank` makes no difference to this.
+  blank, however it's spelled, matches nothing, or under `blanks_match` just another blank. `keep_blank`
+  makes no difference to this.
+- A record that a key's `where` leaves out never matches by that key, and if all of its table's keys
+  leave it out, it's merged with nothing. A merged record meets a `where` exactly when its earliest
+  record does.
 - Every old record belongs to exactly one new one, and no two in a table get the same new id.
 - The merge stops if, and only if, the keys force together a pair that's marked as separate. The exit
   code is then 1, and nothing is saved.
 - Every value in a merged record comes from one of its old records, and a reference follows the
   record that it referred to.
 - The earliest record's values win, and the first export comes before the second. A later record's
-  value is passed over only for an earlier one's, in a column that's kept blank, or if it would piece a
-  key together.
+  value is passed over only for an earlier one's, in a column that's kept blank, or if it would complete
+  a key that its own record doesn't have.
 - A column that's kept blank is never filled. A blank that stays is the earliest record's own kind.
 - A cell counts as filled exactly when it differs from the earliest record's, which is exactly when that
   was blank and this isn't. It's credited to the earliest of its records that has the value.
@@ -136,6 +175,9 @@ Writing:
 These are only tested:
 - Parsing the schema and the CSV files, finding each table's file, and turning the output's values
   into the text in its files, including whether a blank is written as `""`.
+- Which letters differ only by case. The proofs take that from Stet's Unicode library.
+- That a fill is always refused if it would complete a key that the giving record doesn't have. What's
+  proved is that no fill makes two records break a key.
 - That valid input is accepted, and that bad input is refused with the right message.
 - The summary, with its count of filled blanks.
 - That new ids count from 1 in the order of the earliest records.
@@ -148,9 +190,9 @@ These are only tested:
   That its time follows the bytes that it reads and writes, even with thousands of marks, tables or
   columns (test/cost.py).
 
-One test generates schemas, exports and marks, with awkward text, spelled nulls, columns to keep blank
-and the columns in any order. It compares every file that comes out, the summary, and the text of each
-stop, with a slow model's.
+One test generates schemas, exports and marks, with awkward text, spelled nulls, columns to keep blank,
+keys with options and the columns in any order. It compares every file that comes out, the summary, and
+the text of each stop, with a slow model's.
 
 The limits in package.stet are enforced as it runs: it can write nowhere but to `--out`, and to a
 hidden folder beside it while it saves.
