@@ -1,7 +1,11 @@
 # Notes
 
 ## Open questions about the spec
-None.
+- What should happen when newest values would make two output records break a key? With a key on team
+  and nick, and only nick in `newest`, Ann of Ops may take the nick that Bob of Ops has. They can't be
+  merged, so rule 1 wins: Ann does without it, and it goes to lost.csv. Nothing else tells you.
+- Should `newest` fill a blank in a listed column that's also kept blank? Rule 9 wins, so it doesn't, and
+  that includes the columns of a `blanks_match` or a `where`. A value there can still be replaced.
 
 ## What must always hold
 1. No two records in the output break a key as I've declared it, with all of its options.
@@ -16,6 +20,8 @@ None.
 10. A null, as I've spelled it, never joins two records, except in a column that the key lists in
     `blanks_match`.
 11. A record that a key's `where` leaves out never matches by that key.
+12. `newest` never changes which records merge, their new ids or the reasons.
+13. A value that `newest` replaces is always in lost.csv.
 
 ## Other rules
 - A key value that loses still forces a merge. If A and B share a domain, and B and C share a tax
@@ -29,6 +35,15 @@ None.
   that key compares. That value is then reported as lost.
 - Blanks are filled one at a time, in the order of the output's columns. So a record that `where` leaves
   out may fill part of that key, but never the blank that would complete it.
+- The columns that `newest` lists are chosen after that, each from the newest record that has a value
+  in it. The other columns come out just as they would without `newest`.
+- The newest record is the one whose `by` is greatest, as exported, compared as text by code points. A
+  blank is older than any value, and on a tie the earlier record wins.
+- Newest values may make up a key that none of the record's sources has, or move the record into a
+  `where` or out of it, so long as no two output records then break a key.
+- If some would, the one that has that key from a single source keeps it, or else the earliest does. In
+  each of the others, that key's columns and its `where` columns go back to what they'd be without
+  `newest`. All such clashes are settled at once, and then any that this causes, until none is left.
 - Duplicates inside one export are merged too, since the output has to satisfy every key.
 - Records that would match only if they were already one, as in a cycle of references, stay apart.
 - Ids and values are compared as text, so 7 isn't 07, and spaces count. So does case, except in a key's
@@ -44,8 +59,12 @@ None.
   `ignore_case` or a `where` text on a reference. A `where` can't name the id or an unknown column, or
   have an empty list, a text that counts as blank, or anything but texts and `null`. An empty
   `blanks_match`, `ignore_case` or `where` is the same as having none.
-- If the schema has no `"null"`, a cell in a key's column or a `where` column that's exactly `NULL` or
-  `\N` is refused, even if it's quoted, is a reference, or is in a record that `where` leaves out.
+- So is a `newest` that has an unknown name, lacks `by` or `columns`, has the id or an unknown column in
+  either, or has a reference as `by`. An empty `columns` takes nothing, but its `by` is checked all the
+  same. `"newest": null` is the same as having none, and a column that's listed twice counts once.
+- If the schema has no `"null"`, a cell in a key's column, a `where` column or a `by` column that's
+  exactly `NULL` or `\N` is refused, even if it's quoted, is a reference, or is in a record that `where`
+  leaves out. In any other column it's a value, even if `newest` lists that column.
   `"null": null` is the same as having none. Once the schema has a spelling, any other is text.
 - The spelling of a null applies only to the exports' rows, and not to headers or marks.
 - One folder can't be both exports, by whatever path or link. Two folders with the same contents can.
@@ -60,6 +79,8 @@ None.
   as new ids. `kept` is empty wherever a blank stayed, however that blank is spelled.
 - `filled_from` is the earliest of the merged records that has the value. References count as the same
   value if they lead to the same new record.
+- The summary counts a cell as filled if the earliest record had a blank there, even if `newest` chose
+  the value, and as replaced if it had another value.
 - "Joined by merge 5" names the merge that finally made two records one. If it took several, the rest
   are listed with it in reasons.txt, under the same new record.
 - In the reasons, blanks are shown as `blank`, and two blanks count as the same however they're spelled.
