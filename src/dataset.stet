@@ -67,6 +67,10 @@ pub spec fn meets(cell: Cell, condition: Condition) -> Bool {
 
 pub data IdColumn { name: Text, position: Size }
 
+// `by` is the column that says which record is the newest. `is_listed` says, for each of the
+// table's columns, whether it's taken from that record.
+pub data Newest { by: Size, is_listed: List<Bool> }
+
 // `columns` leaves out the id column, and so do a record's cells. `keeps_blank` says, for each of
 // those columns, whether its blanks are never filled.
 pub data Table {
@@ -75,6 +79,7 @@ pub data Table {
   columns: List<Text>,
   keys: List<Key>,
   keeps_blank: List<Bool>,
+  newest: Newest? = none,
 }
 
 pub type Export = first | second
@@ -92,6 +97,11 @@ pub data Dataset { tables: List<Table>, records: List<Record> }
     }
   },
     every table in tables { table.keeps_blank.size == table.columns.size },
+    every table in tables {
+      if table.newest is some(newest) {
+        newest.by < table.columns.size and newest.is_listed.size == table.columns.size
+      }
+    },
     every table in tables {
       every key in table.keys {
         every part in key.parts {

@@ -2,12 +2,12 @@
 part proofs/exports
 
 import json { quote }
-import ./dataset { Cell, Condition, Dataset, Export, IdColumn, Key, KeyPart, Record, Table }
+import ./dataset { Cell, Condition, Dataset, Export, IdColumn, Key, KeyPart, Newest, Record, Table }
 import ./faithful {
   allows_just, is_declared, is_declared_key, is_faithful, is_id_of, is_read_as, line_count,
 }
 import ./invalid
-import ./schema { Allowed, Declaration, KeyDeclaration, Schema, choices_of }
+import ./schema { Allowed, Declaration, KeyDeclaration, NewestDeclaration, Schema, choices_of }
 import ./sheets { Line, Sheet, SheetPair }
 
 // Finds a record's position by its old id.
@@ -38,7 +38,7 @@ pub fn load(schema: Schema, take pairs: List<SheetPair>) -> Loaded {
   claim if succeeds { is_faithful(result.data, schema, old pairs) }
   claim if succeeds { result.directory.indexes(result.data.records) }
 
-  // No key or "where" column has a NULL or a \N, unless the schema says how to read it.
+  // No key, "where" or "by" column has a NULL or a \N, unless the schema says how to read it.
   claim if succeeds and schema.null is none { have_plain_keys(old pairs, schema) }
 
   declarations = schema.tables.entry_list()
@@ -90,11 +90,24 @@ fn table_of(name: Str, declaration: Declaration, pair: SheetPair) -> Table {
     for column, _ in key.conditions { _ = sheet.position_of(column) }
   }
 
+  if declaration.newest is some(newest) {
+    _ = sheet.position_of(newest.by)
+    _ = sheet.positions_of(newest.columns)
+  }
+
   columns = sheet.header.filter(column => declaration.id != column)
   id = declaration.id.map(column => IdColumn { name: column, position: sheet.position_of(column) })
   keys = declaration.unique.map(key => key_of(key, columns))
   keeps_blank = columns.map(column => declaration.keeps_blank(column))
-  Table { name, id, columns, keys, keeps_blank }
+  newest = declaration.newest.map(declared => newest_of(declared, columns))
+  Table { name, id, columns, keys, keeps_blank, newest }
+}
+
+fn newest_of(declared: NewestDeclaration, columns: [Text]) -> Newest {
+  Newest {
+    by: position_in(columns, declared.by),
+    is_listed: columns.map(column => declared.columns.has(column)),
+  }
 }
 
 fn key_of(declared: KeyDeclaration, columns: [Text]) -> Key {
@@ -127,15 +140,18 @@ fn condition_of(column: Size, allowed: Allowed?) -> Condition {
 }
 
 // As text, one of these in a key would join all the records that have no value there. In a
-// "where", it would leave out records that the key should cover.
+// "where", it would leave out records that the key should cover. As a "by", it would be newer than
+// any date.
 fn refuse_likely_nulls(sheet: Sheet, declaration: Declaration) {
   claim if succeeds { has_plain_keys(sheet, declaration) }
 
   keys = declaration.unique.map(key => sheet.positions_of(key.columns))
   conditions = declaration.unique.map(key => sheet.positions_of(key.conditions.keys()))
+  dates = if declaration.newest is some(newest) { sheet.positions_of([newest.by]) } else { [] }
   for line in sheet.lines {
     for columns in keys { refuse_likely_nulls_in(sheet, line, columns, "key") }
     for columns in conditions { refuse_likely_nulls_in(sheet, line, columns, `"where"`) }
+    refuse_likely_nulls_in(sheet, line, dates, `"by"`)
   }
 }
 
@@ -160,7 +176,7 @@ spec fn has_plain_keys(sheet: Sheet, declaration: Declaration) -> Bool {
     every key in declaration.unique {
       (every column in key.columns { is_plain(sheet.cell(line, column)) })
         and every column in key.conditions.keys() { is_plain(sheet.cell(line, column)) }
-    }
+    } and if declaration.newest is some(newest) { is_plain(sheet.cell(line, newest.by)) }
   }
 }
 

@@ -91,3 +91,24 @@ test "only those exact texts are refused, in a key, and if the schema has no spe
   declared = `{"null": "NULL", "tables": {"folders": {"unique": [["name"]]}}}`
   expect refusal("id,name,up\n1,\\N,\n", declared: declared) == "accepted"
 }
+
+fn with_newest(by: Str, columns: Str, setting: Str = "") -> Text {
+  newest = "\{\"by\": \"{by}\", \"columns\": [{columns}]}"
+  "\{{setting}\"tables\": \{\"folders\": \{\"newest\": {newest}}}}"
+}
+
+test "the columns of newest are found by name, and have to be in the exports" {
+  loaded = load_texts("name,id,up\n", "id,up,name\n", with_newest("up", `"name", "name"`))
+  expect loaded.data.tables[0].newest == Newest { by: 1, is_listed: [true, false] }
+  declared = each(with_newest("Up", ""), with_newest("name", `"up", "Up"`))
+  expect refusal("id,name,up\n", declared: declared) == `first: there is no column "Up"`
+}
+
+test "a likely null is refused in the by column, unless the schema has a spelling" {
+  (columns, null) = (each("", `"name"`), each("NULL", `\N`))
+  second = "up,name,id\n{null},a,1\n"
+  expect refusal("id,name,up\n", second, with_newest("up", columns))
+    .starts_with("second, line 2: the \"by\" column \"up\" has {null}.")
+  expect refusal("id,name,up\n", second, with_newest("up", columns, `"null": "", `)) == "accepted"
+  expect refusal("id,name,up\n", second, with_newest("name", `"up"`)) == "accepted"
+}

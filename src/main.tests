@@ -484,6 +484,41 @@ test "a where text for a reference exits with 2" with scenarios {
   })
 }
 
+test "a newest with an unknown column, a reference as by or a NULL there exits with 2"
+    with scenarios {
+  with_example(() => {
+    (newest, updated_at, message) = each(
+      (
+        `{"by": "updated_at", "columns": ["mobile"]}`,
+        "2026-06-01",
+        `first/users.csv: there is no column "mobile"`,
+      ),
+      (
+        `{"by": "boss_id", "columns": ["phone"]}`,
+        "2026-06-01",
+        `schema.json: table "users": newest can't go by the reference "boss_id", since each export has its own ids`,
+      ),
+      (
+        `{"by": "updated_at", "columns": ["phone"]}`,
+        "NULL",
+        `second/users.csv, line 2: the "by" column "updated_at" has NULL. If that means null, add "null": "NULL" to the schema, beside "tables". If it's ordinary text, add "null": ""`,
+      ),
+    )
+    schema =
+      `{"tables": {"users": {"references": {"boss_id": "users"}, "unique": [["email"]], "newest": `
+        + newest
+        + `}}}`
+    header = "id,email,phone,boss_id,updated_at"
+    expect run_on(
+      schema,
+      "users",
+      header,
+      "1,ann@x,111,,2026-01-01\n",
+      "7,ann@x,999,,{updated_at}\n",
+    ) == refused(2, message)
+  })
+}
+
 test "quotes, line breaks, nulls and empty texts come through as they were" with scenarios {
   with_example(() => {
     tags = "label,id,color,project_id\n\"a \"\"b\"\",\nc\",1,\"\",\n é ,2,,\n"

@@ -7,7 +7,11 @@ pub data Declaration {
   references: Map<Text, Text>,  // from a column to the table that it refers to
   unique: List<KeyDeclaration>,
   keep_blank: List<Text>,  // the columns that are never filled
+  newest: NewestDeclaration?,
 }
+
+// The columns to take from the newest record, which is the one whose `by` is greatest.
+pub data NewestDeclaration { by: Text, columns: List<Text> }
 
 // A blank that a key gives a meaning to is never filled either.
 pub fn Declaration.keeps_blank(self, column: Str) -> Bool {
@@ -41,6 +45,7 @@ data WrittenTable {
   references: Map<Text, Text> = Map(),
   unique: List<WrittenKey> = [],
   keep_blank: List<Text> = [],
+  newest: NewestDeclaration? = none,
 }
 
 // A list of columns is short for an object that has no options.
@@ -50,6 +55,7 @@ Document is Json
 WrittenKey is Json { tag = :untagged }
 pub KeyDeclaration is Json { conditions as "where" }
 pub Allowed is Json { tag = :untagged }
+pub NewestDeclaration is Json
 
 // `null` is how the exports spell a null. It's "" if they have no spelling, and none if the user
 // hasn't said.
@@ -85,7 +91,13 @@ fn declaration_of(table: WrittenTable) -> Declaration {
     :object(key) => key
   })
 
-  Declaration { id: table.id, references: table.references, unique, keep_blank: table.keep_blank }
+  Declaration {
+    id: table.id,
+    references: table.references,
+    unique,
+    keep_blank: table.keep_blank,
+    newest: table.newest,
+  }
 }
 
 fn problem_with(
@@ -116,7 +128,7 @@ fn problem_with(
     return "keep_blank can't include the id, which is never blank"
   }
 
-  none
+  if declaration.newest is some(newest) { problem_with_newest(newest, declaration) } else { none }
 }
 
 const own_ids = "since each export has its own ids"
@@ -161,6 +173,18 @@ fn problem_with_condition(column: Str, choices: [Text?], table: Declaration, nul
     if table.references.has(column) {
       return "\"where\" can only have null for the reference {quote(column)}, {own_ids}"
     }
+  }
+
+  none
+}
+
+fn problem_with_newest(newest: NewestDeclaration, table: Declaration) -> Text? {
+  if table.id is some(id) and (newest.by == id or newest.columns.has(id)) {
+    return "newest can't include the id {quote(id)}, {own_ids}"
+  }
+
+  if table.references.has(newest.by) {
+    return "newest can't go by the reference {quote(newest.by)}, {own_ids}"
   }
 
   none

@@ -124,3 +124,24 @@ test "a null may have any spelling but digits alone" {
   message = "s: null can't be spelled with digits alone, since that could be a new id"
   expect with_null(each("0", "7", "007", "99999999999999999999")) fails Invalid { message }
 }
+
+// The table has a reference, which is "up".
+fn newest_refusal(newest: Str) -> Text {
+  refusal(`"a": {"references": {"up": "a"}, "newest": ` + newest + `}`)
+}
+
+test "newest needs by and columns, and may have nothing else" {
+  expect newest_refusal(each(`{"by": "at", "columns": []}`, "null")) == "accepted"
+  expect newest_refusal(`{"columns": ["x"]}`) == "s: tables.a.newest.by: is needed"
+  expect newest_refusal(`{"by": "at"}`) == "s: tables.a.newest.columns: is needed"
+  expect newest_refusal(`{"by": "at", "columns": [], "order": "up"}`)
+    .starts_with("s: tables.a.newest.order: ")
+}
+
+test "newest can't have the id, and may list a reference but not go by one" {
+  expect newest_refusal(`{"by": "at", "columns": ["up", "at"]}`) == "accepted"
+  expect newest_refusal(each(`{"by": "id", "columns": []}`, `{"by": "at", "columns": ["x", "id"]}`))
+    == `s: table "a": newest can't include the id "id", since each export has its own ids`
+  expect newest_refusal(`{"by": "up", "columns": ["x"]}`)
+    == `s: table "a": newest can't go by the reference "up", since each export has its own ids`
+}
