@@ -1,21 +1,22 @@
-// Finds the blanks that were filled from a later record.
+// Finds the values that came from a later record, in place of a blank or of another value.
 import ./combining { is_given }
 import ./dataset { Dataset, resolves_to }
 import ./merging { Merged, Pair }
 
-// A cell of the output, and the old record that it's reported to have come from.
-pub data Fill { row: Size, column: Size, source: Size }
+// A cell of the output, and the old record that it's reported to have come from. It
+// `replaces` if the row's earliest source had a value there, and not a blank.
+pub data Fill { row: Size, column: Size, source: Size, replaces: Bool }
 
-// Whether a row has a value in this column, where its earliest source has a blank.
+// Whether a row has a value in this column, that its earliest source doesn't have.
 spec fn is_filled(data: Dataset, merged: Merged, row: Int, column: Int) -> Bool {
   merged.numbering.rows.get(row) is some(made)
     and made.sources.first() is some(earliest)
     and data.records.get(earliest) is some(record)
     and record.cells.get(column) is some(had)
-    and had.is_blank()
     and merged.cells.get(row) is some(cells)
     and cells.get(column) is some(cell)
     and not cell.is_blank()
+    and not resolves_to(had, cell, merged.numbering.row_of)
 }
 
 // Whether a fill names the earliest of its row's sources that has the value.
@@ -66,7 +67,7 @@ spec fn are_in_order(fills: [Fill]) -> Bool {
 }
 
 pub fn find_fills(data: Dataset, merged: Merged) -> List<Fill> {
-  // Each filled blank is listed, and nothing else is.
+  // Each filled blank or replaced value is listed, and nothing else is.
   claim every row: Size {
     every column: Size {
       lists(result, row, column) == is_filled(data, merged, row, column)
@@ -87,15 +88,16 @@ pub fn find_fills(data: Dataset, merged: Merged) -> List<Fill> {
     for column, cell in merged.cells[position] {
       invariant are_fills_before(fills, data, merged, position, column)
 
-      if cell.is_blank() or not earliest.cells[column].is_blank() { continue }
+      had = earliest.cells[column]
+      if cell.is_blank() or had.resolved(row_of) == cell { continue }
 
-      // This may not be the record that filled it, since one that would have pieced a key together
-      // is passed over.
+      // This may not be the record that filled it, since one that's older or would have pieced a
+      // key together is passed over.
       source = row.sources.first_where(source => {
         data.records[source].cells[column].resolved(row_of) == cell
       }) else panic("each value comes from one of its row's sources")
 
-      fills.push(Fill { row: position, column, source })
+      fills.push(Fill { row: position, column, source, replaces: not had.is_blank() })
     }
   }
 

@@ -263,9 +263,15 @@ fn add_file(edit tree: TreeWriter, name: Str, text: Str) {
 fn summary(data: Dataset, merged: Merged) -> Text {
   var text =
     "{data.records.size.with_noun("record")} became {merged.numbering.rows.size.with_commas()}."
-  filled = fills.find_fills(data, merged).size
+  found = fills.find_fills(data, merged)
+  replaced = found.count(fill => fill.replaces)
+  filled = found.size - replaced
   if filled > 0 {
     text.add("\nFilled {filled.with_noun("blank")}, listed in filled.csv.")
+  }
+
+  if replaced > 0 {
+    text.add("\nReplaced {replaced.with_noun("value")}, listed in filled.csv.")
   }
 
   text

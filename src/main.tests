@@ -484,6 +484,81 @@ test "a where text for a reference exits with 2" with scenarios {
   })
 }
 
+test "a newer record's values replace the earliest's, which are listed as lost" with scenarios {
+  with_example(() => {
+    schema = `{"tables": {"users": {"unique": [["email"]], "newest": {"by": "updated_at", "columns": ["phone", "updated_at"]}}}}`
+    header = "id,email,name,phone,updated_at"
+    others = "2,bob@x,Bob,222,2026-05-01\n3,cy@x,Cy,333,2026-02-01\n"
+    second = "7,ann@x,Annie,999,2026-06-01\n8,bob@x,Bob,888,2026-04-01\n9,cy@x,Cy,777,2026-02-01\n"
+    expect run_on(schema, "users", header, "1,ann@x,Ann,111,2026-01-01\n{others}", second)
+      == CommandResult { stdout: "6 records became 3.\nReplaced 2 values, listed in filled.csv.\n" }
+    expect read_file("out/tables/users.csv") == "{header}\n1,ann@x,Ann,999,2026-06-01\n{others}"
+    expect read_file("out/filled.csv")
+      == "{no_fills}users,1,phone,999,second:7\nusers,1,updated_at,2026-06-01,second:7\n"
+    expect read_file("out/lost.csv") == """
+      table,new_id,column,kept,lost,lost_from
+      users,1,name,Ann,Annie,second:7
+      users,1,phone,999,111,first:1
+      users,1,updated_at,2026-06-01,2026-01-01,first:1
+      users,2,phone,222,888,second:8
+      users,2,updated_at,2026-05-01,2026-04-01,second:8
+      users,3,phone,333,777,second:9
+
+      """
+  })
+}
+
+test "each column has its own newest record, and fills are counted apart from replacements"
+    with scenarios {
+  with_example(() => {
+    schema = `{"null": "NULL", "tables": {"users": {"unique": [["email"]], "newest": {"by": "updated_at", "columns": ["phone", "title"]}}}}`
+    header = "id,email,phone,title,updated_at"
+    first = "1,ann@x,NULL,Clerk,2026-01-01\n2,bob@x,444,Clerk,NULL\n"
+    second = "7,ann@x,222,Lead,2026-02-01\n8,ann@x,333,NULL,2026-03-01\n9,bob@x,555,,2025-01-01\n"
+    stdout = """
+      5 records became 2.
+      Filled 2 blanks, listed in filled.csv.
+      Replaced 2 values, listed in filled.csv.
+
+      """
+    expect run_on(schema, "users", header, first, second) == CommandResult { stdout }
+    expect read_file("out/tables/users.csv")
+      == "{header}\n1,ann@x,333,Lead,2026-01-01\n2,bob@x,555,Clerk,2025-01-01\n"
+    expect read_file("out/filled.csv") == """
+      table,new_id,column,value,filled_from
+      users,1,phone,333,second:8
+      users,1,title,Lead,second:7
+      users,2,phone,555,second:9
+      users,2,updated_at,2025-01-01,second:9
+
+      """
+  })
+}
+
+test "the newest value is credited to the earliest record that has it" with scenarios {
+  with_example(() => {
+    schema = `{"tables": {"t": {"unique": [["key"]], "newest": {"by": "at", "columns": ["x"]}}}}`
+    expect run_on(schema, "t", "id,key,x,at", "1,k,old,2\n", "7,k,new,1\n8,k,new,3\n").exit_code
+      == 0
+    expect read_file("out/filled.csv") == "{no_fills}t,1,x,new,second:7\n"
+  })
+}
+
+test "a table with no id may have newest, and an empty list takes nothing" with scenarios {
+  with_example(() => {
+    schema = `{"tables": {"projects": {"unique": [["name"]]}, "users": {"unique": [["email"]], "newest": {"by": "email", "columns": []}}, "members": {"id": null, "references": {"project_id": "projects", "user_id": "users"}, "unique": [["project_id", "user_id"]], "newest": {"by": "changed_at", "columns": ["role"]}}}}`
+    write_file("first/projects.csv", "id,name\n1,Website\n")
+    write_file("second/projects.csv", "id,name\n3,Website\n")
+    write_file("first/users.csv", "id,email\n1,ann@x\n")
+    write_file("second/users.csv", "id,email\n7,ann@x\n")
+    header = "project_id,user_id,role,changed_at"
+    expect run_on(schema, "members", header, "1,1,viewer,2026-01-01\n", "3,7,admin,2026-06-01\n")
+      == CommandResult { stdout: "6 records became 3.\nReplaced 1 value, listed in filled.csv.\n" }
+    expect read_file("out/tables/members.csv") == "{header}\n1,1,admin,2026-01-01\n"
+    expect read_file("out/filled.csv") == "{no_fills}members,1,role,admin,second:line 2\n"
+  })
+}
+
 test "a newest with an unknown column, a reference as by or a NULL there exits with 2"
     with scenarios {
   with_example(() => {

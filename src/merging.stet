@@ -6,6 +6,7 @@ import ./combining { come_from, follow_precedence, is_inherited, leave_blanks }
 import ./dataset { Cell, Dataset, Key, are_forced_together, is_covered, is_settled, share_key }
 import ./justification { Merge, account_for, are_joined, are_justified }
 import ./matching
+import ./newest
 import ./numbering { Numbering, Row }
 
 // `cells` has the values of each of the numbering's rows. A link there is the position of a row.
@@ -108,7 +109,7 @@ pub fn merge(data: Dataset, separate: [Pair]) -> Merged {
     same_groups_are_settled(data, found.leaders, numbered.row_of)
   }
 
-  cells = combine_rows(data, numbered)
+  cells = take_newest(data, numbered, combine_rows(data, numbered))
   Merged { numbering: numbered, cells, merges: take found.merges }
 }
 
@@ -152,6 +153,18 @@ fn combine_rows(data: Dataset, numbered: Numbering) -> List<List<Cell>> {
   }
 
   cells
+}
+
+// `plain` has the rows as they'd be without `newest`.
+fn take_newest(
+  data: Dataset,
+  numbered: Numbering,
+  take plain: List<List<Cell>>,
+) -> List<List<Cell>> {
+  if data.tables.all(table => table.newest is none) { return plain }
+  List<List<Cell>>.filled_by(plain.size, row => {
+    newest.with_newest(data, numbered.rows[row].sources, numbered.row_of, plain[row])
+  })
 }
 
 // A record that all of its table's keys leave out, such as a deleted one, is joined to no other.

@@ -181,8 +181,8 @@ spec fn reports(line: [Text], loss: Loss, data: Dataset, merged: Merged) -> Bool
     and line[5] == "{record.export.name}:{record.id}"
 }
 
-// Each blank that was filled, with its value and the record that had it. References are shown as
-// new ids.
+// Each value that filled a blank or replaced another, with the record that had it. References are
+// shown as new ids.
 pub fn filled_csv(data: Dataset, merged: Merged) -> CsvFile {
   // After the header comes just one line for each fill.
   claim any fills.find_fills(searched, outcome) returned found {
