@@ -41,12 +41,6 @@ pub data Condition { column: Size, allows_blank: Bool, texts: Set<Text> }
 // The columns whose values together have to be unique, among the records that meet every condition.
 pub data Key { parts: List<KeyPart>, conditions: List<Condition> = [] }
 
-// Whether a column has a say in which records collide by this key.
-pub fn Key.reads(self, column: Size) -> Bool {
-  @parts.any(part => part.column == column)
-    or @conditions.any(condition => condition.column == column)
-}
-
 pub fn Key.covers(self, cells: [Cell]) -> Bool {
   claim result == is_covered(cells, self)
 

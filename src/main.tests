@@ -559,6 +559,62 @@ test "a table with no id may have newest, and an empty list takes nothing" with 
   })
 }
 
+test "a key's value and a reference may be replaced, but not by one to the same new record"
+    with scenarios {
+  with_example(() => {
+    schema = `{"tables": {"teams": {"unique": [["name"]]}, "users": {"references": {"team_id": "teams"}, "unique": [["staff_number"], ["email"]], "newest": {"by": "updated_at", "columns": ["email", "team_id"]}}}}`
+    write_file("first/teams.csv", "id,name\n1,Ops\n2,Legal\n")
+    write_file("second/teams.csv", "id,name\n5,Ops\n6,Sales\n")
+    header = "id,staff_number,email,team_id,updated_at"
+    first = "1,S1,ann@old,1,2026-01-01\n2,S2,bob@x,2,2026-01-01\n"
+    second = "7,S1,ann@new,5,2026-06-01\n8,,ann@old,6,2025-06-01\n9,S2,bob@x,6,2026-06-01\n"
+    expect run_on(schema, "users", header, first, second)
+      == CommandResult { stdout: "9 records became 5.\nReplaced 2 values, listed in filled.csv.\n" }
+    expect read_file("out/tables/users.csv")
+      == "{header}\n1,S1,ann@new,1,2026-01-01\n2,S2,bob@x,3,2026-01-01\n"
+    expect read_file("out/filled.csv")
+      == "{no_fills}users,1,email,ann@new,second:7\nusers,2,team_id,3,second:9\n"
+  })
+}
+
+test "all of a key's columns may be replaced together" with scenarios {
+  with_example(() => {
+    schema = `{"tables": {"users": {"unique": [["email"], ["team", "nick"]], "newest": {"by": "updated_at", "columns": ["team", "nick"]}}}}`
+    header = "id,email,team,nick,updated_at"
+    first = "1,ann@x,Ops,ann,2026-01-01\n2,bob@x,Ops,bob,2026-01-01\n"
+    second = "7,ann@x,Ops,annie,2026-06-01\n8,bob@x,Sales,rob,2026-06-01\n"
+    expect run_on(schema, "users", header, first, second)
+      == CommandResult { stdout: "4 records became 2.\nReplaced 3 values, listed in filled.csv.\n" }
+    expect read_file("out/tables/users.csv")
+      == "{header}\n1,ann@x,Ops,annie,2026-01-01\n2,bob@x,Sales,rob,2026-01-01\n"
+  })
+}
+
+test "a newest value that would break a key is listed as lost, and the others are still taken"
+    with scenarios {
+  with_example(() => {
+    schema = `{"tables": {"users": {"unique": [["email"], ["team", "nick"]], "newest": {"by": "at", "columns": ["nick", "phone"]}}}}`
+    header = "id,email,team,nick,phone,at"
+    bob = "2,bob@x,Ops,bob,222,1\n"
+    expect run_on(
+      schema,
+      "users",
+      header,
+      "1,ann@x,Ops,ann,111,1\n{bob}",
+      "7,ann@x,Sales,bob,999,2\n",
+    ) == CommandResult { stdout: "3 records became 2.\nReplaced 1 value, listed in filled.csv.\n" }
+    expect read_file("out/tables/users.csv") == "{header}\n1,ann@x,Ops,ann,999,1\n{bob}"
+    expect read_file("out/lost.csv") == """
+      table,new_id,column,kept,lost,lost_from
+      users,1,team,Ops,Sales,second:7
+      users,1,nick,ann,bob,second:7
+      users,1,phone,999,111,first:1
+      users,1,at,1,2,second:7
+
+      """
+  })
+}
+
 test "a newest with an unknown column, a reference as by or a NULL there exits with 2"
     with scenarios {
   with_example(() => {

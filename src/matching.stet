@@ -50,7 +50,7 @@ pub fn find_duplicates(data: Dataset) -> Matching {
 }
 
 // The values that a record has for one of its table's keys, as that key compares them.
-data Signature { table: Size, key: Size, values: List<Cell> }
+pub data Signature { table: Size, key: Size, values: List<Cell> }
 
 // `filed` keeps signatures that a join has outdated. Those name a former leader, so nothing looks
 // them up again. `stale` has the records that still have to be filed under their present values.
@@ -140,7 +140,7 @@ fn Matcher.join(edit self, data: ProofOnly<read Dataset>, merge: Merge) {
 }
 
 // Returns none if the key leaves the record out, or has a blank that matches nothing.
-fn signature_of(data: Dataset, record: Size, key: Size, leaders: [Size]) -> Signature? {
+pub fn signature_of(data: Dataset, record: Size, key: Size, leaders: [Size]) -> Signature? {
   proved require has_key(data, record, key) and leaders.size == data.records.size
   claim (result is not none) == is_complete(data, record, key)
   claim if result is some(signature) { is_signature(signature, data, record, key, leaders) }

@@ -2,6 +2,7 @@
 part proofs/merging
 
 import unicode
+import ./clashes
 import ./combining { come_from, follow_precedence, is_inherited, leave_blanks }
 import ./dataset { Cell, Dataset, Key, are_forced_together, is_covered, is_settled, share_key }
 import ./justification { Merge, account_for, are_joined, are_justified }
@@ -162,9 +163,11 @@ fn take_newest(
   take plain: List<List<Cell>>,
 ) -> List<List<Cell>> {
   if data.tables.all(table => table.newest is none) { return plain }
-  List<List<Cell>>.filled_by(plain.size, row => {
+  wanted = List<List<Cell>>.filled_by(plain.size, row => {
     newest.with_newest(data, numbered.rows[row].sources, numbered.row_of, plain[row])
   })
+
+  clashes.settle(data, numbered, plain, wanted)
 }
 
 // A record that all of its table's keys leave out, such as a deleted one, is joined to no other.

@@ -8,10 +8,6 @@ pub fn with_newest(data: Dataset, sources: [Size], row_of: [Size], plain: [Cell]
   newest = table.newest else return cells
   for column, is_listed in newest.is_listed {
     if not is_listed or (table.keeps_blank[column] and plain[column].is_blank()) { continue }
-
-    // A new value here could break a key, so for now these keep to the old rules.
-    if table.keys.any(key => key.reads(column)) { continue }
-
     source = newest_with_value(data, sources, newest.by, column) else continue
     cells[column] = data.records[source].cells[column].resolved(row_of)
   }
