@@ -155,11 +155,16 @@ test "the generated worlds have the cases that matter" {
       seen.increment("marks that nothing threatens")
     }
 
+    if model.summary(world, groups).contains("Replaced") { seen.increment("a replaced value") }
+    if model.null_refusal(world) is some(message) and message.contains(`"by"`) {
+      seen.increment("a likely null in a by")
+    }
+
     for position, entry in world.entries {
       is_left_out =
         world.tables[entry.table].keys.any(key => model.is_left_out(world, key, entry.values))
       if is_left_out and groups[position] != position { seen.increment("left out, but merged") }
-      for column, kept in model.merged_values(world, groups, groups[position]) {
+      for column, kept in model.plain_values(world, groups, groups[position]) {
         (is_blank, is_kept_blank) =
           (model.is_blank(world, entry.values[column]), model.is_blank(world, kept))
         if groups[position] == position and is_blank and not is_kept_blank {
@@ -179,6 +184,26 @@ test "the generated worlds have the cases that matter" {
     }
   }
 
-  expect seen.size == 14
+  expect seen.size == 16
   for _, count in seen { expect count >= 5 }
+}
+
+test "crowded worlds have clashes, some of which cause others" {
+  var rounds = Map<Int, Int>()
+  for seed in 0..400 {
+    world = worlds.generate_crowded(u64(seed))
+    groups = model.final_groups(world)
+    var rows = model.wanted_rows(world, groups), count = 0
+    loop {
+      next = model.after_giving_way(world, groups, rows)
+      if next == rows { break }
+      rows = next
+      count += 1
+    }
+
+    rounds.increment(min(count, 2))
+  }
+
+  expect rounds.size == 3
+  for _, count in rounds { expect count >= 10 }
 }

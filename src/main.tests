@@ -955,3 +955,24 @@ test "the files and the stops are the model's, for any schema, text and marks" (
     with scenarios {
   scenarios.run(main, autostart: false, () => check_world(worlds.generate(seed)))
 }
+
+test "the files are the model's where newest values clash, too" (seed: u64) with scenarios {
+  scenarios.run(main, autostart: false, () => check_world(worlds.generate_crowded(seed)))
+}
+
+// The new ids, the reasons, and what a run with the world's marks prints on standard error.
+fn merges_of(world: World, out: Str) -> (Text?, Text?, Text) {
+  for name, text in world.files { write_file(name, text) }
+  expect run_command("first second --schema schema --out {out}").exit_code == 0
+  marked = run_command("first second --schema schema --out {out}-marked --separate marks")
+  (read_file("{out}/ids.csv"), read_file("{out}/reasons.txt"), marked.stderr)
+}
+
+test "newest changes neither the merges, the new ids nor the reasons" (seed: u64, is_crowded: Bool)
+    with scenarios {
+  scenarios.run(main, autostart: false, () => {
+    drawn = if is_crowded { worlds.generate_crowded(seed) } else { worlds.generate(seed) }
+    world = if drawn.null is none { drawn.with_nulls_as_text() } else { drawn }
+    expect merges_of(world, "with") == merges_of(world.without_newest(), "without")
+  })
+}

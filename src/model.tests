@@ -21,17 +21,26 @@ pub fn is_blank(world: World, value: Str?) -> Bool {
   value is none or value == "" or value == world.null
 }
 
-// The message for the first likely null that a key reads, if the schema doesn't say how nulls are
-// spelled.
+// The message for the first likely null that a key or a "by" reads, if the schema doesn't say how
+// nulls are spelled.
 pub fn null_refusal(world: World) -> Text? {
   if world.null is not none { return none }
   for entry in world.entries {
     table = world.tables[entry.table]
     in_keys = table.keys.flat_map(key => copy key.columns)
-    for column in in_keys + table.keys.flat_map(key => key.conditions.map(((at, _)) => at)) {
+    in_wheres = table.keys.flat_map(key => key.conditions.map(((at, _)) => at))
+    by: List<Size> = if table.newest is some(newest) { [newest.by] } else { [] }
+    for column in in_keys + in_wheres + by {
       text = entry.values[column] else continue
       if text is not "NULL" | `\N` { continue }
-      role = if in_keys.has(column) { "key" } else { `"where"` }
+      role = if in_keys.has(column) {
+        "key"
+      } else if in_wheres.has(column) {
+        `"where"`
+      } else {
+        `"by"`
+      }
+
       return "{entry.export}/{table.name}.csv, line {entry.line}: "
         + "the {role} column {quote(table.columns[column].name)} has {text}. If that means null, add "
         + "\"null\": {quote(text)} to the schema, beside \"tables\". "
@@ -130,7 +139,7 @@ fn has_key(world: World, key: Rule, values: [Text?]) -> Bool {
 
 // Tries each later value in each blank that may be filled, and keeps it unless that completes a key
 // that isn't its own record's.
-pub fn merged_values(world: World, groups: [Size], earliest: Size) -> List<Text?> {
+pub fn plain_values(world: World, groups: [Size], earliest: Size) -> List<Text?> {
   table = world.tables[world.entries[earliest].table]
   var kept = renumbered(world, groups, earliest)
   for member in members(groups, earliest) {
@@ -141,29 +150,109 @@ pub fn merged_values(world: World, groups: [Size], earliest: Size) -> List<Text?
       var tried = copy kept
       tried[column] = value
       completed = table.keys.filter(key => key.columns.has(column) and has_key(world, key, tried))
-      if completed.all(key => {
-        has_key(world, key, offered)
-          and key.columns.all(at => are_alike(world, key, at, tried, offered))
-      }) {
-        kept = tried
-      }
+      if completed.all(key => have_same_key(world, key, tried, offered)) { kept = tried }
     }
   }
 
   kept
 }
 
+// The plain values, with the newest in each listed column.
+pub fn wanted_values(world: World, groups: [Size], earliest: Size) -> List<Text?> {
+  table = world.tables[world.entries[earliest].table]
+  var kept = plain_values(world, groups, earliest)
+  newest = table.newest else return kept
+
+  // Oldest first, and among equals the earliest last, so that the last value to be written wins.
+  by_age = members(groups, earliest).reversed().sorted_by(member => {
+    age = world.entries[member].values[newest.by] else ""
+    if is_blank(world, age) { [] } else { age.char_list().map(c => Int(c)) }
+  })
+
+  for column in newest.columns {
+    if is_never_filled(table, column) and is_blank(world, kept[column]) { continue }
+    for member in by_age {
+      value = renumbered(world, groups, member)[column]
+      if not is_blank(world, value) { kept[column] = value }
+    }
+  }
+
+  kept
+}
+
+// Each output record's values, under its earliest entry.
+pub type Rows = Map<Size, List<Text?>>
+
+pub fn wanted_rows(world: World, groups: [Size]) -> Rows {
+  Map.of(Set.of(groups).keys(), earliest => (earliest, wanted_values(world, groups, earliest)))
+}
+
+pub fn merged_rows(world: World, groups: [Size]) -> Rows {
+  var rows = wanted_rows(world, groups)
+  loop {
+    next = after_giving_way(world, groups, rows)
+    if next == rows { return rows }
+    rows = next
+  }
+}
+
+// Compares every pair of records. One that breaks a key with another that has a better right to it
+// gets its plain values in all of that key's columns.
+pub fn after_giving_way(world: World, groups: [Size], rows: Rows) -> Rows {
+  var next = copy rows
+  for one, values in rows {
+    table = world.entries[one].table
+    for key in world.tables[table].keys {
+      gives_way = not is_own(world, groups, key, one, values) and rows.any((other, others) => {
+        other != one
+          and world.entries[other].table == table
+          and have_same_key(world, key, values, others)
+          and (other < one or is_own(world, groups, key, other, others))
+      })
+
+      if not gives_way { continue }
+      plain = plain_values(world, groups, one)
+      for column in key.columns + key.conditions.map(((at, _)) => at) {
+        next[one][column] = plain[column]
+      }
+    }
+  }
+
+  next
+}
+
+fn have_same_key(world: World, key: Rule, one: [Text?], other: [Text?]) -> Bool {
+  has_key(world, key, one)
+    and has_key(world, key, other)
+    and key.columns.all(at => are_alike(world, key, at, one, other))
+}
+
+fn is_own(world: World, groups: [Size], key: Rule, earliest: Size, values: [Text?]) -> Bool {
+  members(groups, earliest)
+    .any(member => have_same_key(world, key, values, renumbered(world, groups, member)))
+}
+
 fn line(values: [Text?]) -> Text { values.map(value => field(value)).join(",") + "\n" }
 
 pub fn summary(world: World, groups: [Size]) -> Text {
-  filled = Set.of(groups).keys().sum(earliest => {
-    world.entries[earliest].values.count(value => is_blank(world, value))
-      - merged_values(world, groups, earliest).count(value => is_blank(world, value))
-  })
+  var filled = 0, replaced = 0
+  for earliest, kept in merged_rows(world, groups) {
+    for column, had in renumbered(world, groups, earliest) {
+      if had == kept[column] { continue }
+      if is_blank(world, had) { filled += 1 } else { replaced += 1 }
+    }
+  }
 
-  text = "{world.entries.size.with_noun("record", "records")} became {Set.of(groups).size}.\n"
-  if filled == 0 { return text }
-  "{text}Filled {filled.with_noun("blank", "blanks")}, listed in filled.csv.\n"
+  var text = "{world.entries.size.with_noun("record", "records")} became {Set.of(groups).size}.\n"
+  if filled > 0 {
+    text.add("Filled {filled.with_noun("blank", "blanks")}, listed in filled.csv.\n")
+  }
+
+  if replaced > 0 {
+    text.add("Replaced {replaced.with_noun("value", "values")}, listed in filled.csv.\n")
+  }
+
+  text
 }
 
 // The name and the text of each CSV file in the output.
@@ -176,6 +265,7 @@ pub fn csv_files(world: World, groups: [Size]) -> Map<Text, Text> {
   files["ids.csv"] = "table,export,old_id,new_id\n"
   files["lost.csv"] = "table,new_id,column,kept,lost,lost_from\n"
   files["filled.csv"] = "table,new_id,column,value,filled_from\n"
+  rows = merged_rows(world, groups)
   for position, entry in world.entries {
     (table, id) = (world.tables[entry.table], new_id(world, groups, position))
     if table.id is not none {
@@ -184,7 +274,7 @@ pub fn csv_files(world: World, groups: [Size]) -> Map<Text, Text> {
 
     if groups[position] != position { continue }
 
-    kept = merged_values(world, groups, position)
+    kept = rows[position]
     row: List<Text?> = table.headers[0].map(name => {
       if table.columns.find_where(column => column.name == name) is some(at) {
         kept[at]
@@ -195,7 +285,7 @@ pub fn csv_files(world: World, groups: [Size]) -> Map<Text, Text> {
 
     files["tables/{table.name}.csv"].add(line(row))
     for column, winner in kept {
-      if is_blank(world, entry.values[column]) and not is_blank(world, winner) {
+      if winner != renumbered(world, groups, position)[column] {
         holders = members(groups, position)
           .filter(member => renumbered(world, groups, member)[column] == winner)
         source = world.entries[holders[0]].label()

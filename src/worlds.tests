@@ -16,12 +16,16 @@ pub data Rule {
   conditions: List<(Size, List<Text?>)> = [],
 }
 
+// A table's "newest", by the positions of its columns.
+pub data Recency { by: Size, columns: List<Size> }
+
 // `columns` are in the first export's order, without the id. `headers` has each export's own.
 pub data Shape {
   name: Text,
   id: Text?,
   columns: List<Column>,
   keys: List<Rule>,
+  newest: Recency?,
   headers: List<List<Text>>,
 }
 
@@ -100,6 +104,57 @@ pub fn World.with_nulls_as_text(self) -> World {
   world
 }
 
+pub fn World.without_newest(self) -> World {
+  var world = World { ..self, tables: @tables.map(table => Shape { ..table, newest: none }) }
+  world.files["schema"] = schema_text(world.tables, world.null)
+  world
+}
+
+// One table, in which newest values often clash. People are merged by "who". Few of their rows
+// match by the other keys, which overlap, but nearly any mixture of two rows matches a third.
+pub fn generate_crowded(seed: u64) -> World {
+  var rng = random.new(seed)
+  header: List<Text> = ["who", "team", "nick", "desk", "at"]
+  columns = header.map(name => Column { name, refers_to: none, is_kept_blank: rng.chance(0.1) })
+  keys: List<Rule> = [
+    Rule { columns: [0] },
+    Rule { columns: [1, 2], blanks_match: if rng.chance(0.2) { [1] } else { [] } },
+    pick<Rule>(
+      [
+        Rule { columns: [2, 3] },
+        Rule { columns: [2, 3], conditions: [(1, [none, "a", "b"])] },
+        Rule { columns: [3], conditions: [(2, ["a"])] },
+      ],
+      edit rng,
+    ),
+  ]
+
+  newest = Recency { by: 4, columns: rng.sample<Size>([1, 2, 3], rng.between(1, 3)) }
+  table = Shape { name: "people", id: none, columns, keys, newest, headers: [header, header] }
+  var world = World { null: none, tables: [table], entries: [], marks: [], files: Map() }
+  for export in exports { world.files["{export}/people.csv"] = header.join(",") + "\n" }
+
+  letters: List<Text> = ["a", "b", "c", "d", "e"]
+  for at, place in rng.sample(positions(25), 24) {
+    (team, nick) = (place / 5, place % 5)
+    var values: List<Text?> = [
+      "{rng.below(16)}",
+      letters[team],
+      letters[nick],
+      letters[(team + nick) % 5],
+      "{rng.below(9)}",
+    ]
+    if rng.chance(0.25) { values[rng.between(1, 4)] = none }
+    (export, line) = (exports[at / 12], at % 12 + 2)
+    world.files["{export}/people.csv"].add(values.map(value => field(value)).join(",") + "\n")
+    world.entries.push(Entry { table: 0, export, line, id: "line {line}", values })
+  }
+
+  world.add_marks(edit rng)
+  world.files["schema"] = schema_text(world.tables, world.null)
+  world
+}
+
 fn pick<T: Copy>(items: [T], edit rng: Rng) -> T { rng.choice(items) else panic("there are some") }
 
 fn positions(count: Size) -> List<Size> { List<Size>.filled_by(count, at => at) }
@@ -122,8 +177,14 @@ fn generate_tables(edit rng: Rng) -> List<Shape> {
     if id is some(name) { header.insert(rng.below(header.size + 1), name) }
     var shuffled = copy header
     rng.shuffle(edit shuffled)
-    Shape { name: names[table], id, columns, keys, headers: [header, shuffled] }
+    newest = if rng.chance(0.5) { generate_recency(columns, edit rng) } else { none }
+    Shape { name: names[table], id, columns, keys, newest, headers: [header, shuffled] }
   })
+}
+
+fn generate_recency(columns: [Column], edit rng: Rng) -> Recency? {
+  by = try rng.choice(positions(columns.size).filter(at => columns[at].refers_to is none))
+  Recency { by, columns: rng.sample(positions(columns.size), rng.below(columns.size + 1)) }
 }
 
 fn generate_key(columns: [Column], edit rng: Rng) -> Rule {
@@ -245,12 +306,17 @@ fn schema_text(tables: [Shape], null: Str?) -> Text {
 
     keys = table.keys.map(key => key_text(key, table))
     kept = table.columns.filter(column => column.is_kept_blank).map(column => quote(column.name))
-    fields: List<Text> = [
+    var fields: List<Text> = [
       "\"id\": {id}",
       "\"references\": \{{references.join(", ")}}",
       "\"unique\": [{keys.join(", ")}]",
       "\"keep_blank\": [{kept.join(", ")}]",
     ]
+
+    if table.newest is some(newest) {
+      (by, listed) = (quote(table.columns[newest.by].name), names_text(newest.columns, table))
+      fields.push("\"newest\": \{\"by\": {by}, \"columns\": {listed}}")
+    }
 
     "{quote(table.name)}: \{{fields.join(", ")}}"
   })
