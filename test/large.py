@@ -147,6 +147,35 @@ def options():
         assert len(read(f"{case}/out/lost.csv")) == N
 
 
+def newest():
+    """Each person's newest nick is the next one's old nick. If the last of them can't move on, each
+    gives way in turn. All the visits become one, whose newest source is in the middle."""
+    tables = {
+        "people": {
+            "unique": [["email"], ["team", "nick"]],
+            "newest": {"by": "at", "columns": ["nick"]},
+        },
+        "visits": {"unique": [["day"]], "newest": {"by": "at", "columns": ["day", "note"]}},
+    }
+    people = [[i, f"{i}@example", "ops", i, 1] for i in range(N)]
+    for case, blocker in [("free", []), ("blocked", [[N, "last@example", "ops", N, 1]])]:
+        write(f"{case}/a/people.csv", "id,email,team,nick,at", people + blocker)
+        moved = [[i, f"{i}@example", "sales", i + 1, 2] for i in range(N)]
+        write(f"{case}/b/people.csv", "id,email,team,nick,at", moved)
+        for export in "ab":
+            visits = [[i, "today", f"{export}{i}", int(i == N // 2)] for i in range(N)]
+            write(f"{case}/{export}/visits.csv", "id,day,note,at", visits)
+
+    free = processor_seconds(lambda: run("free", tables))
+    blocked = processor_seconds(lambda: run("blocked", tables))
+    assert blocked < 1 + 3 * free, f"{blocked:.1f} s with the clashes, and {free:.1f} s without"
+    for case, nicks in [("free", range(1, N + 1)), ("blocked", range(N + 1))]:
+        assert [int(row[3]) for row in read(f"{case}/out/tables/people.csv")] == list(nicks)
+        assert read(f"{case}/out/tables/visits.csv") == [["1", "today", f"a{N // 2}", "0"]]
+    assert len(read("free/out/filled.csv")) == N + 1
+    assert len(read("blocked/out/filled.csv")) == 1
+
+
 def typical():
     """Half of the companies are in both exports, each with two projects, of which one is shared."""
     tables = {
@@ -177,4 +206,5 @@ tangled()
 many_tables()
 blanks()
 options()
+newest()
 typical()
