@@ -2,9 +2,71 @@
 //
 // Each column is chosen by itself, so a row may end up with a key that none of its sources has, and
 // that another row has too. The two can't be merged, so one of them has to give way.
-import ./dataset { Cell, Dataset, Key, Table }
+part proofs/clashes
+
+import unicode
+import ./dataset { Cell, Dataset, Key, Table, is_compared_as, is_covered }
 import ./matching { Signature, signature_of }
-import ./numbering { Numbering }
+import ./numbering { Numbering, Row }
+
+// Whether two rows break a uniqueness rule, as a database would see it.
+pub spec fn violate(one: [Cell], other: [Cell], key: Key) -> Bool {
+  is_covered(one, key) and is_covered(other, key) and every part in key.parts {
+    one.get(part.column) is some(a) and other.get(part.column) is some(b) and match (a, b) {
+      (:text(x), :text(y)) if part.ignores_case => unicode.equals_no_case(x, y)
+      else => if a.is_blank() { part.blanks_match and b.is_blank() } else { a == b }
+    }
+  }
+}
+
+pub spec fn are_unique(data: Dataset, rows: [Row], cells: [List<Cell>]) -> Bool {
+  cells.size == rows.size and every i, one in rows {
+    one.table < data.tables.size and every j, other in rows {
+      every key in data.tables[one.table].keys {
+        if i != j and one.table == other.table { not violate(cells[i], cells[j], key) }
+      }
+    }
+  }
+}
+
+// Whether each cell is the wanted one, or else is the plain one in a column that a key reads.
+pub spec fn gives_way_only_in_keys(
+  cells: [List<Cell>],
+  wanted: [List<Cell>],
+  plain: [List<Cell>],
+  data: Dataset,
+  rows: [Row],
+) -> Bool {
+  cells.size == rows.size
+    and wanted.size == rows.size
+    and plain.size == rows.size
+    and every at, row in rows {
+      cells[at].size == wanted[at].size and every column, cell in cells[at] {
+        cell == wanted[at][column]
+          or (plain[at].get(column) == cell
+            and data.tables.get(row.table) is some(table)
+            and any key in table.keys { reads(key, column) })
+      }
+    }
+}
+
+spec fn reads(key: Key, column: Int) -> Bool {
+  (any part in key.parts { part.column == column })
+    or any condition in key.conditions { condition.column == column }
+}
+
+spec fn differ_only_where_listed(
+  cells: [List<Cell>],
+  plain: [List<Cell>],
+  data: Dataset,
+  rows: [Row],
+) -> Bool {
+  cells.size == rows.size and plain.size == rows.size and every at, row in rows {
+    data.tables.get(row.table) is some(table)
+      and cells[at].size == plain[at].size
+      and every column, cell in cells[at] { table.lists(column) or cell == plain[at][column] }
+  }
+}
 
 // A row that has some values for a key. They're its own if one of its sources has them all.
 data Holder { row: Size, is_own: Bool }
@@ -28,25 +90,61 @@ pub fn settle(
   plain: [List<Cell>],
   take wanted: List<List<Cell>>,
 ) -> List<List<Cell>> {
+  proved require numbered.is_valid_for(data) and are_unique(data, numbered.rows, plain)
+  proved require differ_only_where_listed(wanted, plain, data, numbered.rows)
+  claim are_unique(data, numbered.rows, result)
+  claim gives_way_only_in_keys(result, old wanted, plain, data, numbered.rows)
+
+  // Nothing gives way unless some key would be broken.
+  claim if are_unique(data, numbered.rows, old wanted) { result == old wanted }
+
   var cells = wanted, holders = Map<Signature, Holder>(), stale = Set<Size>()
   for position, row in numbered.rows {
+    invariant every done: Size {
+      every key: Size {
+        done >= position
+          or stale.has(done)
+          or is_filed(holders, data, numbered.rows, cells, done, key)
+      }
+    }
+
     table = data.tables[row.table]
     if table.keys.any(key => is_at_risk(key, table)) { stale.add(position) }
   }
 
   while not stale.is_empty() {
+    invariant gives_way_only_in_keys(cells, old wanted, plain, data, numbered.rows)
+    invariant if are_unique(data, numbered.rows, old wanted) { cells == old wanted }
+    invariant every row: Size {
+      every key: Size {
+        stale.has(row) or is_filed(holders, data, numbered.rows, cells, row, key)
+      }
+    }
+
     clashes = find_clashes(edit holders, data, numbered, cells, replace(edit stale, Set()))
-    for clash in clashes {
+    for at, clash in clashes {
+      invariant gives_way_only_in_keys(cells, old wanted, plain, data, numbered.rows)
+      invariant if are_unique(data, numbered.rows, old wanted) { cells == old wanted }
+      invariant every done in 0..at { stale.has(clashes[done].row) }
+      invariant every row: Size {
+        every key: Size {
+          stale.has(row) or is_dealt_with(holders, clashes, data, numbered.rows, cells, row, key)
+        }
+      }
+
       key = data.tables[numbered.rows[clash.row].table].keys[clash.key]
       give_way(edit cells[clash.row], key, plain[clash.row])
       stale.add(clash.row)
     }
   }
 
+  proof filed_is_unique(holders, data, numbered.rows, plain, cells)
   cells
 }
 
 fn is_at_risk(key: Key, table: Table) -> Bool {
+  claim result == reads_listed(key, table)
+
   table.newest is some(newest)
     and (key.parts.any(part => newest.is_listed[part.column])
       or key.conditions.any(condition => newest.is_listed[condition.column]))
@@ -60,10 +158,41 @@ fn find_clashes(
   cells: [List<Cell>],
   stale: Set<Size>,
 ) -> List<Clash> {
+  proved require numbered.is_valid_for(data)
+  claim if are_unique(data, numbered.rows, cells) { result.is_empty() }
+  claim every row: Size {
+    every key: Size {
+      if stale.has(row) or is_filed(old holders, data, numbered.rows, cells, row, key) {
+        is_dealt_with(holders, result, data, numbered.rows, cells, row, key)
+      }
+    }
+  }
+
   var clashes = List<Clash>()
   for row in stale {
+    invariant if are_unique(data, numbered.rows, cells) { clashes.is_empty() }
+    invariant every other: Size {
+      every key: Size {
+        if (stale.has(other) and not _rest.has(other))
+            or is_filed(old holders, data, numbered.rows, cells, other, key) {
+          is_dealt_with(holders, clashes, data, numbered.rows, cells, other, key)
+        }
+      }
+    }
+
+    spec (held, found) = (holders, clashes)
     table = data.tables[numbered.rows[row].table]
     for key in 0..table.keys.size {
+      invariant if are_unique(data, numbered.rows, cells) { clashes.is_empty() }
+      invariant every other: Size {
+        every at: Size {
+          if (other == row and at < key)
+              or is_dealt_with(held, found, data, numbered.rows, cells, other, at) {
+            is_dealt_with(holders, clashes, data, numbered.rows, cells, other, at)
+          }
+        }
+      }
+
       if not is_at_risk(table.keys[key], table) { continue }
       if file(edit holders, data, numbered, cells, row, key) is some(loser) {
         clashes.push(Clash { row: loser, key })
@@ -83,6 +212,17 @@ fn file(
   row: Size,
   key: Size,
 ) -> Size? {
+  proved require numbered.is_valid_for(data)
+  claim if are_unique(data, numbered.rows, cells) { result is none }
+  claim result == row or is_filed(holders, data, numbered.rows, cells, row, key)
+  claim every other: Size {
+    every at: Size {
+      if is_filed(old holders, data, numbered.rows, cells, other, at) {
+        result == other or is_filed(holders, data, numbered.rows, cells, other, at)
+      }
+    }
+  }
+
   signature = try signature_of_row(data, numbered, cells, row, key)
   is_own = numbered.rows[row].sources.any(source => {
     signature_of(data, source, key, numbered.row_of) == signature
@@ -95,6 +235,12 @@ fn file(
   if holders.get(signature) is some(rival)
       and rival.row != row
       and signature_of_row(data, numbered, cells, rival.row, key) == signature {
+    proof same_values_violate(
+      cells[row],
+      cells[rival.row],
+      data.tables[signature.table].keys[key],
+      signature.values,
+    )
     if rival.outranks(holder) { return row }
     loser = rival.row
   }
@@ -111,6 +257,13 @@ fn signature_of_row(
   row: Size,
   key: Size,
 ) -> Signature? {
+  claim (result is not none)
+    == is_complete(cells[row], data.tables[numbered.rows[row].table].keys[key])
+  claim every signature: Signature {
+    (result == signature)
+      == (signature.key == key and is_signature(signature, data, numbered.rows, cells, row))
+  }
+
   table = numbered.rows[row].table
   parts = data.tables[table].keys[key].parts
   if not data.tables[table].keys[key].covers(cells[row]) { return none }
@@ -119,6 +272,10 @@ fn signature_of_row(
 }
 
 fn give_way(edit cells: List<Cell>, key: Key, plain: [Cell]) {
+  claim cells.size == (old cells).size and every column, cell in cells {
+    cell == (old cells)[column] or (reads(key, column) and plain.get(column) == cell)
+  }
+
   for part in key.parts { cells[part.column] = plain[part.column] }
   for condition in key.conditions { cells[condition.column] = plain[condition.column] }
 }

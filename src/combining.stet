@@ -1,4 +1,6 @@
 // Chooses the values of a record that's made of several.
+part proofs/combining
+
 import ./dataset { Cell, Dataset, Key, KeyPart, Table, is_covered, matches_resolved, resolves_to }
 
 // Starts from the first source, and fills its blanks from the others in turn. The links that it
@@ -30,13 +32,47 @@ pub fn combine(data: Dataset, sources: [Size], row_of: [Size]) -> List<Cell> {
   for at in 1..sources.size {
     invariant every done in 0..at { has_had_turn(done, cells, data, sources, row_of) }
     invariant come_from(cells, data, sources[..at], row_of)
+    invariant every key in table.keys { is_inherited(cells, key, data, sources, row_of) }
 
     donor = resolved_cells(data, sources[at], row_of)
     for column in 0..cells.size {
       invariant every done in 0..at { has_had_turn(done, cells, data, sources, row_of) }
       invariant every done in 0..column { has_had_turn_in(done, at, cells, data, sources, row_of) }
+      invariant come_from(cells, data, sources[..at + 1], row_of)
+      invariant every later in column..cells.size {
+        any done in 0..at { is_given(cells[later], later, data, sources[done], row_of) }
+      }
 
-      if can_fill(cells, column, donor, table) { cells[column] = donor[column] }
+      invariant every key in table.keys { is_inherited(cells, key, data, sources, row_of) }
+
+      prove every key in table.keys {
+        invents(key, cells, column, donor)
+          == pieces_together(key, column, cells, data, sources[at], row_of)
+      } by {
+        inventing_pieces_together(key, cells, column, donor, data, sources[at], row_of)
+      }
+
+      if not can_fill(cells, column, donor, table) {
+        prove has_had_turn_in(column, at, cells, data, sources, row_of)
+        continue
+      }
+
+      spec was = cells
+      cells[column] = donor[column]
+      prove is_one_fill(was, cells, column, table)
+      prove every turn in 0..=at {
+        every other in 0..cells.size {
+          if has_had_turn_in(other, turn, was, data, sources, row_of) {
+            has_had_turn_in(other, turn, cells, data, sources, row_of)
+          }
+        }
+      } by {
+        fill_keeps_turn(was, cells, column, other, turn, data, sources, row_of)
+      }
+
+      prove every key in table.keys { is_inherited(cells, key, data, sources, row_of) } by {
+        fill_keeps_inherited(was, cells, column, key, at, data, sources, row_of)
+      }
     }
   }
 
@@ -179,6 +215,8 @@ pub spec fn is_inherited(
 }
 
 fn resolved_cells(data: Dataset, record: Size, row_of: [Size]) -> List<Cell> {
+  claim is_donor(result, data, record, row_of)
+
   data.records[record].cells.map(cell => cell.resolved(row_of))
 }
 
@@ -191,6 +229,8 @@ fn can_fill(cells: [Cell], column: Size, donor: [Cell], table: Table) -> Bool {
 
 // Whether filling a column would complete a key that the donor doesn't have.
 fn would_invent(key: Key, cells: [Cell], filled: Size, donor: [Cell]) -> Bool {
+  claim result == invents(key, cells, filled, donor)
+
   key.parts.any(part => part.column == filled)
     and key.covers(cells)
     and key.parts.all(part => part.column == filled or part.can_match(cells[part.column]))

@@ -82,6 +82,11 @@ pub data Table {
   newest: Newest? = none,
 }
 
+// Whether `newest` lists a column.
+pub spec fn Table.lists(self, column: Int) -> Bool {
+  @newest is some(newest) and newest.is_listed.get(column) == true
+}
+
 pub type Export = first | second
 
 pub data Record { table: Size, export: Export, id: Text, cells: List<Cell> }
@@ -188,7 +193,8 @@ pub spec fn are_forced_together(data: Dataset, one: Size, other: Size) -> Bool {
   }
 }
 
-// Which records are merged depends on nothing in a table but its keys, and so not on `keeps_blank`.
+// Which records are merged depends on nothing in a table but its keys, and so not on `keeps_blank`
+// or `newest`.
 pub proof fn only_keys_force_merges(data: Dataset, changed: Dataset, one: Size, other: Size) {
   require changed.records == data.records and changed.tables.size == data.tables.size
   require every position, table in data.tables {

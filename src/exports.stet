@@ -303,7 +303,14 @@ fn Loader.link_references(edit self, schema: Schema) {
   }
 
   names = schema.tables.keys()
-  targets = @tables.map(table => targets_of(table, schema, names))
+  var targets = List<List<Size?>>()
+  for position, table in @tables {
+    invariant targets.size == position
+    invariant every done in 0..position { are_targets(targets[done], @tables[done], schema) }
+
+    targets.push(targets_of(table, schema, names))
+  }
+
   spec unlinked = @records
   for position, edit record in @records {
     invariant @records.size == unlinked.size

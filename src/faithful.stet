@@ -1,6 +1,6 @@
 // What it means for a dataset to say just what the schema and the exports' sheets do.
-import ./dataset { Cell, Condition, Dataset, Export, Key, Record, Table }
-import ./schema { Allowed, Declaration, KeyDeclaration, Schema }
+import ./dataset { Cell, Condition, Dataset, Export, Key, Newest, Record, Table }
+import ./schema { Allowed, Declaration, KeyDeclaration, NewestDeclaration, Schema }
 import ./sheets { Line, Sheet, SheetPair }
 
 // The tables are those of the schema. The records are the sheets' lines, with none added or left
@@ -29,8 +29,8 @@ pub spec fn line_count(pairs: [SheetPair]) -> Int {
   pairs.sum(pair => pair.first.lines.size + pair.second.lines.size)
 }
 
-// Whether a table has its declared name, id, keys and columns to keep blank, and every column of
-// both sheets.
+// Whether a table has its declared name, id, keys, columns to keep blank and `newest`, and every
+// column of both sheets.
 pub spec fn is_declared(
   table: Table,
   name: Str,
@@ -49,10 +49,20 @@ pub spec fn is_declared(
           key.blanks_match.has(column) or key.conditions.has(column)
         })
     })
+    and is_declared_newest(table.newest, declaration.newest, table.columns)
     and table.keys.size == declaration.unique.size
     and every position, key in table.keys {
       is_declared_key(key, declaration.unique[position], table.columns)
     }
+}
+
+spec fn is_declared_newest(newest: Newest?, declared: NewestDeclaration?, columns: [Text]) -> Bool {
+  match (newest, declared) {
+    (some(read_as), some(given)) => columns.get(read_as.by) == given.by
+      and read_as.is_listed.size == columns.size
+      and every at, column in columns { read_as.is_listed[at] == given.columns.has(column) }
+    else => newest is none and declared is none
+  }
 }
 
 pub spec fn is_declared_key(key: Key, declared: KeyDeclaration, columns: [Text]) -> Bool {

@@ -34,6 +34,14 @@ spec fn names_earliest(fill: Fill, data: Dataset, merged: Merged) -> Bool {
     }
 }
 
+spec fn had_value(data: Dataset, merged: Merged, row: Int, column: Int) -> Bool {
+  merged.numbering.rows.get(row) is some(made)
+    and made.sources.first() is some(earliest)
+    and data.records.get(earliest) is some(record)
+    and record.cells.get(column) is some(had)
+    and not had.is_blank()
+}
+
 spec fn lists(fills: [Fill], row: Int, column: Int) -> Bool {
   any fill in fills { fill.row == row and fill.column == column }
 }
@@ -75,6 +83,11 @@ pub fn find_fills(data: Dataset, merged: Merged) -> List<Fill> {
   }
 
   claim every fill in result { names_earliest(fill, data, merged) }
+
+  // It replaces a value if the earliest source had one.
+  claim every fill in result {
+    fill.replaces == had_value(data, merged, fill.row, fill.column)
+  }
 
   // They're in the order of the output's rows, and then of its columns, so none is listed twice.
   claim are_in_order(result)

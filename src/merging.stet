@@ -1,42 +1,72 @@
 // The whole merge, from both exports' records to one renumbered dataset.
 part proofs/merging
 
-import unicode
-import ./clashes
+import ./clashes { are_unique, gives_way_only_in_keys, violate }
 import ./combining { come_from, follow_precedence, is_inherited, leave_blanks }
-import ./dataset { Cell, Dataset, Key, are_forced_together, is_covered, is_settled, share_key }
+import ./dataset {
+  Cell, Dataset, Key, are_forced_together, is_covered, is_settled, resolves_to, share_key,
+}
 import ./justification { Merge, account_for, are_joined, are_justified }
 import ./matching
-import ./newest
+import ./newest { are_newest }
 import ./numbering { Numbering, Row }
 
 // `cells` has the values of each of the numbering's rows. A link there is the position of a row.
 pub data Merged { numbering: Numbering, cells: List<List<Cell>>, merges: List<Merge> }
 
-// Whether two rows break a uniqueness rule, as a database would see it.
-spec fn violate(one: [Cell], other: [Cell], key: Key) -> Bool {
-  is_covered(one, key) and is_covered(other, key) and every part in key.parts {
-    one.get(part.column) is some(a) and other.get(part.column) is some(b) and match (a, b) {
-      (:text(x), :text(y)) if part.ignores_case => unicode.equals_no_case(x, y)
-      else => if a.is_blank() { part.blanks_match and b.is_blank() } else { a == b }
-    }
+// Whether each row has its earliest source's values, with its blanks filled from the later ones.
+spec fn are_plain(plain: [List<Cell>], data: Dataset, numbered: Numbering) -> Bool {
+  plain.size == numbered.rows.size and every position, row in numbered.rows {
+    follow_precedence(plain[position], data, row.sources, numbered.row_of)
+      and leave_blanks(plain[position], data, row.sources[0])
+      and come_from(plain[position], data, row.sources, numbered.row_of)
+      and plain[position].size == data.tables[row.table].columns.size
   }
 }
 
-spec fn are_unique(data: Dataset, rows: [Row], cells: [List<Cell>]) -> Bool {
-  cells.size == rows.size and every i, one in rows {
-    one.table < data.tables.size and every j, other in rows {
-      every key in data.tables[one.table].keys {
-        if i != j and one.table == other.table { not violate(cells[i], cells[j], key) }
-      }
-    }
+// Whether the cells are the plain ones with the newest value in each listed column. If that would
+// break a key, and only then, columns that a key reads may be plain after all.
+spec fn follow_newest(
+  cells: [List<Cell>],
+  plain: [List<Cell>],
+  data: Dataset,
+  numbered: Numbering,
+) -> Bool {
+  any wanted: List<List<Cell>> {
+    are_wanted(wanted, plain, data, numbered)
+      and gives_way_only_in_keys(cells, wanted, plain, data, numbered.rows)
+      and if are_unique(data, numbered.rows, wanted) { cells == wanted }
   }
+}
+
+spec fn are_wanted(
+  wanted: [List<Cell>],
+  plain: [List<Cell>],
+  data: Dataset,
+  numbered: Numbering,
+) -> Bool {
+  wanted.size == numbered.rows.size
+    and plain.size == wanted.size
+    and every position, row in numbered.rows {
+      are_newest(wanted[position], plain[position], data, row.sources, numbered.row_of)
+    }
 }
 
 pub data Pair { one: Size, other: Size }
 
 // `pairs` were marked as separate, and `merges` would have joined them.
 pub data Conflict { pairs: List<Pair>, merges: List<Merge> }
+
+// Whether each of a record's values is among the cells, or else its column is listed and has
+// another.
+spec fn spares_values(cells: [Cell], data: Dataset, record: Size, row_of: [Size]) -> Bool {
+  data.records.get(record) is some(earliest) and every column, had in earliest.cells {
+    cells.get(column) is some(cell)
+      and (had.is_blank()
+        or resolves_to(had, cell, row_of)
+        or (data.tables[earliest.table].lists(column) and not cell.is_blank()))
+  }
+}
 
 pub fn merge(data: Dataset, separate: [Pair]) -> Merged {
   require every pair in separate {
@@ -73,10 +103,19 @@ pub fn merge(data: Dataset, separate: [Pair]) -> Merged {
     }
   }
 
-  // An earlier record's values win, and blanks are filled from later ones.
+  // An earlier record's values win, and blanks are filled from later ones. Then the listed columns
+  // are taken from the newest.
   claim if succeeds {
-    result.numbering.keeps_precedence() and every position, row in result.numbering.rows {
-      follow_precedence(result.cells[position], data, row.sources, result.numbering.row_of)
+    result.numbering.keeps_precedence() and any plain: List<List<Cell>> {
+      are_plain(plain, data, result.numbering)
+        and follow_newest(result.cells, plain, data, result.numbering)
+    }
+  }
+
+  // No value gives way to a blank, and only a listed column's gives way at all.
+  claim if succeeds {
+    every position, row in result.numbering.rows {
+      spares_values(result.cells[position], data, row.sources[0], result.numbering.row_of)
     }
   }
 
@@ -116,19 +155,7 @@ pub fn merge(data: Dataset, separate: [Pair]) -> Merged {
 
 fn combine_rows(data: Dataset, numbered: Numbering) -> List<List<Cell>> {
   proved require numbered.is_valid_for(data) and is_settled(data, numbered.row_of)
-  claim result.size == numbered.rows.size
-  claim are_unique(data, numbered.rows, result)
-  claim every position, row in numbered.rows {
-    come_from(result[position], data, row.sources, numbered.row_of)
-  }
-
-  claim every position, row in numbered.rows {
-    follow_precedence(result[position], data, row.sources, numbered.row_of)
-  }
-
-  claim every position, row in numbered.rows {
-    leave_blanks(result[position], data, row.sources[0])
-  }
+  claim are_unique(data, numbered.rows, result) and are_plain(result, data, numbered)
 
   var cells = List<List<Cell>>()
   for position, row in numbered.rows {
@@ -162,6 +189,21 @@ fn take_newest(
   numbered: Numbering,
   take plain: List<List<Cell>>,
 ) -> List<List<Cell>> {
+  proved require numbered.is_valid_for(data)
+  proved require are_unique(data, numbered.rows, plain) and are_plain(plain, data, numbered)
+  claim are_unique(data, numbered.rows, result) and follow_newest(result, old plain, data, numbered)
+  claim every position, row in numbered.rows {
+    come_from(result[position], data, row.sources, numbered.row_of)
+  }
+
+  claim every position, row in numbered.rows {
+    leave_blanks(result[position], data, row.sources[0])
+  }
+
+  claim every position, row in numbered.rows {
+    spares_values(result[position], data, row.sources[0], numbered.row_of)
+  }
+
   if data.tables.all(table => table.newest is none) { return plain }
   wanted = List<List<Cell>>.filled_by(plain.size, row => {
     newest.with_newest(data, numbered.rows[row].sources, numbered.row_of, plain[row])
@@ -186,7 +228,8 @@ pub proof fn left_out_stays_alone(data: Dataset, record: Size, other: Size) {
   prove not are_forced_together(data, record, other)
 }
 
-// No merge moves a record into a key's "where" or out of it, so a live winner isn't deleted.
+// No merge moves a record into a key's "where" or out of it, so a live winner isn't deleted,
+// unless `newest` lists one of those columns.
 pub proof fn winner_stays_covered(data: Dataset, marks: [Pair], row: Size) {
   require every pair in marks {
     pair.one < data.records.size and pair.other < data.records.size
@@ -194,7 +237,9 @@ pub proof fn winner_stays_covered(data: Dataset, marks: [Pair], row: Size) {
 
   claim if merge(data, marks) returns merged and merged.numbering.rows.get(row) is some(made) {
     every key in data.tables[made.table].keys {
-      is_covered(merged.cells[row], key) == is_covered(data.records[made.sources[0]].cells, key)
+      if every condition in key.conditions { not data.tables[made.table].lists(condition.column) } {
+        is_covered(merged.cells[row], key) == is_covered(data.records[made.sources[0]].cells, key)
+      }
     }
   }
 }

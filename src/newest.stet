@@ -1,12 +1,95 @@
 // Takes the columns that a table lists from the newest of a row's sources.
+import ./combining { is_given }
 import ./dataset { Cell, Dataset }
+
+// Whether the cells are the plain ones, with the newest value in each listed column that has any,
+// except for a blank that's kept.
+pub spec fn are_newest(
+  cells: [Cell],
+  plain: [Cell],
+  data: Dataset,
+  sources: [Size],
+  row_of: [Size],
+) -> Bool {
+  cells.size == plain.size and every column, cell in cells {
+    is_chosen(cell, plain[column], column, data, sources, row_of)
+  }
+}
+
+spec fn is_chosen(
+  cell: Cell,
+  plain: Cell,
+  column: Int,
+  data: Dataset,
+  sources: [Size],
+  row_of: [Size],
+) -> Bool {
+  sources.first() is some(first)
+    and data.records.get(first) is some(earliest)
+    and data.tables.get(earliest.table) is some(table)
+    and if table.newest is some(newest)
+        and table.lists(column)
+        and not (table.keeps_blank.get(column) == true and plain.is_blank())
+        and (any source in sources { has_value(data, source, column) }) {
+          any at, source in sources {
+            is_newest(at, data, sources, newest.by, column)
+              and is_given(cell, column, data, source, row_of)
+          }
+        } else {
+          cell == plain
+        }
+}
+
+// Whether the source at this position has a value in the column, is newer than each earlier one
+// that has, and is no older than each later one.
+spec fn is_newest(at: Int, data: Dataset, sources: [Size], by: Size, column: Int) -> Bool {
+  sources.get(at) is some(source)
+    and has_value(data, source, column)
+    and every position, other in sources {
+      if has_value(data, other, column) {
+        if position < at {
+          is_older(data, other, source, by)
+        } else {
+          not is_older(data, source, other, by)
+        }
+      }
+    }
+}
+
+spec fn has_value(data: Dataset, source: Size, column: Int) -> Bool {
+  data.records.get(source) is some(record)
+    and record.cells.get(column) is some(cell)
+    and not cell.is_blank()
+}
+
+// A blank is older than any text.
+spec fn is_older(data: Dataset, one: Size, other: Size, by: Size) -> Bool {
+  text_in(data, other, by) is some(later)
+    and if text_in(data, one, by) is some(earlier) { earlier < later }
+}
+
+spec fn text_in(data: Dataset, source: Size, column: Size) -> Str? {
+  if (try data.records.get(source)).cells.get(column) is some(:text(text)) { text } else { none }
+}
 
 // `plain` is what the row would be without `newest`. Links are resolved by `row_of`.
 pub fn with_newest(data: Dataset, sources: [Size], row_of: [Size], plain: [Cell]) -> List<Cell> {
+  proved require sources.size > 0 and sources[0] < data.records.size
+  proved require plain.size == data.table_of(sources[0]).columns.size
+  claim are_newest(result, plain, data, sources, row_of)
+
   table = data.table_of(sources[0])
   var cells = copy plain
   newest = table.newest else return cells
   for column, is_listed in newest.is_listed {
+    invariant cells.size == plain.size and every at, cell in cells {
+      if at < column {
+        is_chosen(cell, plain[at], at, data, sources, row_of)
+      } else {
+        cell == plain[at]
+      }
+    }
+
     if not is_listed or (table.keeps_blank[column] and plain[column].is_blank()) { continue }
     source = newest_with_value(data, sources, newest.by, column) else continue
     cells[column] = data.records[source].cells[column].resolved(row_of)
@@ -17,8 +100,12 @@ pub fn with_newest(data: Dataset, sources: [Size], row_of: [Size], plain: [Cell]
 
 // On a tie, it's the earlier one.
 fn newest_with_value(data: Dataset, sources: [Size], by: Size, column: Size) -> Size? {
+  claim is_newest_or_none(result, data, sources, by, column)
+
   var found: Size? = none
-  for source in sources {
+  for at, source in sources {
+    invariant is_newest_or_none(found, data, sources[..at], by, column)
+
     cells = data.records[source].cells
     if cells[column].is_blank() { continue }
     if found is some(best) and not is_newer(cells[by], data.records[best].cells[by]) { continue }
@@ -26,6 +113,22 @@ fn newest_with_value(data: Dataset, sources: [Size], by: Size, column: Size) -> 
   }
 
   found
+}
+
+spec fn is_newest_or_none(
+  found: Size?,
+  data: Dataset,
+  sources: [Size],
+  by: Size,
+  column: Size,
+) -> Bool {
+  if found is some(newest) {
+    any at, source in sources {
+      source == newest and is_newest(at, data, sources, by, column)
+    }
+  } else {
+    every source in sources { not has_value(data, source, column) }
+  }
 }
 
 // Text is compared by its bytes, which in UTF-8 is the order of its code points.

@@ -1,0 +1,137 @@
+part of clashes
+
+// Whether these are a row's values for the key that the signature names.
+spec fn is_signature(
+  signature: Signature,
+  data: Dataset,
+  rows: [Row],
+  cells: [List<Cell>],
+  row: Int,
+) -> Bool {
+  rows.get(row) is some(made)
+    and signature.table == made.table
+    and data.tables.get(made.table) is some(table)
+    and table.keys.get(signature.key) is some(key)
+    and cells.get(row) is some(values)
+    and has_values(values, key, signature.values)
+}
+
+spec fn is_complete(cells: [Cell], key: Key) -> Bool {
+  is_covered(cells, key) and every part in key.parts {
+    cells.get(part.column) is some(cell) and part.can_match(cell)
+  }
+}
+
+spec fn has_values(cells: [Cell], key: Key, values: [Cell]) -> Bool {
+  is_complete(cells, key)
+    and values.size == key.parts.size
+    and every at, part in key.parts { is_compared_as(cells[part.column], values[at], part) }
+}
+
+// Whether a row is filed under its present values for a key, if it has to be.
+spec fn is_filed(
+  holders: Map<Signature, Holder>,
+  data: Dataset,
+  rows: [Row],
+  cells: [List<Cell>],
+  row: Int,
+  key: Int,
+) -> Bool {
+  if rows.get(row) is some(made)
+      and data.tables.get(made.table) is some(table)
+      and table.keys.get(key) is some(rule)
+      and cells.get(row) is some(values)
+      and reads_listed(rule, table)
+      and is_complete(values, rule) {
+    any signature, holder in holders {
+      holder.row == row and signature.key == key and is_signature(signature, data, rows, cells, row)
+    }
+  }
+}
+
+spec fn is_dealt_with(
+  holders: Map<Signature, Holder>,
+  clashes: [Clash],
+  data: Dataset,
+  rows: [Row],
+  cells: [List<Cell>],
+  row: Int,
+  key: Int,
+) -> Bool {
+  is_filed(holders, data, rows, cells, row, key) or any clash in clashes { clash.row == row }
+}
+
+spec fn reads_listed(key: Key, table: Table) -> Bool {
+  (any part in key.parts { table.lists(part.column) })
+    or any condition in key.conditions { table.lists(condition.column) }
+}
+
+proof fn same_values_violate(one: [Cell], other: [Cell], key: Key, values: [Cell]) {
+  require has_values(one, key, values) and has_values(other, key, values)
+  claim violate(one, other, key)
+}
+
+proof fn violators_have_same_values(one: [Cell], other: [Cell], key: Key, a: [Cell], b: [Cell]) {
+  require violate(one, other, key) and has_values(one, key, a) and has_values(other, key, b)
+  claim a == b
+}
+
+proof fn filed_rows_differ(
+  holders: Map<Signature, Holder>,
+  data: Dataset,
+  rows: [Row],
+  cells: [List<Cell>],
+  i: Size,
+  j: Size,
+  key: Size,
+) {
+  require i < rows.size and j < rows.size and i != j and cells.size == rows.size
+  require rows[i].table == rows[j].table and rows[i].table < data.tables.size
+  require key < data.tables[rows[i].table].keys.size
+  require reads_listed(data.tables[rows[i].table].keys[key], data.tables[rows[i].table])
+  require is_filed(holders, data, rows, cells, i, key)
+  require is_filed(holders, data, rows, cells, j, key)
+  claim not violate(cells[i], cells[j], data.tables[rows[i].table].keys[key])
+
+  rule = data.tables[rows[i].table].keys[key]
+  prove every a, _ in holders {
+    every b, _ in holders {
+      if violate(cells[i], cells[j], rule)
+          and has_values(cells[i], rule, a.values)
+          and has_values(cells[j], rule, b.values) {
+        a.values == b.values
+      }
+    }
+  } by {
+    violators_have_same_values(cells[i], cells[j], rule, a.values, b.values)
+  }
+}
+
+proof fn filed_is_unique(
+  holders: Map<Signature, Holder>,
+  data: Dataset,
+  rows: [Row],
+  plain: [List<Cell>],
+  cells: [List<Cell>],
+) {
+  require are_unique(data, rows, plain) and differ_only_where_listed(cells, plain, data, rows)
+  require every row: Size {
+    every key: Size { is_filed(holders, data, rows, cells, row, key) }
+  }
+
+  claim are_unique(data, rows, cells)
+
+  prove every i, one in rows {
+    every j, other in rows {
+      every at, key in data.tables[one.table].keys {
+        if i != j and one.table == other.table { not violate(cells[i], cells[j], key) }
+      }
+    }
+  } by {
+    if reads_listed(key, data.tables[one.table]) {
+      filed_rows_differ(holders, data, rows, cells, i, j, at)
+    } else {
+      prove not violate(plain[i], plain[j], key)
+    }
+  }
+}
