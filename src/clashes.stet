@@ -113,8 +113,6 @@ pub fn settle(
   }
 
   while not stale.is_empty() {
-    invariant gives_way_only_in_keys(cells, old wanted, plain, data, numbered.rows)
-    invariant if are_unique(data, numbered.rows, old wanted) { cells == old wanted }
     invariant every row: Size {
       every key: Size {
         stale.has(row) or is_filed(holders, data, numbered.rows, cells, row, key)
@@ -124,7 +122,6 @@ pub fn settle(
     clashes = find_clashes(edit holders, data, numbered, cells, replace(edit stale, Set()))
     for at, clash in clashes {
       invariant gives_way_only_in_keys(cells, old wanted, plain, data, numbered.rows)
-      invariant if are_unique(data, numbered.rows, old wanted) { cells == old wanted }
       invariant every done in 0..at { stale.has(clashes[done].row) }
       invariant every row: Size {
         every key: Size {
@@ -170,7 +167,6 @@ fn find_clashes(
 
   var clashes = List<Clash>()
   for row in stale {
-    invariant if are_unique(data, numbered.rows, cells) { clashes.is_empty() }
     invariant every other: Size {
       every key: Size {
         if (stale.has(other) and not _rest.has(other))
@@ -183,7 +179,6 @@ fn find_clashes(
     spec (held, found) = (holders, clashes)
     table = data.tables[numbered.rows[row].table]
     for key in 0..table.keys.size {
-      invariant if are_unique(data, numbered.rows, cells) { clashes.is_empty() }
       invariant every other: Size {
         every at: Size {
           if (other == row and at < key)

@@ -52,14 +52,10 @@ pub fn combine(data: Dataset, sources: [Size], row_of: [Size]) -> List<Cell> {
         inventing_pieces_together(key, cells, column, donor, data, sources[at], row_of)
       }
 
-      if not can_fill(cells, column, donor, table) {
-        prove has_had_turn_in(column, at, cells, data, sources, row_of)
-        continue
-      }
+      if not can_fill(cells, column, donor, table) { continue }
 
       spec was = cells
       cells[column] = donor[column]
-      prove is_one_fill(was, cells, column, table)
       prove every turn in 0..=at {
         every other in 0..cells.size {
           if has_had_turn_in(other, turn, was, data, sources, row_of) {
@@ -70,6 +66,7 @@ pub fn combine(data: Dataset, sources: [Size], row_of: [Size]) -> List<Cell> {
         fill_keeps_turn(was, cells, column, other, turn, data, sources, row_of)
       }
 
+      // If that completed a key, it's the donor's. Any other key is as it was.
       prove every key in table.keys { is_inherited(cells, key, data, sources, row_of) } by {
         fill_keeps_inherited(was, cells, column, key, at, data, sources, row_of)
       }

@@ -313,7 +313,6 @@ fn Loader.link_references(edit self, schema: Schema) {
 
   spec unlinked = @records
   for position, edit record in @records {
-    invariant @records.size == unlinked.size
     invariant every done in 0..position {
       is_linked(@records[done], unlinked[done], schema, @tables, unlinked)
     }

@@ -103,9 +103,7 @@ fn newest_with_value(data: Dataset, sources: [Size], by: Size, column: Size) -> 
   claim is_newest_or_none(result, data, sources, by, column)
 
   var found: Size? = none
-  for at, source in sources {
-    invariant is_newest_or_none(found, data, sources[..at], by, column)
-
+  for source in sources {
     cells = data.records[source].cells
     if cells[column].is_blank() { continue }
     if found is some(best) and not is_newer(cells[by], data.records[best].cells[by]) { continue }

@@ -71,11 +71,6 @@ proof fn same_values_violate(one: [Cell], other: [Cell], key: Key, values: [Cell
   claim violate(one, other, key)
 }
 
-proof fn violators_have_same_values(one: [Cell], other: [Cell], key: Key, a: [Cell], b: [Cell]) {
-  require violate(one, other, key) and has_values(one, key, a) and has_values(other, key, b)
-  claim a == b
-}
-
 proof fn filed_rows_differ(
   holders: Map<Signature, Holder>,
   data: Dataset,
@@ -92,19 +87,6 @@ proof fn filed_rows_differ(
   require is_filed(holders, data, rows, cells, i, key)
   require is_filed(holders, data, rows, cells, j, key)
   claim not violate(cells[i], cells[j], data.tables[rows[i].table].keys[key])
-
-  rule = data.tables[rows[i].table].keys[key]
-  prove every a, _ in holders {
-    every b, _ in holders {
-      if violate(cells[i], cells[j], rule)
-          and has_values(cells[i], rule, a.values)
-          and has_values(cells[j], rule, b.values) {
-        a.values == b.values
-      }
-    }
-  } by {
-    violators_have_same_values(cells[i], cells[j], rule, a.values, b.values)
-  }
 }
 
 proof fn filed_is_unique(
@@ -130,8 +112,6 @@ proof fn filed_is_unique(
   } by {
     if reads_listed(key, data.tables[one.table]) {
       filed_rows_differ(holders, data, rows, cells, i, j, at)
-    } else {
-      prove not violate(plain[i], plain[j], key)
     }
   }
 }

@@ -51,8 +51,6 @@ proof fn inventing_pieces_together(
   require data.tables[data.records[source].table].keys.has(key)
   claim invents(key, cells, column, donor)
     == pieces_together(key, column, cells, data, source, row_of)
-
-  prove is_covered(donor, key) == covers_source(key, data, source)
 }
 
 proof fn fill_keeps_turn(
@@ -68,15 +66,6 @@ proof fn fill_keeps_turn(
   require has_had_turn_in(column, at, was, data, sources, row_of)
   require is_one_fill(was, now, filled, data.tables[data.records[sources[at]].table])
   claim has_had_turn_in(column, at, now, data, sources, row_of)
-
-  prove every key in data.tables[data.records[sources[at]].table].keys {
-    if pieces_together(key, column, was, data, sources[at], row_of) {
-      pieces_together(key, column, now, data, sources[at], row_of)
-    }
-  } by {
-    prove is_covered(now, key)
-    prove every part in key.parts { part.column == column or part.column != filled }
-  }
 }
 
 proof fn fill_keeps_inherited(
@@ -97,6 +86,4 @@ proof fn fill_keeps_inherited(
   require not pieces_together(key, filled, was, data, sources[at], row_of)
   require is_inherited(was, key, data, sources, row_of)
   claim is_inherited(now, key, data, sources, row_of)
-
-  prove is_covered(now, key) == is_covered(was, key)
 }
