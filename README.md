@@ -11,7 +11,8 @@ reaction until nothing changes.
 ## What it reads
 Each export is a folder with a UTF-8 file `TABLE.csv` for each table, whose first row names the
 columns. Blank lines are skipped, even in a table of one column, where some tools write a null that
-way. One folder can't be both exports. The first export's values win. The schema describes the tables:
+way. One folder can't be both exports. The first export's values win, except in the columns that
+`newest` lists. The schema describes the tables:
 
 ```json
 {
@@ -31,6 +32,7 @@ way. One folder can't be both exports. The first export's values win. The schema
   such as a join table.
 - `keep_blank` lists the columns whose blanks mean something, as in `["deleted_at", "manager_id"]`. They
   are never filled, and a later record's value goes to lost.csv. The same records are merged either way.
+- `newest` lists the columns to take from the newest record, as shown below.
 
 Empty cells are blank. If your exports spell a null as text, put that one spelling beside `"tables"`, as
 `"null": "NULL"` or `"null": "\\N"`. It can't be digits alone. A cell with exactly that text is then
@@ -39,8 +41,8 @@ id. That holds whether or not the cell is quoted, so **a real value with the sam
 surname NULL, is taken for a null**.
 
 If the schema has no `"null"`, a key's column that has `NULL` or `\N` is refused, since all those records
-would become one. So is a `where` column. `"null": ""` says that both are ordinary text. With any other
-spelling they're text too, so spell nulls the same way in both exports.
+would become one. So is a `where` or `by` column. `"null": ""` says that both are ordinary text. With any
+other spelling they're text too, so spell nulls the same way in both exports.
 
 ## Keys with options
 An entry in `unique` may be an object, in which only `columns` is required:
@@ -76,6 +78,34 @@ The reasons show how each option was met:
       where deleted_at: blank
       where status: "open" and "held"
 
+## Taking columns from the newest record
+A table may name columns in which the earliest record's values shouldn't win if they're stale:
+
+    "newest": {"by": "updated_at", "columns": ["phone", "title", "updated_at"]}
+
+In each of those, a merged record gets the value of the newest of its records that has one. A blank
+never replaces a value, but `NULL` is a value until the schema says that it's a null. A reference may be
+listed. The other columns come out as they would without `newest`, and so does `by` unless it's listed.
+The same records are merged either way, with the same new ids and reasons.
+
+The newest record is the one whose `by` is greatest, compared as text by code points. So **both exports
+need one sortable format and one time zone**, such as `2026-06-01T09:30:00Z`. As text, 9 is greater
+than 10. A blank is older than any value, and on a tie the earlier record wins.
+
+A value that's replaced goes to lost.csv, and the new one to filled.csv. The summary counts these apart
+from filled blanks:
+
+    5 records became 2.
+    Filled 2 blanks, listed in filled.csv.
+    Replaced 2 values, listed in filled.csv.
+
+In two cases a listed column doesn't get the newest value, which then goes to lost.csv:
+- **The earliest record's blank is one that's never filled,** by `keep_blank`, `blanks_match` or `where`.
+- **It would break a key.** Say that team and nick are unique together, and only nick is listed. Ann of
+  Ops has a newer record in Sales with the nick "bob", but Ops already has a bob. So she keeps her old
+  values in that key's columns, and still gets her newest phone. The record that has the whole key from
+  one of its sources keeps it, or else the earliest does.
+
 ## What it writes
 `--out` has to be a new or empty folder, outside both exports, and can't be `.` or a link. It appears
 whole or not at all. An empty folder is replaced by a new one, which doesn't keep its group or its
@@ -87,7 +117,7 @@ access list. To keep those in force, name a new folder inside it.
 | `ids.csv` | The new id for each old one |
 | `reasons.txt` | For each merged record, the merges that made it: their keys, and the earlier merges that made those collide |
 | `lost.csv` | Each value that lost out, the one that was kept, and the record that it came from |
-| `filled.csv` | Each blank in a merged record's earliest source that was filled, its value, and the earliest record that has that value |
+| `filled.csv` | Each value of a merged record that its earliest source didn't have, whether it filled a blank or replaced a value, and the earliest record that has it |
 
 A filled blank can change what a record means: a live user may get the other export's `deleted_at`, and
 two reporting lines may become a cycle. So the summary says if any were filled, and `keep_blank`
@@ -122,7 +152,8 @@ That's one chain that joins the pair. If there's another, it's shown once you've
 The exit code is then 1. It's 2 for a mistake in the command line or the input, and 3 if the output
 couldn't be saved. If the output was saved but the summary couldn't be printed, it's 101.
 
-Everything is held in memory. Six million short records (180 MB) took 18 seconds and 2.6 GB.
+Everything is held in memory. Six million short records (180 MB) took 18 seconds and 2.6 GB. With
+every column in `newest`, they took about a quarter longer, and 3.7 GB.
 
 ## What's proved, and what's tested
 The proofs start from the parsed schema and the cells that were parsed from each CSV file. They end at
@@ -130,11 +161,11 @@ the values that are handed to the CSV writer. They cover every run that finishes
 
 Reading:
 - Each parsed row of an export becomes exactly one record, with each value under its own column, and
-  the keys and their options are the schema's. The columns kept blank are just those in `keep_blank`,
-  a `blanks_match` or a `where`. A reference leads to the record with that id, in the declared table and
-  the same export.
+  the keys, their options and `newest` are the schema's. The columns kept blank are just those in
+  `keep_blank`, a `blanks_match` or a `where`. A reference leads to the record with that id, in the
+  declared table and the same export.
 - In both exports, a cell that has the schema's spelling of a null is read as a blank. If the schema has
-  no `"null"`, nothing is merged while a key's column or a `where` column has `NULL` or `\N`.
+  no `"null"`, nothing is merged while a key's, a `where` or a `by` column has `NULL` or `\N`.
 - It merges only after checking that the exports aren't one folder.
 - Each line of `--separate` gives the two records that it names, and the merge is given just those
   marks.
@@ -143,22 +174,27 @@ Merging:
 - No two records in the output break a key, with all of its options.
 - Two records are merged if, and only if, every way of removing the duplicates would join them. A
   blank, however it's spelled, matches nothing, or under `blanks_match` just another blank. `keep_blank`
-  makes no difference to this.
+  and `newest` make no difference to this.
 - A record that a key's `where` leaves out never matches by that key, and if all of its table's keys
   leave it out, it's merged with nothing. A merged record meets a `where` exactly when its earliest
-  record does.
+  record does, unless `newest` lists one of those columns.
 - Every old record belongs to exactly one new one, and no two in a table get the same new id.
 - The merge stops if, and only if, the keys force together a pair that's marked as separate. The exit
   code is then 1, and nothing is saved.
 - Every value in a merged record comes from one of its old records, and a reference follows the
   record that it referred to.
-- The earliest record's values win, and the first export comes before the second. A later record's
-  value is passed over only for an earlier one's, in a column that's kept blank, or if it would complete
-  a key that its own record doesn't have.
+- Before `newest` is applied, the earliest record's values win, and the first export comes before the
+  second. A later record's value is passed over only for an earlier one's, in a column that's kept blank,
+  or if it would complete a key that its own record doesn't have.
+- `newest` changes only the columns that it lists, and never puts a blank in place of a value. Each of
+  those gets the value of the newest record that has one, or on a tie the earlier's, unless it has a
+  blank that's kept. If that would break a key somewhere in the output, and only then, a column that a
+  key reads may be left as it was.
 - A column that's kept blank is never filled. A blank that stays is the earliest record's own kind.
-- A cell counts as filled exactly when it differs from the earliest record's, which is exactly when that
-  was blank and this isn't. It's credited to the earliest of its records that has the value.
-- A value counts as lost exactly when it isn't blank and the merged record doesn't have it.
+- A cell counts as filled or replaced exactly when it differs from the earliest record's, and as replaced
+  if that had a value. It's credited to the earliest of its records that has the value.
+- A value counts as lost exactly when it isn't blank and the merged record doesn't have it. So one that
+  `newest` replaces always does.
 - In each merge, the two records were still apart, and matched on the key that it names, given only
   the merges before it. Together those merges account for every record that was joined.
 - The merge that a reason cites as "joined by" is an earlier one, and is the one that joined those
@@ -167,7 +203,7 @@ Merging:
 Writing:
 - Each table has just its merged records, with their new ids, and references as their targets' new
   ids. ids.csv has just one line for each old id, with its new one, lost.csv one for each lost value,
-  and filled.csv one for each filled cell.
+  and filled.csv one for each filled or replaced cell.
 - It saves only to `--out`, and only after checking that this is outside both exports. It never asks
   to replace a folder that has something in it. If a merge ends with exit code 0, every file was
   added and the save succeeded.
@@ -178,21 +214,25 @@ These are only tested:
 - Which letters differ only by case. The proofs take that from Stet's Unicode library.
 - That a fill is always refused if it would complete a key that the giving record doesn't have. What's
   proved is that no fill makes two records break a key.
+- Which records give way when newest values would break a key, and that they do so in just that key's
+  columns.
+- That `newest` changes neither the new ids nor the reasons.
 - That valid input is accepted, and that bad input is refused with the right message.
-- The summary, with its count of filled blanks.
+- The summary, with its counts of filled blanks and replaced values.
 - That new ids count from 1 in the order of the earliest records.
 - The wording of the reasons and of a stop, that each merge is printed where it belongs, and that odd
   text there can't be misread or act on a terminal.
 - That the chain shown for a marked pair is enough to join it, with no merge to spare.
 - That the checks on `--out` and on one folder given twice see through links and `..` (test/run.sh).
 - That the output is whole or absent after a crash, a power cut or a second run at the same time.
-- That it finishes without a crash, in good time, on deep chains and huge groups (test/large.py).
-  That its time follows the bytes that it reads and writes, even with thousands of marks, tables or
-  columns (test/cost.py).
+- That it finishes without a crash, in good time, on deep chains of merges or of clashing newest
+  values, and on huge groups (test/large.py). That its time follows the bytes that it reads and writes,
+  even with thousands of marks, tables or columns (test/cost.py).
 
 One test generates schemas, exports and marks, with awkward text, spelled nulls, columns to keep blank,
-keys with options and the columns in any order. It compares every file that comes out, the summary, and
-the text of each stop, with a slow model's.
+keys with options, `newest` and the columns in any order. It compares every file that comes out, the
+summary, and the text of each stop, with a slow model's. Another does that for crowded tables, in which
+newest values often clash.
 
 The limits in package.stet are enforced as it runs: it can write nowhere but to `--out`, and to a
 hidden folder beside it while it saves.

@@ -94,7 +94,8 @@ pub data Record { table: Size, export: Export, id: Text, cells: List<Cell> }
 // What lost.csv and the marks call a record, such as first:12.
 pub fn Record.label(self) -> Text { "{@export.name}:{@id}" }
 
-// Within a table, records are in order of precedence: an earlier record's values win.
+// Within a table, records are in order of precedence: an earlier record's values win, except in the
+// columns that `newest` lists.
 pub data Dataset { tables: List<Table>, records: List<Record> }
   where every table in tables {
     every key in table.keys {
