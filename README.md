@@ -172,29 +172,32 @@ Reading:
 
 Merging:
 - No two records in the output break a key, with all of its options.
-- Two records are merged if, and only if, every way of removing the duplicates would join them. A
-  blank, however it's spelled, matches nothing, or under `blanks_match` just another blank. `keep_blank`
-  and `newest` make no difference to this.
+- Two records are merged if, and only if, a chain of matching keys joins them. Keys are matched on the
+  values as exported, **even those that lose**: if A and B share a domain, and B and C share a tax number
+  that loses to A's, all three are merged. `keep_blank` and `newest` make no difference to this.
+- A blank, however it's spelled, matches nothing, or under `blanks_match` just another blank.
 - A record that a key's `where` leaves out never matches by that key, and if all of its table's keys
-  leave it out, it's merged with nothing. A merged record meets a `where` exactly when its earliest
-  record does, unless `newest` lists one of those columns.
+  leave it out, it's merged with nothing. If another key merges it, `newest` may still take its values.
+- A merged record meets a `where` exactly when its earliest record does, unless `newest` lists one of
+  that `where`'s columns.
 - Every old record belongs to exactly one new one, and no two in a table get the same new id.
 - The merge stops if, and only if, the keys force together a pair that's marked as separate. The exit
   code is then 1, and nothing is saved.
 - Every value in a merged record comes from one of its old records, and a reference follows the
   record that it referred to.
 - Before `newest` is applied, the earliest record's values win, and the first export comes before the
-  second. A later record's value is passed over only for an earlier one's, in a column that's kept blank,
-  or if it would complete a key that its own record doesn't have.
-- `newest` changes only the columns that it lists, and never puts a blank in place of a value. Each of
-  those gets the value of the newest record that has one, or on a tie the earlier's, unless it has a
-  blank that's kept. If that would break a key somewhere in the output, and only then, a column that a
-  key reads may be left as it was.
+  second. A blank is filled from the next record that has a value. That record is passed over only if the
+  column is kept blank, or if its value would complete a key that it doesn't have itself.
+- `newest` changes only the columns that it lists, and never puts a blank in place of a value.
+- A listed column gets the value of the newest record that has one, and on a tie the earlier record
+  wins. There are two exceptions. A blank stays if its column is kept blank. And if taking all the newest
+  values would break a key, columns that are in a key or a `where` may stay as they'd be without
+  `newest`. Which of them do is only tested.
 - A column that's kept blank is never filled. A blank that stays is the earliest record's own kind.
-- A cell counts as filled or replaced exactly when it differs from the earliest record's, and as replaced
-  if that had a value. It's credited to the earliest of its records that has the value.
-- A value counts as lost exactly when it isn't blank and the merged record doesn't have it. So one that
-  `newest` replaces always does.
+- filled.csv lists just the cells that differ from the earliest record's, and credits each to the earliest
+  record that has the value. It counts as filled if it was blank, and otherwise as replaced.
+- lost.csv lists just the values that their merged record doesn't have in that column, including any that
+  `newest` replaced. A blank is never listed as lost.
 - In each merge, the two records were still apart, and matched on the key that it names, given only
   the merges before it. Together those merges account for every record that was joined.
 - The merge that a reason cites as "joined by" is an earlier one, and is the one that joined those
@@ -205,23 +208,24 @@ Writing:
   ids. ids.csv has just one line for each old id, with its new one, lost.csv one for each lost value,
   and filled.csv one for each filled or replaced cell.
 - It saves only to `--out`, and only after checking that this is outside both exports. It never asks
-  to replace a folder that has something in it. If a merge ends with exit code 0, every file was
-  added and the save succeeded.
+  the system to replace a folder that has something in it. If a merge ends with exit code 0, every file
+  was saved.
 
 These are only tested:
 - Parsing the schema and the CSV files, finding each table's file, and turning the output's values
   into the text in its files, including whether a blank is written as `""`.
 - Which letters differ only by case. The proofs take that from Stet's Unicode library.
-- That a fill is always refused if it would complete a key that the giving record doesn't have. What's
-  proved is that no fill makes two records break a key.
-- Which records give way when newest values would break a key, and that they do so in just that key's
-  columns.
+- That a blank is never filled if that would complete a key that the giving record doesn't have. This
+  doesn't apply to the columns that `newest` lists.
+- When newest values would break a key, which records give way, and that they do so in just that key's
+  columns and its `where` columns. The proofs alone would let one clash undo `newest` in the key columns
+  of every record, in every table.
 - That `newest` changes neither the new ids nor the reasons.
 - That valid input is accepted, and that bad input is refused with the right message.
 - The summary, with its counts of filled blanks and replaced values.
 - That new ids count from 1 in the order of the earliest records.
-- The wording of the reasons and of a stop, that each merge is printed where it belongs, and that odd
-  text there can't be misread or act on a terminal.
+- The text of the reasons and of a stop: that it shows the right ids and values, that each merge is
+  printed where it belongs, and that odd text there can't be misread or act on a terminal.
 - That the chain shown for a marked pair is enough to join it, with no merge to spare.
 - That the checks on `--out` and on one folder given twice see through links and `..` (test/run.sh).
 - That the output is whole or absent after a crash, a power cut or a second run at the same time.
