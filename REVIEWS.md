@@ -52,3 +52,61 @@ worst come first. In the examples, `newest` goes by `at`.
 10. **Two kinds of loss in the input go unnoticed.** A file that's cut inside its last cell is accepted,
     so a date cut to `2026-0` lost to an older record. In a table of one column, a null that's written as
     an empty line is dropped, and isn't counted.
+
+## 2027-01-07, at 84d9be7: no bug found
+
+This is the same code, tried where the review above didn't look.
+
+### What I tried, on the built program
+- The reasons and the stops, on 20,000 random inputs with marks, tables with no id and every option. A
+  checker of my own read the text back and replayed it against the exports: 95,740 merges and 9,250 stops.
+  Each id, value, line number and "joined by" was right. Each stop's chain joined its pairs, and none of
+  those under 25 merges had one to spare.
+- Those outputs, loaded into SQLite under matching unique indexes and foreign keys, with every blank as a
+  null. None broke one.
+- Every Unicode character in an `ignore_case` key, against Perl's Unicode 14 folding. None was altered
+  or missed. The only differences among its characters were three pairs that later Unicode also folds.
+- Malformed and reordered marks, repeated names in the schema, odd command lines and folder names, file
+  modes, closed standard streams, Ctrl-C during a save, and a stop of 128 MB to a reader that waited 75 s.
+- A table of 4.4 GB, which came out the same byte for byte (10 s, and 12.6 GB of memory). A group that
+  grows by one record in each of 500,000 rounds, a large join table, and keys with long shared prefixes
+  each took under 5 s.
+
+### For the owner to decide
+These are in addition to the ten above. Each follows the written rules, but could hurt a user. I saw each
+one, with exit code 0 unless it was interrupted. The worst come first.
+
+11. **A mark can stop protecting its records without a word.** The first export has `1,x` and `2,y`, the
+    second `1,z` and `2,x`, and the mark is `first:1,second:2`. The run stops. Swap the exports so that
+    the other's values win, and the mark names two other records, so both `x` are merged. A mark such as
+    `first:line 2` moves in the same way if a new export has a row above it. Extra columns are ignored
+    too, so a third record under `other2` isn't kept apart. Should README.md warn of these?
+12. **A reference that isn't declared can merge unrelated records.** Ann and Bob are each user 1 of their
+    export, and each has a project "Home". With the key `user_id,name` and `user_id` left out of
+    `references`, the two become Ann's, and lost.csv is empty. README.md says only that such a column is
+    copied. One that refers to different tables by a type column can't be declared at all. Should a key's
+    column that ends in `_id` and isn't a reference get a warning?
+13. **A `where` that no record meets turns its key off.** With `"active": "true"` and exports that spell
+    it `t`, both `ann@x` come out, and nothing says that the key covered no record. It's the same if just
+    one export spells it another way. Should that get a warning?
+14. **A merge alone can make a record its own manager, and `keep_blank` doesn't prevent it.** The columns
+    are `id,email,badge,boss`, with keys on email and on badge. The first export has `1,ann@x,,2` and
+    `2,,7,`, and the second `1,ann@x,7,`. Out comes `1,ann@x,7,1`, and no report mentions `boss`.
+    README.md warns of cycles only for filled blanks. Should new cycles be listed?
+15. **A key that has `""` may not load.** Two pages `en,""` under the key `language,slug` both come out,
+    each with its `""`. A database that reads that as an empty text then finds a duplicate, as SQLite
+    does. `blanks_match` joins them, but it also joins `""` to a null, which `NULLS NOT DISTINCT` keeps
+    apart, though README.md gives it for that index. Should a key be able to count `""` as a value?
+16. **A fill can pair values that don't belong together.** An amount and currency of `100,` and `5,JPY`
+    become `100,JPY`. Both reports have their line, but only keys are guarded against being pieced
+    together. Should README.md advise `keep_blank` for such columns?
+17. **Other likely nulls aren't refused.** With no `"null"` in the schema, users whose email is `null`,
+    or `None`, become one. Outside a key, the first export's phone `NULL` wins over the second's `555`.
+18. **Data in files with other endings is passed over in silence,** such as `users.csv.1` or
+    `audit.csv.gz`, though an unlisted `audit.csv` is refused. Should a name that has `.csv.` be too?
+19. **Private exports give an output that anyone can read.** From folders of mode 700 and files of 600,
+    a new `--out` follows the umask, so it's 755 and 644. An empty `--out` of mode 700 does keep its
+    mode. After Ctrl-C, the hidden `.partial-tree-of-NAME` stays beside `--out`, and nothing says so.
+20. **Two unusual shapes take gigabytes from a small input.** 20,000 records that share a key, whose
+    winner has a cell of 100 KB, make 2 GB of output, since each line of lost.csv repeats that cell. And
+    4,000 records (5 MB) with a key of 300 references that merge one after another took 4.3 GB of memory.
