@@ -650,6 +650,31 @@ test "a newest with an unknown column, a reference as by or a NULL there exits w
   })
 }
 
+test "a likely null can't beat a real value, with newest or without" with scenarios {
+  with_example(() => {
+    (newest, first, second, problem) = each(
+      (
+        `{"by": "updated_at", "columns": ["phone"]}`,
+        "555",
+        `\N`,
+        `second/users.csv, line 2: the column "phone" has \N. If that means null, add "null": "\\N"`,
+      ),
+      (
+        "null",
+        "NULL",
+        "555",
+        `first/users.csv, line 2: the column "phone" has NULL. If that means null, add "null": "NULL"`,
+      ),
+    )
+    schema = `{"tables": {"users": {"unique": [["email"]], "newest": ` + newest + `}}}`
+    header = "id,email,phone,updated_at"
+    advice = ` to the schema, beside "tables". If it's ordinary text, add "null": ""`
+    (ann, newer) = ("1,ann@x,{first},2026-01-01\n", "7,ann@x,{second},2026-06-01\n")
+    expect run_on(schema, "users", header, ann, newer) == refused(2, problem + advice)
+    expect read_file("out/ids.csv") is none
+  })
+}
+
 test "quotes, line breaks, nulls and empty texts come through as they were" with scenarios {
   with_example(() => {
     tags = "label,id,color,project_id\n\"a \"\"b\"\",\nc\",1,\"\",\n é ,2,,\n"
