@@ -146,7 +146,6 @@ test "the generated worlds have the cases that matter" {
     }
 
     if reasons.contains("ignoring case") { seen.increment("values that differ by case") }
-    if model.null_refusal(world) is not none { seen.increment("a likely null in a key") }
     if stop_text(world, merges) is some(text) {
       seen.increment("a stop")
       if text.count("have the same") > 2 { seen.increment("a stop with a long chain") }
@@ -156,8 +155,10 @@ test "the generated worlds have the cases that matter" {
     }
 
     if model.summary(world, groups).contains("Replaced") { seen.increment("a replaced value") }
-    if model.null_refusal(world) is some(message) and message.contains(`"by"`) {
-      seen.increment("a likely null in a by")
+    for role in ["the key column", `the "by" column`, "the column"] {
+      if model.null_refusal(world) is some(message) and message.contains(role) {
+        seen.increment("a likely null in {role}")
+      }
     }
 
     for position, entry in world.entries {
@@ -184,7 +185,7 @@ test "the generated worlds have the cases that matter" {
     }
   }
 
-  expect seen.size == 16
+  expect seen.size == 17
   for _, count in seen { expect count >= 5 }
 }
 

@@ -38,8 +38,8 @@ pub fn load(schema: Schema, take pairs: List<SheetPair>) -> Loaded {
   claim if succeeds { is_faithful(result.data, schema, old pairs) }
   claim if succeeds { result.directory.indexes(result.data.records) }
 
-  // No key, "where" or "by" column has a NULL or a \N, unless the schema says how to read it.
-  claim if succeeds and schema.null is none { have_plain_keys(old pairs, schema) }
+  // No cell is NULL or \N, unless the schema says how to read it.
+  claim if succeeds and schema.null is none { have_no_likely_nulls(old pairs) }
 
   declarations = schema.tables.entry_list()
   var loader = Loader {}
@@ -47,7 +47,7 @@ pub fn load(schema: Schema, take pairs: List<SheetPair>) -> Loaded {
     invariant loader.tables.size == position and loader.directory.indexes(loader.records)
     invariant every sheet, _ in loader.directory.positions { sheet.0 < position }
     invariant has_copied(loader.tables, loader.records, schema, (old pairs)[..position])
-    invariant if schema.null is none { have_plain_keys((old pairs)[..position], schema) }
+    invariant if schema.null is none { have_no_likely_nulls((old pairs)[..position]) }
 
     loader.tables.push(table_of(declarations[position].key, declarations[position].value, pair))
     if schema.null is none {
@@ -143,7 +143,7 @@ fn condition_of(column: Size, allowed: Allowed?) -> Condition {
 // "where", it would leave out records that the key should cover. As a "by", it would be newer than
 // any date.
 fn refuse_likely_nulls(sheet: Sheet, declaration: Declaration) {
-  claim if succeeds { has_plain_keys(sheet, declaration) }
+  claim if succeeds { has_no_likely_nulls(sheet) }
 
   keys = declaration.unique.map(key => sheet.positions_of(key.columns))
   conditions = declaration.unique.map(key => sheet.positions_of(key.conditions.keys()))
@@ -171,12 +171,9 @@ fn refuse_likely_nulls_in(sheet: Sheet, line: Line, columns: [Size], role: Str) 
   }
 }
 
-spec fn has_plain_keys(sheet: Sheet, declaration: Declaration) -> Bool {
+spec fn has_no_likely_nulls(sheet: Sheet) -> Bool {
   every line in sheet.lines {
-    every key in declaration.unique {
-      (every column in key.columns { is_plain(sheet.cell(line, column)) })
-        and every column in key.conditions.keys() { is_plain(sheet.cell(line, column)) }
-    } and if declaration.newest is some(newest) { is_plain(sheet.cell(line, newest.by)) }
+    every cell in line.cells { is_plain(cell) }
   }
 }
 
@@ -184,11 +181,9 @@ spec fn is_plain(cell: Cell?) -> Bool {
   if cell is some(:text(text)) { text != "NULL" and text != `\N` }
 }
 
-spec fn have_plain_keys(pairs: [SheetPair], schema: Schema) -> Bool {
-  every position, pair in pairs {
-    schema.tables.entry_list().get(position) is some(entry)
-      and has_plain_keys(pair.first, entry.value)
-      and has_plain_keys(pair.second, entry.value)
+spec fn have_no_likely_nulls(pairs: [SheetPair]) -> Bool {
+  every pair in pairs {
+    has_no_likely_nulls(pair.first) and has_no_likely_nulls(pair.second)
   }
 }
 

@@ -21,28 +21,28 @@ pub fn is_blank(world: World, value: Str?) -> Bool {
   value is none or value == "" or value == world.null
 }
 
-// The message for the first likely null that a key or a "by" reads, if the schema doesn't say how
-// nulls are spelled.
+// The message for the first likely null in the files, if the schema doesn't say how nulls are
+// spelled.
 pub fn null_refusal(world: World) -> Text? {
   if world.null is not none { return none }
   for entry in world.entries {
     table = world.tables[entry.table]
-    in_keys = table.keys.flat_map(key => copy key.columns)
-    in_wheres = table.keys.flat_map(key => key.conditions.map(((at, _)) => at))
-    by: List<Size> = if table.newest is some(newest) { [newest.by] } else { [] }
-    for column in in_keys + in_wheres + by {
+    for name in table.headers[if entry.export == "first" { 0 } else { 1 }] {
+      column = table.columns.find_where(column => column.name == name) else continue
       text = entry.values[column] else continue
       if text is not "NULL" | `\N` { continue }
-      role = if in_keys.has(column) {
-        "key"
-      } else if in_wheres.has(column) {
-        `"where"`
+      role = if table.keys.any(key => key.columns.has(column)) {
+        "key column"
+      } else if table.keys.any(key => key.conditions.any(((at, _)) => at == column)) {
+        `"where" column`
+      } else if table.newest?.by == column {
+        `"by" column`
       } else {
-        `"by"`
+        "column"
       }
 
       return "{entry.export}/{table.name}.csv, line {entry.line}: "
-        + "the {role} column {quote(table.columns[column].name)} has {text}. If that means null, add "
+        + "the {role} {quote(name)} has {text}. If that means null, add "
         + "\"null\": {quote(text)} to the schema, beside \"tables\". "
         + `If it's ordinary text, add "null": ""`
     }
