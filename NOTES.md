@@ -62,10 +62,9 @@
 - So is a `newest` that has an unknown name, lacks `by` or `columns`, has the id or an unknown column in
   either, or has a reference as `by`. An empty `columns` takes nothing, but its `by` is checked all the
   same. `"newest": null` is the same as having none, and a column that's listed twice counts once.
-- If the schema has no `"null"`, a cell in a key's column, a `where` column or a `by` column that's
-  exactly `NULL` or `\N` is refused, even if it's quoted, is a reference, or is in a record that `where`
-  leaves out. In any other column it's a value, even if `newest` lists that column.
-  `"null": null` is the same as having none. Once the schema has a spelling, any other is text.
+- If the schema has no `"null"`, any cell of a row that's exactly `NULL` or `\N` is refused, even if it's
+  quoted, is an id or a reference, or is in a record that `where` leaves out. `"null": null` is the same
+  as having none. Once the schema has a spelling, any other is text.
 - The spelling of a null applies only to the exports' rows, and not to headers or marks.
 - One folder can't be both exports, by whatever path or link. Two folders with the same contents can.
 - Subfolders of an export, and files that don't end in .csv, are ignored.

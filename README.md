@@ -40,9 +40,10 @@ blank too: it matches no value, refers to nothing, can be filled, isn't reported
 id. That holds whether or not the cell is quoted, so **a real value with the same text, such as the
 surname NULL, is taken for a null**.
 
-If the schema has no `"null"`, a key's column that has `NULL` or `\N` is refused, since all those records
-would become one. So is a `where` or `by` column. `"null": ""` says that both are ordinary text. With any
-other spelling they're text too, so spell nulls the same way in both exports.
+If the schema has no `"null"`, a cell that's exactly `NULL` or `\N` is refused, in any column, since it
+could win over a real value or join unrelated records. `"null": ""` says that both are ordinary text. With
+any other spelling they're text too, so spell nulls the same way in both exports. **Other spellings, such
+as `null` and `None`, are text until you declare them.**
 
 ## Keys with options
 An entry in `unique` may be an object, in which only `columns` is required:
@@ -84,9 +85,9 @@ A table may name columns in which the earliest record's values shouldn't win if 
     "newest": {"by": "updated_at", "columns": ["phone", "title", "updated_at"]}
 
 In each of those, a merged record gets the value of the newest of its records that has one. A blank
-never replaces a value, but `NULL` is a value until the schema says that it's a null. A reference may be
-listed. The other columns come out as they would without `newest`, and so does `by` unless it's listed.
-The same records are merged either way, with the same new ids and reasons.
+never replaces a value. A reference may be listed. The other columns come out as they would without
+`newest`, and so does `by` unless it's listed. The same records are merged either way, with the same new
+ids and reasons.
 
 The newest record is the one whose `by` is greatest, compared as text by code points. So **both exports
 need one sortable format and one time zone**, such as `2026-06-01T09:30:00Z`. As text, 9 is greater
@@ -165,7 +166,7 @@ Reading:
   `keep_blank`, a `blanks_match` or a `where`. A reference leads to the record with that id, in the
   declared table and the same export.
 - In both exports, a cell that has the schema's spelling of a null is read as a blank. If the schema has
-  no `"null"`, nothing is merged while a key's, a `where` or a `by` column has `NULL` or `\N`.
+  no `"null"`, nothing is merged while any row has a cell that's `NULL` or `\N`.
 - It merges only after checking that the exports aren't one folder.
 - Each line of `--separate` gives the two records that it names, and the merge is given just those
   marks.

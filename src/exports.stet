@@ -139,46 +139,39 @@ fn condition_of(column: Size, allowed: Allowed?) -> Condition {
   Condition { column, allows_blank: choices.has(none), texts }
 }
 
-// As text, one of these in a key would join all the records that have no value there. In a
-// "where", it would leave out records that the key should cover. As a "by", it would be newer than
-// any date.
+// As text, one of these could win over a real value. In a key, it would join all the records that
+// have no value there. In a "where", it would leave out records that the key should cover. As a
+// "by", it would be newer than any date.
 fn refuse_likely_nulls(sheet: Sheet, declaration: Declaration) {
   claim if succeeds { has_no_likely_nulls(sheet) }
 
-  keys = declaration.unique.map(key => sheet.positions_of(key.columns))
-  conditions = declaration.unique.map(key => sheet.positions_of(key.conditions.keys()))
-  dates = if declaration.newest is some(newest) { sheet.positions_of([newest.by]) } else { [] }
   for line in sheet.lines {
-    for columns in keys { refuse_likely_nulls_in(sheet, line, columns, "key") }
-    for columns in conditions { refuse_likely_nulls_in(sheet, line, columns, `"where"`) }
-    refuse_likely_nulls_in(sheet, line, dates, `"by"`)
-  }
-}
-
-// `role` is what the message calls these columns.
-fn refuse_likely_nulls_in(sheet: Sheet, line: Line, columns: [Size], role: Str) {
-  claim if succeeds {
-    every at in columns { is_plain(line.cells.get(at)) }
-  }
-
-  for at in columns {
-    if line.cells[at] is :text(text) and (text == "NULL" or text == `\N`) {
-      problem = "the {role} column {quote(sheet.header[at])} has {text}. "
-        + "If that means null, add \"null\": {quote(text)} to the schema, beside \"tables\". "
-        + "If it's ordinary text, add \"null\": \"\""
-      fail invalid.on_line(sheet.file, line.number, problem)
+    for at, cell in line.cells {
+      if cell is :text(text) and (text == "NULL" or text == `\N`) {
+        column = sheet.header[at]
+        problem = "the {role_of(column, declaration)} {quote(column)} has {text}. "
+          + "If that means null, add \"null\": {quote(text)} to the schema, beside \"tables\". "
+          + "If it's ordinary text, add \"null\": \"\""
+        fail invalid.on_line(sheet.file, line.number, problem)
+      }
     }
   }
 }
 
-spec fn has_no_likely_nulls(sheet: Sheet) -> Bool {
-  every line in sheet.lines {
-    every cell in line.cells { is_plain(cell) }
-  }
+// What a message calls a column.
+fn role_of(column: Str, declaration: Declaration) -> Str {
+  if declaration.unique.any(key => key.columns.has(column)) { return "key column" }
+  if declaration.unique.any(key => key.conditions.has(column)) { return `"where" column` }
+  if declaration.newest is some(newest) and newest.by == column { return `"by" column` }
+  "column"
 }
 
-spec fn is_plain(cell: Cell?) -> Bool {
-  if cell is some(:text(text)) { text != "NULL" and text != `\N` }
+spec fn has_no_likely_nulls(sheet: Sheet) -> Bool {
+  every line in sheet.lines {
+    every cell in line.cells {
+      if cell is :text(text) { text != "NULL" and text != `\N` }
+    }
+  }
 }
 
 spec fn have_no_likely_nulls(pairs: [SheetPair]) -> Bool {

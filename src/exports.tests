@@ -85,9 +85,15 @@ test "a likely null is refused in any part of a key, even quoted or as a referen
       + `schema, beside "tables". If it's ordinary text, add "null": ""`
 }
 
-test "only those exact texts are refused, in a key, and if the schema has no spelling" {
-  expect refusal("id,name,up\nNULL,null,\n2,NULL ,\n3,\\n,\n") == "accepted"
-  expect refusal("id,name,up,note\n1,a,,NULL\n", "id,name,up,note\n1,a,,\\N\n") == "accepted"
+test "so is one in any other column, even the id" {
+  expect refusal("id,name,up,note\n1,a,,\n", "id,name,up,note\n1,a,,\"\\N\"\n")
+    .starts_with(`second, line 2: the column "note" has \N.`)
+  expect refusal("id,name,up\nNULL,a,\n").starts_with(`first, line 2: the column "id" has NULL.`)
+}
+
+test "only those exact texts are refused, in a row, and if the schema has no spelling" {
+  expect refusal("id,name,up\nNone,null,\n2,NULL ,\n3,\\n,\n") == "accepted"
+  expect refusal("id,name,up,NULL\n1,a,,\n", "id,name,up,NULL\n") == "accepted"
   declared = `{"null": "NULL", "tables": {"folders": {"unique": [["name"]]}}}`
   expect refusal("id,name,up\n1,\\N,\n", declared: declared) == "accepted"
 }
@@ -110,5 +116,6 @@ test "a likely null is refused in the by column, unless the schema has a spellin
   expect refusal("id,name,up\n", second, with_newest("up", columns))
     .starts_with("second, line 2: the \"by\" column \"up\" has {null}.")
   expect refusal("id,name,up\n", second, with_newest("up", columns, `"null": "", `)) == "accepted"
-  expect refusal("id,name,up\n", second, with_newest("name", `"up"`)) == "accepted"
+  expect refusal("id,name,up\n", second, with_newest("name", `"up"`))
+    .starts_with("second, line 2: the column \"up\" has {null}.")
 }
