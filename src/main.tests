@@ -675,6 +675,43 @@ test "a likely null can't beat a real value, with newest or without" with scenar
   })
 }
 
+test "a live user doesn't get a deleted one's email, though that record is the newest"
+    with scenarios {
+  with_example(() => {
+    schema = `{"tables": {"users": {"unique": [["staff_number"], {"columns": ["email"], "where": {"deleted_at": null}}], "newest": {"by": "updated_at", "columns": ["email", "phone"]}}}}`
+    header = "id,staff_number,email,phone,deleted_at,updated_at"
+    first = """
+      1,S1,bob@x,111,,2026-01-01
+      2,S2,,222,,2026-01-01
+      3,S3,cy@old,333,,2026-01-01
+      4,S4,gone-4@x,444,2026-01-01,2026-01-01
+      """
+    second = """
+      5,S1,gone-5@x,999,2026-06-01,2026-06-01
+      6,S2,gone-6@x,222,2026-06-01,2026-06-01
+      7,S3,gone-7@x,333,2026-06-01,2026-06-01
+      8,S3,cy@new,333,,2026-03-01
+      9,S4,gone-9@x,444,2026-06-01,2026-06-01
+      """
+    expect run_on(schema, "users", header, first, second).exit_code == 0
+    expect read_file("out/tables/users.csv") == """
+      {header}
+      1,S1,bob@x,999,,2026-01-01
+      2,S2,,222,,2026-01-01
+      3,S3,cy@new,333,,2026-01-01
+      4,S4,gone-9@x,444,2026-01-01,2026-01-01
+
+      """
+    expect read_rows("lost.csv").filter(row => row[2] == "email").map(row => row.join(",")) == [
+      "users,1,email,bob@x,gone-5@x,second:5",
+      "users,2,email,,gone-6@x,second:6",
+      "users,3,email,cy@new,cy@old,first:3",
+      "users,3,email,cy@new,gone-7@x,second:7",
+      "users,4,email,gone-9@x,gone-4@x,first:4",
+    ]
+  })
+}
+
 test "quotes, line breaks, nulls and empty texts come through as they were" with scenarios {
   with_example(() => {
     tags = "label,id,color,project_id\n\"a \"\"b\"\",\nc\",1,\"\",\n é ,2,,\n"
