@@ -149,7 +149,7 @@ spec fn pieces_together(
     })
 }
 
-spec fn covers_source(key: Key, data: Dataset, source: Size) -> Bool {
+pub spec fn covers_source(key: Key, data: Dataset, source: Size) -> Bool {
   data.records.get(source) is some(record) and is_covered(record.cells, key)
 }
 

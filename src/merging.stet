@@ -2,7 +2,9 @@
 part proofs/merging
 
 import ./clashes { are_unique, gives_way_only_in_keys, violate }
-import ./combining { come_from, follow_precedence, is_inherited, leave_blanks }
+import ./combining {
+  come_from, covers_source, follow_precedence, is_given, is_inherited, leave_blanks,
+}
 import ./dataset {
   Cell, Dataset, Key, are_forced_together, is_covered, is_settled, resolves_to, share_key,
 }
@@ -68,6 +70,25 @@ spec fn spares_values(cells: [Cell], data: Dataset, record: Size, row_of: [Size]
   }
 }
 
+// Whether each value that the earliest source has in a key's column is still that of a source that
+// meets the key's "where", if the earliest does. That leaves out the columns that the "where"
+// tests.
+spec fn stays_in_where(cells: [Cell], data: Dataset, sources: [Size], row_of: [Size]) -> Bool {
+  sources.first() is some(first)
+    and data.records.get(first) is some(earliest)
+    and every key in data.tables[earliest.table].keys {
+      every part in key.parts {
+        if is_covered(earliest.cells, key)
+            and not earliest.cells[part.column].is_blank()
+            and every condition in key.conditions { condition.column != part.column } {
+          cells.get(part.column) is some(cell) and any source in sources {
+            covers_source(key, data, source) and is_given(cell, part.column, data, source, row_of)
+          }
+        }
+      }
+    }
+}
+
 pub fn merge(data: Dataset, separate: [Pair]) -> Merged {
   require every pair in separate {
     pair.one < data.records.size and pair.other < data.records.size
@@ -116,6 +137,13 @@ pub fn merge(data: Dataset, separate: [Pair]) -> Merged {
   claim if succeeds {
     every position, row in result.numbering.rows {
       spares_values(result.cells[position], data, row.sources[0], result.numbering.row_of)
+    }
+  }
+
+  // A live record's value in a key is never replaced by one that only a deleted record has.
+  claim if succeeds {
+    every position, row in result.numbering.rows {
+      stays_in_where(result.cells[position], data, row.sources, result.numbering.row_of)
     }
   }
 
@@ -202,6 +230,10 @@ fn take_newest(
 
   claim every position, row in numbered.rows {
     spares_values(result[position], data, row.sources[0], numbered.row_of)
+  }
+
+  claim every position, row in numbered.rows {
+    stays_in_where(result[position], data, row.sources, numbered.row_of)
   }
 
   if data.tables.all(table => table.newest is none) { return plain }

@@ -157,21 +157,30 @@ pub fn plain_values(world: World, groups: [Size], earliest: Size) -> List<Text?>
   kept
 }
 
-// The plain values, with the newest in each listed column.
+// Oldest first, and among equals the earliest last, so that the last value to be written wins.
+fn by_age(world: World, groups: [Size], earliest: Size, by: Size) -> List<Size> {
+  members(groups, earliest).reversed().sorted_by(member => {
+    age = world.entries[member].values[by] else ""
+    if is_blank(world, age) { [] } else { age.char_list().map(c => Int(c)) }
+  })
+}
+
+// The plain values, with the newest in each listed column, among the records that aren't passed
+// over there.
 pub fn wanted_values(world: World, groups: [Size], earliest: Size) -> List<Text?> {
   table = world.tables[world.entries[earliest].table]
   var kept = plain_values(world, groups, earliest)
   newest = table.newest else return kept
-
-  // Oldest first, and among equals the earliest last, so that the last value to be written wins.
-  by_age = members(groups, earliest).reversed().sorted_by(member => {
-    age = world.entries[member].values[newest.by] else ""
-    if is_blank(world, age) { [] } else { age.char_list().map(c => Int(c)) }
-  })
-
+  met = table.keys.filter(key => not is_left_out(world, key, world.entries[earliest].values))
   for column in newest.columns {
     if is_never_filled(table, column) and is_blank(world, kept[column]) { continue }
-    for member in by_age {
+    var givers = by_age(world, groups, earliest, newest.by)
+    for key in met {
+      if not key.columns.has(column) or key.conditions.any(((at, _)) => at == column) { continue }
+      givers.retain(member => not is_left_out(world, key, world.entries[member].values))
+    }
+
+    for member in givers {
       value = renumbered(world, groups, member)[column]
       if not is_blank(world, value) { kept[column] = value }
     }
