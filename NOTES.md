@@ -37,6 +37,11 @@
   out may fill part of that key, but never the blank that would complete it.
 - The columns that `newest` lists are chosen after that, each from the newest record that has a value
   in it. The other columns come out just as they would without `newest`.
+- If the earliest record meets a key's `where`, `newest` passes over the records that it leaves out, in
+  that key's `columns` other than those that the `where` tests. That goes by the values as exported, even
+  if the merged record then moves into the `where` or out of it. A column that's in several such keys
+  takes a value only from a record that none of them passes over. If no such record has one, the column
+  comes out as it would without `newest`.
 - The newest record is the one whose `by` is greatest, as exported, compared as text by code points. A
   blank is older than any value, and on a tie the earlier record wins.
 - Newest values may make up a key that none of the record's sources has, or move the record into a

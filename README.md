@@ -100,7 +100,11 @@ from filled blanks:
     Filled 2 blanks, listed in filled.csv.
     Replaced 2 values, listed in filled.csv.
 
-In two cases a listed column doesn't get the newest value, which then goes to lost.csv:
+In three cases a listed column doesn't get the newest value, which then goes to lost.csv:
+- **A key's `where` covers the earliest record, but not the newest,** as they were exported. So a live
+  user doesn't get a deleted one's email. This applies just in that key's `columns`, and not in those that
+  its `where` tests. The value comes from the newest record that the `where` covers, or if none has one,
+  the column is as it would be without `newest`.
 - **The earliest record's blank is one that's never filled,** by `keep_blank`, `blanks_match` or `where`.
 - **It would break a key.** Say that team and nick are unique together, and only nick is listed. Ann of
   Ops has a newer record in Sales with the nick "bob", but Ops already has a bob. So she keeps her old

@@ -1,9 +1,9 @@
 // Takes the columns that a table lists from the newest of a row's sources.
 import ./combining { is_given }
-import ./dataset { Cell, Dataset }
+import ./dataset { Cell, Dataset, Key, is_covered }
 
-// Whether the cells are the plain ones, with the newest value in each listed column that has any,
-// except for a blank that's kept.
+// Whether the cells are the plain ones, with the newest value in each listed column, except for a
+// blank that's kept. Only the sources that aren't passed over in that column count.
 pub spec fn are_newest(
   cells: [Cell],
   plain: [Cell],
@@ -24,20 +24,35 @@ spec fn is_chosen(
   sources: [Size],
   row_of: [Size],
 ) -> Bool {
+  givers = sources.filter(source => not is_passed_over(source, column, data, sources))
   sources.first() is some(first)
     and data.records.get(first) is some(earliest)
     and data.tables.get(earliest.table) is some(table)
     and if table.newest is some(newest)
         and table.lists(column)
         and not (table.keeps_blank.get(column) == true and plain.is_blank())
-        and (any source in sources { has_value(data, source, column) }) {
-          any at, source in sources {
-            is_newest(at, data, sources, newest.by, column)
+        and (any source in givers { has_value(data, source, column) }) {
+          any at, source in givers {
+            is_newest(at, data, givers, newest.by, column)
               and is_given(cell, column, data, source, row_of)
           }
         } else {
           cell == plain
         }
+}
+
+// Whether the column is in a key whose "where" doesn't test it, and that "where" takes in the
+// earliest source but leaves out this one.
+spec fn is_passed_over(source: Size, column: Int, data: Dataset, sources: [Size]) -> Bool {
+  sources.first() is some(first)
+    and data.records.get(first) is some(earliest)
+    and data.records.get(source) is some(record)
+    and any key in data.tables[earliest.table].keys {
+      (any part in key.parts { part.column == column })
+        and (every condition in key.conditions { condition.column != column })
+        and is_covered(earliest.cells, key)
+        and not is_covered(record.cells, key)
+    }
 }
 
 // Whether the source at this position has a value in the column, is newer than each earlier one
@@ -91,11 +106,31 @@ pub fn with_newest(data: Dataset, sources: [Size], row_of: [Size], plain: [Cell]
     }
 
     if not is_listed or (table.keeps_blank[column] and plain[column].is_blank()) { continue }
-    source = newest_with_value(data, sources, newest.by, column) else continue
+    givers = givers_of(data, sources, column)
+    source = newest_with_value(data, givers, newest.by, column) else continue
     cells[column] = data.records[source].cells[column].resolved(row_of)
   }
 
   cells
+}
+
+// The sources whose values in this column may be taken. Deleting a user tends to make that record
+// the newest, but a live user mustn't get its email.
+fn givers_of(data: Dataset, sources: [Size], column: Size) -> List<Size> {
+  claim result == sources.filter(source => not is_passed_over(source, column, data, sources))
+
+  (keys, earliest) = (data.table_of(sources[0]).keys, data.records[sources[0]].cells)
+  sources.filter(source => {
+    not keys.any(key => passes_over(key, column, earliest, data.records[source].cells))
+  })
+}
+
+fn passes_over(key: Key, column: Size, earliest: [Cell], other: [Cell]) -> Bool {
+  key.conditions.size > 0
+    and key.parts.any(part => part.column == column)
+    and key.conditions.all(condition => condition.column != column)
+    and key.covers(earliest)
+    and not key.covers(other)
 }
 
 // On a tie, it's the earlier one.
