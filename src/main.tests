@@ -596,13 +596,19 @@ test "a newest value that would break a key is listed as lost, and the others ar
     schema = `{"tables": {"users": {"unique": [["email"], ["team", "nick"]], "newest": {"by": "at", "columns": ["nick", "phone"]}}}}`
     header = "id,email,team,nick,phone,at"
     bob = "2,bob@x,Ops,bob,222,1\n"
+    stdout = """
+      3 records became 2.
+      Replaced 1 value, listed in filled.csv.
+      Passed over 1 newest value, listed in warnings.csv.
+
+      """
     expect run_on(
       schema,
       "users",
       header,
       "1,ann@x,Ops,ann,111,1\n{bob}",
       "7,ann@x,Sales,bob,999,2\n",
-    ) == CommandResult { stdout: "3 records became 2.\nReplaced 1 value, listed in filled.csv.\n" }
+    ) == CommandResult { stdout }
     expect read_file("out/tables/users.csv") == "{header}\n1,ann@x,Ops,ann,999,1\n{bob}"
     expect read_file("out/lost.csv") == """
       table,new_id,column,kept,lost,lost_from
@@ -693,7 +699,20 @@ test "a live user doesn't get a deleted one's email, though that record is the n
       8,S3,cy@new,333,,2026-03-01
       9,S4,gone-9@x,444,2026-06-01,2026-06-01
       """
-    expect run_on(schema, "users", header, first, second).exit_code == 0
+    stdout = """
+      9 records became 4.
+      Replaced 3 values, listed in filled.csv.
+      Passed over 3 newest values, listed in warnings.csv.
+
+      """
+    expect run_on(schema, "users", header, first, second) == CommandResult { stdout }
+    expect read_file("out/warnings.csv") == """
+      table,new_id,column,warning
+      users,1,email,not newest
+      users,2,email,not newest
+      users,3,email,not newest
+
+      """
     expect read_file("out/tables/users.csv") == """
       {header}
       1,S1,bob@x,999,,2026-01-01
@@ -709,6 +728,40 @@ test "a live user doesn't get a deleted one's email, though that record is the n
       "users,3,email,cy@new,gone-7@x,second:7",
       "users,4,email,gone-9@x,gone-4@x,first:4",
     ]
+  })
+}
+
+const no_warnings = "table,new_id,column,warning\n"
+
+test "a newest value that gives way to a key is reported" with scenarios {
+  with_example(() => {
+    schema = `{"tables": {"users": {"unique": [["staff_number"], {"columns": ["email"], "where": {"status": ["active", "banned"]}}], "newest": {"by": "updated_at", "columns": ["status"]}}}}`
+    header = "id,staff_number,email,status,updated_at"
+    first = "1,S1,desk@x,left,2026-01-01\n2,S2,desk@x,active,2026-01-01\n"
+    stdout = "3 records became 2.\nPassed over 1 newest value, listed in warnings.csv.\n"
+    expect run_on(schema, "users", header, first, "7,S1,ann@x,banned,2026-06-01\n")
+      == CommandResult { stdout }
+    expect read_file("out/tables/users.csv") == "{header}\n{first}"
+    expect read_file("out/warnings.csv") == "{no_warnings}users,1,status,not newest\n"
+  })
+}
+
+test "a newest value that gives way to a kept blank is reported" with scenarios {
+  with_example(() => {
+    schema = `{"null": "", "tables": {"folders": {"references": {"parent_id": "folders"}, "unique": [["uid"], {"columns": ["parent_id", "name"], "blanks_match": ["parent_id"]}], "newest": {"by": "updated_at", "columns": ["parent_id", "name"]}}}}`
+    header = "id,uid,parent_id,name,updated_at"
+    first = "1,A,,docs,2026-01-01\n2,B,,notes,2026-01-01\n"
+    second = "7,A,,docs,2026-01-01\n8,B,7,NULL,2026-06-01\n"
+    stdout = """
+      4 records became 2.
+      Replaced 1 value, listed in filled.csv.
+      Passed over 1 newest value, listed in warnings.csv.
+
+      """
+    expect run_on(schema, "folders", header, first, second) == CommandResult { stdout }
+    expect read_file("out/tables/folders.csv")
+      == "{header}\n1,A,,docs,2026-01-01\n2,B,,NULL,2026-01-01\n"
+    expect read_file("out/warnings.csv") == "{no_warnings}folders,2,parent_id,not newest\n"
   })
 }
 
