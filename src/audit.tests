@@ -154,7 +154,9 @@ test "the generated worlds have the cases that matter" {
       seen.increment("marks that nothing threatens")
     }
 
-    if model.summary(world, groups).contains("Replaced") { seen.increment("a replaced value") }
+    summary = model.summary(world, groups)
+    if summary.contains("Replaced") { seen.increment("a replaced value") }
+    if summary.contains("Passed over") { seen.increment("a newest value that's passed over") }
     for role in ["the key column", `the "by" column`, "the column"] {
       if model.null_refusal(world) is some(message) and message.contains(role) {
         seen.increment("a likely null in {role}")
@@ -185,7 +187,7 @@ test "the generated worlds have the cases that matter" {
     }
   }
 
-  expect seen.size == 17
+  expect seen.size == 18
   for _, count in seen { expect count >= 5 }
 }
 

@@ -241,12 +241,22 @@ fn is_own(world: World, groups: [Size], key: Rule, earliest: Size, values: [Text
     .any(member => have_same_key(world, key, values, renumbered(world, groups, member)))
 }
 
+// Whether a column is listed, and the newest of the records that have a value in it has another.
+fn is_overruled(world: World, groups: [Size], earliest: Size, column: Size, kept: Text?) -> Bool {
+  newest = world.tables[world.entries[earliest].table].newest else return false
+  values = by_age(world, groups, earliest, newest.by)
+    .map(member => copy renumbered(world, groups, member)[column])
+    .filter(value => not is_blank(world, value))
+  newest.columns.has(column) and values.last() is some(value) and value != kept
+}
+
 fn line(values: [Text?]) -> Text { values.map(value => field(value)).join(",") + "\n" }
 
 pub fn summary(world: World, groups: [Size]) -> Text {
-  var filled = 0, replaced = 0
+  var filled = 0, replaced = 0, overruled = 0
   for earliest, kept in merged_rows(world, groups) {
     for column, had in renumbered(world, groups, earliest) {
+      if is_overruled(world, groups, earliest, column, kept[column]) { overruled += 1 }
       if had == kept[column] { continue }
       if is_blank(world, had) { filled += 1 } else { replaced += 1 }
     }
@@ -259,6 +269,11 @@ pub fn summary(world: World, groups: [Size]) -> Text {
 
   if replaced > 0 {
     text.add("Replaced {replaced.with_noun("value", "values")}, listed in filled.csv.\n")
+  }
+
+  if overruled > 0 {
+    values = overruled.with_noun("newest value", "newest values")
+    text.add("Passed over {values}, listed in warnings.csv.\n")
   }
 
   text
@@ -274,6 +289,7 @@ pub fn csv_files(world: World, groups: [Size]) -> Map<Text, Text> {
   files["ids.csv"] = "table,export,old_id,new_id\n"
   files["lost.csv"] = "table,new_id,column,kept,lost,lost_from\n"
   files["filled.csv"] = "table,new_id,column,value,filled_from\n"
+  files["warnings.csv"] = "table,new_id,column,warning\n"
   rows = merged_rows(world, groups)
   for position, entry in world.entries {
     (table, id) = (world.tables[entry.table], new_id(world, groups, position))
@@ -294,6 +310,10 @@ pub fn csv_files(world: World, groups: [Size]) -> Map<Text, Text> {
 
     files["tables/{table.name}.csv"].add(line(row))
     for column, winner in kept {
+      if is_overruled(world, groups, position, column, winner) {
+        files["warnings.csv"].add(line([table.name, id, table.columns[column].name, "not newest"]))
+      }
+
       if winner != renumbered(world, groups, position)[column] {
         holders = members(groups, position)
           .filter(member => renumbered(world, groups, member)[column] == winner)
