@@ -1,11 +1,7 @@
 # Notes
 
 ## Open questions about the spec
-- What should happen when newest values would make two output records break a key? With a key on team
-  and nick, and only nick in `newest`, Ann of Ops may take the nick that Bob of Ops has. They can't be
-  merged, so rule 1 wins: Ann does without it, and it goes to lost.csv. Nothing else tells you.
-- Should `newest` fill a blank in a listed column that's also kept blank? Rule 9 wins, so it doesn't, and
-  that includes the columns of a `blanks_match` or a `where`. A value there can still be replaced.
+None.
 
 ## What must always hold
 1. No two records in the output break a key as I've declared it, with all of its options.
@@ -22,6 +18,7 @@
 11. A record that a key's `where` leaves out never matches by that key.
 12. `newest` never changes which records merge, their new ids or the reasons.
 13. A value that `newest` replaces is always in lost.csv.
+14. A value that `newest` passes over is in lost.csv, and its cell is in warnings.csv.
 
 ## Other rules
 - A key value that loses still forces a merge. If A and B share a domain, and B and C share a tax
@@ -49,6 +46,9 @@
 - If some would, the one that has that key from a single source keeps it, or else the earliest does. In
   each of the others, that key's columns and its `where` columns go back to what they'd be without
   `newest`. All such clashes are settled at once, and then any that this causes, until none is left.
+- A cell is `not newest` if it differs from the value of the newest of all its records that has one. So
+  a passed-over record gets no warning if it isn't that one, or if the cell has its value anyway. Case
+  counts there, even under `ignore_case`, and references are the same if they lead to the same new record.
 - Duplicates inside one export are merged too, since the output has to satisfy every key.
 - Records that would match only if they were already one, as in a cycle of references, stay apart.
 - Ids and values are compared as text, so 7 isn't 07, and spaces count. So does case, except in a key's
@@ -79,8 +79,8 @@
   databases read those differently. The spelling is quoted only if CSV needs that.
 - A record with no id is called by its line, as in `first:line 5`, in reports and in marks. It isn't
   in ids.csv, and its `new_id` elsewhere is its position among the output's rows.
-- lost.csv and filled.csv are in the order of the output's tables, rows and columns, and show references
-  as new ids. `kept` is empty wherever a blank stayed, however that blank is spelled.
+- lost.csv, filled.csv and warnings.csv are in the order of the output's tables, rows and columns.
+  References are shown as new ids. `kept` is empty wherever a blank stayed, however that's spelled.
 - `filled_from` is the earliest of the merged records that has the value. References count as the same
   value if they lead to the same new record.
 - The summary counts a cell as filled if the earliest record had a blank there, even if `newest` chose

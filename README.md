@@ -100,7 +100,8 @@ from filled blanks:
     Filled 2 blanks, listed in filled.csv.
     Replaced 2 values, listed in filled.csv.
 
-In three cases a listed column doesn't get the newest value, which then goes to lost.csv:
+In three cases a listed column doesn't get the newest value. That then goes to lost.csv, and the cell is
+listed in warnings.csv:
 - **A key's `where` covers the earliest record, but not the newest,** as they were exported. So a live
   user doesn't get a deleted one's email. This applies just in that key's `columns`, and not in those that
   its `where` tests. The value comes from the newest record that the `where` covers, or if none has one,
@@ -123,12 +124,22 @@ access list. To keep those in force, name a new folder inside it.
 | `reasons.txt` | For each merged record, the merges that made it: their keys, and the earlier merges that made those collide |
 | `lost.csv` | Each value that lost out, the one that was kept, and the record that it came from |
 | `filled.csv` | Each value of a merged record that its earliest source didn't have, whether it filled a blank or replaced a value, and the earliest record that has it |
+| `warnings.csv` | The cells to look at, as described below. It's written even if there are none |
 
 A filled blank can change what a record means: a live user may get the other export's `deleted_at`, and
 two reporting lines may become a cycle. So the summary says if any were filled, and `keep_blank`
 prevents it.
 
 Values are written unaltered, so a spreadsheet may run one that starts with `=`.
+
+## Warnings
+Some results follow the rules, but may not be what you expect. The run still succeeds, and its summary
+ends with whichever of these lines apply:
+
+    Passed over 1 newest value, listed in warnings.csv.
+
+- **`not newest`** in warnings.csv marks each cell that `newest` lists, but that doesn't have the value of
+  the newest record that has one.
 
 ## Keeping records apart
 List pairs of records in a CSV file, as example/separate.csv does:

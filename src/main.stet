@@ -16,6 +16,7 @@ import ./reasons
 import ./schema { Schema }
 import ./separate { are_marked_in }
 import ./sheets { Sheet, SheetPair, are_nulls_blank }
+import ./warnings
 
 // Merges two exports of the same application. Each is a folder with a CSV file for each table.
 data Options {
@@ -237,6 +238,7 @@ fn add_files(edit tree: TreeWriter, data: Dataset, merged: Merged) {
     is_added("ids.csv", output.ids_csv(data, merged).text)
       and is_added("lost.csv", output.lost_csv(data, merged).text)
       and is_added("filled.csv", output.filled_csv(data, merged).text)
+      and is_added("warnings.csv", output.warnings_csv(data, merged).text)
       and is_added("reasons.txt", reasons.for_every_merge(data, merged))
   }
 
@@ -247,6 +249,7 @@ fn add_files(edit tree: TreeWriter, data: Dataset, merged: Merged) {
   add_file(edit tree, "ids.csv", output.ids_csv(data, merged).text)
   add_file(edit tree, "lost.csv", output.lost_csv(data, merged).text)
   add_file(edit tree, "filled.csv", output.filled_csv(data, merged).text)
+  add_file(edit tree, "warnings.csv", output.warnings_csv(data, merged).text)
   add_file(edit tree, "reasons.txt", reasons.for_every_merge(data, merged))
 }
 
@@ -272,6 +275,11 @@ fn summary(data: Dataset, merged: Merged) -> Text {
 
   if replaced > 0 {
     text.add("\nReplaced {replaced.with_noun("value")}, listed in filled.csv.")
+  }
+
+  overruled = warnings.find_overruled(data, merged).size
+  if overruled > 0 {
+    text.add("\nPassed over {overruled.with_noun("newest value")}, listed in warnings.csv.")
   }
 
   text

@@ -765,6 +765,18 @@ test "a newest value that gives way to a kept blank is reported" with scenarios 
   })
 }
 
+test "a newest value that the cell has anyway isn't reported, though its record is passed over"
+    with scenarios {
+  with_example(() => {
+    schema = `{"tables": {"t": {"references": {"up": "t"}, "unique": [["key"], {"columns": ["up", "x"], "where": {"gone": null}}], "newest": {"by": "at", "columns": ["up", "x"]}}}}`
+    first = "1,a,2,x,,2\n2,b,,y,,2\n"
+    second = "7,a,8,x,yes,3\n8,b,,old,yes,1\n9,c,,z,,1\n"
+    expect run_on(schema, "t", "id,key,up,x,gone,at", first, second)
+      == CommandResult { stdout: "5 records became 3.\n" }
+    expect read_file("out/warnings.csv") == no_warnings
+  })
+}
+
 test "quotes, line breaks, nulls and empty texts come through as they were" with scenarios {
   with_example(() => {
     tags = "label,id,color,project_id\n\"a \"\"b\"\",\nc\",1,\"\",\n é ,2,,\n"

@@ -57,7 +57,7 @@ spec fn is_passed_over(source: Size, column: Int, data: Dataset, sources: [Size]
 
 // Whether the source at this position has a value in the column, is newer than each earlier one
 // that has, and is no older than each later one.
-spec fn is_newest(at: Int, data: Dataset, sources: [Size], by: Size, column: Int) -> Bool {
+pub spec fn is_newest(at: Int, data: Dataset, sources: [Size], by: Size, column: Int) -> Bool {
   sources.get(at) is some(source)
     and has_value(data, source, column)
     and every position, other in sources {
@@ -134,7 +134,7 @@ fn passes_over(key: Key, column: Size, earliest: [Cell], other: [Cell]) -> Bool 
 }
 
 // On a tie, it's the earlier one.
-fn newest_with_value(data: Dataset, sources: [Size], by: Size, column: Size) -> Size? {
+pub fn newest_with_value(data: Dataset, sources: [Size], by: Size, column: Size) -> Size? {
   claim is_newest_or_none(result, data, sources, by, column)
 
   var found: Size? = none

@@ -4,6 +4,7 @@ import ./dataset { Cell, Dataset, Record, Table }
 import ./fills { Fill }
 import ./losses { Loss }
 import ./merging { Merged }
+import ./warnings { Warning }
 
 // A file for each table, with its columns in the first export's order.
 pub fn table_csvs(data: Dataset, merged: Merged) -> List<CsvFile> {
@@ -220,6 +221,42 @@ spec fn reports_fill(line: [Text], fill: Fill, data: Dataset, merged: Merged) ->
     and table.columns.get(fill.column) == line[2]
     and shows(line[3], cell, merged)
     and line[4] == "{source.export.name}:{source.id}"
+}
+
+// Each cell that the user should look at, and why.
+pub fn warnings_csv(data: Dataset, merged: Merged) -> CsvFile {
+  // After the header comes just one line for each warning.
+  claim any warnings.find_overruled(searched, outcome) returned found {
+    identical(searched, data)
+      and outcome == merged
+      and result.rows.size == 1 + found.size
+      and every at, warning in found { reports_warning(result.rows[1 + at], warning, data, merged) }
+  }
+
+  found = warnings.find_overruled(data, merged)
+  var file = CsvFile(["table", "new_id", "column", "warning"])
+  for at, warning in found {
+    invariant file.rows.size == 1 + at
+    invariant every done in 0..at {
+      reports_warning(file.rows[1 + done], found[done], data, merged)
+    }
+
+    row = merged.numbering.rows[warning.row]
+    table = data.tables[row.table]
+    file.add([table.name, "{row.id}", table.columns[warning.column], warning.kind.text])
+  }
+
+  file
+}
+
+spec fn reports_warning(line: [Text], warning: Warning, data: Dataset, merged: Merged) -> Bool {
+  merged.numbering.rows.get(warning.row) is some(row)
+    and data.tables.get(row.table) is some(table)
+    and line.size == 4
+    and line[0] == table.name
+    and line[1] == "{row.id}"
+    and table.columns.get(warning.column) == line[2]
+    and line[3] == warning.kind.text
 }
 
 // A link has to be resolved to a row already.

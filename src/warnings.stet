@@ -1,0 +1,49 @@
+// Finds the cells of the output that follow the rules, but that the user should look at.
+import ./combining { is_given }
+import ./dataset { Dataset }
+import ./merging { Merged }
+import ./newest { is_newest, newest_with_value }
+
+pub table Kind | text: Str {
+  not_newest   | "not newest"
+}
+
+pub data Warning { row: Size, column: Size, kind: Kind }
+
+// Whether a cell's column is listed, and it doesn't have the value of the newest source that has
+// one, for whatever reason.
+spec fn is_overruled(data: Dataset, merged: Merged, row: Int, column: Int) -> Bool {
+  merged.numbering.rows.get(row) is some(made)
+    and data.tables.get(made.table) is some(table)
+    and table.newest is some(newest)
+    and table.lists(column)
+    and merged.cells.get(row) is some(cells)
+    and cells.get(column) is some(cell)
+    and any at, source in made.sources {
+      is_newest(at, data, made.sources, newest.by, column)
+        and not is_given(cell, column, data, source, merged.numbering.row_of)
+    }
+}
+
+// They're in the order of the output's rows, and then of its columns.
+pub fn find_overruled(data: Dataset, merged: Merged) -> List<Warning> {
+  claim every warning: Warning {
+    result.has(warning)
+      == (warning.kind is :not_newest and is_overruled(data, merged, warning.row, warning.column))
+  }
+
+  var found = List<Warning>()
+  for position, row in merged.numbering.rows {
+    newest = data.tables[row.table].newest else continue
+    for column, is_listed in newest.is_listed {
+      if not is_listed { continue }
+      source = newest_with_value(data, row.sources, newest.by, column) else continue
+      value = data.records[source].cells[column].resolved(merged.numbering.row_of)
+      if merged.cells[position][column] != value {
+        found.push(Warning { row: position, column, kind: :not_newest })
+      }
+    }
+  }
+
+  found
+}
