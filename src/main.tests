@@ -185,8 +185,13 @@ fn run_on_ann_and_bob(schema: Str) -> CommandResult {
 test "the blanks that were filled are listed, and counted in the summary" with scenarios {
   with_example(() => {
     schema = `{"tables": {"users": {"unique": [["email"]], "references": {"manager_id": "users"}}}}`
-    expect run_on_ann_and_bob(schema)
-      == CommandResult { stdout: "4 records became 2.\nFilled 2 blanks, listed in filled.csv.\n" }
+    stdout = """
+      4 records became 2.
+      Filled 2 blanks, listed in filled.csv.
+      Made 1 new cycle, listed in warnings.csv.
+
+      """
+    expect run_on_ann_and_bob(schema) == CommandResult { stdout }
     expect read_file("out/filled.csv") == """
       table,new_id,column,value,filled_from
       users,1,manager_id,2,second:8
@@ -774,6 +779,45 @@ test "a newest value that the cell has anyway isn't reported, though its record 
     expect run_on(schema, "t", "id,key,up,x,gone,at", first, second)
       == CommandResult { stdout: "5 records became 3.\n" }
     expect read_file("out/warnings.csv") == no_warnings
+  })
+}
+
+test "two people who end up managing each other are reported, but not one who reports to them"
+    with scenarios {
+  with_example(() => {
+    schema = `{"tables": {"users": {"references": {"manager_id": "users"}, "unique": [["email"]], "keep_blank": ["manager_id"], "newest": {"by": "updated_at", "columns": ["manager_id"]}}}}`
+    header = "id,email,manager_id,updated_at"
+    others = "2,bob@x,1,2026-06-01\n3,chief@x,,2026-01-01\n4,cy@x,2,2026-01-01\n"
+    second = "7,ann@x,8,2026-06-01\n8,bob@x,9,2026-01-01\n9,chief@x,,2026-01-01\n"
+    stdout = """
+      7 records became 4.
+      Replaced 1 value, listed in filled.csv.
+      Made 1 new cycle, listed in warnings.csv.
+
+      """
+    expect run_on(schema, "users", header, "1,ann@x,3,2026-01-01\n{others}", second)
+      == CommandResult { stdout }
+    expect read_file("out/tables/users.csv") == "{header}\n1,ann@x,2,2026-01-01\n{others}"
+    expect read_file("out/warnings.csv")
+      == "{no_warnings}users,1,manager_id,cycle\nusers,2,manager_id,cycle\n"
+  })
+}
+
+test "one who ends up managing herself is reported, but not the cycles that an export had"
+    with scenarios {
+  with_example(() => {
+    schema = `{"tables": {"users": {"references": {"manager_id": "users", "partner_id": "users"}, "unique": [["email"], ["badge"]]}}}`
+    header = "id,email,badge,manager_id,partner_id"
+    first = "1,ann@x,,2,\n2,,B7,,\n3,chief@x,,3,\n4,bob@x,,3,\n"
+    stdout = """
+      7 records became 4.
+      Filled 2 blanks, listed in filled.csv.
+      Made 1 new cycle, listed in warnings.csv.
+
+      """
+    expect run_on(schema, "users", header, first, "7,ann@x,B7,,\n8,cy@x,,,9\n9,bob@x,,,8\n")
+      == CommandResult { stdout }
+    expect read_file("out/warnings.csv") == "{no_warnings}users,1,manager_id,cycle\n"
   })
 }
 
