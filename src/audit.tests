@@ -210,3 +210,25 @@ test "crowded worlds have clashes, some of which cause others" {
   expect rounds.size == 3
   for _, count in rounds { expect count >= 10 }
 }
+
+test "tangled worlds have old cycles and new ones, both short and long" {
+  var seen = Map<(Bool, Int), Int>(), doubly_warned = 0
+  for seed in 0..200 {
+    world = worlds.generate_tangled(u64(seed))
+    groups = model.final_groups(world)
+    rows = model.merged_rows(world, groups)
+    for earliest, values in rows {
+      for column in 0..values.size {
+        cycle = model.cycle_of(world, groups, rows, earliest, column) else continue
+        is_new = model.new_cycle_of(world, groups, rows, earliest, column) is not none
+        if cycle.min() == earliest { seen.increment((is_new, min(cycle.size, 3))) }
+      }
+    }
+
+    lines = model.csv_files(world, groups)["warnings.csv"].lines().map(line => copy line)
+    doubly_warned += lines.size - Set.of(lines.map(line => copy line.cut_last(',').0)).size
+  }
+
+  expect seen.size == 6 and doubly_warned > 0
+  for _, count in seen { expect count >= 10 }
+}

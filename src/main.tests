@@ -1131,6 +1131,10 @@ test "the files are the model's where newest values clash, too" (seed: u64) with
   scenarios.run(main, autostart: false, () => check_world(worlds.generate_crowded(seed)))
 }
 
+test "the files are the model's where references form cycles, too" (seed: u64) with scenarios {
+  scenarios.run(main, autostart: false, () => check_world(worlds.generate_tangled(seed)))
+}
+
 // The new ids, the reasons, and what a run with the world's marks prints on standard error.
 fn merges_of(world: World, out: Str) -> (Text?, Text?, Text) {
   for name, text in world.files { write_file(name, text) }

@@ -250,12 +250,61 @@ fn is_overruled(world: World, groups: [Size], earliest: Size, column: Size, kept
   newest.columns.has(column) and values.last() is some(value) and value != kept
 }
 
+// The entries that lead from `start` back to itself, or none if they don't.
+fn cycle_from(world: World, start: Size, next: fn(Size) -> Size?) -> List<Size>? {
+  var cycle: List<Size> = [start]
+  for _ in world.entries {
+    target = try next(cycle[cycle.size - 1])
+    if target == start { return cycle }
+    cycle.push(target)
+  }
+
+  none
+}
+
+// The cycle that an output record is on in this column, with each record as its earliest entry.
+pub fn cycle_of(
+  world: World,
+  groups: [Size],
+  rows: Rows,
+  earliest: Size,
+  column: Size,
+) -> List<Size>? {
+  table = world.entries[earliest].table
+  if world.tables[table].columns[column].refers_to != table { return none }
+  cycle_from(world, earliest, from => rows.keys().first_where(other => {
+    world.entries[other].table == table and new_id(world, groups, other) == rows[from][column]
+  }))
+}
+
+// The same, unless an export has that cycle, record for record.
+pub fn new_cycle_of(
+  world: World,
+  groups: [Size],
+  rows: Rows,
+  earliest: Size,
+  column: Size,
+) -> List<Size>? {
+  cycle = try cycle_of(world, groups, rows, earliest, column)
+  for member in members(groups, earliest) {
+    exported = cycle_from(world, member, from => target_of(world, from, column)) else continue
+    if exported.map(entry => groups[entry]) == cycle { return none }
+  }
+
+  cycle
+}
+
 fn line(values: [Text?]) -> Text { values.map(value => field(value)).join(",") + "\n" }
 
 pub fn summary(world: World, groups: [Size]) -> Text {
-  var filled = 0, replaced = 0, overruled = 0
-  for earliest, kept in merged_rows(world, groups) {
+  var filled = 0, replaced = 0, overruled = 0, cycles = Set<(Size, List<Size>)>()
+  rows = merged_rows(world, groups)
+  for earliest, kept in rows {
     for column, had in renumbered(world, groups, earliest) {
+      if new_cycle_of(world, groups, rows, earliest, column) is some(cycle) {
+        cycles.add((column, cycle.sorted()))
+      }
+
       if is_overruled(world, groups, earliest, column, kept[column]) { overruled += 1 }
       if had == kept[column] { continue }
       if is_blank(world, had) { filled += 1 } else { replaced += 1 }
@@ -269,6 +318,10 @@ pub fn summary(world: World, groups: [Size]) -> Text {
 
   if replaced > 0 {
     text.add("Replaced {replaced.with_noun("value", "values")}, listed in filled.csv.\n")
+  }
+
+  if cycles.size > 0 {
+    text.add("Made {cycles.size.with_noun("new cycle", "new cycles")}, listed in warnings.csv.\n")
   }
 
   if overruled > 0 {
@@ -310,6 +363,10 @@ pub fn csv_files(world: World, groups: [Size]) -> Map<Text, Text> {
 
     files["tables/{table.name}.csv"].add(line(row))
     for column, winner in kept {
+      if new_cycle_of(world, groups, rows, position, column) is not none {
+        files["warnings.csv"].add(line([table.name, id, table.columns[column].name, "cycle"]))
+      }
+
       if is_overruled(world, groups, position, column, winner) {
         files["warnings.csv"].add(line([table.name, id, table.columns[column].name, "not newest"]))
       }

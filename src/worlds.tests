@@ -155,6 +155,47 @@ pub fn generate_crowded(seed: u64) -> World {
   world
 }
 
+// One table that refers to itself twice. Each export's references in a column are nearly a
+// permutation, so most of its people are on cycles, which the merges by "who" keep, break and make.
+pub fn generate_tangled(seed: u64) -> World {
+  var rng = random.new(seed)
+  header: List<Text> = ["id", "who", "boss", "partner", "at"]
+  columns = header[1..].map(name => {
+    refers_to: Size? = if name is "boss" | "partner" { 0 } else { none }
+    Column { name, refers_to, is_kept_blank: rng.chance(0.2) }
+  })
+
+  newest = Recency { by: 3, columns: rng.sample<Size>([1, 2], rng.below(3)) }
+  var keys: List<Rule> = [Rule { columns: [0] }]
+
+  // With this key, a boss on a cycle may also not be the newest.
+  if rng.chance(0.5) {
+    keys.push(Rule { columns: [1], conditions: [(3, ["0", "1"])] })
+  }
+
+  table = Shape { name: "people", id: "id", columns, keys, newest, headers: [header, header] }
+  var world = World { null: none, tables: [table], entries: [], marks: [], files: Map() }
+  names = rng.between(2, 8)
+  for export in exports {
+    var text = header.join(",") + "\n"
+    people = positions(rng.between(1, 6)).map(at => "{at}")
+    (bosses, partners) = (rng.sample(people, people.size), rng.sample(people, people.size))
+    for at, id in people {
+      var values: List<Text?> = ["{rng.below(names)}", bosses[at], partners[at], "{rng.below(4)}"]
+      if rng.chance(0.3) { values[rng.below(4)] = none }
+      if rng.chance(0.2) { values[rng.between(1, 2)] = pick(people, edit rng) }
+      text.add("{id},{values.map(value => field(value)).join(",")}\n")
+      world.entries.push(Entry { table: 0, export, line: at + 2, id, values })
+    }
+
+    world.files["{export}/people.csv"] = text
+  }
+
+  world.add_marks(edit rng)
+  world.files["schema"] = schema_text(world.tables, world.null)
+  world
+}
+
 fn pick<T: Copy>(items: [T], edit rng: Rng) -> T { rng.choice(items) else panic("there are some") }
 
 fn positions(count: Size) -> List<Size> { List<Size>.filled_by(count, at => at) }
