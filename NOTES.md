@@ -19,6 +19,7 @@ None.
 12. `newest` never changes which records merge, their new ids or the reasons.
 13. A value that `newest` replaces is always in lost.csv.
 14. A value that `newest` passes over is in lost.csv, and its cell is in warnings.csv.
+15. Every new cycle is listed, and no other.
 
 ## Other rules
 - A key value that loses still forces a merge. If A and B share a domain, and B and C share a tax
@@ -49,6 +50,9 @@ None.
 - A cell is `not newest` if it differs from the value of the newest of all its records that has one. So
   a passed-over record gets no warning if it isn't that one, or if the cell has its value anyway. Case
   counts there, even under `ignore_case`, and references are the same if they lead to the same new record.
+- An export has the same cycle if it has one of the same length, whose records became the output's, in the
+  same order. It needn't be those records that gave the references. So a cycle that a merge shortens is
+  new, as when two who manage each other become one. The same records in two columns count as two cycles.
 - Duplicates inside one export are merged too, since the output has to satisfy every key.
 - Records that would match only if they were already one, as in a cycle of references, stay apart.
 - Ids and values are compared as text, so 7 isn't 07, and spaces count. So does case, except in a key's
@@ -79,8 +83,9 @@ None.
   databases read those differently. The spelling is quoted only if CSV needs that.
 - A record with no id is called by its line, as in `first:line 5`, in reports and in marks. It isn't
   in ids.csv, and its `new_id` elsewhere is its position among the output's rows.
-- lost.csv, filled.csv and warnings.csv are in the order of the output's tables, rows and columns.
-  References are shown as new ids. `kept` is empty wherever a blank stayed, however that's spelled.
+- lost.csv, filled.csv and warnings.csv are in the order of the output's tables, rows and columns. If a
+  cell has both warnings, `cycle` comes first. References are shown as new ids. `kept` is empty wherever a
+  blank stayed, however that blank is spelled.
 - `filled_from` is the earliest of the merged records that has the value. References count as the same
   value if they lead to the same new record.
 - The summary counts a cell as filled if the earliest record had a blank there, even if `newest` chose

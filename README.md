@@ -136,8 +136,14 @@ Values are written unaltered, so a spreadsheet may run one that starts with `=`.
 Some results follow the rules, but may not be what you expect. The run still succeeds, and its summary
 ends with whichever of these lines apply:
 
+    Made 2 new cycles, listed in warnings.csv.
     Passed over 1 newest value, listed in warnings.csv.
 
+- **`cycle`** in warnings.csv marks each record on a new cycle, as when two people end up managing each
+  other, or one manages herself. A cycle leads from a record back to itself by one column that refers to
+  its own table. It's new unless one export has the same cycle, record for record. A filled blank, `newest`
+  or a merge alone can make one, and its values are left as they are. **Cycles through several columns or
+  tables aren't looked for.**
 - **`not newest`** in warnings.csv marks each cell that `newest` lists, but that doesn't have the value of
   the newest record that has one.
 

@@ -4,6 +4,7 @@ import file_trees { TreeWriter }
 import io
 import json { quote }
 import system
+import ./cycles
 import ./dataset { Dataset }
 import ./exports
 import ./faithful { is_faithful }
@@ -275,6 +276,11 @@ fn summary(data: Dataset, merged: Merged) -> Text {
 
   if replaced > 0 {
     text.add("\nReplaced {replaced.with_noun("value")}, listed in filled.csv.")
+  }
+
+  made = cycles.find_new_cycles(data, merged).size
+  if made > 0 {
+    text.add("\nMade {made.with_noun("new cycle")}, listed in warnings.csv.")
   }
 
   overruled = warnings.find_overruled(data, merged).size

@@ -821,6 +821,25 @@ test "one who ends up managing herself is reported, but not the cycles that an e
   })
 }
 
+test "a cell on a new cycle that's also not the newest has both warnings, in that order"
+    with scenarios {
+  with_example(() => {
+    schema = `{"tables": {"t": {"references": {"up": "t"}, "unique": [["key"], {"columns": ["up"], "where": {"gone": null}}], "newest": {"by": "at", "columns": ["up"]}}}}`
+    second = "7,a,9,yes,2\n8,b,7,,2\n9,c,,,2\n"
+    stdout = """
+      5 records became 3.
+      Filled 1 blank, listed in filled.csv.
+      Made 1 new cycle, listed in warnings.csv.
+      Passed over 1 newest value, listed in warnings.csv.
+
+      """
+    expect run_on(schema, "t", "id,key,up,gone,at", "1,a,2,,1\n2,b,,,1\n", second)
+      == CommandResult { stdout }
+    expect read_file("out/warnings.csv")
+      == "{no_warnings}t,1,up,cycle\nt,1,up,not newest\nt,2,up,cycle\n"
+  })
+}
+
 test "quotes, line breaks, nulls and empty texts come through as they were" with scenarios {
   with_example(() => {
     tags = "label,id,color,project_id\n\"a \"\"b\"\",\nc\",1,\"\",\n é ,2,,\n"

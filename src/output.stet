@@ -226,14 +226,14 @@ spec fn reports_fill(line: [Text], fill: Fill, data: Dataset, merged: Merged) ->
 // Each cell that the user should look at, and why.
 pub fn warnings_csv(data: Dataset, merged: Merged) -> CsvFile {
   // After the header comes just one line for each warning.
-  claim any warnings.find_overruled(searched, outcome) returned found {
+  claim any warnings.find_warnings(searched, outcome) returned found {
     identical(searched, data)
       and outcome == merged
       and result.rows.size == 1 + found.size
       and every at, warning in found { reports_warning(result.rows[1 + at], warning, data, merged) }
   }
 
-  found = warnings.find_overruled(data, merged)
+  found = warnings.find_warnings(data, merged)
   var file = CsvFile(["table", "new_id", "column", "warning"])
   for at, warning in found {
     invariant file.rows.size == 1 + at

@@ -1,14 +1,29 @@
 // Finds the cells of the output that follow the rules, but that the user should look at.
 import ./combining { is_given }
+import ./cycles
 import ./dataset { Dataset }
 import ./merging { Merged }
 import ./newest { is_newest, newest_with_value }
 
 pub table Kind | text: Str {
+  cycle        | "cycle"
   not_newest   | "not newest"
 }
 
 pub data Warning { row: Size, column: Size, kind: Kind }
+
+// They're in the order of the output's rows, then of its columns, and then of the kinds.
+pub fn find_warnings(data: Dataset, merged: Merged) -> List<Warning> {
+  var found = find_overruled(data, merged)
+  for cycle in cycles.find_new_cycles(data, merged) {
+    for row in cycle.rows {
+      found.push(Warning { row, column: cycle.column, kind: :cycle })
+    }
+  }
+
+  found.sort_by(warning => (warning.row, warning.column, Int(warning.kind)))
+  found
+}
 
 // Whether a cell's column is listed, and it doesn't have the value of the newest source that has
 // one, for whatever reason.
@@ -25,7 +40,6 @@ spec fn is_overruled(data: Dataset, merged: Merged, row: Int, column: Int) -> Bo
     }
 }
 
-// They're in the order of the output's rows, and then of its columns.
 pub fn find_overruled(data: Dataset, merged: Merged) -> List<Warning> {
   claim every warning: Warning {
     result.has(warning)
