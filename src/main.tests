@@ -423,8 +423,13 @@ test "a deleted user may merge by another key, and its email fills only a delete
     header = "id,staff_number,email,phone,deleted_at"
     first = "1,S1,,,\n2,S2,desk@x,,\n3,S3,,,2026-01-05\n"
     second = "7,S1,desk@x,555,2026-03-01\n8,S3,desk@x,,2026-01-05\n"
-    expect run_on(schema, "users", header, first, second)
-      == CommandResult { stdout: "5 records became 3.\nFilled 2 blanks, listed in filled.csv.\n" }
+    stdout = """
+      5 records became 3.
+      Filled 2 blanks, listed in filled.csv.
+      No record of users in the second export meets the "where" of key 2.
+
+      """
+    expect run_on(schema, "users", header, first, second) == CommandResult { stdout }
     expect read_file("out/tables/users.csv")
       == "{header}\n1,S1,,555,\n2,S2,desk@x,,\n3,S3,desk@x,,2026-01-05\n"
     expect read_file("out/lost.csv")
@@ -466,10 +471,14 @@ test "a NULL in a where column is refused until the schema says what it means" w
     message =
       `first/projects.csv, line 2: the "where" column "deleted_at" has NULL. If that means null, `
         + `add "null": "NULL" to the schema, beside "tables". If it's ordinary text, add "null": ""`
+    unmet = """
+      No record of projects in the first export meets the "where" of key 1.
+      No record of projects in the second export meets the "where" of key 1.
+      """
     (setting, expected) = each(
       ("", refused(2, message)),
       (`"null": "NULL", `, CommandResult { stdout: "2 records became 1.\n" }),
-      (`"null": "\\N", `, CommandResult { stdout: "2 records became 2.\n" }),
+      (`"null": "\\N", `, CommandResult { stdout: "2 records became 2.\n{unmet}\n" }),
     )
     row = "1,Website,NULL\n"
     expect run_on("\{{setting}{tables}}", "projects", "id,name,deleted_at", row, row) == expected
@@ -837,6 +846,43 @@ test "a cell on a new cycle that's also not the newest has both warnings, in tha
       == CommandResult { stdout }
     expect read_file("out/warnings.csv")
       == "{no_warnings}t,1,up,cycle\nt,1,up,not newest\nt,2,up,cycle\n"
+  })
+}
+
+test "a where that none of an export's records meets is reported, unless it has none"
+    with scenarios {
+  with_example(() => {
+    schema = `{"tables": {"users": {"unique": [["token"], {"columns": ["email"], "where": {"active": "true"}}]}, "projects": {"unique": [{"columns": ["name"], "where": {"deleted_at": null}}]}}}`
+    write_file("first/projects.csv", "id,name,deleted_at\n1,Website,\n")
+    write_file("second/projects.csv", "id,name,deleted_at\n")
+    stdout = """
+      3 records became 3.
+      No record of users in the first export meets the "where" of key 2.
+      No record of users in the second export meets the "where" of key 2.
+
+      """
+    expect run_on(schema, "users", "id,email,token,active", "1,ann@x,k1,t\n", "7,ann@x,k2,t\n")
+      == CommandResult { stdout }
+    expect read_file("out/warnings.csv") == no_warnings
+  })
+}
+
+test "those lines are in order of table, key and export, and an odd table name is quoted"
+    with scenarios {
+  with_example(() => {
+    keys = `{"unique": [{"columns": ["x"], "where": {"x": "b"}}, {"columns": ["x"], "where": {"x": null}}]}`
+    write_file("first/a.csv", "id,x\n1,\n")
+    write_file("second/a.csv", "id,x\n")
+    stdout = """
+      3 records became 3.
+      No record of "z: y" in the second export meets the "where" of key 1.
+      No record of "z: y" in the first export meets the "where" of key 2.
+      No record of "z: y" in the second export meets the "where" of key 2.
+      No record of a in the first export meets the "where" of key 1.
+
+      """
+    schema = "\{\"tables\": \{\"z: y\": {keys}, \"a\": {keys}}}"
+    expect run_on(schema, "z: y", "id,x", "1,b\n", "1,c\n") == CommandResult { stdout }
   })
 }
 
