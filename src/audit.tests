@@ -156,6 +156,7 @@ test "the generated worlds have the cases that matter" {
 
     summary = model.summary(world, groups)
     if summary.contains("Replaced") { seen.increment("a replaced value") }
+    if summary.count("No record") > 2 { seen.increment("several wheres that no record meets") }
     if summary.contains("Passed over") { seen.increment("a newest value that's passed over") }
     for role in ["the key column", `the "by" column`, "the column"] {
       if model.null_refusal(world) is some(message) and message.contains(role) {
@@ -187,7 +188,7 @@ test "the generated worlds have the cases that matter" {
     }
   }
 
-  expect seen.size == 18
+  expect seen.size == 19
   for _, count in seen { expect count >= 5 }
 }
 

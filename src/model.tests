@@ -329,6 +329,18 @@ pub fn summary(world: World, groups: [Size]) -> Text {
     text.add("Passed over {values}, listed in warnings.csv.\n")
   }
 
+  for position, table in world.tables {
+    for at, key in table.keys {
+      for export in ["first", "second"] {
+        entries = world.entries.filter(entry => entry.table == position and entry.export == export)
+        if entries.size > 0 and entries.all(entry => is_left_out(world, key, entry.values)) {
+          text.add("No record of {table.name} in the {export} export ")
+          text.add("meets the \"where\" of key {at + 1}.\n")
+        }
+      }
+    }
+  }
+
   text
 }
 
