@@ -98,3 +98,5 @@ None.
 - In the reasons, a value is a JSON string, with control characters and direction marks escaped. So is
   an id or a column's name that has one of those, starts with a quote, or has both a space and a colon.
   The CSV files and the marks have them as they are.
+- The summary's lines on a `where` that no record meets are in order of the schema's tables, then their
+  keys, then the exports. A table's name is escaped there as an id is in the reasons.

@@ -138,6 +138,7 @@ ends with whichever of these lines apply:
 
     Made 2 new cycles, listed in warnings.csv.
     Passed over 1 newest value, listed in warnings.csv.
+    No record of users in the second export meets the "where" of key 2.
 
 - **`cycle`** in warnings.csv marks each record on a new cycle, as when two people end up managing each
   other, or one manages herself. A cycle leads from a record back to itself by one column that refers to
@@ -146,6 +147,9 @@ ends with whichever of these lines apply:
   tables aren't looked for.**
 - **`not newest`** in warnings.csv marks each cell that `newest` lists, but that doesn't have the value of
   the newest record that has one.
+- **A `where` that no record meets** may be misspelled, as `"true"` is if the exports say `t`, and then its
+  key merges nothing there. The summary has a line for each key and export, unless that export has no
+  records in the table. Keys count from 1 within `unique`.
 
 ## Keeping records apart
 List pairs of records in a CSV file, as example/separate.csv does:

@@ -4,6 +4,7 @@ import file_trees { TreeWriter }
 import io
 import json { quote }
 import system
+import ./coverage
 import ./cycles
 import ./dataset { Dataset }
 import ./exports
@@ -286,6 +287,12 @@ fn summary(data: Dataset, merged: Merged) -> Text {
   overruled = warnings.find_overruled(data, merged).size
   if overruled > 0 {
     text.add("\nPassed over {overruled.with_noun("newest value")}, listed in warnings.csv.")
+  }
+
+  for unmet in coverage.find_unmet(data) {
+    table = reasons.quoted_if_unclear(data.tables[unmet.table].name)
+    text.add("\nNo record of {table} in the {unmet.export.name} export ")
+    text.add("meets the \"where\" of key {unmet.key + 1}.")
   }
 
   text

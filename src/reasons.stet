@@ -121,7 +121,7 @@ fn label(data: Dataset, position: Size) -> Text {
 }
 
 // It takes a space and a colon to pass for the start of another label, or of a column's value.
-fn quoted_if_unclear(name: Str) -> Text {
+pub fn quoted_if_unclear(name: Str) -> Text {
   is_unclear = name.starts_with("\"")
     or (name.has(' ') and name.has(':'))
     or name.chars.any(c => c.is_unsafe_to_print())
