@@ -174,6 +174,46 @@ def newest():
         assert read(f"{case}/out/tables/visits.csv") == [["1", "today", f"a{N // 2}", "0"]]
     assert len(read("free/out/filled.csv")) == N + 1
     assert len(read("blocked/out/filled.csv")) == 1
+    assert len(read("free/out/warnings.csv")) == 0
+    assert len(read("blocked/out/warnings.csv")) == N
+
+
+def cycles():
+    """One long line of bosses, which the second export closes into a cycle. As many again lead into
+    it, or else are all the same person as its first, so that each nearly goes round."""
+    tables = {"people": {"references": {"boss": "people"}, "unique": [["name"]]}}
+    line = [[i, i, i + 1 if i < N else ""] for i in range(1, N + 1)]
+    closing = [[1, 1, ""], [N, N, 1]]
+    exports = {
+        "open": (line + [[N + i, N + i, 2] for i in range(1, N + 1)], []),
+        "old": (line, line[:-1] + closing[1:]),
+        "led": (line + [[N + i, N + i, 2] for i in range(1, N + 1)], closing),
+        "new": (line + [[N + i, 1, 2] for i in range(1, N + 1)], closing),
+    }
+    seconds = {}
+    for case, (first, second) in exports.items():
+        write(f"{case}/a/people.csv", "id,name,boss", first)
+        write(f"{case}/b/people.csv", "id,name,boss", second)
+        seconds[case] = processor_seconds(lambda: run(case, tables))
+        on_cycle = range(1, N + 1) if case in ["led", "new"] else []
+        assert read(f"{case}/out/warnings.csv") == [["people", f"{i}", "boss", "cycle"] for i in on_cycle]
+    assert max(seconds.values()) < 1 + 5 * seconds["open"], seconds
+
+
+def deleted():
+    """Each live user has a newer, deleted record, and the first of them has as many again."""
+    key = {"columns": ["email"], "where": {"deleted_at": None}}
+    tables = {"users": {"unique": [["staff"], key], "newest": {"by": "at", "columns": ["email"]}}}
+    live = [[i, i, f"{i}@example", "", 1] for i in range(1, N + 1)]
+    gone = [[i, i if i <= N else 1, f"gone-{i}", "today", 2] for i in range(1, 2 * N + 1)]
+    write("deleted/a/users.csv", "id,staff,email,deleted_at,at", live)
+    write("deleted/b/users.csv", "id,staff,email,deleted_at,at", gone)
+    assert run("deleted", tables).splitlines()[1:] == [
+        f"Passed over {N:,} newest values, listed in warnings.csv.",
+        'No record of users in the second export meets the "where" of key 2.',
+    ]
+    assert read("deleted/out/tables/users.csv") == read("deleted/a/users.csv")
+    assert len(read("deleted/out/warnings.csv")) == N
 
 
 def typical():
@@ -207,4 +247,6 @@ many_tables()
 blanks()
 options()
 newest()
+cycles()
+deleted()
 typical()
