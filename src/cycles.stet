@@ -6,15 +6,29 @@ import ./merging { Merged }
 pub data Cycle { column: Size, rows: List<Size> }
 
 pub fn find_new_cycles(data: Dataset, merged: Merged) -> List<Cycle> {
-  var cycles = List<Cycle>(), followed = Set<(Size, Size)>()
-  for row, cells in merged.cells {
-    for column in 0..cells.size {
-      cycle = follow(merged, row, column, edit followed) else continue
+  var cycles = List<Cycle>(), last_visits = List<Size?>.filled(merged.cells.size, none)
+  for column, starts in referring_rows(merged) {
+    for start in starts {
+      cycle = follow(merged, start, column, edit last_visits) else continue
       if not was_exported(cycle, data, merged) { cycles.push(cycle) }
     }
   }
 
   cycles
+}
+
+// For each position that a column may have, the rows that refer to their own table there.
+fn referring_rows(merged: Merged) -> List<List<Size>> {
+  var rows = List<List<Size>>()
+  for row, cells in merged.cells {
+    for column in 0..cells.size {
+      if next_row(merged, row, column) is none { continue }
+      rows.grow_to(column + 1, [])
+      rows[column].push(row)
+    }
+  }
+
+  rows
 }
 
 // The row that a cell refers to, if that's in the same table.
@@ -25,13 +39,13 @@ fn next_row(merged: Merged, row: Size, column: Size) -> Size? {
 }
 
 // Returns the cycle that a column's references lead to from `start`, unless it has been found
-// before. `followed` has the cells whose references have been followed, so that none is twice.
-fn follow(merged: Merged, start: Size, column: Size, edit followed: Set<(Size, Size)>) -> Cycle? {
+// before. `last_visits` has the column in which each row was last visited, so that none is twice.
+fn follow(merged: Merged, start: Size, column: Size, edit last_visits: List<Size?>) -> Cycle? {
   var path = List<Size>(), row = start
-  while next_row(merged, row, column) is some(next) and not followed.has((row, column)) {
-    followed.add((row, column))
+  while last_visits[row] != column {
+    last_visits[row] = column
     path.push(row)
-    row = next
+    row = try next_row(merged, row, column)
   }
 
   first = try path.find(row)
