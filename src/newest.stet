@@ -1,6 +1,6 @@
 // Takes the columns that a table lists from the newest of a row's sources.
 import ./combining { is_given }
-import ./dataset { Cell, Dataset, Key, is_covered }
+import ./dataset { Cell, Dataset, is_covered }
 
 // Whether the cells are the plain ones, with the newest value in each listed column, except for a
 // blank that's kept. Only the sources that aren't passed over in that column count.
@@ -96,6 +96,7 @@ pub fn with_newest(data: Dataset, sources: [Size], row_of: [Size], plain: [Cell]
   table = data.table_of(sources[0])
   var cells = copy plain
   newest = table.newest else return cells
+  passed_over = find_passed_over(data, sources)
   for column, is_listed in newest.is_listed {
     invariant cells.size == plain.size and every at, cell in cells {
       if at < column {
@@ -106,7 +107,7 @@ pub fn with_newest(data: Dataset, sources: [Size], row_of: [Size], plain: [Cell]
     }
 
     if not is_listed or (table.keeps_blank[column] and plain[column].is_blank()) { continue }
-    givers = givers_of(data, sources, column)
+    givers = sources.filter(source => not passed_over.has((source, column)))
     source = newest_with_value(data, givers, newest.by, column) else continue
     cells[column] = data.records[source].cells[column].resolved(row_of)
   }
@@ -114,23 +115,28 @@ pub fn with_newest(data: Dataset, sources: [Size], row_of: [Size], plain: [Cell]
   cells
 }
 
-// The sources whose values in this column may be taken. Deleting a user tends to make that record
-// the newest, but a live user mustn't get its email.
-fn givers_of(data: Dataset, sources: [Size], column: Size) -> List<Size> {
-  claim result == sources.filter(source => not is_passed_over(source, column, data, sources))
+// Each source whose value isn't taken in some column, with that column. Deleting a user tends to
+// make that record the newest, but a live user mustn't get its email.
+fn find_passed_over(data: Dataset, sources: [Size]) -> Set<(Size, Size)> {
+  claim every source in sources {
+    every column: Size {
+      result.has((source, column)) == is_passed_over(source, column, data, sources)
+    }
+  }
 
-  (keys, earliest) = (data.table_of(sources[0]).keys, data.records[sources[0]].cells)
-  sources.filter(source => {
-    not keys.any(key => passes_over(key, column, earliest, data.records[source].cells))
-  })
-}
+  var found = Set<(Size, Size)>()
+  for key in data.table_of(sources[0]).keys {
+    if not key.covers(data.records[sources[0]].cells) { continue }
+    for source in sources {
+      if key.covers(data.records[source].cells) { continue }
+      for part in key.parts {
+        is_tested = key.conditions.any(condition => condition.column == part.column)
+        if not is_tested { found.add((source, part.column)) }
+      }
+    }
+  }
 
-fn passes_over(key: Key, column: Size, earliest: [Cell], other: [Cell]) -> Bool {
-  key.conditions.size > 0
-    and key.parts.any(part => part.column == column)
-    and key.conditions.all(condition => condition.column != column)
-    and key.covers(earliest)
-    and not key.covers(other)
+  found
 }
 
 // On a tie, it's the earlier one.

@@ -216,6 +216,21 @@ def deleted():
     assert len(read("deleted/out/warnings.csv")) == N
 
 
+def many_keys():
+    """Each of a few thousand columns is a key. Listing them all in newest shouldn't cost a look at
+    every key for every cell."""
+    names = [f"c{column}" for column in range(3000)]
+    table = {"unique": [[name] for name in names]}
+    for export in "ab":
+        rows = [[i, *[f"{export}{i}"] * len(names)] for i in range(200)]
+        for case in ["unlisted", "listed"]:
+            write(f"{case}/{export}/t.csv", ",".join(["id", *names]), rows)
+    unlisted = processor_seconds(lambda: run("unlisted", {"t": table}))
+    table["newest"] = {"by": names[0], "columns": names}
+    listed = processor_seconds(lambda: run("listed", {"t": table}))
+    assert listed < 1 + 4 * unlisted, f"{listed:.1f} s with newest, and {unlisted:.1f} s without"
+
+
 def typical():
     """Half of the companies are in both exports, each with two projects, of which one is shared."""
     tables = {
@@ -249,4 +264,5 @@ options()
 newest()
 cycles()
 deleted()
+many_keys()
 typical()
