@@ -1,6 +1,6 @@
 // Takes the columns that a table lists from the newest of a row's sources.
 import ./combining { is_given }
-import ./dataset { Cell, Dataset, is_covered }
+import ./dataset { Cell, Dataset, Key, Record, is_covered }
 
 // Whether the cells are the plain ones, with the newest value in each listed column, except for a
 // blank that's kept. Only the sources that aren't passed over in that column count.
@@ -41,18 +41,21 @@ spec fn is_chosen(
         }
 }
 
-// Whether the column is in a key whose "where" doesn't test it, and that "where" takes in the
-// earliest source but leaves out this one.
+// Whether some key calls for a source's value in this column to be passed over.
 spec fn is_passed_over(source: Size, column: Int, data: Dataset, sources: [Size]) -> Bool {
   sources.first() is some(first)
     and data.records.get(first) is some(earliest)
     and data.records.get(source) is some(record)
-    and any key in data.tables[earliest.table].keys {
-      (any part in key.parts { part.column == column })
-        and (every condition in key.conditions { condition.column != column })
-        and is_covered(earliest.cells, key)
-        and not is_covered(record.cells, key)
-    }
+    and any key in data.tables[earliest.table].keys { passes_over(key, column, earliest, record) }
+}
+
+// Whether the column is among the key's, but its "where" doesn't test it, and that "where" covers
+// the earliest record but leaves out the other.
+spec fn passes_over(key: Key, column: Int, earliest: Record, other: Record) -> Bool {
+  (any part in key.parts { part.column == column })
+    and (every condition in key.conditions { condition.column != column })
+    and is_covered(earliest.cells, key)
+    and not is_covered(other.cells, key)
 }
 
 // Whether the source at this position has a value in the column, is newer than each earlier one
@@ -87,11 +90,49 @@ spec fn text_in(data: Dataset, source: Size, column: Size) -> Str? {
   if (try data.records.get(source)).cells.get(column) is some(:text(text)) { text } else { none }
 }
 
+// Whether the column is listed and isn't a blank that's kept, and the cell is the value of a source
+// that isn't passed over.
+spec fn may_replace(
+  cell: Cell,
+  plain: Cell,
+  column: Int,
+  data: Dataset,
+  sources: [Size],
+  row_of: [Size],
+) -> Bool {
+  sources.first() is some(first)
+    and data.records.get(first) is some(earliest)
+    and data.tables[earliest.table].lists(column)
+    and not (data.tables[earliest.table].keeps_blank.get(column) == true and plain.is_blank())
+    and not cell.is_blank()
+    and any source in sources {
+      is_given(cell, column, data, source, row_of)
+        and not is_passed_over(source, column, data, sources)
+    }
+}
+
+proof fn chosen_may_replace(
+  cell: Cell,
+  plain: Cell,
+  column: Int,
+  data: Dataset,
+  sources: [Size],
+  row_of: [Size],
+) {
+  require is_chosen(cell, plain, column, data, sources, row_of)
+  claim cell == plain or may_replace(cell, plain, column, data, sources, row_of)
+}
+
 // `plain` is what the row would be without `newest`. Links are resolved by `row_of`.
 pub fn with_newest(data: Dataset, sources: [Size], row_of: [Size], plain: [Cell]) -> List<Cell> {
   proved require sources.size > 0 and sources[0] < data.records.size
   proved require plain.size == data.table_of(sources[0]).columns.size
   claim are_newest(result, plain, data, sources, row_of)
+  claim every column, cell in result {
+    cell == plain[column] or may_replace(cell, plain[column], column, data, sources, row_of)
+  } by {
+    chosen_may_replace(cell, plain[column], column, data, sources, row_of)
+  }
 
   table = data.table_of(sources[0])
   var cells = copy plain
@@ -124,12 +165,43 @@ fn find_passed_over(data: Dataset, sources: [Size]) -> Set<(Size, Size)> {
     }
   }
 
+  (keys, earliest) = (data.table_of(sources[0]).keys, data.records[sources[0]])
   var found = Set<(Size, Size)>()
-  for key in data.table_of(sources[0]).keys {
-    if not key.covers(data.records[sources[0]].cells) { continue }
-    for source in sources {
+  for position, key in keys {
+    invariant every source in sources {
+      every column: Size {
+        found.has((source, column))
+          == (data.records.get(source) is some(record)
+            and any done in 0..position { passes_over(keys[done], column, earliest, record) })
+      }
+    }
+
+    if not key.covers(earliest.cells) { continue }
+    spec was = found
+    for at, source in sources {
+      invariant every other: Size {
+        every column: Size {
+          found.has((other, column))
+            == (was.has((other, column))
+              or (sources[..at].has(other)
+                and data.records.get(other) is some(record)
+                and passes_over(key, column, earliest, record)))
+        }
+      }
+
       if key.covers(data.records[source].cells) { continue }
-      for part in key.parts {
+      spec had = found
+      for index, part in key.parts {
+        invariant every other: Size {
+          every column: Size {
+            found.has((other, column))
+              == (had.has((other, column))
+                or (other == source
+                  and (any done in 0..index { key.parts[done].column == column })
+                  and every condition in key.conditions { condition.column != column }))
+          }
+        }
+
         is_tested = key.conditions.any(condition => condition.column == part.column)
         if not is_tested { found.add((source, part.column)) }
       }

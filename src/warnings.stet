@@ -2,7 +2,8 @@
 import ./combining { is_given }
 import ./cycles
 import ./dataset { Dataset }
-import ./merging { Merged }
+import ./losses { Loss }
+import ./merging { Merged, Pair }
 import ./newest { is_newest, newest_with_value }
 
 pub table Kind | text: Str {
@@ -14,6 +15,13 @@ pub data Warning { row: Size, column: Size, kind: Kind }
 
 // They're in the order of the output's rows, then of its columns, and then of the kinds.
 pub fn find_warnings(data: Dataset, merged: Merged) -> List<Warning> {
+  claim every row: Size {
+    every column: Size {
+      result.has(Warning { row, column, kind: :not_newest })
+        == is_overruled(data, merged, row, column)
+    }
+  }
+
   var found = find_overruled(data, merged)
   for cycle in cycles.find_new_cycles(data, merged) {
     for row in cycle.rows {
@@ -46,10 +54,21 @@ pub fn find_overruled(data: Dataset, merged: Merged) -> List<Warning> {
       == (warning.kind is :not_newest and is_overruled(data, merged, warning.row, warning.column))
   }
 
+  // None is listed twice.
+  claim every warning in result { result.count(other => other == warning) == 1 }
+
   var found = List<Warning>()
   for position, row in merged.numbering.rows {
     newest = data.tables[row.table].newest else continue
     for column, is_listed in newest.is_listed {
+      invariant every warning: Warning {
+        is_done = warning.row < position or (warning.row == position and warning.column < column)
+        found.has(warning)
+          == (is_done
+            and warning.kind is :not_newest
+            and is_overruled(data, merged, warning.row, warning.column))
+      }
+
       if not is_listed { continue }
       source = newest_with_value(data, row.sources, newest.by, column) else continue
       value = data.records[source].cells[column].resolved(merged.numbering.row_of)
@@ -60,4 +79,31 @@ pub fn find_overruled(data: Dataset, merged: Merged) -> List<Warning> {
   }
 
   found
+}
+
+// A listed column's newest value is never dropped without a word: it's in the output, or else it's
+// listed as lost and its cell has a warning.
+pub proof fn no_newest_value_is_dropped(
+  data: Dataset,
+  marks: [Pair],
+  row: Size,
+  column: Size,
+  at: Size,
+) {
+  require every pair in marks {
+    pair.one < data.records.size and pair.other < data.records.size
+  }
+
+  claim if merging.merge(data, marks) returns merged
+      and losses.find_losses(data, merged) returns lost
+      and find_warnings(data, merged) returns warned {
+    if merged.numbering.rows.get(row) is some(made)
+        and data.tables[made.table].newest is some(newest)
+        and data.tables[made.table].lists(column)
+        and is_newest(at, data, made.sources, newest.by, column) {
+      is_given(merged.cells[row][column], column, data, made.sources[at], merged.numbering.row_of)
+        or (lost.has(Loss { record: made.sources[at], column })
+          and warned.has(Warning { row, column, kind: :not_newest }))
+    }
+  }
 }
