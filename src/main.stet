@@ -205,7 +205,7 @@ fn read_sheet(path: Path, name: Str, null: Str?) -> Sheet {
 
 // The folder appears whole or not at all, and never replaces anything but an empty folder.
 fn save(folder: Path, data: Dataset, merged: Merged) {
-  proved require are_justified(merged.merges, data)
+  proved require are_justified(merged.merges, data) and merged.numbering.is_valid_for(data)
   claim never uses files except [file_trees.save_tree_with, add_files]
   claim before file_trees.save_tree_with(to, given, _) { to == folder and not given.replace_target }
   claim if succeeds {
@@ -226,7 +226,7 @@ fn save(folder: Path, data: Dataset, merged: Merged) {
 }
 
 fn add_files(edit tree: TreeWriter, data: Dataset, merged: Merged) {
-  proved require are_justified(merged.merges, data)
+  proved require are_justified(merged.merges, data) and merged.numbering.is_valid_for(data)
   claim never uses files except [TreeWriter.add_file]
 
   // Each file is written, under its own name.
@@ -266,6 +266,8 @@ fn add_file(edit tree: TreeWriter, name: Str, text: Str) {
 }
 
 fn summary(data: Dataset, merged: Merged) -> Text {
+  proved require merged.numbering.is_valid_for(data)
+
   var text =
     "{data.records.size.with_noun("record")} became {merged.numbering.rows.size.with_commas()}."
   found = fills.find_fills(data, merged)

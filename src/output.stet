@@ -225,6 +225,8 @@ spec fn reports_fill(line: [Text], fill: Fill, data: Dataset, merged: Merged) ->
 
 // Each cell that the user should look at, and why.
 pub fn warnings_csv(data: Dataset, merged: Merged) -> CsvFile {
+  proved require merged.numbering.is_valid_for(data)
+
   // After the header comes just one line for each warning.
   claim any warnings.find_warnings(searched, outcome) returned found {
     identical(searched, data)

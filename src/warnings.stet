@@ -1,6 +1,6 @@
 // Finds the cells of the output that follow the rules, but that the user should look at.
 import ./combining { is_given }
-import ./cycles
+import ./cycles { Cycle, is_new_cycle }
 import ./dataset { Dataset }
 import ./losses { Loss }
 import ./merging { Merged, Pair }
@@ -15,22 +15,50 @@ pub data Warning { row: Size, column: Size, kind: Kind }
 
 // They're in the order of the output's rows, then of its columns, and then of the kinds.
 pub fn find_warnings(data: Dataset, merged: Merged) -> List<Warning> {
-  claim every row: Size {
-    every column: Size {
-      result.has(Warning { row, column, kind: :not_newest })
-        == is_overruled(data, merged, row, column)
+  proved require merged.numbering.is_valid_for(data)
+
+  // There's a warning for each row on a new cycle, and for each cell that isn't the newest, and
+  // there's no other.
+  claim every warning: Warning {
+    result.has(warning) == match warning.kind {
+      :cycle => is_on_new_cycle(data, merged, warning.row, warning.column)
+      :not_newest => is_overruled(data, merged, warning.row, warning.column)
     }
   }
 
   var found = find_overruled(data, merged)
-  for cycle in cycles.find_new_cycles(data, merged) {
-    for row in cycle.rows {
+  spec overruled = found
+  new_cycles = cycles.find_new_cycles(data, merged)
+  for position, cycle in new_cycles {
+    invariant every warning: Warning {
+      found.has(warning)
+        == (overruled.has(warning)
+          or (warning.kind is :cycle
+            and cycles.lists(new_cycles[..position], warning.row, warning.column)))
+    }
+
+    spec was = found
+    for at, row in cycle.rows {
+      invariant every warning: Warning {
+        found.has(warning)
+          == (was.has(warning)
+            or (warning.kind is :cycle
+              and warning.column == cycle.column
+              and cycle.rows[..at].has(warning.row)))
+      }
+
       found.push(Warning { row, column: cycle.column, kind: :cycle })
     }
   }
 
   found.sort_by(warning => (warning.row, warning.column, Int(warning.kind)))
   found
+}
+
+spec fn is_on_new_cycle(data: Dataset, merged: Merged, row: Size, column: Size) -> Bool {
+  any cycle: Cycle {
+    cycle.column == column and cycle.rows.has(row) and is_new_cycle(cycle, data, merged)
+  }
 }
 
 // Whether a cell's column is listed, and it doesn't have the value of the newest source that has
