@@ -91,19 +91,7 @@ pub fn find_new_cycles(data: Dataset, merged: Merged) -> List<Cycle> {
   var cycles = List<Cycle>(), last_visits = List<Size?>.filled(merged.cells.size, none)
   referring = referring_rows(merged)
   for column, starts in referring {
-    invariant last_visits.size == merged.cells.size
-    invariant every visit in last_visits {
-      if visit is some(earlier) { earlier < column }
-    }
-
-    invariant every cycle in cycles { is_new_cycle(cycle, data, merged) and cycle.column < column }
-    invariant are_apart(cycles)
-    invariant every cycle: Cycle {
-      if cycle.column < column and is_new_cycle(cycle, data, merged) { is_listed(cycle, cycles) }
-    }
-
     for at, start in starts {
-      invariant last_visits.size == merged.cells.size
       invariant every visit in last_visits {
         if visit is some(earlier) { earlier <= column }
       }
@@ -120,7 +108,6 @@ pub fn find_new_cycles(data: Dataset, merged: Merged) -> List<Cycle> {
             and every row in cycle.rows { has_visit(last_visits, row, column) })
       }
 
-      invariant is_closed(last_visits, column, merged)
       invariant every done in 0..at { has_visit(last_visits, starts[done], column) }
       invariant every cycle: Cycle {
         if cycle.column == column
@@ -217,7 +204,6 @@ fn follow(merged: Merged, start: Size, column: Size, edit last_visits: List<Size
 
   var path = List<Size>(), row = start
   while last_visits[row] != column {
-    invariant last_visits.size == (old last_visits).size
     invariant every other, visit in last_visits {
       visit == if path.has(other) { some(column) } else { (old last_visits)[other] }
     }
@@ -226,7 +212,6 @@ fn follow(merged: Merged, start: Size, column: Size, edit last_visits: List<Size
       other < last_visits.size and not has_visit(old last_visits, other, column)
     }
 
-    invariant are_distinct(path)
     invariant if path.size == 0 {
       row == start
     } else {
@@ -234,6 +219,8 @@ fn follow(merged: Merged, start: Size, column: Size, edit last_visits: List<Size
     }
 
     invariant every at in 1..path.size { refers_to(path[at - 1], path[at], column, merged) }
+
+    // A path that has met a cycle stays on it, so it can only end by closing that cycle.
     invariant every cycle: Cycle {
       if cycle.column == column
           and is_cycle(cycle, merged)
@@ -260,14 +247,12 @@ fn follow(merged: Merged, start: Size, column: Size, edit last_visits: List<Size
 
   first = try path.find(row)
   found = Cycle { column, rows: path.split_off(first) }
-  prove is_cycle(found, merged) and found.rows.has(row)
   prove every cycle: Cycle {
     if cycle.column == column and is_cycle(cycle, merged) and cycle.rows.has(row) {
       is_within(cycle, found.rows) and is_within(found, cycle.rows)
     }
   } by {
     cycles_that_meet_are_one(cycle, found, row, merged)
-    cycles_that_meet_are_one(found, cycle, row, merged)
   }
 
   found

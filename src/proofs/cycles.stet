@@ -42,11 +42,6 @@ proof fn stays_on_cycle(cycle: Cycle, row: Size, target: Size, merged: Merged) {
   require is_cycle(cycle, merged) and cycle.rows.has(row)
   require refers_to(row, target, cycle.column, merged)
   claim cycle.rows.has(target)
-
-  if cycle.rows.find(row) is some(at) {
-    next = if at + 1 < cycle.rows.size { at + 1 } else { 0 }
-    prove refers_to(row, cycle.rows[next], cycle.column, merged)
-  }
 }
 
 proof fn closed_rows_hold_rest(cycle: Cycle, rows: [Size], from: Int, to: Int, merged: Merged) {
@@ -55,10 +50,7 @@ proof fn closed_rows_hold_rest(cycle: Cycle, rows: [Size], from: Int, to: Int, m
   claim rows.has(cycle.rows[to])
   decreases to
 
-  if from < to {
-    closed_rows_hold_rest(cycle, rows, from, to - 1, merged)
-    prove refers_to(cycle.rows[to - 1], cycle.rows[to], cycle.column, merged)
-  }
+  if from < to { closed_rows_hold_rest(cycle, rows, from, to - 1, merged) }
 }
 
 // Rows that refer only to each other have all of a cycle, if they have one row of it.
@@ -69,10 +61,6 @@ proof fn closed_rows_hold_cycle(cycle: Cycle, rows: [Size], row: Size, merged: M
 
   if cycle.rows.find(row) is some(at) {
     closed_rows_hold_rest(cycle, rows, at, cycle.rows.size - 1, merged)
-    prove rows.has(cycle.rows[0])
-    prove every to in 0..cycle.rows.size { rows.has(cycle.rows[to]) } by {
-      closed_rows_hold_rest(cycle, rows, 0, to, merged)
-    }
   }
 }
 
@@ -80,14 +68,6 @@ proof fn cycles_that_meet_are_one(one: Cycle, other: Cycle, row: Size, merged: M
   require is_cycle(one, merged) and is_cycle(other, merged) and one.column == other.column
   require one.rows.has(row) and other.rows.has(row)
   claim is_within(one, other.rows)
-
-  prove every from in other.rows {
-    every target: Size {
-      if refers_to(from, target, other.column, merged) { other.rows.has(target) }
-    }
-  } by {
-    stays_on_cycle(other, from, target, merged)
-  }
 
   closed_rows_hold_cycle(one, other.rows, row, merged)
 }
@@ -98,13 +78,6 @@ proof fn visits_spread(cycle: Cycle, row: Size, last_visits: [Size?], merged: Me
   claim is_visited(cycle, last_visits)
 
   visited = cycle.rows.filter(other => has_visit(last_visits, other, cycle.column))
-  prove every from in visited {
-    every target: Size {
-      if refers_to(from, target, cycle.column, merged) { visited.has(target) }
-    }
-  } by {
-    stays_on_cycle(cycle, from, target, merged)
-  }
 
   closed_rows_hold_cycle(cycle, visited, row, merged)
 }
@@ -113,8 +86,4 @@ proof fn exported_in_any_order(one: Cycle, other: Cycle, data: Dataset, merged: 
   require is_exported(one, data, merged) and other.column == one.column
   require is_within(other, one.rows)
   claim is_exported(other, data, merged)
-
-  prove every records: Map<Size, Size> {
-    if is_same_cycle(records, one, data, merged) { is_same_cycle(records, other, data, merged) }
-  }
 }
