@@ -126,9 +126,8 @@ access list. To keep those in force, name a new folder inside it.
 | `filled.csv` | Each value of a merged record that its earliest source didn't have, whether it filled a blank or replaced a value, and the earliest record that has it |
 | `warnings.csv` | The cells to look at, as described below. It's written even if there are none |
 
-A filled blank can change what a record means: a live user may get the other export's `deleted_at`, and
-two reporting lines may become a cycle. So the summary says if any were filled, and `keep_blank`
-prevents it.
+A filled blank can change what a record means: a live user may get the other export's `deleted_at`. So the
+summary says if any were filled, and `keep_blank` prevents it.
 
 Values are written unaltered, so a spreadsheet may run one that starts with `=`.
 
@@ -179,7 +178,7 @@ The exit code is then 1. It's 2 for a mistake in the command line or the input, 
 couldn't be saved. If the output was saved but the summary couldn't be printed, it's 101.
 
 Everything is held in memory. Six million short records (180 MB) took 18 seconds and 2.6 GB. With
-every column in `newest`, they took about a quarter longer, and 3.7 GB.
+every column in `newest`, they took about a third longer, and 3.7 GB.
 
 ## What's proved, and what's tested
 The proofs start from the parsed schema and the cells that were parsed from each CSV file. They end at
@@ -203,7 +202,9 @@ Merging:
   that loses to A's, all three are merged. `keep_blank` and `newest` make no difference to this.
 - A blank, however it's spelled, matches nothing, or under `blanks_match` just another blank.
 - A record that a key's `where` leaves out never matches by that key, and if all of its table's keys
-  leave it out, it's merged with nothing. If another key merges it, `newest` may still take its values.
+  leave it out, it's merged with nothing.
+- If the earliest record meets a key's `where`, and has a value in one of that key's columns that the
+  `where` doesn't test, the merged record's value there comes from a record that meets it too.
 - A merged record meets a `where` exactly when its earliest record does, unless `newest` lists one of
   that `where`'s columns.
 - Every old record belongs to exactly one new one, and no two in a table get the same new id.
@@ -216,9 +217,10 @@ Merging:
   column is kept blank, or if its value would complete a key that it doesn't have itself.
 - `newest` changes only the columns that it lists, and never puts a blank in place of a value.
 - A listed column gets the value of the newest record that has one, and on a tie the earlier record
-  wins. There are two exceptions. A blank stays if its column is kept blank. And if taking all the newest
-  values would break a key, columns that are in a key or a `where` may stay as they'd be without
-  `newest`. Which of them do is only tested.
+  wins. There are three exceptions. If a key's `where` covers the earliest record, those that it leaves
+  out are passed over in the key's columns that it doesn't test. A blank stays if its column is kept
+  blank. And if taking all the newest values would break a key, columns that are in a key or a `where`
+  may stay as they'd be without `newest`. Which of them do is only tested.
 - A column that's kept blank is never filled. A blank that stays is the earliest record's own kind.
 - filled.csv lists just the cells that differ from the earliest record's, and credits each to the earliest
   record that has the value. It counts as filled if it was blank, and otherwise as replaced.
@@ -229,10 +231,17 @@ Merging:
 - The merge that a reason cites as "joined by" is an earlier one, and is the one that joined those
   two records.
 
+Warnings:
+- A cell is `not newest` if, and only if, its column is listed and it doesn't have the value of the newest
+  record that has one. That value is then in lost.csv.
+- A cell has a `cycle` warning if, and only if, it's on a new cycle. Each such cycle is found just once.
+- A key's `where` is found to be unmet if, and only if, an export has records in that table and none of
+  them meets it.
+
 Writing:
 - Each table has just its merged records, with their new ids, and references as their targets' new
   ids. ids.csv has just one line for each old id, with its new one, lost.csv one for each lost value,
-  and filled.csv one for each filled or replaced cell.
+  filled.csv one for each filled or replaced cell, and warnings.csv one for each warning that was found.
 - It saves only to `--out`, and only after checking that this is outside both exports. It never asks
   the system to replace a folder that has something in it. If a merge ends with exit code 0, every file
   was saved.
@@ -248,7 +257,8 @@ These are only tested:
   of every record, in every table.
 - That `newest` changes neither the new ids nor the reasons.
 - That valid input is accepted, and that bad input is refused with the right message.
-- The summary, with its counts of filled blanks and replaced values.
+- The summary, with its counts and its lines on a `where` that no record meets.
+- The order of the warnings, and that none is written twice.
 - That new ids count from 1 in the order of the earliest records.
 - The text of the reasons and of a stop: that it shows the right ids and values, that each merge is
   printed where it belongs, and that odd text there can't be misread or act on a terminal.
@@ -256,13 +266,13 @@ These are only tested:
 - That the checks on `--out` and on one folder given twice see through links and `..` (test/run.sh).
 - That the output is whole or absent after a crash, a power cut or a second run at the same time.
 - That it finishes without a crash, in good time, on deep chains of merges or of clashing newest
-  values, and on huge groups (test/large.py). That its time follows the bytes that it reads and writes,
-  even with thousands of marks, tables or columns (test/cost.py).
+  values, on long cycles and on huge groups (test/large.py). That its time follows the bytes that it reads
+  and writes, even with thousands of marks, tables or columns (test/cost.py).
 
 One test generates schemas, exports and marks, with awkward text, spelled nulls, columns to keep blank,
 keys with options, `newest` and the columns in any order. It compares every file that comes out, the
 summary, and the text of each stop, with a slow model's. Another does that for crowded tables, in which
-newest values often clash.
+newest values often clash, and a third for tables whose references are full of cycles.
 
 The limits in package.stet are enforced as it runs: it can write nowhere but to `--out`, and to a
 hidden folder beside it while it saves.
