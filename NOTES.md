@@ -5,21 +5,19 @@ None.
 
 ## What must always hold
 1. No two records in the output break a key as I've declared it, with all of its options.
-2. Records are merged only when a declared key forces it.
-3. Every old identifier leads to exactly one new one, and every reference follows its record.
-4. Records that I marked as separate are never joined: the run stops, and shows why.
-5. No value vanishes unreported: it's in the output, or in the list of those that lost out.
-6. The reasons given for a merge are true, and rest only on earlier merges.
-7. My exports are never changed, and the output is there in full or not at all.
-8. Every value that my winning record didn't have is listed in filled.csv, once, and nothing else is.
-9. A column that I keep blank is never filled, and that never changes which records merge.
-10. A null, as I've spelled it, never joins two records, except in a column that the key lists in
-    `blanks_match`.
-11. A record that a key's `where` leaves out never matches by that key.
-12. `newest` never changes which records merge, their new ids or the reasons.
-13. A value that `newest` replaces is always in lost.csv.
-14. A value that `newest` passes over is in lost.csv, and its cell is in warnings.csv.
-15. Every new cycle is listed, and no other.
+2. Records are merged only when a declared key forces it. The keys alone decide the merges, their reasons
+   and the new ids.
+3. A key never joins records by a null, as I've spelled it, except in a column that it lists in
+   `blanks_match`. Nor does it join a record that its `where` leaves out.
+4. Every old identifier leads to exactly one new one, and every reference follows its record.
+5. Records that I marked as separate are never joined: the run stops, and shows why.
+6. No value vanishes unreported: it's in the output or in lost.csv, even if `newest` replaced it. If a
+   column that `newest` lists doesn't get its newest value, that cell is in warnings.csv too.
+7. Every value that my winning record didn't have is listed in filled.csv, once, and nothing else is.
+8. A column that I keep blank is never filled.
+9. The reasons given for a merge are true, and rest only on earlier merges.
+10. Every new cycle is listed, and no other.
+11. My exports are never changed, and the output is there in full or not at all.
 
 ## Other rules
 - A key value that loses still forces a merge. If A and B share a domain, and B and C share a tax
