@@ -1,5 +1,4 @@
 // These tests run the real main on a simulated machine.
-import csv
 import server/scenarios {
   CommandResult, check_all_or_nothing, check_concurrent, read_file, read_file_bytes, run_command,
   write_file,
@@ -7,19 +6,13 @@ import server/scenarios {
 
 import ./audit
 import ./dataset { Cell, Export, Record }
+import ./end_to_end/helpers {
+  command, example, example_summary, no_fills, no_losses, no_warnings, read_rows, refused, run_on,
+  with_example,
+}
 import ./model
 import ./samples { Sketch }
 import ./worlds { World }
-
-const example = embed "../example/"
-const command = "north south --schema schema.json --out out"
-const example_summary = "12 records became 9.\nFilled 1 blank, listed in filled.csv.\n"
-
-fn with_example(scene: fn()) { scenarios.run(main, autostart: false, files: example, scene) }
-
-fn refused(exit_code: u8, message: Str) -> CommandResult {
-  CommandResult { exit_code, stderr: "unite: {message}\n" }
-}
 
 test "joining two companies joins their projects, and then those projects' tags" with scenarios {
   with_example(() => {
@@ -64,32 +57,6 @@ test "joining two companies joins their projects, and then those projects' tags"
   })
 }
 
-test "each merge names its key, and the earlier merges that it needed" with scenarios {
-  with_example(() => {
-    write_file("south/tags.csv", "id,project_id,label,color\n1,3,urgent,\n2,3,urgent,\n")
-    expect run_command(command).exit_code == 0
-    expect read_file("out/reasons.txt") == """
-      companies 1 is made of first:1, second:7
-        merge 1: companies first:1 and second:7 have the same
-          domain: "acme.example"
-
-      projects 1 is made of first:10, second:3
-        merge 2: projects first:10 and second:3 have the same
-          company_id: companies first:1 and second:7, joined by merge 1
-          name: "Website"
-
-      tags 1 is made of first:100, second:1, second:2
-        merge 3: tags first:100 and second:1 have the same
-          project_id: projects first:10 and second:3, joined by merge 2
-          label: "urgent"
-        merge 4: tags first:100 and second:2 have the same
-          project_id: projects first:10 and second:3, joined by merge 2
-          label: "urgent"
-
-      """
-  })
-}
-
 test "duplicates inside one export are merged too" with scenarios {
   with_example(() => {
     write_file("north/tags.csv", "id,project_id,label,color\n1,11,x,\n2,11,x,\n")
@@ -99,37 +66,6 @@ test "duplicates inside one export are merged too" with scenarios {
           project_id: projects first:11
           label: "x"
       """)
-  })
-}
-
-test "a column's name can't add a line to the reasons" with scenarios {
-  with_example(() => {
-    for export in ["a", "b"] { write_file("{export}/t.csv", "id,\"x\n  merge 9\"\n1,v\n") }
-    write_file("s", `{"tables": {"t": {"unique": [["x\n  merge 9"]]}}}`)
-    expect run_command("a b --schema s --out out").exit_code == 0
-    expect read_file("out/reasons.txt") == """
-      t 1 is made of first:1, second:1
-        merge 1: t first:1 and second:1 have the same
-          "x\\n  merge 9": "v"
-
-      """
-  })
-}
-
-test "the reasons tell odd ids apart, and escape what a terminal would act on" with scenarios {
-  with_example(() => {
-    value = "\u{202e}a\u{85}\u{10fe80}"
-    write_file("a/t.csv", "id,x\n\"a\tb\",{value}\n\"a\nb\",{value}\n\"1, second:2\",{value}\n")
-    write_file("b/t.csv", "id,x\n2,other\n")
-    write_file("s", `{"tables": {"t": {"unique": [["x"]]}}}`)
-    expect run_command("a b --schema s --out out").exit_code == 0
-    expect (read_file("out/reasons.txt") else "").lines() == [
-      `t 1 is made of first:"a\tb", first:"a\nb", first:"1, second:2"`,
-      `  merge 1: t first:"a\tb" and first:"a\nb" have the same`,
-      `    x: "\u202ea\u0085\udbff\ude80"`,
-      `  merge 2: t first:"a\tb" and first:"1, second:2" have the same`,
-      `    x: "\u202ea\u0085\udbff\ude80"`,
-    ]
   })
 }
 
@@ -164,16 +100,6 @@ test "a value that would piece together another record's key is listed as lost" 
 
       """
   })
-}
-
-const no_fills = "table,new_id,column,value,filled_from\n"
-
-// Merges two exports of one table, which both have this header.
-fn run_on(schema: Str, table: Str, header: Str, first: Str, second: Str) -> CommandResult {
-  write_file("schema.json", schema)
-  write_file("first/{table}.csv", "{header}\n{first}")
-  write_file("second/{table}.csv", "{header}\n{second}")
-  run_command("first second --schema schema.json --out out")
 }
 
 // Bob is live and reports to Ann in one export. In the other he's deleted, and she reports to him.
@@ -244,8 +170,6 @@ test "a key that's kept blank still joins the records that have it" with scenari
     expect read_file("out/filled.csv") == "{no_fills}companies,1,phone,555,second:2\n"
   })
 }
-
-const no_losses = "table,new_id,column,kept,lost,lost_from\n"
 
 // Three of the four companies have NULL for their tax number. `setting` goes beside "tables".
 fn run_on_null_taxes(setting: Str) -> CommandResult {
@@ -326,25 +250,6 @@ test "ignore_case applies to its own key, and a spelling that loses is listed" w
           email: "éva@x" and "ÉVA@X", ignoring case
 
       """
-  })
-}
-
-test "two spellings are shown in the records' order, though the later one was filed first"
-    with scenarios {
-  with_example(() => {
-    schema = `{"tables": {"t": {"references": {"up": "t"}, "unique": [["drive"], {"columns": ["up", "name"], "ignore_case": ["name"]}]}}}`
-    expect run_on(
-      schema,
-      "t",
-      "id,drive,up,name",
-      "1,,3,Docs\n2,,4,docs\n4,C,,\n3,C,,\n",
-      "",
-    ).exit_code == 0
-    expect (read_file("out/reasons.txt") else "").contains("""
-      merge 2: t first:1 and first:2 have the same
-          up: t first:4 and first:3, joined by merge 1
-          name: "Docs" and "docs", ignoring case
-      """)
   })
 }
 
@@ -745,8 +650,6 @@ test "a live user doesn't get a deleted one's email, though that record is the n
   })
 }
 
-const no_warnings = "table,new_id,column,warning\n"
-
 test "a newest value that gives way to a key is reported" with scenarios {
   with_example(() => {
     schema = `{"tables": {"users": {"unique": [["staff_number"], {"columns": ["email"], "where": {"status": ["active", "banned"]}}], "newest": {"by": "updated_at", "columns": ["status"]}}}}`
@@ -1093,11 +996,6 @@ fn show(cell: Cell, id_of: fn(Size) -> Text) -> Text {
     :text(text) => text
     :link(target) => id_of(target)
   }
-}
-
-fn read_rows(name: Str) -> List<List<Text>> {
-  text = read_file("out/{name}") else panic("the run succeeded")
-  copy csv.rows(text, ',')[1..]
 }
 
 test "the written files agree with a slow model" (first: List<Sketch>, second: List<Sketch>)
