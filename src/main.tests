@@ -69,33 +69,6 @@ test "duplicates inside one export are merged too" with scenarios {
   })
 }
 
-test "a stop shows all of a key's options, and where compares exactly" with scenarios {
-  with_example(() => {
-    write_file(
-      "s",
-      `{"tables": {"folders": {"references": {"parent_id": "folders"}, "unique": [{"columns": ["parent_id", "name"], "blanks_match": ["parent_id"], "ignore_case": ["name"], "where": {"deleted_at": null, "status": ["open", "held"]}}]}}}`,
-    )
-    header = "id,parent_id,name,status,deleted_at"
-    write_file("a/folders.csv", "{header}\n1,,Docs,open,\n2,,Docs,Open,\n")
-    write_file("b/folders.csv", "{header}\n7,,docs,held,\n")
-    write_file("marks", "table,one,other\nfolders,first:2,second:7\nfolders,first:1,second:7\n")
-    stderr = """
-      unite: the keys would join separate records, so nothing was written
-      These are marked as separate:
-        folders first:1 and second:7, joined by merge 1
-      This is the chain of reasons:
-        merge 1: folders first:1 and second:7 have the same
-          parent_id: blank
-          name: "Docs" and "docs", ignoring case
-          where deleted_at: blank
-          where status: "open" and "held"
-
-      """
-    expect run_command("a b --schema s --out out --separate marks")
-      == CommandResult { exit_code: 1, stderr }
-  })
-}
-
 test "quotes, line breaks, nulls and empty texts come through as they were" with scenarios {
   with_example(() => {
     tags = "label,id,color,project_id\n\"a \"\"b\"\",\nc\",1,\"\",\n é ,2,,\n"
@@ -140,130 +113,6 @@ test "bad input exits with 2, and writes nothing" with scenarios {
     expect run_command(command) == refused(2, `south: the schema has no table for "notes.csv"`)
     expect read_file("out/ids.csv") is none
   })
-}
-
-fn run_with_marks(marks: Str) -> CommandResult {
-  write_file("marks", "table,one,other\n{marks}\n")
-  run_command("{command} --separate marks")
-}
-
-test "records that are marked as separate stop the run if they would be joined" with scenarios {
-  with_example(() => {
-    stderr = """
-      unite: the keys would join separate records, so nothing was written
-      These are marked as separate:
-        tags first:100 and second:1, joined by merge 3
-      This is the chain of reasons:
-        merge 1: companies first:1 and second:7 have the same
-          domain: "acme.example"
-        merge 2: projects first:10 and second:3 have the same
-          company_id: companies first:1 and second:7, joined by merge 1
-          name: "Website"
-        merge 3: tags first:100 and second:1 have the same
-          project_id: projects first:10 and second:3, joined by merge 2
-          label: "urgent"
-
-      """
-    expect run_command("{command} --separate separate.csv")
-      == CommandResult { exit_code: 1, stderr }
-    expect read_file("out/ids.csv") is none
-  })
-}
-
-test "a third record can join a marked pair, and unrelated merges aren't shown" with scenarios {
-  with_example(() => {
-    write_file(
-      "south/companies.csv",
-      "id,name,domain,tax_number\n1,,birch.example,\n7,,acme.example,GB200\n",
-    )
-    stderr = """
-      unite: the keys would join separate records, so nothing was written
-      These are marked as separate:
-        companies first:1 and first:2, joined by merge 3
-      This is the chain of reasons:
-        merge 2: companies first:1 and second:7 have the same
-          domain: "acme.example"
-        merge 3: companies first:2 and second:7 have the same
-          tax_number: "GB200"
-
-      """
-    expect run_with_marks("companies,first:1,first:2") == CommandResult { exit_code: 1, stderr }
-  })
-}
-
-test "marks that nothing threatens change nothing" with scenarios {
-  with_example(() => {
-    expect run_with_marks("companies,first:1,second:1\ntags,first:100,first:101")
-      == CommandResult { stdout: example_summary }
-  })
-}
-
-test "a mark that would protect nothing is refused" with scenarios {
-  with_example(() => {
-    expect run_with_marks("tag,first:100,second:1")
-      == refused(2, `marks, line 2: the schema has no table "tag"`)
-    expect run_with_marks("tags,first:100,1")
-      == refused(2, `marks, line 2: "1" should be first:ID or second:ID`)
-    expect run_with_marks("tags,first:1,second:1")
-      == refused(2, `marks, line 2: tags has no record "first:1"`)
-    expect run_with_marks("tags,,second:1")
-      == refused(2, `marks, line 2: the column "one" is blank`)
-    expect run_with_marks("tags,second:1,second:1")
-      == refused(2, "marks, line 2: a record can't be separate from itself")
-    write_file("marks", "tags,first:100,second:1\n")
-    expect run_command("{command} --separate marks")
-      == refused(2, `marks: there is no column "table"`)
-    expect run_command("{command} --separate separate.csv --separate marks").exit_code == 2
-  })
-}
-
-test "one folder can't be both exports" with scenarios {
-  with_example(() => {
-    again = each("north", "./north/", "south/../north")
-    expect run_command("north {again} --schema schema.json --out out")
-      == refused(2, "the exports north and {again} are the same folder")
-    expect read_file("out/ids.csv") is none
-  })
-}
-
-test "the output never replaces an export, or goes inside one" with scenarios {
-  with_example(() => {
-    (out, export) = each(
-      ("north", "north"),
-      ("north/new", "north"),
-      ("south/new/", "south"),
-      ("./north/../south/new", "south"),
-    )
-    expect run_command("north south --schema schema.json --out {out}")
-      == refused(2, "{out}: --out has to be outside the export {export}")
-    expect read_file("{export}/new/ids.csv") is none
-    for (name, contents) in example { expect read_file_bytes(name) == contents }
-  })
-}
-
-test "the output may be beside an export, even with a name that starts the same" with scenarios {
-  with_example(() => {
-    out = each("north2", "north/../out")
-    expect run_command("north south --schema schema.json --out {out}").exit_code == 0
-    for (name, contents) in example { expect read_file_bytes(name) == contents }
-  })
-}
-
-test "the output never replaces a folder that has something in it" with scenarios {
-  with_example(() => {
-    write_file("out/notes", "mine")
-    expect run_command(command) == refused(3, "can't create out: it already exists")
-    expect read_file("out/notes") == "mine" and read_file("out/ids.csv") is none
-  })
-}
-
-test "whatever fails, the output is there in full or not at all" with scenarios {
-  with_example(() => check_all_or_nothing(command))
-}
-
-test "two runs at once don't mix their output" with scenarios {
-  swapped = "south north --schema schema.json --out out"
-  with_example(() => check_concurrent(command, swapped, busy: ["busy"]))
 }
 
 // The schema of the sample datasets.

@@ -166,7 +166,7 @@ test "a where that none of an export's records meets is reported, unless it has 
   })
 }
 
-test "the lines on unmet wheres are in order of table, key and export, and an odd table name is quoted"
+test "the lines on unmet wheres are in order of table, key and export, and an odd name is quoted"
     with scenarios {
   with_empty_disk(() => {
     keys = `
