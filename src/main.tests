@@ -1,18 +1,7 @@
-// These tests run the real main on a simulated machine.
-import server/scenarios {
-  CommandResult, check_all_or_nothing, check_concurrent, read_file, read_file_bytes, run_command,
-  write_file,
-}
-
-import ./audit
-import ./dataset { Cell, Export, Record }
-import ./end_to_end/helpers {
-  command, example, example_summary, no_fills, no_losses, no_warnings, read_rows, refused, run_on,
-  with_example,
-}
-import ./model
-import ./samples { Sketch }
-import ./worlds { World }
+// The main job, from the command line to the merged tables. Each other topic's tests of the whole
+// program are in a file of their own, in end_to_end/.
+import server/scenarios { CommandResult, read_file, run_command, write_file }
+import ./end_to_end/helpers { command, example_summary, refused, with_empty_disk, with_example }
 
 test "joining two companies joins their projects, and then those projects' tags" with scenarios {
   with_example(() => {
@@ -80,19 +69,18 @@ test "quotes, line breaks, nulls and empty texts come through as they were" with
 }
 
 test "a table with no id is merged by its key, and isn't in the list of ids" with scenarios {
-  with_example(() => {
+  with_empty_disk(() => {
     write_file("a/users.csv", "id,email\n5,ann\n")
     write_file("b/users.csv", "id,email\n5,bo\n6,ann\n")
     write_file("a/admins.csv", "user\n5\n")
     write_file("b/admins.csv", "user\n6\n5\n")
-    write_file(
-      "s",
-      """
-        \{"tables": \{
-          "admins": \{"id": null, "references": \{"user": "users"}, "unique": [["user"]]},
-          "users": \{"unique": [["email"]]}}}
-        """,
-    )
+    schema = `
+      {"tables": {
+        "admins": {"id": null, "references": {"user": "users"}, "unique": [["user"]]},
+        "users": {"unique": [["email"]]}
+      }}
+      `
+    write_file("s", schema)
     expect run_command("a b --schema s --out out").exit_code == 0
     expect read_file("out/tables/admins.csv") == "user\n1\n2\n"
     expect read_file("out/ids.csv")
@@ -112,161 +100,5 @@ test "bad input exits with 2, and writes nothing" with scenarios {
     write_file("south/notes.csv", "id\n")
     expect run_command(command) == refused(2, `south: the schema has no table for "notes.csv"`)
     expect read_file("out/ids.csv") is none
-  })
-}
-
-// The schema of the sample datasets.
-const sample_schema = """
-  \{"tables": \{
-    "companies": \{
-      "references": \{"company": "companies", "project": "projects"},
-      "unique": [["name"], ["code", "project"]]},
-    "projects": \{
-      "references": \{"company": "companies", "project": "projects"},
-      "unique": [["company", "name"], ["project", "code"], ["company", "project"]]}}}
-  """
-
-// Writes out a sample as an export, and adds its records to `all`.
-fn write_export(export: Export, sketches: [Sketch], edit all: List<Record>) {
-  sample = samples.dataset_of(sketches)
-  for position, table in sample.tables {
-    var text = "id,name,code,company,project\n"
-    for record in sample.records.filter(record => record.table == position) {
-      values = record.cells.map(cell => show(cell, target => sample.records[target].id))
-      text.add("{record.id},{values.join(",")}\n")
-    }
-
-    write_file("{export.name}/{table.name}.csv", text)
-  }
-
-  moved = List<Size>.filled_by(sample.records.size, position => all.size + position)
-  for record in sample.records {
-    all.push(Record { ..record, export, cells: record.cells.map(cell => cell.resolved(moved)) })
-  }
-}
-
-fn show(cell: Cell, id_of: fn(Size) -> Text) -> Text {
-  match cell {
-    :null | :empty => ""
-    :spelled_null(spelling) => spelling.value
-    :text(text) => text
-    :link(target) => id_of(target)
-  }
-}
-
-test "the written files agree with a slow model" (first: List<Sketch>, second: List<Sketch>)
-    with scenarios {
-  with_example(() => {
-    var records = List<Record>()
-    write_export(:first, first, edit records)
-    write_export(:second, second, edit records)
-    write_file("s", sample_schema)
-    expect run_command("first second --schema s --out out").exit_code == 0
-
-    data = Dataset { tables: samples.dataset_of([]).tables, records }
-    groups = samples.model_groups(data)
-    new_ids = groups.map(earliest => {
-      is_counted = List<Bool>.filled_by(
-        earliest + 1,
-        at => groups[at] == at and records[at].table == records[earliest].table,
-      )
-      is_counted.count(it => it)
-    })
-
-    tables = data.tables.map(table => read_rows("tables/{table.name}.csv"))
-    expect tables.sum(rows => rows.size) == Set.of(groups).size
-
-    var ids = List<List<Text>>(), lost = List<List<Text>>()
-    for position, record in records {
-      (table, new_id) = (data.tables[record.table], "{new_ids[position]}")
-      ids.push([table.name, record.export.name, record.id, new_id])
-      row = tables[record.table][new_ids[position] - 1]
-      expect row[0] == new_id
-      for column, cell in record.cells {
-        (kept, value) = (row[column + 1], show(cell, target => "{new_ids[target]}"))
-        if value == "" or value == kept { continue }
-        expect groups[position] != position  // The earliest record's values win.
-        lost.push([
-          table.name,
-          new_id,
-          table.columns[column],
-          kept,
-          value,
-          "{record.export.name}:{record.id}",
-        ])
-      }
-    }
-
-    expect read_rows("ids.csv").sorted() == ids.sorted()
-    expect read_rows("lost.csv").sorted() == lost.sorted()
-    for position, table in data.tables {
-      for key in table.keys {
-        values = tables[position]
-          .map(row => key.parts.map(part => row[part.column + 1]))
-          .filter(it => not it.has(""))
-        expect Set.of(values).size == values.size
-      }
-    }
-  })
-}
-
-// Runs the command on a world, without its marks and then with them, and compares all that it
-// leaves with the model. If it's refused for a likely null, that's then declared to be text.
-fn check_world(world: World) {
-  for name, text in world.files { write_file(name, text) }
-  if model.null_refusal(world) is some(message) {
-    expect run_command("first second --schema schema --out out") == refused(2, message)
-    return check_world(world.with_nulls_as_text())
-  }
-
-  groups = model.final_groups(world)
-  stdout = model.summary(world, groups)
-  expect run_command("first second --schema schema --out out") == CommandResult { stdout }
-
-  merges = audit.true_merges(world, read_file("out/reasons.txt") else panic("the run succeeded"))
-  expect audit.replay(world, merges) == groups
-  var files = model.csv_files(world, groups)
-  files["reasons.txt"] = audit.reasons_text(world, merges)
-  for name, text in files { expect read_file("out/{name}") == text }
-
-  marked = run_command("first second --schema schema --out marked --separate marks")
-  if audit.stop_text(world, merges) is some(stderr) {
-    expect marked == CommandResult { exit_code: 1, stderr }
-    for name, _ in files { expect read_file("marked/{name}") is none }
-  } else {
-    expect marked == CommandResult { stdout }
-    for name, text in files { expect read_file("marked/{name}") == text }
-  }
-
-  for name, text in world.files { expect read_file(name) == text }
-}
-
-test "the files and the stops are the model's, for any schema, text and marks" (seed: u64)
-    with scenarios {
-  scenarios.run(main, autostart: false, () => check_world(worlds.generate(seed)))
-}
-
-test "the files are the model's where newest values clash, too" (seed: u64) with scenarios {
-  scenarios.run(main, autostart: false, () => check_world(worlds.generate_crowded(seed)))
-}
-
-test "the files are the model's where references form cycles, too" (seed: u64) with scenarios {
-  scenarios.run(main, autostart: false, () => check_world(worlds.generate_tangled(seed)))
-}
-
-// The new ids, the reasons, and what a run with the world's marks prints on standard error.
-fn merges_of(world: World, out: Str) -> (Text?, Text?, Text) {
-  for name, text in world.files { write_file(name, text) }
-  expect run_command("first second --schema schema --out {out}").exit_code == 0
-  marked = run_command("first second --schema schema --out {out}-marked --separate marks")
-  (read_file("{out}/ids.csv"), read_file("{out}/reasons.txt"), marked.stderr)
-}
-
-test "newest changes neither the merges, the new ids nor the reasons" (seed: u64, is_crowded: Bool)
-    with scenarios {
-  scenarios.run(main, autostart: false, () => {
-    drawn = if is_crowded { worlds.generate_crowded(seed) } else { worlds.generate(seed) }
-    world = if drawn.null is none { drawn.with_nulls_as_text() } else { drawn }
-    expect merges_of(world, "with") == merges_of(world.without_newest(), "without")
   })
 }
