@@ -1,7 +1,9 @@
 // The main job, from the command line to the merged tables. Each other topic's tests of the whole
 // program are in a file of their own, in end_to_end/.
 import server/scenarios { CommandResult, read_file, run_command, write_file }
-import ./end_to_end/helpers { command, example_summary, refused, with_empty_disk, with_example }
+import ./end_to_end/helpers {
+  command, example_summary, refused, run_on, with_empty_disk, with_example,
+}
 
 test "joining two companies joins their projects, and then those projects' tags" with scenarios {
   with_example(() => {
@@ -99,6 +101,24 @@ test "bad input exits with 2, and writes nothing" with scenarios {
     )
     write_file("south/notes.csv", "id\n")
     expect run_command(command) == refused(2, `south: the schema has no table for "notes.csv"`)
+    expect read_file("out/ids.csv") is none
+  })
+}
+
+test "a reference to an id that only the other export has is refused" with scenarios {
+  with_empty_disk(() => {
+    schema = `
+      {"tables": {
+        "companies": {"unique": [["domain"], ["tax_number"]]},
+        "projects": {"references": {"company_id": "companies"}, "unique": [["company_id", "name"]]}
+      }}
+      `
+    write_file("first/companies.csv", "id,domain,tax_number\n1,acme.example,GB1\n")
+    write_file("second/companies.csv", "id,domain,tax_number\n7,birch.example,GB2\n")
+    message =
+      `second/projects.csv, line 2: company_id is "1", but second/companies.csv has no such id`
+    expect run_on(schema, "projects", "id,company_id,name", "10,1,Website\n", "3,1,Audit\n")
+      == refused(2, message)
     expect read_file("out/ids.csv") is none
   })
 }

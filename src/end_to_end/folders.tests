@@ -18,6 +18,7 @@ test "the output never replaces an export, or goes inside one" with scenarios {
     (out, export) = each(
       ("north", "north"),
       ("north/new", "north"),
+      ("south/new", "south"),
       ("south/new/", "south"),
       ("./north/../south/new", "south"),
     )

@@ -51,6 +51,40 @@ test "a third record can join a marked pair, and unrelated merges aren't shown" 
   })
 }
 
+test "a third record can join a marked pair by joining their parents" with scenarios {
+  with_empty_disk(() => {
+    schema = `
+      {"tables": {
+        "companies": {"unique": [["domain"], ["tax_number"]]},
+        "projects": {"references": {"company_id": "companies"}, "unique": [["company_id", "name"]]}
+      }}
+      `
+    write_file("s", schema)
+    write_file("a/companies.csv", "id,domain,tax_number\n1,acme.example,GB1\n2,birch.example,GB2\n")
+    write_file("a/projects.csv", "id,company_id,name\n10,1,Website\n11,2,Website\n")
+    write_file("b/companies.csv", "id,domain,tax_number\n7,acme.example,GB2\n")
+    write_file("b/projects.csv", "id,company_id,name\n")
+    write_file("marks", "table,one,other\nprojects,first:10,first:11\n")
+    stderr = """
+      unite: the keys would join separate records, so nothing was written
+      These are marked as separate:
+        projects first:10 and first:11, joined by merge 3
+      This is the chain of reasons:
+        merge 1: companies first:1 and second:7 have the same
+          domain: "acme.example"
+        merge 2: companies first:2 and second:7 have the same
+          tax_number: "GB2"
+        merge 3: projects first:10 and first:11 have the same
+          company_id: companies first:1 and first:2, joined by merge 2
+          name: "Website"
+
+      """
+    expect run_command("a b --schema s --out out --separate marks")
+      == CommandResult { exit_code: 1, stderr }
+    expect read_file("out/ids.csv") is none
+  })
+}
+
 test "a stop shows all of a key's options, and where compares exactly" with scenarios {
   with_empty_disk(() => {
     schema = `
@@ -92,6 +126,26 @@ test "marks that nothing threatens change nothing" with scenarios {
   with_example(() => {
     expect run_with_marks("companies,first:1,second:1\ntags,first:100,first:101")
       == CommandResult { stdout: example_summary }
+  })
+}
+
+test "a mark names a record with no id by its line" with scenarios {
+  with_empty_disk(() => {
+    schema = `
+      {"tables": {
+        "users": {"unique": [["email"]]},
+        "admins": {"id": null, "references": {"user_id": "users"}, "unique": [["user_id"]]}
+      }}
+      `
+    write_file("s", schema)
+    write_file("a/users.csv", "id,email\n1,ann@x\n")
+    write_file("a/admins.csv", "user_id\n1\n")
+    write_file("b/users.csv", "id,email\n1,bob@x\n2,ann@x\n")
+    write_file("b/admins.csv", "user_id\n1\n2\n")
+    write_file("marks", "table,one,other\nadmins,first:line 2,second:line 2\n")
+    expect run_command("a b --schema s --out out --separate marks")
+      == CommandResult { stdout: "6 records became 4.\n" }
+    expect read_file("out/tables/admins.csv") == "user_id\n1\n2\n"
   })
 }
 

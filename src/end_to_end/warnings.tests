@@ -1,7 +1,7 @@
 // What warnings.csv and the summary warn of: values that aren't the newest, new cycles, and a where
 // that no record meets.
 import server/scenarios { CommandResult, read_file, write_file }
-import ./helpers { no_warnings, run_on, with_empty_disk }
+import ./helpers { no_warnings, refused, run_on, with_empty_disk }
 
 test "a newest value that gives way to a key is reported" with scenarios {
   with_empty_disk(() => {
@@ -21,6 +21,25 @@ test "a newest value that gives way to a key is reported" with scenarios {
       == CommandResult { stdout }
     expect read_file("out/tables/users.csv") == "{header}\n{first}"
     expect read_file("out/warnings.csv") == "{no_warnings}users,1,status,not newest\n"
+  })
+}
+
+test "so is one that gives way only because another did" with scenarios {
+  with_empty_disk(() => {
+    schema = `
+      {"tables": {"users": {
+        "unique": [["email"], ["team", "nick"]],
+        "newest": {"by": "updated_at", "columns": ["nick"]}
+      }}}
+      `
+    header = "id,email,team,nick,updated_at"
+    first = "1,ann@x,Ops,a,2026-01-01\n2,bob@x,Ops,b,2026-01-01\n3,cy@x,Ops,c,2026-01-01\n"
+    second = "7,ann@x,Sales,b,2026-06-01\n8,bob@x,Sales,c,2026-06-01\n"
+    stdout = "5 records became 3.\nPassed over 2 newest values, listed in warnings.csv.\n"
+    expect run_on(schema, "users", header, first, second) == CommandResult { stdout }
+    expect read_file("out/tables/users.csv") == "{header}\n{first}"
+    expect read_file("out/warnings.csv")
+      == "{no_warnings}users,1,nick,not newest\nusers,2,nick,not newest\n"
   })
 }
 
@@ -118,6 +137,22 @@ test "one who ends up managing herself is reported, but not the cycles that an e
   })
 }
 
+test "two who manage each other make a new cycle if they become one" with scenarios {
+  with_empty_disk(() => {
+    schema = `
+      {"tables": {"users": {
+        "references": {"manager_id": "users"},
+        "unique": [["email"], ["badge"]]
+      }}}
+      `
+    header = "id,email,badge,manager_id"
+    stdout = "3 records became 1.\nMade 1 new cycle, listed in warnings.csv.\n"
+    expect run_on(schema, "users", header, "1,ann@x,B1,2\n2,anna@x,B2,1\n", "7,ann@x,B2,\n")
+      == CommandResult { stdout }
+    expect read_file("out/tables/users.csv") == "{header}\n1,ann@x,B1,1\n"
+  })
+}
+
 test "a cell on a new cycle that's also not the newest has both warnings, in that order"
     with scenarios {
   with_empty_disk(() => {
@@ -189,5 +224,42 @@ test "the lines on unmet wheres are in order of table, key and export, and an od
       """
     schema = "\{\"tables\": \{\"z: y\": {keys}, \"a\": {keys}}}"
     expect run_on(schema, "z: y", "id,x", "1,b\n", "1,c\n") == CommandResult { stdout }
+  })
+}
+
+test "the summary may have every kind of line, and a second run leaves all that it lists alone"
+    with scenarios {
+  with_empty_disk(() => {
+    schema = `
+      {"tables": {"users": {
+        "references": {"manager_id": "users"},
+        "unique": [["staff_number"], {"columns": ["email"], "where": {"deleted_at": null}}],
+        "newest": {"by": "updated_at", "columns": ["email", "phone"]}
+      }}}
+      `
+    header = "id,staff_number,email,manager_id,phone,deleted_at,updated_at"
+    first = "1,S1,ann@x,2,111,,2026-01-01\n2,S2,bob@x,,222,,2026-01-01\n"
+    second = "7,S2,gone-7@x,8,999,2026-06-01,2026-06-01\n8,S1,,,,2026-06-01,2026-06-01\n"
+    stdout = """
+      4 records became 2.
+      Filled 1 blank, listed in filled.csv.
+      Replaced 1 value, listed in filled.csv.
+      Made 1 new cycle, listed in warnings.csv.
+      Passed over 1 newest value, listed in warnings.csv.
+      No record of users in the second export meets the "where" of key 2.
+
+      """
+    warnings = """
+      table,new_id,column,warning
+      users,1,manager_id,cycle
+      users,2,email,not newest
+      users,2,manager_id,cycle
+
+      """
+    expect run_on(schema, "users", header, first, second) == CommandResult { stdout }
+    expect read_file("out/warnings.csv") == warnings
+    expect run_on(schema, "users", header, first, second)
+      == refused(3, "can't create out: it already exists")
+    expect read_file("out/warnings.csv") == warnings
   })
 }
