@@ -157,7 +157,7 @@ test "the generated worlds have the cases that matter" {
     summary = model.summary(world, groups)
     if summary.contains("Replaced") { seen.increment("a replaced value") }
     if summary.count("No record") > 2 { seen.increment("several wheres that no record meets") }
-    if summary.contains("Passed over") { seen.increment("a newest value that's passed over") }
+    if summary.contains("Passed over") { seen.increment("a cell that's not the newest") }
     for role in ["the key column", `the "by" column`, "the column"] {
       if model.null_refusal(world) is some(message) and message.contains(role) {
         seen.increment("a likely null in {role}")

@@ -83,7 +83,7 @@ test "values that a row has left are free for another" {
 
 const ops_nick = `{"columns": ["nick"], "where": {"team": "ops"}}`
 
-test "a row in a where passes over the records outside it, in just that key's columns" {
+test "a row in a where bars the records outside it, in just that key's columns" {
   listed = `"nick", "desk"`
   expect merged(["A,ops,a,1", "A,ops,b,2", "A,hr,c,3"], listed, ops_nick) == ["A,ops,b,3"]
   expect merged(["A,ops,,1", "A,hr,c,3"], listed, ops_nick) == ["A,ops,,3"]
@@ -96,7 +96,7 @@ test "that goes by the records as exported, even if the row then moves" {
   expect merged(["A,hr,a,", "A,it,b,", "A,ops,,"], listed, ops_nick) == ["A,ops,b,"]
 }
 
-test "a column that the where tests isn't passed over, unless another key calls for it" {
+test "no record is barred from a column that the where tests, except by another key" {
   key = `{"columns": ["team", "nick"], "where": {"team": "ops"}}`
   other = `{"columns": ["team"], "where": {"desk": "1"}}`
   (rows, listed) = (["A,ops,a,1", "A,hr,b,2"], `"team", "nick"`)
@@ -109,7 +109,7 @@ test "a record has to meet the where of each key that has the column" {
   expect merged(["A,ops,a,1", "A,ops,b,1", "A,ops,c,2", "A,hr,d,1"], nick, keys) == ["A,ops,b,1"]
 }
 
-test "if only records that are passed over have a value, a blank is filled as without newest" {
+test "if only barred records have a value, a blank is filled as without newest" {
   key = `{"columns": ["nick", "desk"], "where": {"team": "ops"}}`
   expect merged(["A,ops,,", "A,hr,b,", "A,hr,c,"], nick, key) == ["A,ops,b,"]
 }

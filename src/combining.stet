@@ -95,7 +95,7 @@ spec fn keeps_values_of(record: Size, cells: [Cell], data: Dataset, row_of: [Siz
   }
 }
 
-// Whether none of the values of the source at this position was passed over for a blank or for a
+// Whether none of the values of the source at this position was skipped for a blank or for a
 // later source's, except in a column that's kept blank or so as not to piece a key together.
 spec fn has_had_turn(
   at: Int,

@@ -105,7 +105,7 @@ pub fn find_fills(data: Dataset, merged: Merged) -> List<Fill> {
       if cell.is_blank() or had.resolved(row_of) == cell { continue }
 
       // This may not be the record that filled it, since one that's older or would have pieced a
-      // key together is passed over.
+      // key together is skipped.
       source = row.sources.first_where(source => {
         data.records[source].cells[column].resolved(row_of) == cell
       }) else panic("each value comes from one of its row's sources")

@@ -286,9 +286,9 @@ fn summary(data: Dataset, merged: Merged) -> Text {
     text.add("\nMade {made.with_noun("new cycle")}, listed in warnings.csv.")
   }
 
-  overruled = warnings.find_overruled(data, merged).size
-  if overruled > 0 {
-    text.add("\nPassed over {overruled.with_noun("newest value")}, listed in warnings.csv.")
+  not_newest = warnings.find_not_newest(data, merged).size
+  if not_newest > 0 {
+    text.add("\nPassed over {not_newest.with_noun("newest value")}, listed in warnings.csv.")
   }
 
   for unmet in coverage.find_unmet(data) {

@@ -165,8 +165,8 @@ fn by_age(world: World, groups: [Size], earliest: Size, by: Size) -> List<Size> 
   })
 }
 
-// The plain values, with the newest in each listed column, among the records that aren't passed
-// over there.
+// The plain values, with the newest in each listed column, among the records that no key's
+// "where" bars from it.
 pub fn wanted_values(world: World, groups: [Size], earliest: Size) -> List<Text?> {
   table = world.tables[world.entries[earliest].table]
   var kept = plain_values(world, groups, earliest)
@@ -242,7 +242,7 @@ fn is_own(world: World, groups: [Size], key: Rule, earliest: Size, values: [Text
 }
 
 // Whether a column is listed, and the newest of the records that have a value in it has another.
-fn is_overruled(world: World, groups: [Size], earliest: Size, column: Size, kept: Text?) -> Bool {
+fn is_not_newest(world: World, groups: [Size], earliest: Size, column: Size, kept: Text?) -> Bool {
   newest = world.tables[world.entries[earliest].table].newest else return false
   values = by_age(world, groups, earliest, newest.by)
     .map(member => copy renumbered(world, groups, member)[column])
@@ -297,7 +297,7 @@ pub fn new_cycle_of(
 fn line(values: [Text?]) -> Text { values.map(value => field(value)).join(",") + "\n" }
 
 pub fn summary(world: World, groups: [Size]) -> Text {
-  var filled = 0, replaced = 0, overruled = 0, cycles = Set<(Size, List<Size>)>()
+  var filled = 0, replaced = 0, not_newest = 0, cycles = Set<(Size, List<Size>)>()
   rows = merged_rows(world, groups)
   for earliest, kept in rows {
     for column, had in renumbered(world, groups, earliest) {
@@ -305,7 +305,7 @@ pub fn summary(world: World, groups: [Size]) -> Text {
         cycles.add((column, cycle.sorted()))
       }
 
-      if is_overruled(world, groups, earliest, column, kept[column]) { overruled += 1 }
+      if is_not_newest(world, groups, earliest, column, kept[column]) { not_newest += 1 }
       if had == kept[column] { continue }
       if is_blank(world, had) { filled += 1 } else { replaced += 1 }
     }
@@ -324,8 +324,8 @@ pub fn summary(world: World, groups: [Size]) -> Text {
     text.add("Made {cycles.size.with_noun("new cycle", "new cycles")}, listed in warnings.csv.\n")
   }
 
-  if overruled > 0 {
-    values = overruled.with_noun("newest value", "newest values")
+  if not_newest > 0 {
+    values = not_newest.with_noun("newest value", "newest values")
     text.add("Passed over {values}, listed in warnings.csv.\n")
   }
 
@@ -379,7 +379,7 @@ pub fn csv_files(world: World, groups: [Size]) -> Map<Text, Text> {
         files["warnings.csv"].add(line([table.name, id, table.columns[column].name, "cycle"]))
       }
 
-      if is_overruled(world, groups, position, column, winner) {
+      if is_not_newest(world, groups, position, column, winner) {
         files["warnings.csv"].add(line([table.name, id, table.columns[column].name, "not newest"]))
       }
 

@@ -1,9 +1,13 @@
 // Takes the columns that a table lists from the newest of a row's sources.
+//
+// A source is *barred* from a key's column if that key's "where" covers the earliest source but
+// leaves this one out. Deleting a user tends to make that record the newest, but a live user
+// mustn't get its email.
 import ./combining { is_given }
 import ./dataset { Cell, Dataset, Key, Record, is_covered }
 
 // Whether the cells are the plain ones, with the newest value in each listed column, except for a
-// blank that's kept. Only the sources that aren't passed over in that column count.
+// blank that's kept. Only the sources that aren't barred from that column count.
 pub spec fn are_newest(
   cells: [Cell],
   plain: [Cell],
@@ -24,7 +28,7 @@ spec fn is_chosen(
   sources: [Size],
   row_of: [Size],
 ) -> Bool {
-  givers = sources.filter(source => not is_passed_over(source, column, data, sources))
+  givers = sources.filter(source => not is_barred(source, column, data, sources))
   sources.first() is some(first)
     and data.records.get(first) is some(earliest)
     and data.tables.get(earliest.table) is some(table)
@@ -41,17 +45,17 @@ spec fn is_chosen(
         }
 }
 
-// Whether some key calls for a source's value in this column to be passed over.
-spec fn is_passed_over(source: Size, column: Int, data: Dataset, sources: [Size]) -> Bool {
+// Whether some key bars a source from this column.
+spec fn is_barred(source: Size, column: Int, data: Dataset, sources: [Size]) -> Bool {
   sources.first() is some(first)
     and data.records.get(first) is some(earliest)
     and data.records.get(source) is some(record)
-    and any key in data.tables[earliest.table].keys { passes_over(key, column, earliest, record) }
+    and any key in data.tables[earliest.table].keys { bars(key, column, earliest, record) }
 }
 
 // Whether the column is among the key's, but its "where" doesn't test it, and that "where" covers
 // the earliest record but leaves out the other.
-spec fn passes_over(key: Key, column: Int, earliest: Record, other: Record) -> Bool {
+spec fn bars(key: Key, column: Int, earliest: Record, other: Record) -> Bool {
   (any part in key.parts { part.column == column })
     and (every condition in key.conditions { condition.column != column })
     and is_covered(earliest.cells, key)
@@ -91,7 +95,7 @@ spec fn text_in(data: Dataset, source: Size, column: Size) -> Str? {
 }
 
 // Whether the column is listed and isn't a blank that's kept, and the cell is the value of a source
-// that isn't passed over.
+// that isn't barred.
 spec fn may_replace(
   cell: Cell,
   plain: Cell,
@@ -106,8 +110,7 @@ spec fn may_replace(
     and not (data.tables[earliest.table].keeps_blank.get(column) == true and plain.is_blank())
     and not cell.is_blank()
     and any source in sources {
-      is_given(cell, column, data, source, row_of)
-        and not is_passed_over(source, column, data, sources)
+      is_given(cell, column, data, source, row_of) and not is_barred(source, column, data, sources)
     }
 }
 
@@ -137,7 +140,7 @@ pub fn with_newest(data: Dataset, sources: [Size], row_of: [Size], plain: [Cell]
   table = data.table_of(sources[0])
   var cells = copy plain
   newest = table.newest else return cells
-  passed_over = find_passed_over(data, sources)
+  barred = find_barred(data, sources)
   for column, is_listed in newest.is_listed {
     invariant cells.size == plain.size and every at, cell in cells {
       if at < column {
@@ -148,7 +151,7 @@ pub fn with_newest(data: Dataset, sources: [Size], row_of: [Size], plain: [Cell]
     }
 
     if not is_listed or (table.keeps_blank[column] and plain[column].is_blank()) { continue }
-    givers = sources.filter(source => not passed_over.has((source, column)))
+    givers = sources.filter(source => not barred.has((source, column)))
     source = newest_with_value(data, givers, newest.by, column) else continue
     cells[column] = data.records[source].cells[column].resolved(row_of)
   }
@@ -156,12 +159,11 @@ pub fn with_newest(data: Dataset, sources: [Size], row_of: [Size], plain: [Cell]
   cells
 }
 
-// Each source whose value isn't taken in some column, with that column. Deleting a user tends to
-// make that record the newest, but a live user mustn't get its email.
-fn find_passed_over(data: Dataset, sources: [Size]) -> Set<(Size, Size)> {
+// Each source that's barred from some column, with that column.
+fn find_barred(data: Dataset, sources: [Size]) -> Set<(Size, Size)> {
   claim every source in sources {
     every column: Size {
-      result.has((source, column)) == is_passed_over(source, column, data, sources)
+      result.has((source, column)) == is_barred(source, column, data, sources)
     }
   }
 
@@ -172,7 +174,7 @@ fn find_passed_over(data: Dataset, sources: [Size]) -> Set<(Size, Size)> {
       every column: Size {
         found.has((source, column))
           == (data.records.get(source) is some(record)
-            and any done in 0..position { passes_over(keys[done], column, earliest, record) })
+            and any done in 0..position { bars(keys[done], column, earliest, record) })
       }
     }
 
@@ -185,7 +187,7 @@ fn find_passed_over(data: Dataset, sources: [Size]) -> Set<(Size, Size)> {
             == (was.has((other, column))
               or (sources[..at].has(other)
                 and data.records.get(other) is some(record)
-                and passes_over(key, column, earliest, record)))
+                and bars(key, column, earliest, record)))
         }
       }
 

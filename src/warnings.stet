@@ -22,17 +22,17 @@ pub fn find_warnings(data: Dataset, merged: Merged) -> List<Warning> {
   claim every warning: Warning {
     result.has(warning) == match warning.kind {
       :cycle => is_on_new_cycle(data, merged, warning.row, warning.column)
-      :not_newest => is_overruled(data, merged, warning.row, warning.column)
+      :not_newest => is_not_newest(data, merged, warning.row, warning.column)
     }
   }
 
-  var found = find_overruled(data, merged)
-  spec overruled = found
+  var found = find_not_newest(data, merged)
+  spec not_newest = found
   new_cycles = cycles.find_new_cycles(data, merged)
   for position, cycle in new_cycles {
     invariant every warning: Warning {
       found.has(warning)
-        == (overruled.has(warning)
+        == (not_newest.has(warning)
           or (warning.kind is :cycle
             and cycles.lists(new_cycles[..position], warning.row, warning.column)))
     }
@@ -63,7 +63,7 @@ spec fn is_on_new_cycle(data: Dataset, merged: Merged, row: Size, column: Size) 
 
 // Whether a cell's column is listed, and it doesn't have the value of the newest source that has
 // one, for whatever reason.
-spec fn is_overruled(data: Dataset, merged: Merged, row: Int, column: Int) -> Bool {
+spec fn is_not_newest(data: Dataset, merged: Merged, row: Int, column: Int) -> Bool {
   merged.numbering.rows.get(row) is some(made)
     and data.tables.get(made.table) is some(table)
     and table.newest is some(newest)
@@ -76,10 +76,10 @@ spec fn is_overruled(data: Dataset, merged: Merged, row: Int, column: Int) -> Bo
     }
 }
 
-pub fn find_overruled(data: Dataset, merged: Merged) -> List<Warning> {
+pub fn find_not_newest(data: Dataset, merged: Merged) -> List<Warning> {
   claim every warning: Warning {
     result.has(warning)
-      == (warning.kind is :not_newest and is_overruled(data, merged, warning.row, warning.column))
+      == (warning.kind is :not_newest and is_not_newest(data, merged, warning.row, warning.column))
   }
 
   // None is listed twice.
@@ -94,7 +94,7 @@ pub fn find_overruled(data: Dataset, merged: Merged) -> List<Warning> {
         found.has(warning)
           == (is_done
             and warning.kind is :not_newest
-            and is_overruled(data, merged, warning.row, warning.column))
+            and is_not_newest(data, merged, warning.row, warning.column))
       }
 
       if not is_listed { continue }
