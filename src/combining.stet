@@ -2,6 +2,7 @@
 part proofs/combining
 
 import ./dataset { Cell, Dataset, Key, KeyPart, Table, is_covered, matches_resolved, resolves_to }
+import ./numbering { Numbering }
 
 // Starts from the first source, and fills its blanks from the others in turn. The links that it
 // returns are resolved by `row_of`.
@@ -74,6 +75,17 @@ pub fn combine(data: Dataset, sources: [Size], row_of: [Size]) -> List<Cell> {
   }
 
   cells
+}
+
+// Whether each row has its earliest source's values, with its blanks filled from the later ones.
+// Those are its *plain* values, which it would keep if there were no `newest`.
+pub spec fn are_plain(plain: [List<Cell>], data: Dataset, numbered: Numbering) -> Bool {
+  plain.size == numbered.rows.size and every position, row in numbered.rows {
+    follow_precedence(plain[position], data, row.sources, numbered.row_of)
+      and leave_blanks(plain[position], data, row.sources[0])
+      and come_from(plain[position], data, row.sources, numbered.row_of)
+      and plain[position].size == data.tables[row.table].columns.size
+  }
 }
 
 // Whether the cells have all of the first source's values, and each later source has had its turn.

@@ -1,93 +1,22 @@
 // The whole merge, from both exports' records to one renumbered dataset.
 part proofs/merging
 
-import ./clashes { are_unique, gives_way_only_in_keys, violate }
-import ./combining {
-  come_from, covers_source, follow_precedence, is_given, is_inherited, leave_blanks,
-}
-import ./dataset {
-  Cell, Dataset, Key, are_forced_together, is_covered, is_settled, resolves_to, share_key,
-}
+import ./clashes { are_unique, violate }
+import ./combining { are_plain, come_from, is_inherited, leave_blanks }
+import ./dataset { Cell, Dataset, Key, are_forced_together, is_covered, is_settled }
 import ./justification { Merge, account_for, are_joined, are_justified }
 import ./matching
-import ./newest { are_newest }
-import ./numbering { Numbering, Row }
+import ./newest
+import ./newest_rules { follow_newest, spares_values, stays_in_where }
+import ./numbering { Numbering }
 
 // `cells` has the values of each of the numbering's rows. A link there is the position of a row.
 pub data Merged { numbering: Numbering, cells: List<List<Cell>>, merges: List<Merge> }
-
-// Whether each row has its earliest source's values, with its blanks filled from the later ones.
-spec fn are_plain(plain: [List<Cell>], data: Dataset, numbered: Numbering) -> Bool {
-  plain.size == numbered.rows.size and every position, row in numbered.rows {
-    follow_precedence(plain[position], data, row.sources, numbered.row_of)
-      and leave_blanks(plain[position], data, row.sources[0])
-      and come_from(plain[position], data, row.sources, numbered.row_of)
-      and plain[position].size == data.tables[row.table].columns.size
-  }
-}
-
-// Whether the cells are the plain ones with the newest value in each listed column. If that would
-// break a key, and only then, columns that a key reads may be plain after all.
-spec fn follow_newest(
-  cells: [List<Cell>],
-  plain: [List<Cell>],
-  data: Dataset,
-  numbered: Numbering,
-) -> Bool {
-  any wanted: List<List<Cell>> {
-    are_wanted(wanted, plain, data, numbered)
-      and gives_way_only_in_keys(cells, wanted, plain, data, numbered.rows)
-      and if are_unique(data, numbered.rows, wanted) { cells == wanted }
-  }
-}
-
-spec fn are_wanted(
-  wanted: [List<Cell>],
-  plain: [List<Cell>],
-  data: Dataset,
-  numbered: Numbering,
-) -> Bool {
-  wanted.size == numbered.rows.size
-    and plain.size == wanted.size
-    and every position, row in numbered.rows {
-      are_newest(wanted[position], plain[position], data, row.sources, numbered.row_of)
-    }
-}
 
 pub data Pair { one: Size, other: Size }
 
 // `pairs` were marked as separate, and `merges` would have joined them.
 pub data Conflict { pairs: List<Pair>, merges: List<Merge> }
-
-// Whether each of a record's values is among the cells, or else its column is listed and has
-// another.
-spec fn spares_values(cells: [Cell], data: Dataset, record: Size, row_of: [Size]) -> Bool {
-  data.records.get(record) is some(earliest) and every column, had in earliest.cells {
-    cells.get(column) is some(cell)
-      and (had.is_blank()
-        or resolves_to(had, cell, row_of)
-        or (data.tables[earliest.table].lists(column) and not cell.is_blank()))
-  }
-}
-
-// Whether each value that the earliest source has in a key's column is still that of a source that
-// meets the key's "where", if the earliest does. That leaves out the columns that the "where"
-// tests.
-spec fn stays_in_where(cells: [Cell], data: Dataset, sources: [Size], row_of: [Size]) -> Bool {
-  sources.first() is some(first)
-    and data.records.get(first) is some(earliest)
-    and every key in data.tables[earliest.table].keys {
-      every part in key.parts {
-        if is_covered(earliest.cells, key)
-            and not earliest.cells[part.column].is_blank()
-            and every condition in key.conditions { condition.column != part.column } {
-          cells.get(part.column) is some(cell) and any source in sources {
-            covers_source(key, data, source) and is_given(cell, part.column, data, source, row_of)
-          }
-        }
-      }
-    }
-}
 
 pub fn merge(data: Dataset, separate: [Pair]) -> Merged {
   require every pair in separate {
@@ -177,7 +106,7 @@ pub fn merge(data: Dataset, separate: [Pair]) -> Merged {
     same_groups_are_settled(data, found.leaders, numbered.row_of)
   }
 
-  cells = take_newest(data, numbered, combine_rows(data, numbered))
+  cells = newest.take_newest(data, numbered, combine_rows(data, numbered))
   Merged { numbering: numbered, cells, merges: take found.merges }
 }
 
@@ -209,39 +138,6 @@ fn combine_rows(data: Dataset, numbered: Numbering) -> List<List<Cell>> {
   }
 
   cells
-}
-
-// `plain` has the rows as they'd be without `newest`.
-fn take_newest(
-  data: Dataset,
-  numbered: Numbering,
-  take plain: List<List<Cell>>,
-) -> List<List<Cell>> {
-  proved require numbered.is_valid_for(data)
-  proved require are_unique(data, numbered.rows, plain) and are_plain(plain, data, numbered)
-  claim are_unique(data, numbered.rows, result) and follow_newest(result, old plain, data, numbered)
-  claim every position, row in numbered.rows {
-    come_from(result[position], data, row.sources, numbered.row_of)
-  }
-
-  claim every position, row in numbered.rows {
-    leave_blanks(result[position], data, row.sources[0])
-  }
-
-  claim every position, row in numbered.rows {
-    spares_values(result[position], data, row.sources[0], numbered.row_of)
-  }
-
-  claim every position, row in numbered.rows {
-    stays_in_where(result[position], data, row.sources, numbered.row_of)
-  }
-
-  if data.tables.all(table => table.newest is none) { return plain }
-  wanted = List<List<Cell>>.filled_by(plain.size, row => {
-    newest.with_newest(data, numbered.rows[row].sources, numbered.row_of, plain[row])
-  })
-
-  clashes.settle(data, numbered, plain, wanted)
 }
 
 // A record that all of its table's keys leave out, such as a deleted one, is joined to no other.

@@ -4,7 +4,8 @@ import ./cycles { Cycle, is_new_cycle }
 import ./dataset { Dataset }
 import ./losses { Loss }
 import ./merging { Merged, Pair }
-import ./newest { is_newest, newest_with_value }
+import ./newest { newest_with_value }
+import ./newest_rules { is_newest }
 
 pub table Kind | text: Str {
   cycle        | "cycle"
