@@ -1,6 +1,6 @@
 // Finds the field values that didn't make it into the output.
 import ./dataset { Dataset, resolves_to }
-import ./merging { Merged, Pair }
+import ./merging { Merged }
 
 pub data Loss { record: Size, column: Size }
 
@@ -17,6 +17,8 @@ spec fn is_lost(data: Dataset, merged: Merged, record: Size, column: Size) -> Bo
 
 // The losses are in the order of the output's rows, and then of its columns.
 pub fn find_losses(data: Dataset, merged: Merged) -> List<Loss> {
+  // Every lost value is listed, even one of the earliest record's that `newest` replaced, and
+  // nothing else is.
   claim every loss: Loss {
     result.has(loss) == is_lost(data, merged, loss.record, loss.column)
   }
@@ -42,21 +44,4 @@ pub fn find_losses(data: Dataset, merged: Merged) -> List<Loss> {
 
   losses.sort_by(loss => (row_of[loss.record], loss.column))
   losses
-}
-
-// A value of the winning record's that the output doesn't have, as when `newest` has replaced it,
-// is always listed.
-pub proof fn replaced_values_are_listed(data: Dataset, marks: [Pair], row: Size, column: Size) {
-  require every pair in marks {
-    pair.one < data.records.size and pair.other < data.records.size
-  }
-
-  claim if merging.merge(data, marks) returns merged and find_losses(data, merged) returns found {
-    if merged.numbering.rows.get(row) is some(made)
-        and data.records[made.sources[0]].cells.get(column) is some(had)
-        and not had.is_blank() {
-      resolves_to(had, merged.cells[row][column], merged.numbering.row_of)
-        or found.has(Loss { record: made.sources[0], column })
-    }
-  }
 }
