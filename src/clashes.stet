@@ -5,7 +5,7 @@
 part proofs/clashes
 
 import unicode
-import ./dataset { Cell, Dataset, Key, Table, is_compared_as, is_covered }
+import ./dataset { Cell, Dataset, Key, Table, is_compared_as, is_covered, is_read_by }
 import ./matching { Signature, signature_of }
 import ./numbering { Numbering, Row }
 
@@ -45,14 +45,9 @@ pub spec fn gives_way_only_in_keys(
         cell == wanted[at][column]
           or (plain[at].get(column) == cell
             and data.tables.get(row.table) is some(table)
-            and any key in table.keys { reads(key, column) })
+            and any key in table.keys { is_read_by(column, key) })
       }
     }
-}
-
-spec fn reads(key: Key, column: Int) -> Bool {
-  (any part in key.parts { part.column == column })
-    or any condition in key.conditions { condition.column == column }
 }
 
 spec fn differ_only_where_listed(
@@ -142,9 +137,7 @@ pub fn settle(
 fn is_at_risk(key: Key, table: Table) -> Bool {
   claim result == reads_listed(key, table)
 
-  table.newest is some(newest)
-    and (key.parts.any(part => newest.is_listed[part.column])
-      or key.conditions.any(condition => newest.is_listed[condition.column]))
+  table.newest is some(newest) and key.reads_any(column => newest.is_listed[column])
 }
 
 // Files the stale rows under their keys, and lists each row that another outranks.
@@ -268,7 +261,7 @@ fn signature_of_row(
 
 fn give_way(edit cells: List<Cell>, key: Key, plain: [Cell]) {
   claim cells.size == (old cells).size and every column, cell in cells {
-    cell == (old cells)[column] or (reads(key, column) and plain.get(column) == cell)
+    cell == (old cells)[column] or (is_read_by(column, key) and plain.get(column) == cell)
   }
 
   for part in key.parts { cells[part.column] = plain[part.column] }

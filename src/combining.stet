@@ -1,7 +1,9 @@
 // Chooses the values of a record that's made of several.
 part proofs/combining
 
-import ./dataset { Cell, Dataset, Key, KeyPart, Table, is_covered, matches_resolved, resolves_to }
+import ./dataset {
+  Cell, Dataset, Key, KeyPart, Table, is_covered, is_part_of, matches_resolved, resolves_to,
+}
 import ./numbering { Numbering }
 
 // Starts from the first source, and fills its blanks from the others in turn. The links that it
@@ -150,7 +152,7 @@ spec fn pieces_together(
   source: Size,
   row_of: [Size],
 ) -> Bool {
-  (any part in key.parts { part.column == column })
+  is_part_of(column, key)
     and is_covered(cells, key)
     and (every part in key.parts {
       part.column == column
@@ -240,7 +242,7 @@ fn can_fill(cells: [Cell], column: Size, donor: [Cell], table: Table) -> Bool {
 fn would_invent(key: Key, cells: [Cell], filled: Size, donor: [Cell]) -> Bool {
   claim result == invents(key, cells, filled, donor)
 
-  key.parts.any(part => part.column == filled)
+  key.has_part(filled)
     and key.covers(cells)
     and key.parts.all(part => part.column == filled or part.can_match(cells[part.column]))
     and (not key.covers(donor) or key.parts.any(part => {

@@ -65,6 +65,37 @@ pub spec fn meets(cell: Cell, condition: Condition) -> Bool {
   }
 }
 
+// A key *reads* the columns of its parts, and those that its "where" tests. A column may be both.
+
+pub fn Key.has_part(self, column: Size) -> Bool {
+  claim result == is_part_of(column, self)
+
+  @parts.any(part => part.column == column)
+}
+
+pub fn Key.tests(self, column: Size) -> Bool {
+  claim result == is_tested_by(column, self)
+
+  @conditions.any(condition => condition.column == column)
+}
+
+pub fn Key.reads_any(self, is_chosen: fn(Size) -> Bool) -> Bool {
+  @parts.any(part => is_chosen(part.column))
+    or @conditions.any(condition => is_chosen(condition.column))
+}
+
+pub spec fn is_part_of(column: Int, key: Key) -> Bool {
+  any part in key.parts { part.column == column }
+}
+
+pub spec fn is_tested_by(column: Int, key: Key) -> Bool {
+  any condition in key.conditions { condition.column == column }
+}
+
+pub spec fn is_read_by(column: Int, key: Key) -> Bool {
+  is_part_of(column, key) or is_tested_by(column, key)
+}
+
 pub data IdColumn { name: Text, position: Size }
 
 // `by` is the column that says which record is the newest. `is_listed` says, for each of the

@@ -3,7 +3,7 @@ part proofs/merging
 
 import ./clashes { are_unique, violate }
 import ./combining { are_plain, come_from, is_inherited, leave_blanks }
-import ./dataset { Cell, Dataset, Key, are_forced_together, is_covered, is_settled }
+import ./dataset { Cell, Dataset, Key, are_forced_together, is_covered, is_settled, is_tested_by }
 import ./justification { Merge, account_for, are_joined, are_justified }
 import ./matching
 import ./newest
@@ -165,7 +165,9 @@ pub proof fn winner_stays_covered(data: Dataset, marks: [Pair], row: Size) {
 
   claim if merge(data, marks) returns merged and merged.numbering.rows.get(row) is some(made) {
     every key in data.tables[made.table].keys {
-      if every condition in key.conditions { not data.tables[made.table].lists(condition.column) } {
+      if not any column: Size {
+        is_tested_by(column, key) and data.tables[made.table].lists(column)
+      } {
         is_covered(merged.cells[row], key) == is_covered(data.records[made.sources[0]].cells, key)
       }
     }

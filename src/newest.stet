@@ -4,7 +4,7 @@ part proofs/newest
 
 import ./clashes { are_unique }
 import ./combining { are_plain, come_from, is_given, leave_blanks }
-import ./dataset { Cell, Dataset }
+import ./dataset { Cell, Dataset, is_tested_by }
 import ./newest_rules {
   are_newest, bars, follow_newest, has_value, is_barred, is_chosen, is_newest, spares_values,
   stays_in_where,
@@ -120,12 +120,11 @@ fn find_barred(data: Dataset, sources: [Size]) -> Set<(Size, Size)> {
               == (had.has((other, column))
                 or (other == source
                   and (any done in 0..index { key.parts[done].column == column })
-                  and every condition in key.conditions { condition.column != column }))
+                  and not is_tested_by(column, key)))
           }
         }
 
-        is_tested = key.conditions.any(condition => condition.column == part.column)
-        if not is_tested { found.add((source, part.column)) }
+        if not key.tests(part.column) { found.add((source, part.column)) }
       }
     }
   }

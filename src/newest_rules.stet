@@ -9,7 +9,7 @@
 // mustn't get its email.
 import ./clashes { are_unique, gives_way_only_in_keys }
 import ./combining { covers_source, is_given }
-import ./dataset { Cell, Dataset, Key, Record, is_covered, resolves_to }
+import ./dataset { Cell, Dataset, Key, Record, is_covered, is_part_of, is_tested_by, resolves_to }
 import ./numbering { Numbering }
 
 // Whether the cells are the plain ones with the newest value in each listed column. If that would
@@ -90,8 +90,8 @@ pub spec fn is_barred(source: Size, column: Int, data: Dataset, sources: [Size])
 // Whether the column is among the key's, but its "where" doesn't test it, and that "where" covers
 // the earliest record but leaves out the other.
 pub spec fn bars(key: Key, column: Int, earliest: Record, other: Record) -> Bool {
-  (any part in key.parts { part.column == column })
-    and (every condition in key.conditions { condition.column != column })
+  is_part_of(column, key)
+    and not is_tested_by(column, key)
     and is_covered(earliest.cells, key)
     and not is_covered(other.cells, key)
 }
@@ -151,7 +151,7 @@ pub spec fn stays_in_where(cells: [Cell], data: Dataset, sources: [Size], row_of
       every part in key.parts {
         if is_covered(earliest.cells, key)
             and not earliest.cells[part.column].is_blank()
-            and every condition in key.conditions { condition.column != part.column } {
+            and not is_tested_by(part.column, key) {
           cells.get(part.column) is some(cell) and any source in sources {
             covers_source(key, data, source) and is_given(cell, part.column, data, source, row_of)
           }

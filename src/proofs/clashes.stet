@@ -62,8 +62,7 @@ spec fn is_dealt_with(
 }
 
 spec fn reads_listed(key: Key, table: Table) -> Bool {
-  (any part in key.parts { table.lists(part.column) })
-    or any condition in key.conditions { table.lists(condition.column) }
+  any column: Size { is_read_by(column, key) and table.lists(column) }
 }
 
 proof fn same_values_violate(one: [Cell], other: [Cell], key: Key, values: [Cell]) {

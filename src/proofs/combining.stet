@@ -18,7 +18,7 @@ spec fn is_one_fill(was: [Cell], now: [Cell], filled: Size, table: Table) -> Boo
 }
 
 spec fn invents(key: Key, cells: [Cell], filled: Size, donor: [Cell]) -> Bool {
-  (any part in key.parts { part.column == filled })
+  is_part_of(filled, key)
     and is_covered(cells, key)
     and (every part in key.parts {
       part.column == filled or (cells.get(part.column) is some(cell) and part.can_match(cell))
