@@ -4,7 +4,7 @@ part proofs/newest
 
 import ./clashes { are_unique }
 import ./combining { are_plain, come_from, is_given, leave_blanks }
-import ./dataset { Cell, Dataset, is_tested_by }
+import ./dataset { Cell, Dataset }
 import ./newest_rules {
   are_newest, bars, follow_newest, has_value, is_barred, is_chosen, is_newest, spares_values,
   stays_in_where,
@@ -79,57 +79,53 @@ fn with_newest(data: Dataset, sources: [Size], row_of: [Size], plain: [Cell]) ->
   cells
 }
 
-// Each source that's barred from some column, with that column.
+// Each source that's barred from some column, with that column. They're found once for the whole
+// row, since asking every key about every cell is slow in a table with many of both.
 fn find_barred(data: Dataset, sources: [Size]) -> Set<(Size, Size)> {
+  proved require sources.size > 0
   claim every source in sources {
     every column: Size {
       result.has((source, column)) == is_barred(source, column, data, sources)
     }
   }
 
-  (keys, earliest) = (data.table_of(sources[0]).keys, data.records[sources[0]])
+  // The earliest source is never barred.
   var found = Set<(Size, Size)>()
-  for position, key in keys {
-    invariant every source in sources {
+  for at in 1..sources.size {
+    invariant every source: Size {
       every column: Size {
         found.has((source, column))
-          == (data.records.get(source) is some(record)
-            and any done in 0..position { bars(keys[done], column, earliest, record) })
+          == (sources[..at].has(source) and is_barred(source, column, data, sources))
       }
     }
 
-    if not key.covers(earliest.cells) { continue }
     spec was = found
-    for at, source in sources {
-      invariant every other: Size {
-        every column: Size {
-          found.has((other, column))
-            == (was.has((other, column))
-              or (sources[..at].has(other)
-                and data.records.get(other) is some(record)
-                and bars(key, column, earliest, record)))
-        }
+    columns = barred_columns(data, sources, sources[at])
+    for done, column in columns {
+      invariant every pair: (Size, Size) {
+        found.has(pair)
+          == (was.has(pair) or (pair.0 == sources[at] and columns[..done].has(pair.1)))
       }
 
-      if key.covers(data.records[source].cells) { continue }
-      spec had = found
-      for index, part in key.parts {
-        invariant every other: Size {
-          every column: Size {
-            found.has((other, column))
-              == (had.has((other, column))
-                or (other == source
-                  and (any done in 0..index { key.parts[done].column == column })
-                  and not is_tested_by(column, key)))
-          }
-        }
-
-        if not key.tests(part.column) { found.add((source, part.column)) }
-      }
+      found.add((sources[at], column))
     }
   }
 
   found
+}
+
+// Each key whose "where" covers the earliest source, but not this one, bars it from the columns
+// that the "where" doesn't test.
+fn barred_columns(data: Dataset, sources: [Size], source: Size) -> List<Size> {
+  claim every column: Size {
+    result.has(column) == is_barred(source, column, data, sources)
+  }
+
+  (earliest, record) = (data.records[sources[0]], data.records[source])
+  data.table_of(sources[0]).keys.flat_map(key => {
+    if key.covers(record.cells) or not key.covers(earliest.cells) { return [] }
+    key.parts.filter_map(part => if key.tests(part.column) { none } else { part.column })
+  })
 }
 
 // On a tie, it's the earlier one.
