@@ -32,12 +32,12 @@ pub fn find_duplicates(data: Dataset) -> Matching {
   var matcher = Matcher.new(data)
   while not matcher.stale.is_empty() {
     invariant matcher.is_sound(data) and matcher.is_explained(data)
-    invariant every record in 0..data.records.size { matcher.covers_all(data, record) }
+    invariant every record in 0..data.records.size { matcher.tracks_all(data, record) }
 
     round = replace(edit matcher.stale, Set())
     for record in round {
       invariant every other in 0..data.records.size {
-        _rest.has(other) or matcher.covers_all(data, other)
+        _rest.has(other) or matcher.tracks_all(data, other)
       }
 
       matcher.file(data, record)
@@ -93,12 +93,12 @@ fn find_dependents(data: Dataset) -> List<List<Size>> {
 
 fn Matcher.file(edit self, data: Dataset, record: Size) {
   proved require @is_sound(data) and @is_explained(data) and record < data.records.size
-  claim @is_sound(data) and @covers_all(data, record)
-  claim @covers_as_much_as(old self, data)
+  claim @is_sound(data) and @tracks_all(data, record)
+  claim @tracks_as_much_as(old self, data)
   claim @is_explained(data)
 
   for key in 0..data.table_of(record).keys.size {
-    invariant every done in 0..key { @covers(data, record, done) }
+    invariant every done in 0..key { @tracks(data, record, done) }
 
     @file_under(data, record, key)
   }
@@ -106,8 +106,8 @@ fn Matcher.file(edit self, data: Dataset, record: Size) {
 
 fn Matcher.file_under(edit self, data: Dataset, record: Size, key: Size) {
   proved require @is_sound(data) and @is_explained(data) and has_key(data, record, key)
-  claim @is_sound(data) and @covers(data, record, key)
-  claim @covers_as_much_as(old self, data)
+  claim @is_sound(data) and @tracks(data, record, key)
+  claim @tracks_as_much_as(old self, data)
   claim @is_explained(data)
 
   signature = signature_of(data, record, key, @groups.leaders) else return
@@ -121,7 +121,7 @@ fn Matcher.file_under(edit self, data: Dataset, record: Size, key: Size) {
     spec earlier = self
     @join(proof_only(data), Merge { one: holder, other: record, key })
     proof join_keeps_signature(earlier, self, data, signature, record, key)
-    proof join_keeps_cover(earlier, self, data)
+    proof join_keeps_tracking(earlier, self, data)
   }
 }
 

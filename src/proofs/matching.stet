@@ -90,18 +90,18 @@ spec fn Matcher.is_filed(self, data: Dataset, record: Int, key: Int) -> Bool {
 }
 
 // Whether one key of a record has been dealt with, or will be.
-spec fn Matcher.covers(self, data: Dataset, record: Size, key: Int) -> Bool {
+spec fn Matcher.tracks(self, data: Dataset, record: Size, key: Int) -> Bool {
   @stale.has(record) or not is_complete(data, record, key) or @is_filed(data, record, key)
 }
 
-spec fn Matcher.covers_all(self, data: Dataset, record: Size) -> Bool {
-  every key: Size { @covers(data, record, key) }
+spec fn Matcher.tracks_all(self, data: Dataset, record: Size) -> Bool {
+  every key: Size { @tracks(data, record, key) }
 }
 
-spec fn Matcher.covers_as_much_as(self, earlier: Matcher, data: Dataset) -> Bool {
+spec fn Matcher.tracks_as_much_as(self, earlier: Matcher, data: Dataset) -> Bool {
   every record: Size {
     every key: Size {
-      if earlier.covers(data, record, key) { @covers(data, record, key) }
+      if earlier.tracks(data, record, key) { @tracks(data, record, key) }
     }
   }
 }
@@ -135,9 +135,9 @@ proof fn join_keeps_signature(
   }
 }
 
-proof fn join_keeps_cover(earlier: Matcher, later: Matcher, data: Dataset) {
+proof fn join_keeps_tracking(earlier: Matcher, later: Matcher, data: Dataset) {
   require later.follows_join(earlier, data)
-  claim later.covers_as_much_as(earlier, data)
+  claim later.tracks_as_much_as(earlier, data)
 }
 
 proof fn shared_key_forces(data: Dataset, one: Size, other: Size, key: Size, leaders: [Size]) {
@@ -167,7 +167,7 @@ proof fn one_more_merge(data: Dataset, merges: [Merge], merge: Merge, was: [Size
 
 proof fn filed_is_settled(matcher: Matcher, data: Dataset) {
   require matcher.is_sound(data) and matcher.stale.is_empty()
-  require every record in 0..data.records.size { matcher.covers_all(data, record) }
+  require every record in 0..data.records.size { matcher.tracks_all(data, record) }
   claim is_settled(data, matcher.groups.leaders)
 
   leaders = matcher.groups.leaders
@@ -194,7 +194,7 @@ proof fn duplicates_are_filed_together(
   require matcher.is_sound(data) and matcher.stale.is_empty()
   require has_key(data, one, key) and other < data.records.size
   require data.records[one].table == data.records[other].table
-  require matcher.covers(data, one, key) and matcher.covers(data, other, key)
+  require matcher.tracks(data, one, key) and matcher.tracks(data, other, key)
   require share_key(
     data.records[one].cells,
     data.records[other].cells,
