@@ -5,9 +5,9 @@
 part proofs/clashes
 
 import unicode
-import ./dataset { Cell, Dataset, Key, Table, is_compared_as, is_covered, is_read_by }
-import ./matching { Signature, signature_of }
+import ./dataset { Cell, Dataset, Key, Table, is_covered, is_read_by }
 import ./numbering { Numbering, Row }
+import ./signatures { Signature, has_values, is_complete, is_signature, signature_of }
 
 // Whether two rows break a uniqueness rule, as a database would see it.
 pub spec fn violate(one: [Cell], other: [Cell], key: Key) -> Bool {
@@ -211,9 +211,10 @@ fn file(
     }
   }
 
-  signature = try signature_of_row(data, numbered, cells, row, key)
+  table = numbered.rows[row].table
+  signature = try signature_of(data, table, key, cells[row], groups: none)
   is_own = numbered.rows[row].sources.any(source => {
-    signature_of(data, source, key, numbered.row_of) == signature
+    signature_of(data, table, key, data.records[source].cells, numbered.row_of) == signature
   })
 
   holder = Holder { row, is_own }
@@ -222,11 +223,12 @@ fn file(
   var loser: Size? = none
   if holders.get(signature) is some(rival)
       and rival.row != row
-      and signature_of_row(data, numbered, cells, rival.row, key) == signature {
+      and signature_of(data, numbered.rows[rival.row].table, key, cells[rival.row], groups: none)
+        == signature {
     proof same_values_violate(
       cells[row],
       cells[rival.row],
-      data.tables[signature.table].keys[key],
+      data.tables[table].keys[key],
       signature.values,
     )
     if rival.outranks(holder) { return row }
@@ -235,28 +237,6 @@ fn file(
 
   holders[signature] = holder
   loser
-}
-
-// Returns none if the key leaves the row out, or has a blank that matches nothing.
-fn signature_of_row(
-  data: Dataset,
-  numbered: Numbering,
-  cells: [List<Cell>],
-  row: Size,
-  key: Size,
-) -> Signature? {
-  claim (result is not none)
-    == is_complete(cells[row], data.tables[numbered.rows[row].table].keys[key])
-  claim every signature: Signature {
-    (result == signature)
-      == (signature.key == key and is_signature(signature, data, numbered.rows, cells, row))
-  }
-
-  table = numbered.rows[row].table
-  parts = data.tables[table].keys[key].parts
-  if not data.tables[table].keys[key].covers(cells[row]) { return none }
-  if not parts.all(part => part.can_match(cells[row][part.column])) { return none }
-  Signature { table, key, values: parts.map(part => part.compared(cells[row][part.column])) }
 }
 
 fn give_way(edit cells: List<Cell>, key: Key, plain: [Cell]) {

@@ -6,11 +6,11 @@
 part proofs/matching
 
 import ./dataset {
-  Cell, Dataset, Key, are_forced_together, is_compared_as, is_covered, is_settled, resolves_to,
-  share_key, values_match,
+  Dataset, Key, are_forced_together, is_covered, is_settled, share_key, values_match,
 }
 import ./groups { Groups }
 import ./justification { Merge, account_for, are_justified, follows_from }
+import ./signatures { Signature, is_complete, is_signature, signature_of }
 
 // `leaders` names each record's group by one of its records. `merges` are in the order they were
 // made.
@@ -48,9 +48,6 @@ pub fn find_duplicates(data: Dataset) -> Matching {
 
   Matching { leaders: matcher.groups.leaders, merges: take matcher.merges }
 }
-
-// The values that a record has for one of its table's keys, as that key compares them.
-pub data Signature { table: Size, key: Size, values: List<Cell> }
 
 // `filed` keeps signatures that a join has outdated. Those name a former leader, so nothing looks
 // them up again. `stale` has the records that still have to be filed under their present values.
@@ -110,7 +107,8 @@ fn Matcher.file_under(edit self, data: Dataset, record: Size, key: Size) {
   claim @tracks_as_much_as(old self, data)
   claim @is_explained(data)
 
-  signature = signature_of(data, record, key, @groups.leaders) else return
+  (table, cells) = (data.records[record].table, data.records[record].cells)
+  signature = signature_of(data, table, key, cells, @groups.leaders) else return
   holder = @filed.get(signature) else {
     @filed[signature] = record
     return
@@ -137,18 +135,4 @@ fn Matcher.join(edit self, data: ProofOnly<read Dataset>, merge: Merge) {
   for moved in @groups.join(merge.one, merge.other) { @stale.extend(@dependents[moved]) }
   @merges.push(merge)
   proof one_more_merge(data, earlier.merges, merge, earlier.groups.leaders, @groups.leaders)
-}
-
-// Returns none if the key leaves the record out, or has a blank that matches nothing.
-pub fn signature_of(data: Dataset, record: Size, key: Size, leaders: [Size]) -> Signature? {
-  proved require has_key(data, record, key) and leaders.size == data.records.size
-  claim (result is not none) == is_complete(data, record, key)
-  claim if result is some(signature) { is_signature(signature, data, record, key, leaders) }
-
-  cells = data.records[record].cells
-  if not data.table_of(record).keys[key].covers(cells) { return none }
-  parts = data.table_of(record).keys[key].parts
-  if not parts.all(part => part.can_match(cells[part.column])) { return none }
-  values = parts.map(part => part.compared(cells[part.column].resolved(leaders)))
-  Signature { table: data.records[record].table, key, values }
 }

@@ -1,4 +1,4 @@
-import ./dataset { KeyPart, Record, Table }
+import ./dataset { Cell, KeyPart, Record, Table }
 import ./samples { Sketch, plain_keys }
 
 test "the groups are those of a slow model" (sketches: List<Sketch>) {

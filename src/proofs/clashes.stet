@@ -1,33 +1,5 @@
 part of clashes
 
-// Whether these are a row's values for the key that the signature names.
-spec fn is_signature(
-  signature: Signature,
-  data: Dataset,
-  rows: [Row],
-  cells: [List<Cell>],
-  row: Int,
-) -> Bool {
-  rows.get(row) is some(made)
-    and signature.table == made.table
-    and data.tables.get(made.table) is some(table)
-    and table.keys.get(signature.key) is some(key)
-    and cells.get(row) is some(values)
-    and has_values(values, key, signature.values)
-}
-
-spec fn is_complete(cells: [Cell], key: Key) -> Bool {
-  is_covered(cells, key) and every part in key.parts {
-    cells.get(part.column) is some(cell) and part.can_match(cell)
-  }
-}
-
-spec fn has_values(cells: [Cell], key: Key, values: [Cell]) -> Bool {
-  is_complete(cells, key)
-    and values.size == key.parts.size
-    and every at, part in key.parts { is_compared_as(cells[part.column], values[at], part) }
-}
-
 // Whether a row is filed under its present values for a key, if it has to be.
 spec fn is_filed(
   holders: Map<Signature, Holder>,
@@ -44,7 +16,7 @@ spec fn is_filed(
       and reads_listed(rule, table)
       and is_complete(values, rule) {
     any signature, holder in holders {
-      holder.row == row and signature.key == key and is_signature(signature, data, rows, cells, row)
+      holder.row == row and is_signature(signature, data, made.table, key, values, groups: none)
     }
   }
 }
@@ -66,7 +38,8 @@ spec fn reads_listed(key: Key, table: Table) -> Bool {
 }
 
 proof fn same_values_violate(one: [Cell], other: [Cell], key: Key, values: [Cell]) {
-  require has_values(one, key, values) and has_values(other, key, values)
+  require has_values(one, key, values, groups: none)
+    and has_values(other, key, values, groups: none)
   claim violate(one, other, key)
 }
 

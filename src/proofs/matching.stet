@@ -10,36 +10,18 @@ spec fn key_at(data: Dataset, record: Int, key: Int) -> Key {
   data.tables[data.records[record].table].keys[key]
 }
 
-spec fn is_complete(data: Dataset, record: Int, key: Int) -> Bool {
-  has_key(data, record, key)
-    and is_covered(data.records[record].cells, key_at(data, record, key))
-    and every part in key_at(data, record, key).parts {
-      part.can_match(data.records[record].cells[part.column])
-    }
-}
-
-spec fn is_signature(
+spec fn is_of_record(
   signature: Signature,
   data: Dataset,
   record: Int,
   key: Int,
   leaders: [Size],
 ) -> Bool {
-  has_key(data, record, key)
-    and signature.table == data.records[record].table
-    and signature.key == key
-    and signature.values.size == key_at(data, record, key).parts.size
-    and every i, part in key_at(data, record, key).parts {
-      cell = data.records[record].cells[part.column]
-      if cell is :link(_) {
-        resolves_to(cell, signature.values[i], leaders)
-      } else {
-        is_compared_as(cell, signature.values[i], part)
-      }
-    }
+  data.records.get(record) is some(found)
+    and is_signature(signature, data, found.table, key, found.cells, leaders)
 }
 
-// Unlike `is_signature`, this stays true after a join.
+// Unlike `is_of_record`, this stays true after a join.
 spec fn matches(signature: Signature, data: Dataset, record: Int, leaders: [Size]) -> Bool {
   has_key(data, record, signature.key)
     and is_covered(data.records[record].cells, key_at(data, record, signature.key))
@@ -84,14 +66,17 @@ spec fn Matcher.is_explained(self, data: Dataset) -> Bool {
 // Whether a record is in the group that's filed under its present values for a key.
 spec fn Matcher.is_filed(self, data: Dataset, record: Int, key: Int) -> Bool {
   any signature, holder in @filed {
-    is_signature(signature, data, record, key, @groups.leaders)
+    is_of_record(signature, data, record, key, @groups.leaders)
       and @groups.leaders.get(holder) == @groups.leaders.get(record)
   }
 }
 
 // Whether one key of a record has been dealt with, or will be.
 spec fn Matcher.tracks(self, data: Dataset, record: Size, key: Int) -> Bool {
-  @stale.has(record) or not is_complete(data, record, key) or @is_filed(data, record, key)
+  @stale.has(record)
+    or not has_key(data, record, key)
+    or not is_complete(data.records[record].cells, key_at(data, record, key))
+    or @is_filed(data, record, key)
 }
 
 spec fn Matcher.tracks_all(self, data: Dataset, record: Size) -> Bool {
@@ -130,8 +115,8 @@ proof fn join_keeps_signature(
   key: Int,
 ) {
   require later.follows_join(earlier, data)
-  claim if is_signature(signature, data, record, key, earlier.groups.leaders) {
-    later.stale.has(record) or is_signature(signature, data, record, key, later.groups.leaders)
+  claim if is_of_record(signature, data, record, key, earlier.groups.leaders) {
+    later.stale.has(record) or is_of_record(signature, data, record, key, later.groups.leaders)
   }
 }
 
@@ -206,7 +191,7 @@ proof fn duplicates_are_filed_together(
   leaders = matcher.groups.leaders
   prove every a, _ in matcher.filed {
     every b, _ in matcher.filed {
-      if is_signature(a, data, one, key, leaders) and is_signature(b, data, other, key, leaders) {
+      if is_of_record(a, data, one, key, leaders) and is_of_record(b, data, other, key, leaders) {
         a == b
       }
     }
