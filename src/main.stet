@@ -4,20 +4,20 @@ import file_trees { TreeWriter }
 import io
 import json { quote }
 import system
-import ./coverage
-import ./cycles
 import ./dataset { Dataset }
 import ./exports
 import ./faithful { is_faithful }
 import ./fills
 import ./invalid { Invalid }
 import ./justification { are_justified }
+import ./losses
 import ./merging { Merged, Pair }
 import ./output
 import ./reasons
 import ./schema { Schema }
 import ./separate { are_marked_in }
 import ./sheets { Sheet, SheetPair, are_nulls_blank }
+import ./summary { Counts }
 import ./warnings
 
 // Merges two exports of the same application. Each is a folder with a CSV file for each table.
@@ -94,11 +94,11 @@ fn main() -> u8 {
     return would_join
   }
 
-  save(options.out.path(), data, merged) catch e {
+  counts = save(options.out.path(), data, merged) catch e {
     return report(not_saved, "can't create {options.out.text()}: {e.reason}")
   }
 
-  Console.print(summary(data, merged))
+  Console.print(summary.describe(data, merged, counts))
   0
 }
 
@@ -204,7 +204,7 @@ fn read_sheet(path: Path, name: Str, null: Str?) -> Sheet {
 }
 
 // The folder appears whole or not at all, and never replaces anything but an empty folder.
-fn save(folder: Path, data: Dataset, merged: Merged) {
+fn save(folder: Path, data: Dataset, merged: Merged) -> Counts {
   proved require are_justified(merged.merges, data) and merged.numbering.is_valid_for(data)
   claim never uses files except [file_trees.save_tree_with, add_files]
   claim before file_trees.save_tree_with(to, given, _) { to == folder and not given.replace_target }
@@ -222,10 +222,15 @@ fn save(folder: Path, data: Dataset, merged: Merged) {
     allow_empty_target: true,
   }
 
-  file_trees.save_tree_with(folder, options, (edit tree) => add_files(edit tree, data, merged))
+  var counts = Counts {}
+  file_trees.save_tree_with(folder, options, (edit tree) => {
+    counts = add_files(edit tree, data, merged)
+  })
+
+  counts
 }
 
-fn add_files(edit tree: TreeWriter, data: Dataset, merged: Merged) {
+fn add_files(edit tree: TreeWriter, data: Dataset, merged: Merged) -> Counts {
   proved require are_justified(merged.merges, data) and merged.numbering.is_valid_for(data)
   claim never uses files except [TreeWriter.add_file]
 
@@ -238,10 +243,17 @@ fn add_files(edit tree: TreeWriter, data: Dataset, merged: Merged) {
 
   claim if succeeds {
     is_added("ids.csv", output.ids_csv(data, merged).text)
-      and is_added("lost.csv", output.lost_csv(data, merged).text)
-      and is_added("filled.csv", output.filled_csv(data, merged).text)
-      and is_added("warnings.csv", output.warnings_csv(data, merged).text)
       and is_added("reasons.txt", reasons.for_every_merge(data, merged))
+  }
+
+  // Each report is written with all that was found for it.
+  claim if succeeds {
+    lost = losses.find_losses(data, merged)
+    filled = fills.find_fills(data, merged)
+    warned = warnings.find_warnings(data, merged)
+    is_added("lost.csv", output.lost_csv(data, merged, lost).text)
+      and is_added("filled.csv", output.filled_csv(data, merged, filled).text)
+      and is_added("warnings.csv", output.warnings_csv(data, merged, warned.cells).text)
   }
 
   for position, file in output.table_csvs(data, merged) {
@@ -249,10 +261,15 @@ fn add_files(edit tree: TreeWriter, data: Dataset, merged: Merged) {
   }
 
   add_file(edit tree, "ids.csv", output.ids_csv(data, merged).text)
-  add_file(edit tree, "lost.csv", output.lost_csv(data, merged).text)
-  add_file(edit tree, "filled.csv", output.filled_csv(data, merged).text)
-  add_file(edit tree, "warnings.csv", output.warnings_csv(data, merged).text)
   add_file(edit tree, "reasons.txt", reasons.for_every_merge(data, merged))
+
+  lost = losses.find_losses(data, merged)
+  add_file(edit tree, "lost.csv", output.lost_csv(data, merged, lost).text)
+  filled = fills.find_fills(data, merged)
+  add_file(edit tree, "filled.csv", output.filled_csv(data, merged, filled).text)
+  warned = warnings.find_warnings(data, merged)
+  add_file(edit tree, "warnings.csv", output.warnings_csv(data, merged, warned.cells).text)
+  summary.count(filled, warned)
 }
 
 spec fn is_added(name: [u8], text: [u8]) -> Bool {
@@ -263,39 +280,4 @@ fn add_file(edit tree: TreeWriter, name: Str, text: Str) {
   claim if succeeds { TreeWriter.add_file(name: name) returned _ }
 
   tree.add_file(name, fill: add => add(text))
-}
-
-fn summary(data: Dataset, merged: Merged) -> Text {
-  proved require merged.numbering.is_valid_for(data)
-
-  var text =
-    "{data.records.size.with_noun("record")} became {merged.numbering.rows.size.with_commas()}."
-  found = fills.find_fills(data, merged)
-  replaced = found.count(fill => fill.replaces)
-  filled = found.size - replaced
-  if filled > 0 {
-    text.add("\nFilled {filled.with_noun("blank")}, listed in filled.csv.")
-  }
-
-  if replaced > 0 {
-    text.add("\nReplaced {replaced.with_noun("value")}, listed in filled.csv.")
-  }
-
-  made = cycles.find_new_cycles(data, merged).size
-  if made > 0 {
-    text.add("\nMade {made.with_noun("new cycle")}, listed in warnings.csv.")
-  }
-
-  not_newest = warnings.find_not_newest(data, merged).size
-  if not_newest > 0 {
-    text.add("\nPassed over {not_newest.with_noun("newest value")}, listed in warnings.csv.")
-  }
-
-  for unmet in coverage.find_unmet(data) {
-    table = reasons.quoted_if_unclear(data.tables[unmet.table].name)
-    text.add("\nNo record of {table} in the {unmet.export.name} export ")
-    text.add("meets the \"where\" of key {unmet.key + 1}.")
-  }
-
-  text
 }

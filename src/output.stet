@@ -135,16 +135,11 @@ spec fn has_old_id(data: Dataset, record: Record) -> Bool {
 }
 
 // Each value that lost out, beside the one that was kept. References are shown as new ids.
-pub fn lost_csv(data: Dataset, merged: Merged) -> CsvFile {
+pub fn lost_csv(data: Dataset, merged: Merged, found: [Loss]) -> CsvFile {
   // After the header comes just one line for each loss.
-  claim any losses.find_losses(searched, outcome) returned found {
-    identical(searched, data)
-      and outcome == merged
-      and result.rows.size == 1 + found.size
-      and every at, loss in found { reports(result.rows[1 + at], loss, data, merged) }
-  }
+  claim result.rows.size == 1 + found.size
+    and every at, loss in found { reports(result.rows[1 + at], loss, data, merged) }
 
-  found = losses.find_losses(data, merged)
   var file = CsvFile(["table", "new_id", "column", "kept", "lost", "lost_from"])
   for at, loss in found {
     invariant file.rows.size == 1 + at
@@ -184,16 +179,11 @@ spec fn reports(line: [Text], loss: Loss, data: Dataset, merged: Merged) -> Bool
 
 // Each value that filled a blank or replaced another, with the record that had it. References are
 // shown as new ids.
-pub fn filled_csv(data: Dataset, merged: Merged) -> CsvFile {
+pub fn filled_csv(data: Dataset, merged: Merged, found: [Fill]) -> CsvFile {
   // After the header comes just one line for each fill.
-  claim any fills.find_fills(searched, outcome) returned found {
-    identical(searched, data)
-      and outcome == merged
-      and result.rows.size == 1 + found.size
-      and every at, fill in found { reports_fill(result.rows[1 + at], fill, data, merged) }
-  }
+  claim result.rows.size == 1 + found.size
+    and every at, fill in found { reports_fill(result.rows[1 + at], fill, data, merged) }
 
-  found = fills.find_fills(data, merged)
   var file = CsvFile(["table", "new_id", "column", "value", "filled_from"])
   for at, fill in found {
     invariant file.rows.size == 1 + at
@@ -224,18 +214,11 @@ spec fn reports_fill(line: [Text], fill: Fill, data: Dataset, merged: Merged) ->
 }
 
 // Each cell that the user should look at, and why.
-pub fn warnings_csv(data: Dataset, merged: Merged) -> CsvFile {
-  proved require merged.numbering.is_valid_for(data)
-
+pub fn warnings_csv(data: Dataset, merged: Merged, found: [Warning]) -> CsvFile {
   // After the header comes just one line for each warning.
-  claim any warnings.find_warnings(searched, outcome) returned found {
-    identical(searched, data)
-      and outcome == merged
-      and result.rows.size == 1 + found.size
-      and every at, warning in found { reports_warning(result.rows[1 + at], warning, data, merged) }
-  }
+  claim result.rows.size == 1 + found.size
+    and every at, warning in found { reports_warning(result.rows[1 + at], warning, data, merged) }
 
-  found = warnings.find_warnings(data, merged)
   var file = CsvFile(["table", "new_id", "column", "warning"])
   for at, warning in found {
     invariant file.rows.size == 1 + at

@@ -14,14 +14,17 @@ pub table Kind | text: Str {
 
 pub data Warning { row: Size, column: Size, kind: Kind }
 
-// They're in the order of the output's rows, then of its columns, and then of the kinds.
-pub fn find_warnings(data: Dataset, merged: Merged) -> List<Warning> {
+// `cells` are in the order of the output's rows, then of its columns, and then of the kinds. A new
+// cycle has a warning for each of its rows, so the cycles themselves are counted apart.
+pub data Warnings { cells: List<Warning>, cycle_count: Size }
+
+pub fn find_warnings(data: Dataset, merged: Merged) -> Warnings {
   proved require merged.numbering.is_valid_for(data)
 
   // There's a warning for each row on a new cycle, and for each cell that isn't the newest, and
   // there's no other.
   claim every warning: Warning {
-    result.has(warning) == match warning.kind {
+    result.cells.has(warning) == match warning.kind {
       :cycle => is_on_new_cycle(data, merged, warning.row, warning.column)
       :not_newest => is_not_newest(data, merged, warning.row, warning.column)
     }
@@ -53,7 +56,7 @@ pub fn find_warnings(data: Dataset, merged: Merged) -> List<Warning> {
   }
 
   found.sort_by(warning => (warning.row, warning.column, Int(warning.kind)))
-  found
+  Warnings { cells: found, cycle_count: new_cycles.size }
 }
 
 spec fn is_on_new_cycle(data: Dataset, merged: Merged, row: Size, column: Size) -> Bool {
@@ -77,7 +80,7 @@ spec fn is_not_newest(data: Dataset, merged: Merged, row: Int, column: Int) -> B
     }
 }
 
-pub fn find_not_newest(data: Dataset, merged: Merged) -> List<Warning> {
+fn find_not_newest(data: Dataset, merged: Merged) -> List<Warning> {
   claim every warning: Warning {
     result.has(warning)
       == (warning.kind is :not_newest and is_not_newest(data, merged, warning.row, warning.column))
@@ -132,7 +135,7 @@ pub proof fn no_newest_value_is_dropped(
         and is_newest(at, data, made.sources, newest.by, column) {
       is_given(merged.cells[row][column], column, data, made.sources[at], merged.numbering.row_of)
         or (lost.has(Loss { record: made.sources[at], column })
-          and warned.has(Warning { row, column, kind: :not_newest }))
+          and warned.cells.has(Warning { row, column, kind: :not_newest }))
     }
   }
 }
