@@ -134,40 +134,63 @@ spec fn has_old_id(data: Dataset, record: Record) -> Bool {
   data.tables.get(record.table) is some(table) and table.id is not none
 }
 
+// Each line of lost.csv, filled.csv and warnings.csv is about one cell of the output. It starts
+// with that cell's place, under these headings.
+const place_header: List<Text> = ["table", "new_id", "column"]
+
+// This isn't a list, since making one for every line would slow down a large report.
+fn place_of(row: Size, column: Size, data: Dataset, merged: Merged) -> (Text, Text, Text) {
+  made = merged.numbering.rows[row]
+  table = data.tables[made.table]
+  (table.name, "{made.id}", table.columns[column])
+}
+
+spec fn starts_with_place(
+  line: [Text],
+  row: Size,
+  column: Size,
+  data: Dataset,
+  merged: Merged,
+) -> Bool {
+  merged.numbering.rows.get(row) is some(made)
+    and data.tables.get(made.table) is some(table)
+    and line.size >= 3
+    and line[0] == table.name
+    and line[1] == "{made.id}"
+    and table.columns.get(column) == line[2]
+}
+
 // Each value that lost out, beside the one that was kept. References are shown as new ids.
 pub fn lost_csv(data: Dataset, merged: Merged, found: [Loss]) -> CsvFile {
   // After the header comes just one line for each loss.
   claim result.rows.size == 1 + found.size
-    and every at, loss in found { reports(result.rows[1 + at], loss, data, merged) }
+    and every at, loss in found { reports_loss(result.rows[1 + at], loss, data, merged) }
 
-  var file = CsvFile(["table", "new_id", "column", "kept", "lost", "lost_from"])
+  var file = CsvFile(place_header + ["kept", "lost", "lost_from"])
   for at, loss in found {
     invariant file.rows.size == 1 + at
-    invariant every done in 0..at { reports(file.rows[1 + done], found[done], data, merged) }
+    invariant every done in 0..at { reports_loss(file.rows[1 + done], found[done], data, merged) }
 
     record = data.records[loss.record]
-    table = data.tables[record.table]
     row = merged.numbering.row_of[loss.record]
     winner = merged.cells[row][loss.column]
     kept = if winner.is_blank() { "" } else { value_of(winner, merged) }
     lost = value_of(record.cells[loss.column].resolved(merged.numbering.row_of), merged)
-    new_id = "{merged.numbering.rows[row].id}"
-    file.add([table.name, new_id, table.columns[loss.column], kept, lost, record.label()])
+    (table, new_id, column) = place_of(row, loss.column, data, merged)
+    file.add([table, new_id, column, kept, lost, record.label()])
   }
 
   file
 }
 
-spec fn reports(line: [Text], loss: Loss, data: Dataset, merged: Merged) -> Bool {
+spec fn reports_loss(line: [Text], loss: Loss, data: Dataset, merged: Merged) -> Bool {
   data.records.get(loss.record) is some(record)
     and record.cells.get(loss.column) is some(lost)
     and merged.numbering.row_of.get(loss.record) is some(row)
     and merged.cells.get(row) is some(cells)
     and cells.get(loss.column) is some(kept)
     and line.size == 6
-    and line[0] == data.tables[record.table].name
-    and is_new_id(line[1], loss.record, merged)
-    and line[2] == data.tables[record.table].columns[loss.column]
+    and starts_with_place(line, row, loss.column, data, merged)
     and (if kept.is_blank() { line[3] == "" } else { shows(line[3], kept, merged) })
     and (if lost is :link(target) {
       is_new_id(line[4], target, merged)
@@ -184,31 +207,26 @@ pub fn filled_csv(data: Dataset, merged: Merged, found: [Fill]) -> CsvFile {
   claim result.rows.size == 1 + found.size
     and every at, fill in found { reports_fill(result.rows[1 + at], fill, data, merged) }
 
-  var file = CsvFile(["table", "new_id", "column", "value", "filled_from"])
+  var file = CsvFile(place_header + ["value", "filled_from"])
   for at, fill in found {
     invariant file.rows.size == 1 + at
     invariant every done in 0..at { reports_fill(file.rows[1 + done], found[done], data, merged) }
 
-    row = merged.numbering.rows[fill.row]
-    table = data.tables[row.table]
     value = value_of(merged.cells[fill.row][fill.column], merged)
     source = data.records[fill.source]
-    file.add([table.name, "{row.id}", table.columns[fill.column], value, source.label()])
+    (table, new_id, column) = place_of(fill.row, fill.column, data, merged)
+    file.add([table, new_id, column, value, source.label()])
   }
 
   file
 }
 
 spec fn reports_fill(line: [Text], fill: Fill, data: Dataset, merged: Merged) -> Bool {
-  merged.numbering.rows.get(fill.row) is some(row)
-    and data.tables.get(row.table) is some(table)
-    and merged.cells.get(fill.row) is some(cells)
+  merged.cells.get(fill.row) is some(cells)
     and cells.get(fill.column) is some(cell)
     and data.records.get(fill.source) is some(source)
     and line.size == 5
-    and line[0] == table.name
-    and line[1] == "{row.id}"
-    and table.columns.get(fill.column) == line[2]
+    and starts_with_place(line, fill.row, fill.column, data, merged)
     and shows(line[3], cell, merged)
     and line[4] == "{source.export.name}:{source.id}"
 }
@@ -219,28 +237,23 @@ pub fn warnings_csv(data: Dataset, merged: Merged, found: [Warning]) -> CsvFile 
   claim result.rows.size == 1 + found.size
     and every at, warning in found { reports_warning(result.rows[1 + at], warning, data, merged) }
 
-  var file = CsvFile(["table", "new_id", "column", "warning"])
+  var file = CsvFile(place_header + ["warning"])
   for at, warning in found {
     invariant file.rows.size == 1 + at
     invariant every done in 0..at {
       reports_warning(file.rows[1 + done], found[done], data, merged)
     }
 
-    row = merged.numbering.rows[warning.row]
-    table = data.tables[row.table]
-    file.add([table.name, "{row.id}", table.columns[warning.column], warning.kind.text])
+    (table, new_id, column) = place_of(warning.row, warning.column, data, merged)
+    file.add([table, new_id, column, warning.kind.text])
   }
 
   file
 }
 
 spec fn reports_warning(line: [Text], warning: Warning, data: Dataset, merged: Merged) -> Bool {
-  merged.numbering.rows.get(warning.row) is some(row)
-    and data.tables.get(row.table) is some(table)
-    and line.size == 4
-    and line[0] == table.name
-    and line[1] == "{row.id}"
-    and table.columns.get(warning.column) == line[2]
+  line.size == 4
+    and starts_with_place(line, warning.row, warning.column, data, merged)
     and line[3] == warning.kind.text
 }
 
