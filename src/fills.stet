@@ -7,8 +7,9 @@ import ./merging { Merged, Pair }
 // `replaces` if the row's earliest source had a value there, and not a blank.
 pub data Fill { row: Size, column: Size, source: Size, replaces: Bool }
 
-// Whether a row has a value in this column, that its earliest source doesn't have.
-spec fn is_filled(data: Dataset, merged: Merged, row: Int, column: Int) -> Bool {
+// Whether a row has a value in this column that its earliest source doesn't have, so that a blank
+// was filled or a value was replaced.
+spec fn is_changed(data: Dataset, merged: Merged, row: Int, column: Int) -> Bool {
   merged.numbering.rows.get(row) is some(made)
     and made.sources.first() is some(earliest)
     and data.records.get(earliest) is some(record)
@@ -61,7 +62,7 @@ spec fn are_fills_before(
   (every row: Size {
     every column: Size {
       lists(fills, row, column)
-        == (is_before(row, column, end_row, end_column) and is_filled(data, merged, row, column))
+        == (is_before(row, column, end_row, end_column) and is_changed(data, merged, row, column))
     }
   }) and are_in_order(fills)
 }
@@ -78,7 +79,7 @@ pub fn find_fills(data: Dataset, merged: Merged) -> List<Fill> {
   // Each filled blank or replaced value is listed, and nothing else is.
   claim every row: Size {
     every column: Size {
-      lists(result, row, column) == is_filled(data, merged, row, column)
+      lists(result, row, column) == is_changed(data, merged, row, column)
     }
   }
 
