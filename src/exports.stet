@@ -49,7 +49,7 @@ pub fn load(schema: Schema, take pairs: List<SheetPair>) -> Loaded {
     invariant has_copied(loader.tables, loader.records, schema, (old pairs)[..position])
     invariant if schema.null is none { have_no_likely_nulls((old pairs)[..position]) }
 
-    loader.tables.push(table_of(declarations[position].key, declarations[position].value, pair))
+    loader.tables.push(build_table(declarations[position].key, declarations[position].value, pair))
     if schema.null is none {
       refuse_likely_nulls(pair.first, declarations[position].value)
       refuse_likely_nulls(pair.second, declarations[position].value)
@@ -72,28 +72,21 @@ fn require_same_columns(first: Sheet, second: Sheet) {
     every column in second.header { first.header.has(column) }
   }
 
-  for column in first.header { _ = second.position_of(column) }
-  for column in second.header { _ = first.position_of(column) }
+  second.require_columns(first.header)
+  first.require_columns(second.header)
 }
 
-fn table_of(name: Str, declaration: Declaration, pair: SheetPair) -> Table {
+// Checks a table's declaration against its sheets, and turns its column names into positions.
+fn build_table(name: Str, declaration: Declaration, pair: SheetPair) -> Table {
   claim if succeeds {
     is_declared(result, name, declaration, pair) and are_distinct(result.columns)
   }
 
   require_same_columns(pair.first, pair.second)
   sheet = pair.first
-  for column, _ in declaration.references { _ = sheet.position_of(column) }
-  for column in declaration.keep_blank { _ = sheet.position_of(column) }
-  for key in declaration.unique {
-    for column in key.columns { _ = sheet.position_of(column) }
-    for column, _ in key.conditions { _ = sheet.position_of(column) }
-  }
 
-  if declaration.newest is some(newest) {
-    _ = sheet.position_of(newest.by)
-    _ = sheet.positions_of(newest.columns)
-  }
+  // A misspelled name is refused here, so `position_in` finds each one below.
+  sheet.require_columns(declaration.named_columns())
 
   columns = sheet.header.filter(column => declaration.id != column)
   id = declaration.id.map(column => IdColumn { name: column, position: sheet.position_of(column) })

@@ -19,6 +19,14 @@ pub fn Declaration.keeps_blank(self, column: Str) -> Bool {
     or @unique.any(key => key.blanks_match.has(column) or key.conditions.has(column))
 }
 
+// The columns that it names, other than the id. Some may come more than once.
+pub fn Declaration.named_columns(self) -> List<Text> {
+  var names = @references.keys() + @keep_blank
+  for key in @unique { names += key.columns + key.conditions.keys() }
+  if @newest is some(newest) { names += [newest.by] + newest.columns }
+  names
+}
+
 pub data KeyDeclaration {
   columns: List<Text>,
   blanks_match: List<Text> = [],

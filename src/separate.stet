@@ -27,7 +27,7 @@ pub fn read_pairs(sheet: Sheet, loaded: Loaded) -> List<Pair> {
   proved require loaded.directory.indexes(loaded.data.records)
   claim if succeeds { are_marked_in(sheet, result, loaded.data) }
 
-  for column in ["table", "one", "other"] { _ = sheet.position_of(column) }
+  sheet.require_columns(["table", "one", "other"])
 
   var pairs = List<Pair>()
   for line in sheet.lines {

@@ -71,6 +71,15 @@ fn cell_of(text: Str, null: Str?) -> Cell {
   }
 }
 
+// Fails at the first of these that the header doesn't have.
+pub fn Sheet.require_columns(self, columns: [Text]) {
+  claim if succeeds {
+    every column in columns { @header.has(column) }
+  }
+
+  for column in columns { _ = @position_of(column) }
+}
+
 pub fn Sheet.position_of(self, column: Str) -> Size {
   @header.find(column) else fail invalid.in_file(@file, "there is no column {quote(column)}")
 }
