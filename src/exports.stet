@@ -8,7 +8,7 @@ import ./faithful {
 }
 import ./invalid
 import ./schema { Allowed, Declaration, KeyDeclaration, NewestDeclaration, Schema, choices_of }
-import ./sheets { Line, Sheet, SheetPair }
+import ./sheets { Line, Sheet, SheetPair, have_no_likely_nulls, refuse_likely_nulls }
 
 // Finds a record's position by its old id.
 pub type Directory { positions: Map<(Size, Export), Map<Text, Size>> = Map() }
@@ -130,47 +130,6 @@ fn condition_of(column: Size, allowed: Allowed?) -> Condition {
   }
 
   Condition { column, allows_blank: choices.has(none), texts }
-}
-
-// As text, one of these could win over a real value. In a key, it would join all the records that
-// have no value there. In a "where", it would leave out records that the key should cover. As a
-// "by", it would be newer than any date.
-fn refuse_likely_nulls(sheet: Sheet, declaration: Declaration) {
-  claim if succeeds { has_no_likely_nulls(sheet) }
-
-  for line in sheet.lines {
-    for at, cell in line.cells {
-      if cell is :text(text) and (text == "NULL" or text == `\N`) {
-        column = sheet.header[at]
-        problem = "the {role_of(column, declaration)} {quote(column)} has {text}. "
-          + "If that means null, add \"null\": {quote(text)} to the schema, beside \"tables\". "
-          + "If it's ordinary text, add \"null\": \"\""
-        fail invalid.on_line(sheet.file, line.number, problem)
-      }
-    }
-  }
-}
-
-// What a message calls a column.
-fn role_of(column: Str, declaration: Declaration) -> Str {
-  if declaration.unique.any(key => key.columns.has(column)) { return "key column" }
-  if declaration.unique.any(key => key.conditions.has(column)) { return `"where" column` }
-  if declaration.newest is some(newest) and newest.by == column { return `"by" column` }
-  "column"
-}
-
-spec fn has_no_likely_nulls(sheet: Sheet) -> Bool {
-  every line in sheet.lines {
-    every cell in line.cells {
-      if cell is :text(text) { text != "NULL" and text != `\N` }
-    }
-  }
-}
-
-spec fn have_no_likely_nulls(pairs: [SheetPair]) -> Bool {
-  every pair in pairs {
-    has_no_likely_nulls(pair.first) and has_no_likely_nulls(pair.second)
-  }
 }
 
 fn position_in(names: [Text], name: Str) -> Size {

@@ -27,6 +27,14 @@ pub fn Declaration.named_columns(self) -> List<Text> {
   names
 }
 
+// What a message calls a column.
+pub fn Declaration.role_of(self, column: Str) -> Str {
+  if @unique.any(key => key.columns.has(column)) { return "key column" }
+  if @unique.any(key => key.conditions.has(column)) { return `"where" column` }
+  if @newest is some(newest) and newest.by == column { return `"by" column` }
+  "column"
+}
+
 pub data KeyDeclaration {
   columns: List<Text>,
   blanks_match: List<Text> = [],

@@ -3,6 +3,7 @@ import csv
 import json { quote }
 import ./dataset { Cell }
 import ./invalid
+import ./schema { Declaration }
 
 // `number` is the line on which the row starts. No cell is a link yet.
 pub data Line { number: Size, cells: List<Cell> }
@@ -68,6 +69,39 @@ fn cell_of(text: Str, null: Str?) -> Cell {
     :spelled_null(Frozen.of(copy text))
   } else {
     :text(text)
+  }
+}
+
+// This is for a schema that doesn't say how nulls are spelled. As text, NULL or \N could win over a
+// real value. In a key, it would join all the records that have no value there. In a "where", it
+// would leave out records that the key should cover. As a "by", it would be newer than any date.
+pub fn refuse_likely_nulls(sheet: Sheet, declaration: Declaration) {
+  claim if succeeds { has_no_likely_nulls(sheet) }
+
+  for line in sheet.lines {
+    for at, cell in line.cells {
+      if cell is :text(text) and (text == "NULL" or text == `\N`) {
+        column = sheet.header[at]
+        problem = "the {declaration.role_of(column)} {quote(column)} has {text}. "
+          + "If that means null, add \"null\": {quote(text)} to the schema, beside \"tables\". "
+          + "If it's ordinary text, add \"null\": \"\""
+        fail invalid.on_line(sheet.file, line.number, problem)
+      }
+    }
+  }
+}
+
+pub spec fn has_no_likely_nulls(sheet: Sheet) -> Bool {
+  every line in sheet.lines {
+    every cell in line.cells {
+      if cell is :text(text) { text != "NULL" and text != `\N` }
+    }
+  }
+}
+
+pub spec fn have_no_likely_nulls(pairs: [SheetPair]) -> Bool {
+  every pair in pairs {
+    has_no_likely_nulls(pair.first) and has_no_likely_nulls(pair.second)
   }
 }
 
