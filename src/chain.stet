@@ -7,14 +7,14 @@ import ./dataset { Dataset }
 import ./justification { Merge, are_justified }
 import ./merging { Pair }
 
-// Returns, in order, the merges that it takes to join each of these pairs: those that lead from one
+// Returns, in order, the merges that it takes to join each of these marks: those that lead from one
 // record to the other, those that made their references match, and so on back to the first causes.
-// The merges have to join every pair.
-pub fn chain_behind(data: Dataset, merges: [Merge], pairs: [Pair]) -> List<Size> {
+// The merges have to join every mark.
+pub fn chain_behind(data: Dataset, merges: [Merge], marks: [Pair]) -> List<Size> {
   proved require are_justified(merges, data)
 
   nodes = trees_of(data.records.size, merges)
-  var shortcuts = Shortcuts.new(data.records.size), needed = List<Size>(), pending = copy pairs
+  var shortcuts = Shortcuts.new(data.records.size), needed = List<Size>(), pending = copy marks
   while pending.pop() is some(pair) {
     var climber = shortcuts.follow(pair.one), waiter = shortcuts.follow(pair.other)
     while climber != waiter {

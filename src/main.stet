@@ -15,7 +15,7 @@ import ./merging { Merged, Pair }
 import ./output
 import ./reasons
 import ./schema { Schema }
-import ./separate { are_marked_in }
+import ./marking { are_marked_in }
 import ./sheets { Sheet, SheetPair, are_nulls_blank }
 import ./summary { Counts }
 import ./warnings
@@ -76,7 +76,7 @@ fn main() -> u8 {
 
   // A second --separate would otherwise silently cancel the first.
   options = cli.read<Options>("unite", reject_repeats: true) catch e { return cli.report(e) }
-  (data, pairs) = {
+  (data, marks) = {
     refuse_same_folder(options.first, options.second)
     refuse_output_inside(options.first, options.out)
     refuse_output_inside(options.second, options.out)
@@ -88,7 +88,7 @@ fn main() -> u8 {
     }
   }
 
-  merged = merging.merge(data, pairs) catch conflict {
+  merged = merging.merge(data, marks) catch conflict {
     io.print_error("unite: the keys would join separate records, so nothing was written")
     io.print_error(reasons.for_conflict(data, conflict).trim_end())
     return would_join
@@ -125,16 +125,16 @@ fn load(options: Options) -> (Dataset, List<Pair>) {
   claim if succeeds {
     any io.read(path, _) returned source {
       path == options.schema.path() and any schema.parse(_, parsed) returned declared {
-        parsed == source and any read_tables(given, asked) returned pairs {
+        parsed == source and any read_tables(given, asked) returned sheet_pairs {
           identical(given, options)
             and identical(asked, declared)
-            and is_faithful(result.0, declared, pairs)
+            and is_faithful(result.0, declared, sheet_pairs)
         }
       }
     }
   }
 
-  // The pairs are those in the file of marks.
+  // The marks are those in the file that --separate names.
   claim if succeeds {
     if options.separate is some(file) {
       any read_sheet(path, _, null) returned sheet {
@@ -151,8 +151,8 @@ fn load(options: Options) -> (Dataset, List<Pair>) {
   loaded = exports.load(declared, read_tables(options, declared))
 
   file = options.separate else return (take loaded.data, [])
-  pairs = separate.read_pairs(read_sheet(file.path(), file.text(), null: none), loaded)
-  (take loaded.data, pairs)
+  marks = marking.read_marks(read_sheet(file.path(), file.text(), null: none), loaded)
+  (take loaded.data, marks)
 }
 
 // A table that the schema forgot would otherwise be left out of the output without a word.

@@ -15,19 +15,20 @@ pub data Merged { numbering: Numbering, cells: List<List<Cell>>, merges: List<Me
 
 pub data Pair { one: Size, other: Size }
 
-// `pairs` were marked as separate, and `merges` would have joined them.
-pub data Conflict { pairs: List<Pair>, merges: List<Merge> }
+// `merges` would have joined the two records of each of these marks.
+pub data Conflict { marks: List<Pair>, merges: List<Merge> }
 
-pub fn merge(data: Dataset, separate: [Pair]) -> Merged {
-  require every pair in separate {
-    pair.one < data.records.size and pair.other < data.records.size
+// Each mark is a pair of records that the user wants to keep separate.
+pub fn merge(data: Dataset, marks: [Pair]) -> Merged {
+  require every mark in marks {
+    mark.one < data.records.size and mark.other < data.records.size
   }
 
   // It stops if the keys would join records that are marked as separate, and only then.
-  claim fails == any pair in separate { are_forced_together(data, pair.one, pair.other) }
+  claim fails == any mark in marks { are_forced_together(data, mark.one, mark.other) }
   claim if succeeds {
-    every pair in separate {
-      result.numbering.row_of[pair.one] != result.numbering.row_of[pair.other]
+    every mark in marks {
+      result.numbering.row_of[mark.one] != result.numbering.row_of[mark.other]
     }
   }
 
@@ -89,17 +90,17 @@ pub fn merge(data: Dataset, separate: [Pair]) -> Merged {
     are_justified(result.merges, data) and account_for(result.merges, result.numbering.row_of)
   }
 
-  // The same goes for the merges behind a stop, which names just the marked pairs that they join.
+  // The same goes for the merges behind a stop, which names just the marks that they join.
   claim if fails Conflict(conflict) {
-    are_justified(conflict.merges, data) and every pair: Pair {
-      conflict.pairs.has(pair)
-        == (separate.has(pair) and are_joined(conflict.merges, pair.one, pair.other))
+    are_justified(conflict.merges, data) and every mark: Pair {
+      conflict.marks.has(mark)
+        == (marks.has(mark) and are_joined(conflict.merges, mark.one, mark.other))
     }
   }
 
   found = matching.find_duplicates(data)
-  joined = separate.filter(pair => found.leaders[pair.one] == found.leaders[pair.other])
-  if not joined.is_empty() { fail Conflict { pairs: joined, merges: take found.merges } }
+  joined = marks.filter(mark => found.leaders[mark.one] == found.leaders[mark.other])
+  if not joined.is_empty() { fail Conflict { marks: joined, merges: take found.merges } }
 
   numbered = numbering.number(data, found.leaders)
   prove is_settled(data, numbered.row_of) by {
@@ -159,8 +160,8 @@ pub proof fn left_out_stays_alone(data: Dataset, record: Size, other: Size) {
 // No merge moves a record into a key's "where" or out of it, so a live winner isn't deleted,
 // unless `newest` lists one of those columns.
 pub proof fn winner_stays_covered(data: Dataset, marks: [Pair], row: Size) {
-  require every pair in marks {
-    pair.one < data.records.size and pair.other < data.records.size
+  require every mark in marks {
+    mark.one < data.records.size and mark.other < data.records.size
   }
 
   claim if merge(data, marks) returns merged and merged.numbering.rows.get(row) is some(made) {

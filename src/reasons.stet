@@ -29,7 +29,7 @@ pub fn for_every_merge(data: Dataset, merged: Merged) -> Text {
   text
 }
 
-// The marked pairs that would be joined, and just the merges that would do it.
+// The marks that would be joined, and just the merges that would do it.
 pub fn for_conflict(data: Dataset, conflict: Conflict) -> Text {
   proved require are_justified(conflict.merges, data)
   claim before describe_join(_, one, other, cited) {
@@ -38,13 +38,13 @@ pub fn for_conflict(data: Dataset, conflict: Conflict) -> Text {
 
   history = History(data, conflict.merges)
   var text = "These are marked as separate:\n"
-  for pair in conflict.pairs {
-    merge = history.joined_by(pair.one, pair.other) else panic("a pair is two different records")
-    text.add("  {describe_join(data, pair.one, pair.other, merge)}\n")
+  for mark in conflict.marks {
+    merge = history.joined_by(mark.one, mark.other) else panic("a mark has two different records")
+    text.add("  {describe_join(data, mark.one, mark.other, merge)}\n")
   }
 
   text.add("This is the chain of reasons:\n")
-  for merge in chain_behind(data, conflict.merges, conflict.pairs) {
+  for merge in chain_behind(data, conflict.merges, conflict.marks) {
     text.add(describe_merge(data, history, merge))
   }
 

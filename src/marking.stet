@@ -1,4 +1,4 @@
-// Reads the pairs of records that the user has marked as separate.
+// Reads the user's marks. Each is a pair of records that have to stay separate.
 import json { quote }
 import ./dataset { Dataset, Export }
 import ./exports { Loaded }
@@ -6,11 +6,11 @@ import ./invalid
 import ./merging { Pair }
 import ./sheets { Line, Sheet }
 
-// Whether there's a pair for each line of the sheet, made of the two records that the line names.
-pub spec fn are_marked_in(sheet: Sheet, pairs: [Pair], data: Dataset) -> Bool {
-  pairs.size == sheet.lines.size and every at, line in sheet.lines {
-    names(sheet, line, "one", pairs[at].one, data)
-      and names(sheet, line, "other", pairs[at].other, data)
+// Whether there's a mark for each line of the sheet, made of the two records that the line names.
+pub spec fn are_marked_in(sheet: Sheet, marks: [Pair], data: Dataset) -> Bool {
+  marks.size == sheet.lines.size and every at, line in sheet.lines {
+    names(sheet, line, "one", marks[at].one, data)
+      and names(sheet, line, "other", marks[at].other, data)
   }
 }
 
@@ -23,13 +23,13 @@ spec fn names(sheet: Sheet, line: Line, column: Str, position: Size, data: Datas
 }
 
 // A mark that names no record is refused, since it would protect nothing.
-pub fn read_pairs(sheet: Sheet, loaded: Loaded) -> List<Pair> {
+pub fn read_marks(sheet: Sheet, loaded: Loaded) -> List<Pair> {
   proved require loaded.directory.indexes(loaded.data.records)
   claim if succeeds { are_marked_in(sheet, result, loaded.data) }
 
   sheet.require_columns(["table", "one", "other"])
 
-  var pairs = List<Pair>()
+  var marks = List<Pair>()
   for line in sheet.lines {
     one = find_record(sheet, line, "one", loaded)
     other = find_record(sheet, line, "other", loaded)
@@ -37,10 +37,10 @@ pub fn read_pairs(sheet: Sheet, loaded: Loaded) -> List<Pair> {
       fail invalid.on_line(sheet.file, line.number, "a record can't be separate from itself")
     }
 
-    pairs.push(Pair { one, other })
+    marks.push(Pair { one, other })
   }
 
-  pairs
+  marks
 }
 
 fn find_record(sheet: Sheet, line: Line, column: Str, loaded: Loaded) -> Size {
