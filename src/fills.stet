@@ -1,7 +1,7 @@
 // Finds the values that came from a later record, in place of a blank or of another value.
 import ./combining { is_given }
 import ./dataset { Dataset, resolves_to }
-import ./merging { Merged, Pair }
+import ./merging { Merged, Pair, are_in_range }
 
 // A cell of the output, and the old record that it's reported to have come from. It
 // `replaces` if the row's earliest source had a value there, and not a blank.
@@ -121,9 +121,7 @@ pub fn find_fills(data: Dataset, merged: Merged) -> List<Fill> {
 // The winning record is never changed without a word: a cell of the output differs from that
 // record's if, and only if, it's listed.
 pub proof fn no_change_is_silent(data: Dataset, marks: [Pair], row: Size, column: Size) {
-  require every pair in marks {
-    pair.one < data.records.size and pair.other < data.records.size
-  }
+  require are_in_range(marks, data)
 
   claim if merging.merge(data, marks) returns merged and find_fills(data, merged) returns found {
     if merged.numbering.rows.get(row) is some(made)

@@ -15,14 +15,19 @@ pub data Merged { numbering: Numbering, cells: List<List<Cell>>, merges: List<Me
 
 pub data Pair { one: Size, other: Size }
 
+// Whether each mark names two of the dataset's records.
+pub spec fn are_in_range(marks: [Pair], data: Dataset) -> Bool {
+  every mark in marks {
+    mark.one < data.records.size and mark.other < data.records.size
+  }
+}
+
 // `merges` would have joined the two records of each of these marks.
 pub data Conflict { marks: List<Pair>, merges: List<Merge> }
 
 // Each mark is a pair of records that the user wants to keep separate.
 pub fn merge(data: Dataset, marks: [Pair]) -> Merged {
-  require every mark in marks {
-    mark.one < data.records.size and mark.other < data.records.size
-  }
+  proved require are_in_range(marks, data)
 
   // It stops if the keys would join records that are marked as separate, and only then.
   claim fails == any mark in marks { are_forced_together(data, mark.one, mark.other) }
@@ -160,9 +165,7 @@ pub proof fn left_out_stays_alone(data: Dataset, record: Size, other: Size) {
 // No merge moves a record into a key's "where" or out of it, so a live winner isn't deleted,
 // unless `newest` lists one of those columns.
 pub proof fn winner_stays_covered(data: Dataset, marks: [Pair], row: Size) {
-  require every mark in marks {
-    mark.one < data.records.size and mark.other < data.records.size
-  }
+  require are_in_range(marks, data)
 
   claim if merge(data, marks) returns merged and merged.numbering.rows.get(row) is some(made) {
     every key in data.tables[made.table].keys {

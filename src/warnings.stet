@@ -3,7 +3,7 @@ import ./combining { is_given }
 import ./cycles { Cycle, is_new_cycle }
 import ./dataset { Dataset }
 import ./losses { Loss }
-import ./merging { Merged, Pair }
+import ./merging { Merged, Pair, are_in_range }
 import ./newest { newest_with_value }
 import ./newest_rules { is_newest }
 
@@ -122,9 +122,7 @@ pub proof fn no_newest_value_is_dropped(
   column: Size,
   at: Size,
 ) {
-  require every pair in marks {
-    pair.one < data.records.size and pair.other < data.records.size
-  }
+  require are_in_range(marks, data)
 
   claim if merging.merge(data, marks) returns merged
       and losses.find_losses(data, merged) returns lost
