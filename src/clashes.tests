@@ -1,7 +1,5 @@
-import ./exports
+import ./fixtures { load_texts, row_text }
 import ./merging
-import ./schema
-import ./sheets { SheetPair }
 
 // Merges rows of "who,team,nick,desk" that have the same `who`, and returns the merged ones. A
 // later row is a newer one.
@@ -11,11 +9,8 @@ fn merged(rows: [Str], listed: Str, keys: Str = `["team", "nick"]`) -> List<Text
   header = "who,team,nick,desk,at\n"
   var text = copy header
   for at, row in rows { text.add("{row},{at.zero_pad(2)}\n") }
-  pair = SheetPair { first: sheets.parse("a", text, none), second: sheets.parse("b", header, none) }
-  loaded = exports.load(schema.parse("s", "\{\"tables\": \{\"t\": {table}}}"), [pair])
-  merging.merge(loaded.data, []).cells.map(cells => {
-    cells[..4].map(cell => if cell is :text(value) { value } else { "" }).join(",")
-  })
+  loaded = load_texts("\{\"tables\": \{\"t\": {table}}}", [(text, header)])
+  merging.merge(loaded.data, []).cells.map(cells => row_text(cells[..4]))
 }
 
 const nick = `"nick"`

@@ -1,4 +1,5 @@
-import ./dataset { Condition, Record, Table }
+import ./dataset { Condition, Table }
+import ./fixtures { group_of, row_text }
 
 // Combines people whose team and badge together are unique. A row is "team,badge,note".
 fn combined(
@@ -11,14 +12,8 @@ fn combined(
   keeps_blank = columns.map(column => column == keep_blank)
   key = Key { parts: [team, KeyPart { column: 1 }], conditions: copy conditions }
   table = Table { name: "people", id: none, columns, keys: [key], keeps_blank }
-  records = rows.map(row => {
-    cells = row.split(',').map(text => if text == "" { Cell.null } else { Cell.text(text) })
-    Record { table: 0, export: :first, id: "", cells }
-  })
-
-  sources = List<Size>.filled_by(rows.size, position => position)
-  cells = combine(Dataset { tables: [table], records }, sources, List<Size>.filled(rows.size, 0))
-  cells.map(cell => if cell is :text(text) { text } else { "" }).join(",")
+  group = group_of(table, rows)
+  row_text(combine(group.data, group.sources, group.row_of))
 }
 
 expect combined(["red,1,old", "blue,2,new"]) == "red,1,old"

@@ -1,22 +1,17 @@
-import ./exports
+import ./fixtures { load_texts }
 import ./merging
-import ./schema
-import ./sheets { SheetPair }
 
 // Merges two exports of "id,who,boss" by `who`, and returns the new ids on each new cycle.
 fn new_cycles(first: Str, second: Str) -> List<List<Size>> {
   declared = `{"tables": {"t": {"references": {"boss": "t"}, "unique": [["who"]]}}}`
-  data = exports.load(schema.parse("s", declared), [pair_of("id,who,boss", first, second)]).data
+  data = load_texts(declared, [files_of("id,who,boss", first, second)]).data
   merged = merging.merge(data, [])
   find_new_cycles(data, merged).map(cycle => cycle.rows.map(row => merged.numbering.rows[row].id))
 }
 
-// The rows are separated by spaces.
-fn pair_of(header: Str, first: Str, second: Str) -> SheetPair {
-  SheetPair {
-    first: sheets.parse("a", "{header} {first}".replace(" ", "\n"), none),
-    second: sheets.parse("b", "{header} {second}".replace(" ", "\n"), none),
-  }
+// One table's files in both exports. The rows are separated by spaces.
+fn files_of(header: Str, first: Str, second: Str) -> (Text, Text) {
+  ("{header} {first}".replace(" ", "\n"), "{header} {second}".replace(" ", "\n"))
 }
 
 test "a cycle is old if either export has it, whichever records gave its references" {
@@ -41,9 +36,14 @@ test "each cycle is found once, without the records that lead into it" {
 }
 
 test "references between two tables make no cycle, though their columns are in the same place" {
-  declared = `{"tables": {"t": {"references": {"to": "u"}, "unique": [["who"]]}, "u": {"references": {"to": "t"}, "unique": [["who"]]}}}`
-  pairs = [pair_of("id,who,to", "1,A,1", "1,A,"), pair_of("id,who,to", "1,B,", "1,B,1")]
-  data = exports.load(schema.parse("s", declared), pairs).data
+  declared = `
+    {"tables": {
+      "t": {"references": {"to": "u"}, "unique": [["who"]]},
+      "u": {"references": {"to": "t"}, "unique": [["who"]]}
+    }}
+    `
+  files = [files_of("id,who,to", "1,A,1", "1,A,"), files_of("id,who,to", "1,B,", "1,B,1")]
+  data = load_texts(declared, files).data
   merged = merging.merge(data, [])
   expect merged.cells == [[:text("A"), :link(1)], [:text("B"), :link(0)]]
   expect find_new_cycles(data, merged).is_empty()

@@ -1,21 +1,13 @@
+import ./fixtures { load_texts }
 import ./invalid { Invalid }
 import ./samples { plain_keys }
 
 const folders =
   `{"tables": {"folders": {"references": {"up": "folders"}, "unique": [["up", "name"]]}}}`
 
-fn load_texts(first: Str, second: Str, declared: Str = folders) -> Loaded {
-  parsed = schema.parse("schema", declared)
-  pair = SheetPair {
-    first: sheets.parse("first", first, parsed.null),
-    second: sheets.parse("second", second, parsed.null),
-  }
-
-  load(parsed, [pair])
-}
-
 test "columns are found by name, and references stay inside their own export" {
-  loaded = load_texts("name,id,up\nsub,7,8\n\"\",8,\n", "up,name,id\r\n8,\"a,\nb\",8\r\n")
+  (first, second) = ("name,id,up\nsub,7,8\n\"\",8,\n", "up,name,id\r\n8,\"a,\nb\",8\r\n")
+  loaded = load_texts(folders, [(first, second)])
   expect loaded.data.tables == [
     Table {
       name: "folders",
@@ -35,12 +27,12 @@ test "columns are found by name, and references stay inside their own export" {
 }
 
 test "a record with no id is known by its line" {
-  loaded = load_texts("a\nx\n\ny\n", "a\n", `{"tables": {"notes": {"id": null}}}`)
+  loaded = load_texts(`{"tables": {"notes": {"id": null}}}`, [("a\nx\n\ny\n", "a\n")])
   expect loaded.data.records.map(record => record.id) == ["line 2", "line 4"]
 }
 
 fn refusal(first: Str, second: Str = "id,name,up\n9,z,\n", declared: Str = folders) -> Text {
-  _ = load_texts(first, second, declared) catch Invalid(e) { return e.message }
+  _ = load_texts(declared, [(first, second)]) catch Invalid(e) { return e.message }
   "accepted"
 }
 
@@ -104,7 +96,7 @@ fn with_newest(by: Str, columns: Str, setting: Str = "") -> Text {
 }
 
 test "the columns of newest are found by name, and have to be in the exports" {
-  loaded = load_texts("name,id,up\n", "id,up,name\n", with_newest("up", `"name", "name"`))
+  loaded = load_texts(with_newest("up", `"name", "name"`), [("name,id,up\n", "id,up,name\n")])
   expect loaded.data.tables[0].newest == Newest { by: 1, is_listed: [true, false] }
   declared = each(with_newest("Up", ""), with_newest("name", `"up", "Up"`))
   expect refusal("id,name,up\n", declared: declared) == `first: there is no column "Up"`

@@ -1,5 +1,6 @@
 import ./combining
-import ./dataset { Newest, Record, Table }
+import ./dataset { Newest, Table }
+import ./fixtures { Group, group_of, row_text }
 
 // Combines rows of "phone,at", of which the phone is taken from the newest.
 fn newest_phone(rows: [Str], is_kept_blank: Bool = false) -> Text {
@@ -12,16 +13,8 @@ fn newest_phone(rows: [Str], is_kept_blank: Bool = false) -> Text {
     newest: Newest { by: 1, is_listed: [true, false] },
   }
 
-  records = rows.map(row => {
-    cells = row.split(',').map(text => if text == "" { Cell.null } else { Cell.text(text) })
-    Record { table: 0, export: :first, id: "", cells }
-  })
-
-  data = Dataset { tables: [table], records }
-  sources = List<Size>.filled_by(rows.size, position => position)
-  row_of = List<Size>.filled(rows.size, 0)
-  cells = with_newest(data, sources, row_of, combining.combine(data, sources, row_of))
-  cells.map(cell => if cell is :text(text) { text } else { "" }).join(",")
+  Group { data, sources, row_of } = group_of(table, rows)
+  row_text(with_newest(data, sources, row_of, combining.combine(data, sources, row_of)))
 }
 
 test "the newest record that has a value gives it, and a by that isn't listed stays" {
