@@ -1,17 +1,4 @@
-import ./fixtures { load_texts, row_text }
-import ./merging
-
-// Merges rows of "who,team,nick,desk" that have the same `who`, and returns the merged ones. A
-// later row is a newer one.
-fn merged(rows: [Str], listed: Str, keys: Str = `["team", "nick"]`) -> List<Text> {
-  newest = "\{\"by\": \"at\", \"columns\": [{listed}]}"
-  table = "\{\"id\": null, \"unique\": [[\"who\"], {keys}], \"newest\": {newest}}"
-  header = "who,team,nick,desk,at\n"
-  var text = copy header
-  for at, row in rows { text.add("{row},{at.zero_pad(2)}\n") }
-  loaded = load_texts("\{\"tables\": \{\"t\": {table}}}", [(text, header)])
-  merging.merge(loaded.data, []).cells.map(cells => row_text(cells[..4]))
-}
+import ./fixtures { merged }
 
 const nick = `"nick"`
 
@@ -74,37 +61,4 @@ test "values that a row has left are free for another" {
   ]
   expect merged(rows, `"nick", "desk"`, `["team", "nick"], ["nick", "desk"]`)
     == ["A,ops,a,9", "B,it,x,9", "C,ops,x,3", "D,it,y,4"]
-}
-
-const ops_nick = `{"columns": ["nick"], "where": {"team": "ops"}}`
-
-test "a row in a where bars the records outside it, in just that key's columns" {
-  listed = `"nick", "desk"`
-  expect merged(["A,ops,a,1", "A,ops,b,2", "A,hr,c,3"], listed, ops_nick) == ["A,ops,b,3"]
-  expect merged(["A,ops,,1", "A,hr,c,3"], listed, ops_nick) == ["A,ops,,3"]
-  expect merged(["A,hr,a,1", "A,ops,b,2", "A,it,c,3"], listed, ops_nick) == ["A,hr,c,3"]
-}
-
-test "that goes by the records as exported, even if the row then moves" {
-  listed = `"team", "nick"`
-  expect merged(["A,ops,a,", "A,hr,b,"], listed, ops_nick) == ["A,hr,a,"]
-  expect merged(["A,hr,a,", "A,it,b,", "A,ops,,"], listed, ops_nick) == ["A,ops,b,"]
-}
-
-test "no record is barred from a column that the where tests, except by another key" {
-  key = `{"columns": ["team", "nick"], "where": {"team": "ops"}}`
-  other = `{"columns": ["team"], "where": {"desk": "1"}}`
-  (rows, listed) = (["A,ops,a,1", "A,hr,b,2"], `"team", "nick"`)
-  expect merged(rows, listed, key) == ["A,hr,a,1"]
-  expect merged(rows, listed, "{key}, {other}") == ["A,ops,a,1"]
-}
-
-test "a record has to meet the where of each key that has the column" {
-  keys = ops_nick + `, {"columns": ["nick"], "where": {"desk": "1"}}`
-  expect merged(["A,ops,a,1", "A,ops,b,1", "A,ops,c,2", "A,hr,d,1"], nick, keys) == ["A,ops,b,1"]
-}
-
-test "if only barred records have a value, a blank is filled as without newest" {
-  key = `{"columns": ["nick", "desk"], "where": {"team": "ops"}}`
-  expect merged(["A,ops,,", "A,hr,b,", "A,hr,c,"], nick, key) == ["A,ops,b,"]
 }

@@ -1,6 +1,7 @@
 // Builds the small inputs that the modules' own tests write out as text.
 import ./dataset { Cell, Dataset, Record, Table }
 import ./exports { Loaded }
+import ./merging
 import ./schema
 import ./sheets { SheetPair }
 
@@ -35,4 +36,17 @@ pub fn load_texts(declared: Str, files: [(Text, Text)]) -> Loaded {
   })
 
   exports.load(parsed, pairs)
+}
+
+// Merges rows of "who,team,nick,desk" that have the same `who`, and returns the merged ones. A
+// later row is a newer one. `listed` has the columns of `newest`, and `keys` the keys besides
+// `who`.
+pub fn merged(rows: [Str], listed: Str, keys: Str = `["team", "nick"]`) -> List<Text> {
+  newest = "\{\"by\": \"at\", \"columns\": [{listed}]}"
+  table = "\{\"id\": null, \"unique\": [[\"who\"], {keys}], \"newest\": {newest}}"
+  header = "who,team,nick,desk,at\n"
+  var text = copy header
+  for at, row in rows { text.add("{row},{at.zero_pad(2)}\n") }
+  loaded = load_texts("\{\"tables\": \{\"t\": {table}}}", [(text, header)])
+  merging.merge(loaded.data, []).cells.map(cells => row_text(cells[..4]))
 }
