@@ -71,6 +71,13 @@ const awkward: List<Text> = [
   `\N`,
 ]
 
+// A world that has its schema, and nothing else yet.
+fn World.new(null: Text?, tables: List<Shape>) -> World {
+  var world = World { null, tables, entries: [], marks: [], files: Map() }
+  world.files["schema"] = schema_text(tables, null)
+  world
+}
+
 pub fn generate(seed: u64) -> World {
   var rng = random.new(seed)
   tables = generate_tables(edit rng)
@@ -81,20 +88,12 @@ pub fn generate(seed: u64) -> World {
     for export in exports { ids_of[(table, export)] = rng.sample(ids, rng.below(8)) }
   }
 
-  var world = World {
-    null: pick(spellings, edit rng),
-    tables,
-    entries: [],
-    marks: [],
-    files: Map(),
-  }
-
+  var world = World(pick(spellings, edit rng), tables)
   for table in 0..tables.size {
     for side in 0..2 { world.add_sheet(table, side, ids_of, edit rng) }
   }
 
   world.add_marks(edit rng)
-  world.files["schema"] = schema_text(tables, world.null)
   world
 }
 
@@ -131,9 +130,7 @@ pub fn generate_crowded(seed: u64) -> World {
 
   newest = Recency { by: 4, columns: rng.sample<Size>([1, 2, 3], rng.between(1, 3)) }
   table = Shape { name: "people", id: none, columns, keys, newest, headers: [header, header] }
-  var world = World { null: none, tables: [table], entries: [], marks: [], files: Map() }
-  for export in exports { world.files["{export}/people.csv"] = header.join(",") + "\n" }
-
+  var world = World.of_table(table)
   letters: List<Text> = ["a", "b", "c", "d", "e"]
   for at, place in rng.sample(positions(25), 24) {
     (team, nick) = (place / 5, place % 5)
@@ -145,13 +142,10 @@ pub fn generate_crowded(seed: u64) -> World {
       "{rng.below(9)}",
     ]
     if rng.chance(0.25) { values[rng.between(1, 4)] = none }
-    (export, line) = (exports[at / 12], at % 12 + 2)
-    world.files["{export}/people.csv"].add(values.map(value => field(value)).join(",") + "\n")
-    world.entries.push(Entry { table: 0, export, line, id: "line {line}", values })
+    world.add_row(exports[at / 12], none, values)
   }
 
   world.add_marks(edit rng)
-  world.files["schema"] = schema_text(world.tables, world.null)
   world
 }
 
@@ -174,26 +168,40 @@ pub fn generate_tangled(seed: u64) -> World {
   }
 
   table = Shape { name: "people", id: "id", columns, keys, newest, headers: [header, header] }
-  var world = World { null: none, tables: [table], entries: [], marks: [], files: Map() }
+  var world = World.of_table(table)
   names = rng.between(2, 8)
   for export in exports {
-    var text = header.join(",") + "\n"
     people = positions(rng.between(1, 6)).map(at => "{at}")
     (bosses, partners) = (rng.sample(people, people.size), rng.sample(people, people.size))
     for at, id in people {
       var values: List<Text?> = ["{rng.below(names)}", bosses[at], partners[at], "{rng.below(4)}"]
       if rng.chance(0.3) { values[rng.below(4)] = none }
       if rng.chance(0.2) { values[rng.between(1, 2)] = pick(people, edit rng) }
-      text.add("{id},{values.map(value => field(value)).join(",")}\n")
-      world.entries.push(Entry { table: 0, export, line: at + 2, id, values })
+      world.add_row(export, id, values)
     }
-
-    world.files["{export}/people.csv"] = text
   }
 
   world.add_marks(edit rng)
-  world.files["schema"] = schema_text(world.tables, world.null)
   world
+}
+
+// A world of one table, whose files have their headers and no rows yet.
+fn World.of_table(table: Shape) -> World {
+  var world = World(none, [table])
+  for side, export in exports {
+    world.files["{export}/{table.name}.csv"] = table.headers[side].join(",") + "\n"
+  }
+
+  world
+}
+
+// Adds a row to that table. Its id, if it has one, is the first column.
+fn World.add_row(edit self, export: Str, id: Text?, values: List<Text?>) {
+  edit text = @files["{export}/{@tables[0].name}.csv"]
+  line = text.count("\n") + 1
+  if id is some(name) { text.add("{name},") }
+  text.add(values.map(value => field(value)).join(",") + "\n")
+  @entries.push(Entry { table: 0, export, line, id: id else "line {line}", values })
 }
 
 fn pick<T: Copy>(items: [T], edit rng: Rng) -> T { rng.choice(items) else panic("there are some") }
