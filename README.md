@@ -1,12 +1,30 @@
 # unite
 
-Merges two exports of the same application into one renumbered dataset. Joining two companies may
-make their projects collide, which may in turn join those projects' tags, so it follows that chain
-reaction until nothing changes.
+`unite` merges two exports of the same application into one renumbered dataset, as when two teams
+combine their copies of it. Joining two companies may make their projects collide, which may in turn
+join those projects' tags, so it follows that chain reaction until nothing changes.
+
+The folder example/ has two small exports, north and south, and a schema that says what has to be
+unique. To merge them, run this from the top of the project:
 
     stet build
     cd example
     ../tmp/main north south --schema schema.json --out ../tmp/merged
+
+The last command prints:
+
+    12 records became 9.
+    Filled 1 blank, listed in filled.csv.
+
+Both exports have the company Acme, so it became one record, and then so did its project Website and
+that project's tag. Look at these files in ../tmp/merged next:
+
+- `tables/companies.csv` has the merged companies, with Acme just once.
+- `reasons.txt` shows how each of the three merges led to the next.
+- `lost.csv` has the values that lost out, such as south's name "Acme, Inc.".
+- `filled.csv` shows that Acme's blank tax number was filled from south.
+
+To run it again, remove that folder first. Before you merge real data, read [Limits](#limits).
 
 ## What it reads
 Each export is a folder with a UTF-8 file `TABLE.csv` for each table, whose first row names the
@@ -145,7 +163,7 @@ ends with whichever of these lines apply:
   or a merge alone can make one, and its values are left as they are. **Cycles through several columns or
   tables aren't looked for.**
 - **`not newest`** in warnings.csv marks each cell that `newest` lists, but that doesn't have the value of
-  the newest record that has one.
+  the newest record that has one. The summary counts these as "passed over".
 - **A `where` that no record meets** may be misspelled, as `"true"` is if the exports say `t`, and then its
   key merges nothing there. The summary has a line for each key and export, unless that export has no
   records in the table. Keys count from 1 within `unique`.
@@ -174,8 +192,10 @@ If the keys would join a pair, the run writes nothing, and shows just the merges
 
 That's one chain that joins the pair. If there's another, it's shown once you've broken this one.
 
-The exit code is then 1. It's 2 for a mistake in the command line or the input, and 3 if the output
-couldn't be saved. If the output was saved but the summary couldn't be printed, it's 101.
+## Exit codes
+The exit code is 0 if the output was saved, and 1 if the run stopped for separate records. It's 2 for a
+mistake in the command line or the input, and 3 if the output couldn't be saved. If the output was saved
+but the summary couldn't be printed, it's 101.
 
 Everything is held in memory. Six million short records (180 MB) took 18 seconds and 2.6 GB. With
 every column in `newest`, they took about a third longer, and 3.7 GB.
@@ -276,3 +296,19 @@ newest values often clash, and a third for tables whose references are full of c
 
 The limits in package.stet are enforced as it runs: it can write nowhere but to `--out`, and to a
 hidden folder beside it while it saves.
+
+## Finding your way in the code
+src/main.stet reads and writes all the files, and calls the other modules in this order:
+
+| The step | Where it is in src/ |
+|-|-|
+| It loads the schema, the exports and the marks. | schema.stet, sheets.stet, exports.stet and marking.stet |
+| It finds the duplicates, and numbers the records. | merging.stet, which calls matching.stet and numbering.stet |
+| It chooses each merged record's values. | combining.stet, and then newest.stet and clashes.stet |
+| It finds what to report. | losses.stet, fills.stet, warnings.stet and coverage.stet |
+| It puts the results into text. | output.stet, reasons.stet and summary.stet |
+
+A module's own tests are beside it. Those that run the whole program are in src/main.tests and
+src/end_to_end/, and the scripts in test/ run the built program. To check everything, run
+`stet prove --thorough` and then `stet test --thorough --scripts`. NOTES.md has the rules that must always
+hold, and the finer points that this page leaves out.
