@@ -28,9 +28,8 @@ To run it again, remove that folder first. Before you merge real data, read [Lim
 
 ## What it reads
 Each export is a folder with a UTF-8 file `TABLE.csv` for each table, whose first row names the
-columns. Blank lines are skipped, even in a table of one column, where some tools write a null that
-way. One folder can't be both exports. The first export's values win, except in the columns that
-`newest` lists. The schema describes the tables:
+columns. Blank lines are skipped. One folder can't be both exports. The first export's values win,
+except in the columns that `newest` lists. The schema describes the tables:
 
 ```json
 {
@@ -55,13 +54,11 @@ way. One folder can't be both exports. The first export's values win, except in 
 Empty cells are blank. If your exports spell a null as text, put that one spelling beside `"tables"`, as
 `"null": "NULL"` or `"null": "\\N"`. It can't be digits alone. A cell with exactly that text is then
 blank too: it matches no value, refers to nothing, can be filled, isn't reported as lost, and can't be an
-id. That holds whether or not the cell is quoted, so **a real value with the same text, such as the
-surname NULL, is taken for a null**.
+id. That holds whether or not the cell is quoted.
 
 If the schema has no `"null"`, a cell that's exactly `NULL` or `\N` is refused, in any column, since it
 could win over a real value or join unrelated records. `"null": ""` says that both are ordinary text. With
-any other spelling they're text too, so spell nulls the same way in both exports. **Other spellings, such
-as `null` and `None`, are text until you declare them.**
+any other spelling they're text too.
 
 ## Keys with options
 An entry in `unique` may be an object, in which only `columns` is required:
@@ -76,8 +73,8 @@ Each option applies to its own key alone, and a key may have all three.
 
 - `blanks_match` lists the key's columns in which a blank matches any other blank, however it's spelled.
 - `ignore_case` lists those that are compared by Unicode's simple case folding, which can't be
-  references. É matches é, but not e, and ß doesn't match ss. A database's `lower` may differ on a few
-  letters, such as İ and ς. Values are written unaltered, and a spelling that loses goes to lost.csv.
+  references. É matches é, but not e, and ß doesn't match ss. Values are written unaltered, and a
+  spelling that loses goes to lost.csv.
 - `where` limits the key to the records that meet every entry, as they were exported. An entry is an
   exact text, `null` for any blank (even `""`), or a list of those, as in `"status": ["open", "held"]`.
   Write a number or a boolean as the text that the exports have. A reference can only have `null`.
@@ -107,9 +104,8 @@ never replaces a value. A reference may be listed. The other columns come out as
 `newest`, and so does `by` unless it's listed. The same records are merged either way, with the same new
 ids and reasons.
 
-The newest record is the one whose `by` is greatest, compared as text by code points. So **both exports
-need one sortable format and one time zone**, such as `2026-06-01T09:30:00Z`. As text, 9 is greater
-than 10. A blank is older than any value, and on a tie the earlier record wins.
+The newest record is the one whose `by` is greatest, compared as text by code points. A blank is older
+than any value, and on a tie the earlier record wins.
 
 A value that's replaced goes to lost.csv, and the new one to filled.csv. The summary counts these apart
 from filled blanks:
@@ -132,8 +128,7 @@ listed in warnings.csv:
 
 ## What it writes
 `--out` has to be a new or empty folder, outside both exports, and can't be `.` or a link. It appears
-whole or not at all. An empty folder is replaced by a new one, which doesn't keep its group or its
-access list. To keep those in force, name a new folder inside it.
+whole or not at all.
 
 | File | What's in it |
 |-|-|
@@ -147,8 +142,6 @@ access list. To keep those in force, name a new folder inside it.
 A filled blank can change what a record means: a live user may get the other export's `deleted_at`. So the
 summary says if any were filled, and `keep_blank` prevents it.
 
-Values are written unaltered, so a spreadsheet may run one that starts with `=`.
-
 ## Warnings
 Some results follow the rules, but may not be what you expect. The run still succeeds, and its summary
 ends with whichever of these lines apply:
@@ -160,8 +153,7 @@ ends with whichever of these lines apply:
 - **`cycle`** in warnings.csv marks each record on a new cycle, as when two people end up managing each
   other, or one manages herself. A cycle leads from a record back to itself by one column that refers to
   its own table. It's new unless one export has the same cycle, record for record. A filled blank, `newest`
-  or a merge alone can make one, and its values are left as they are. **Cycles through several columns or
-  tables aren't looked for.**
+  or a merge alone can make one, and its values are left as they are.
 - **`not newest`** in warnings.csv marks each cell that `newest` lists, but that doesn't have the value of
   the newest record that has one. The summary counts these as "passed over".
 - **A `where` that no record meets** may be misspelled, as `"true"` is if the exports say `t`, and then its
@@ -197,8 +189,65 @@ The exit code is 0 if the output was saved, and 1 if the run stopped for separat
 mistake in the command line or the input, and 3 if the output couldn't be saved. If the output was saved
 but the summary couldn't be printed, it's 101.
 
-Everything is held in memory. Six million short records (180 MB) took 18 seconds and 2.6 GB. With
-every column in `newest`, they took about a third longer, and 3.7 GB.
+## Limits
+These results follow the rules, but may not be what you want. The run doesn't stop for them.
+
+### Reading the exports
+- **A reference that you don't declare can merge unrelated records.** Say that Ann and Bob are each user 1
+  of their export, and each has a project "Home". If `user_id` is in the key but not in `references`, the
+  two projects become Ann's, and nothing is listed as lost. A column that refers to different tables,
+  depending on a type column, can't be declared at all.
+- **A file that's cut short inside its last cell is accepted,** so a date may be read as `2026-0`.
+- **In a table of one column, a null that's written as an empty line is dropped,** and isn't counted.
+- **Files with other endings are ignored without a word,** such as `users.csv.1` or `audit.csv.gz`, though
+  an `audit.csv` that the schema doesn't list is refused.
+
+### Nulls and keys
+- **There's only one spelling of a null,** so use the same one in both exports. With `"null": "\\N"`, two
+  users whose email is `NULL` are merged, and a `by` of `NULL` is newer than any date. Other spellings,
+  such as `null` and `None`, are text until you declare them.
+- **Quotes don't set a text apart from a null.** If the schema spells a null as `NULL`, the surname
+  `"NULL"` is taken for one. With any other spelling it's text, but it's still written as a bare `NULL`,
+  which a database may load as a null. No report lists that.
+- **A key can't count `""` as a value.** Two pages `en,""` both come out under a key on language and slug,
+  and a database that reads `""` as an empty text then finds a duplicate. `blanks_match` joins them, but it
+  also joins `""` to a null, which `NULLS NOT DISTINCT` keeps apart.
+- **`ignore_case` may differ from a database's `lower`** on a few letters, such as İ and ς.
+
+### Choosing values
+- **A filled blank can pair values that don't belong together.** An amount and currency of `100,` and
+  `5,JPY` become `100,JPY`, since only keys are guarded against that. List such columns in `keep_blank`.
+- **`by` needs one sortable format, one length and one time zone,** such as `2026-06-01T09:30:00Z`. As
+  text, 9 is greater than 10, and `09:30:00Z` is greater than `09:30:00.5Z`. Beware of tools that leave
+  out a fraction that's zero.
+- **A blank in the newest record never clears a value.** With both address lines listed, `Old,Flat4` and
+  the newer `New,` become `New,Flat4`. A user whose `deleted_at` has since been cleared stays deleted.
+- **A deleted record that `newest` makes live keeps its old email** if the newer record has none.
+- **A record can give way to a value that nobody ends up with,** since clashes are settled at once. Say
+  that Ann and Bob both want the nick "z". Bob gives way to Ann on one key, while Ann gives way to a third
+  user on another. Both keep their old nicks, though Bob's newest would then have broken no key.
+- **Cycles through several columns or tables aren't looked for.**
+
+### Marks
+- **A mark can stop protecting its records without a word.** If you swap the exports, `first:1` names
+  another record. So does `first:line 2`, if a new export has a row above it.
+- **A mark names just two records.** Other columns are ignored, so a third record under `other2` isn't
+  kept apart.
+
+### The output
+- **Private exports may give an output that anyone can read,** since a new `--out` follows the umask. An
+  empty folder keeps its mode when it's replaced, but not its group or its access list. To keep those in
+  force, name a new folder inside it.
+- **Ctrl-C during a save leaves the hidden folder `.partial-tree-of-NAME` beside `--out`,** and nothing
+  says so.
+- **A spreadsheet may run a value that starts with `=`,** since values are written unaltered.
+
+### Time and memory
+- **Everything is held in memory.** Six million short records (180 MB) took about 11 seconds and 2.6 GB.
+  With every column in `newest`, they took about a third longer, and 3.6 GB.
+- **Two unusual shapes take gigabytes from a small input.** If 20,000 records share a key, and the winner
+  has a cell of 100 KB, the output is 2 GB, since each line of lost.csv repeats that cell. And 4,000
+  records (5 MB), with a key of 300 references that merge one after another, took 4.3 GB of memory.
 
 ## What's proved, and what's tested
 The proofs start from the parsed schema and the cells that were parsed from each CSV file. They end at
