@@ -251,20 +251,24 @@ These results follow the rules, but may not be what you want. The run doesn't st
 
 ## What's proved, and what's tested
 The proofs start from the parsed schema and the cells that were parsed from each CSV file. They end at
-the values that are handed to the CSV writer. They cover every run that finishes.
+the values that are handed to the CSV writer. They cover every run that finishes. Each heading below is a
+rule that you can rely on, with how much of it is proved.
 
-Reading:
-- Each parsed row of an export becomes exactly one record, with each value under its own column, and
-  the keys, their options and `newest` are the schema's. The columns kept blank are just those in
-  `keep_blank`, a `blanks_match` or a `where`. A reference leads to the record with that id, in the
-  declared table and the same export.
-- In both exports, a cell that has the schema's spelling of a null is read as a blank. If the schema has
-  no `"null"`, nothing is merged while any row has a cell that's `NULL` or `\N`.
+### The exports are read as they are
+These are proved:
+- Each parsed row becomes exactly one record, with each value under its own column. A reference leads to
+  the record with that id, in the declared table and the same export.
+- The keys, their options and `newest` are the schema's. The columns kept blank are just those in
+  `keep_blank`, a `blanks_match` or a `where`.
+- A cell that has the schema's spelling of a null is read as a blank. If the schema has no `"null"`,
+  nothing is merged while any row has a cell that's `NULL` or `\N`.
 - It merges only after checking that the exports aren't one folder.
-- Each line of `--separate` gives the two records that it names, and the merge is given just those
-  marks.
 
-Merging:
+Finding and parsing the files is only tested. So is that valid input is accepted, and that bad input is
+refused with the right message.
+
+### Records merge just when a key forces it, and no duplicate is left
+These are proved:
 - No two records in the output break a key, with all of its options.
 - Two records are merged if, and only if, a chain of matching keys joins them. Keys are matched on the
   values as exported, **even those that lose**: if A and B share a domain, and B and C share a tax number
@@ -272,79 +276,103 @@ Merging:
 - A blank, however it's spelled, matches nothing, or under `blanks_match` just another blank.
 - A record that a key's `where` leaves out never matches by that key, and if all of its table's keys
   leave it out, it's merged with nothing.
+
+Which letters differ only by case is only tested, since the proofs take that from Stet's Unicode library.
+So is that `newest` changes neither the new ids nor the reasons.
+
+### Every old id leads to one new one
+These are proved:
+- Every old record belongs to exactly one new one, and no two in a table get the same new id. ids.csv has
+  just one line for each old id, with its new one.
+- Each table has just its merged records, with their new ids. A reference follows the record that it
+  referred to, and is written as that record's new id.
+
+That new ids count from 1, in the order of the earliest records, is only tested.
+
+### Separate records are never joined
+These are proved:
+- Each line of `--separate` gives the two records that it names, and the merge is given just those marks.
+- The merge stops if, and only if, the keys force together a marked pair. The exit code is then 1, and
+  nothing is saved.
+
+That the chain shown is enough to join the pair, with no merge to spare, is only tested.
+
+### The earliest record's values win, except where `newest` lists a column
+These are proved:
+- Every value in a merged record comes from one of its old records.
+- Before `newest` is applied, the earliest record's values win, and the first export comes before the
+  second. A blank is filled from the next record that has a value. That record is skipped only if the
+  column is kept blank, or if its value would complete a key that it doesn't have itself.
+- A column that's kept blank is never filled. A blank that stays is the earliest record's own kind.
+- `newest` changes only the columns that it lists, and never puts a blank in place of a value.
+- A listed column gets the value of the newest record that has one, and on a tie the earlier record
+  wins. There are three exceptions. If a key's `where` covers the earliest record, those that it leaves
+  out don't count in the key's columns that it doesn't test. A blank stays if its column is kept blank.
+  And if taking all the newest values would break a key, columns that are in a key or a `where` may stay
+  as they'd be without `newest`.
 - If the earliest record meets a key's `where`, and has a value in one of that key's columns that the
   `where` doesn't test, the merged record's value there comes from a record that meets it too.
 - A merged record meets a `where` exactly when its earliest record does, unless `newest` lists one of
   that `where`'s columns.
-- Every old record belongs to exactly one new one, and no two in a table get the same new id.
-- The merge stops if, and only if, the keys force together a pair that's marked as separate. The exit
-  code is then 1, and nothing is saved.
-- Every value in a merged record comes from one of its old records, and a reference follows the
-  record that it referred to.
-- Before `newest` is applied, the earliest record's values win, and the first export comes before the
-  second. A blank is filled from the next record that has a value. That record is passed over only if the
-  column is kept blank, or if its value would complete a key that it doesn't have itself.
-- `newest` changes only the columns that it lists, and never puts a blank in place of a value.
-- A listed column gets the value of the newest record that has one, and on a tie the earlier record
-  wins. There are three exceptions. If a key's `where` covers the earliest record, those that it leaves
-  out are passed over in the key's columns that it doesn't test. A blank stays if its column is kept
-  blank. And if taking all the newest values would break a key, columns that are in a key or a `where`
-  may stay as they'd be without `newest`. Which of them do is only tested.
-- A column that's kept blank is never filled. A blank that stays is the earliest record's own kind.
-- filled.csv lists just the cells that differ from the earliest record's, and credits each to the earliest
-  record that has the value. It counts as filled if it was blank, and otherwise as replaced.
-- lost.csv lists just the values that their merged record doesn't have in that column, including any that
-  `newest` replaced. A blank is never listed as lost.
+
+These are only tested:
+- Outside the columns that `newest` lists, a blank is never filled if that would complete a key that the
+  giving record doesn't have.
+- When newest values would break a key, the right records give way, and in just that key's columns and
+  its `where` columns. The proofs alone would let one clash undo `newest` in the key columns of every
+  record, in every table.
+
+### Nothing is lost or changed without a word
+These are proved:
+- lost.csv has one line for each value that its merged record doesn't have in that column, including any
+  that `newest` replaced, and no other. A blank is never listed as lost.
+- filled.csv has one line for each cell that differs from the earliest record's, and no other. It credits
+  the earliest record that has the value. The cell counts as filled if it was blank, and otherwise as
+  replaced.
+- A cell is `not newest` if, and only if, its column is listed and it doesn't have the value of the newest
+  record that has one. That value is then in lost.csv.
+- A cell has a `cycle` warning if, and only if, it's on a new cycle. Each such cycle is found just once.
+- warnings.csv has one line for each warning that was found.
+- A key's `where` is found to be unmet if, and only if, an export has records in that table and none of
+  them meets it.
+
+The summary is only tested, with its counts and its lines on a `where` that no record meets. So is the
+order of the warnings, and that none is written twice.
+
+### The reasons are true
+These are proved:
 - In each merge, the two records were still apart, and matched on the key that it names, given only
   the merges before it. Together those merges account for every record that was joined.
 - The merge that a reason cites as "joined by" is an earlier one, and is the one that joined those
   two records.
 
-Warnings:
-- A cell is `not newest` if, and only if, its column is listed and it doesn't have the value of the newest
-  record that has one. That value is then in lost.csv.
-- A cell has a `cycle` warning if, and only if, it's on a new cycle. Each such cycle is found just once.
-- A key's `where` is found to be unmet if, and only if, an export has records in that table and none of
-  them meets it.
+The text of the reasons and of a stop is only tested: that it shows the right ids and values, that each
+merge is printed where it belongs, and that odd text there can't be misread or act on a terminal.
 
-Writing:
-- Each table has just its merged records, with their new ids, and references as their targets' new
-  ids. ids.csv has just one line for each old id, with its new one, lost.csv one for each lost value,
-  filled.csv one for each filled or replaced cell, and warnings.csv one for each warning that was found.
+### The exports are left alone, and the output is whole
+These are proved:
 - It saves only to `--out`, and only after checking that this is outside both exports. It never asks
-  the system to replace a folder that has something in it. If a merge ends with exit code 0, every file
-  was saved.
+  the system to replace a folder that has something in it.
+- If a merge ends with exit code 0, every file was saved.
 
 These are only tested:
-- Parsing the schema and the CSV files, finding each table's file, and turning the output's values
-  into the text in its files, including whether a blank is written as `""`.
-- Which letters differ only by case. The proofs take that from Stet's Unicode library.
-- That a blank is never filled if that would complete a key that the giving record doesn't have. This
-  doesn't apply to the columns that `newest` lists.
-- When newest values would break a key, which records give way, and that they do so in just that key's
-  columns and its `where` columns. The proofs alone would let one clash undo `newest` in the key columns
-  of every record, in every table.
-- That `newest` changes neither the new ids nor the reasons.
-- That valid input is accepted, and that bad input is refused with the right message.
-- The summary, with its counts and its lines on a `where` that no record meets.
-- The order of the warnings, and that none is written twice.
-- That new ids count from 1 in the order of the earliest records.
-- The text of the reasons and of a stop: that it shows the right ids and values, that each merge is
-  printed where it belongs, and that odd text there can't be misread or act on a terminal.
-- That the chain shown for a marked pair is enough to join it, with no merge to spare.
-- That the checks on `--out` and on one folder given twice see through links and `..` (test/run.sh).
-- That the output is whole or absent after a crash, a power cut or a second run at the same time.
-- That it finishes without a crash, in good time, on deep chains of merges or of clashing newest
-  values, on long cycles and on huge groups (test/large.py). That its time follows the bytes that it reads
-  and writes, even with thousands of marks, tables or columns (test/cost.py).
+- The output's values are turned into the right text, including whether a blank is written as `""`.
+- The checks on `--out`, and on one folder given twice, see through links and `..` (test/run.sh).
+- The output is whole or absent after a crash, a power cut or a second run at the same time.
 
+The limits in package.stet are also enforced as it runs: it can write nowhere but to `--out`, and to a
+hidden folder beside it while it saves.
+
+### The run finishes in good time
+This is only tested. test/large.py tries deep chains of merges and of clashing newest values, long cycles
+and huge groups. test/cost.py checks that the time follows the bytes that it reads and writes, even with
+thousands of marks, tables or columns.
+
+### How the whole program is tested
 One test generates schemas, exports and marks, with awkward text, spelled nulls, columns to keep blank,
 keys with options, `newest` and the columns in any order. It compares every file that comes out, the
 summary, and the text of each stop, with a slow model's. Another does that for crowded tables, in which
 newest values often clash, and a third for tables whose references are full of cycles.
-
-The limits in package.stet are enforced as it runs: it can write nowhere but to `--out`, and to a
-hidden folder beside it while it saves.
 
 ## Finding your way in the code
 src/main.stet reads and writes all the files, and calls the other modules in this order:
