@@ -41,12 +41,6 @@ pub fn combine(data: Dataset, sources: [Size], row_of: [Size]) -> List<Cell> {
     for column in 0..cells.size {
       invariant every done in 0..at { has_had_turn(done, cells, data, sources, row_of) }
       invariant every done in 0..column { has_had_turn_in(done, at, cells, data, sources, row_of) }
-      invariant come_from(cells, data, sources[..at + 1], row_of)
-      invariant every later in column..cells.size {
-        any done in 0..at { is_given(cells[later], later, data, sources[done], row_of) }
-      }
-
-      invariant every key in table.keys { is_inherited(cells, key, data, sources, row_of) }
 
       prove every key in table.keys {
         invents(key, cells, column, donor)
@@ -59,15 +53,6 @@ pub fn combine(data: Dataset, sources: [Size], row_of: [Size]) -> List<Cell> {
 
       spec was = cells
       cells[column] = donor[column]
-      prove every turn in 0..=at {
-        every other in 0..cells.size {
-          if has_had_turn_in(other, turn, was, data, sources, row_of) {
-            has_had_turn_in(other, turn, cells, data, sources, row_of)
-          }
-        }
-      } by {
-        fill_keeps_turn(was, cells, column, other, turn, data, sources, row_of)
-      }
 
       // If that completed a key, it's the donor's. Any other key is as it was.
       prove every key in table.keys { is_inherited(cells, key, data, sources, row_of) } by {

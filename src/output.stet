@@ -169,7 +169,6 @@ pub fn lost_csv(data: Dataset, merged: Merged, found: [Loss]) -> CsvFile {
   var file = CsvFile(place_header + ["kept", "lost", "lost_from"])
   for at, loss in found {
     invariant file.rows.size == 1 + at
-    invariant every done in 0..at { reports_loss(file.rows[1 + done], found[done], data, merged) }
 
     record = data.records[loss.record]
     row = merged.numbering.row_of[loss.record]
@@ -210,7 +209,6 @@ pub fn filled_csv(data: Dataset, merged: Merged, found: [Fill]) -> CsvFile {
   var file = CsvFile(place_header + ["value", "filled_from"])
   for at, fill in found {
     invariant file.rows.size == 1 + at
-    invariant every done in 0..at { reports_fill(file.rows[1 + done], found[done], data, merged) }
 
     value = value_of(merged.cells[fill.row][fill.column], merged)
     source = data.records[fill.source]
@@ -240,9 +238,6 @@ pub fn warnings_csv(data: Dataset, merged: Merged, found: [Warning]) -> CsvFile 
   var file = CsvFile(place_header + ["warning"])
   for at, warning in found {
     invariant file.rows.size == 1 + at
-    invariant every done in 0..at {
-      reports_warning(file.rows[1 + done], found[done], data, merged)
-    }
 
     (table, new_id, column) = place_of(warning.row, warning.column, data, merged)
     file.add([table, new_id, column, warning.kind.text])

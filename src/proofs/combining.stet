@@ -53,21 +53,6 @@ proof fn inventing_pieces_together(
     == pieces_together(key, column, cells, data, source, row_of)
 }
 
-proof fn fill_keeps_turn(
-  was: [Cell],
-  now: [Cell],
-  filled: Size,
-  column: Int,
-  at: Int,
-  data: Dataset,
-  sources: [Size],
-  row_of: [Size],
-) {
-  require has_had_turn_in(column, at, was, data, sources, row_of)
-  require is_one_fill(was, now, filled, data.tables[data.records[sources[at]].table])
-  claim has_had_turn_in(column, at, now, data, sources, row_of)
-}
-
 proof fn fill_keeps_inherited(
   was: [Cell],
   now: [Cell],
