@@ -70,8 +70,9 @@ None.
 - An export has the same cycle if it has one of the same length, whose records became the output's, in the
   same order. It needn't be those records that gave the references. So a cycle that a merge shortens is
   new, as when two who manage each other become one. The same records in two columns count as two cycles.
-- In the tables, the spelling of a null is quoted only if CSV needs that. In lost.csv, `kept` is empty
-  wherever a blank stayed, however that blank is spelled.
+- In the tables, a blank that stays is written as the earliest record had it: the spelling, `""` or
+  nothing, since databases read those differently. The spelling is quoted only if CSV needs that. In
+  lost.csv, `kept` is empty wherever a blank stayed.
 - A record with no id is called by its line, as in `first:line 5`, in reports and in marks. It isn't
   in ids.csv, and its `new_id` elsewhere is its position among the output's rows.
 - lost.csv, filled.csv and warnings.csv are in the order of the output's tables, rows and columns. If a
