@@ -200,7 +200,8 @@ fn file(
   row: Size,
   key: Size,
 ) -> Size? {
-  proved require numbered.is_valid_for(data)
+  proved require numbered.is_valid_for(data) and row < numbered.rows.size
+  proved require key < data.tables[numbered.rows[row].table].keys.size
   claim if are_unique(data, numbered.rows, cells) { result is none }
   claim result == row or is_filed(holders, data, numbered.rows, cells, row, key)
   claim every other: Size {
@@ -223,8 +224,8 @@ fn file(
   var loser: Size? = none
   if holders.get(signature) is some(rival)
       and rival.row != row
-      and signature_of(data, numbered.rows[rival.row].table, key, cells[rival.row], groups: none)
-        == signature {
+      and numbered.rows[rival.row].table == table
+      and signature_of(data, table, key, cells[rival.row], groups: none) == signature {
     proof same_values_violate(
       cells[row],
       cells[rival.row],

@@ -14,6 +14,8 @@ pub inline fn signature_of(
   cells: [Cell],
   groups: [Size]?,
 ) -> Signature? {
+  proved require table < data.tables.size and key < data.tables[table].keys.size
+  proved require if groups is some(numbers) { numbers.size == data.records.size }
   claim (result is not none) == is_complete(cells, data.tables[table].keys[key])
   claim every signature: Signature {
     (result == signature) == is_signature(signature, data, table, key, cells, groups)
