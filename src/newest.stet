@@ -6,7 +6,7 @@ import ./clashes { are_unique }
 import ./combining { are_plain, come_from, is_given, leave_blanks }
 import ./dataset { Cell, Dataset }
 import ./newest_rules {
-  are_newest, bars, follow_newest, has_value, is_barred, is_chosen, is_newest, spares_values,
+  are_newest, follow_newest, has_value, is_barred, is_chosen, is_newest, spares_values,
   stays_in_where,
 }
 import ./numbering { Numbering }
@@ -36,7 +36,7 @@ pub fn take_newest(
     stays_in_where(result[position], data, row.sources, numbered.row_of)
   }
 
-  // The rest would then change nothing, but would take the time and memory to copy every row.
+  // If no table has `newest`, the rest would copy every row only to change nothing.
   if data.tables.all(table => table.newest is none) { return plain }
 
   wanted = List<List<Cell>>.filled_by(plain.size, row => {

@@ -89,7 +89,7 @@ pub spec fn is_barred(source: Size, column: Int, data: Dataset, sources: [Size])
 
 // Whether the column is among the key's, but its "where" doesn't test it, and that "where" covers
 // the earliest record but leaves out the other.
-pub spec fn bars(key: Key, column: Int, earliest: Record, other: Record) -> Bool {
+spec fn bars(key: Key, column: Int, earliest: Record, other: Record) -> Bool {
   is_part_of(column, key)
     and not is_tested_by(column, key)
     and is_covered(earliest.cells, key)
